@@ -1,0 +1,1 @@
+// A model railway that a control program in C can drive while the real one is packed away.
