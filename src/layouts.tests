@@ -1,0 +1,35 @@
+// Layouts for the tests, with lengths given in millimeters.
+
+import ./track { End, Join, Piece, PieceEnd, Routes }
+import ./units { mm }
+
+pub data Layout { pieces: List<Piece>, joins: List<Join> }
+
+pub fn plain(length: Int, section: Int? = none) -> Piece {
+  Piece { shape: :plain(length * mm), section }
+}
+
+pub fn buffer_stop(length: Int, section: Int? = none) -> Piece {
+  Piece { shape: :buffer_stop(length * mm), section }
+}
+
+pub fn points(straight: Int, diverging: Int, section: Int? = none) -> Piece {
+  Piece { shape: :points(Routes { first: straight * mm, second: diverging * mm }), section }
+}
+
+pub fn join(piece: Int, end: End, other_piece: Int, other_end: End) -> Join {
+  Join { first: PieceEnd { piece, end }, second: PieceEnd { piece: other_piece, end: other_end } }
+}
+
+// Joins each piece's b to the next one's a.
+pub fn line(pieces: [Piece]) -> Layout {
+  Layout { pieces, joins: List.filled_by(pieces.size - 1, i => join(i, :b, i + 1, :a)) }
+}
+
+// A stub (0) leads to a switch (1), whose two branches are joined by a loop (2).
+pub fn reversing_loop(loop_length: Int) -> Layout {
+  Layout {
+    pieces: [buffer_stop(1000, 10), points(100, 110, 11), plain(loop_length, 12)],
+    joins: [join(0, :a, 1, :a), join(1, :b, 2, :a), join(2, :b, 1, :c)],
+  }
+}

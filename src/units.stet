@@ -1,0 +1,11 @@
+// Lengths are whole nanometers and time passes in milliseconds, so motion is exact and repeatable.
+// A speed is the nanometers covered in a millisecond, and an acceleration is the change of speed in
+// a millisecond, which makes it millimeters per second squared.
+
+// A length of one millimeter.
+export const mm = 1_000_000
+
+// The longest piece or car, which is 100 m. It keeps sums of lengths far from overflow.
+export const max_length = 100_000 * mm
+
+pub type Length = Int where 1 <= it <= max_length
