@@ -1,1 +1,44 @@
 // A model railway that a control program in C can drive while the real one is packed away.
+
+import ./src/problem { Problem }
+import ./src/stock { Vehicle }
+import ./src/track { Join, Piece, Track }
+import ./src/train { Position, Train, Whereabouts }
+
+// A layout and everything on it. Lengths are in nanometers, speeds in micrometers per second,
+// accelerations in millimeters per second squared, and times in milliseconds.
+pub type Railway { track: Track, trains: List<Train> = [] }
+
+// Builds an empty layout, with every switch set straight.
+export fn Railway.new(pieces: [Piece], joins: [Join]) -> Railway fails Problem {
+  Railway { track: Track.new(pieces, joins) }
+}
+
+// Puts a row of coupled cars on the track, at rest. The row begins at `start`, and runs the way
+// that it faces, following the switches as they're set.
+export fn Railway.place(edit self, start: Position, cars: [Vehicle]) fails Problem {
+  var numbers = Set.of(@trains.flat_map(train => train.cars.map(vehicle => vehicle.car.number)))
+  for vehicle in cars {
+    if numbers.has(vehicle.car.number) { fail :duplicate_car(vehicle.car.number) }
+    numbers.add(vehicle.car.number)
+  }
+
+  train = Train.new(@track, start, cars)
+  if @trains.any(other => other.overlaps(train)) { fail :no_room }
+  @trains.push(train)
+}
+
+// Returns where a car's ends and axles are.
+export fn Railway.whereabouts(self, number: Int) -> Whereabouts fails Problem {
+  (train, index) = @find(number)
+  @trains[train].whereabouts(index)
+}
+
+// Returns the index of the car's train, and of the car in that train.
+fn Railway.find(self, number: Int) -> (Int, Int) {
+  for train_index, train in @trains {
+    if train.find(number) is some(index) { return (train_index, index) }
+  }
+
+  fail Problem.no_such_car(number)
+}

@@ -1,5 +1,7 @@
-// Layouts for the tests, with lengths given in millimeters.
+// Layouts and cars for the tests, with lengths given in millimeters.
 
+import ./stock { Car, Vehicle }
+import ./train { Position }
 import ./track { End, Join, Piece, PieceEnd, Routes }
 import ./units { mm }
 
@@ -32,4 +34,19 @@ pub fn reversing_loop(loop_length: Int) -> Layout {
     pieces: [buffer_stop(1000, 10), points(100, 110, 11), plain(loop_length, 12)],
     joins: [join(0, :a, 1, :a), join(1, :b, 2, :a), join(2, :b, 1, :c)],
   }
+}
+
+pub fn circle(pieces: [Piece]) -> Layout {
+  Layout { pieces, joins: line(pieces).joins + [join(pieces.size - 1, :b, 0, :a)] }
+}
+
+// It's 100 mm long, with axles 20 mm from its front and 10 mm from its rear.
+pub fn wagon(number: Int) -> Vehicle {
+  Vehicle { car: Car { number, length: 100 * mm, axles: [20 * mm, 90 * mm], mass: 100 } }
+}
+
+pub fn turned(vehicle: Vehicle) -> Vehicle { Vehicle { ..vehicle, is_turned: true } }
+
+pub fn at(piece: Int, from: End, distance: Int) -> Position {
+  Position { piece, from, distance: distance * mm }
 }

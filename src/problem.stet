@@ -7,6 +7,15 @@ pub type Problem =
   // The join at this index uses an end that's already in use.
   | joined_twice(Int)
   | not_a_switch(Int)
+  // The car with this number breaks a rule that's given in Car.
+  | bad_car(Int)
+  | duplicate_car(Int)
+  | no_such_car(Int)
+  | no_cars
+  // There's no such place, or it's on the branch of a switch that's set the other way.
+  | bad_position
+  // The cars would run out of track, or overlap other cars or each other.
+  | no_room
 
 // Describes the problem in English.
 export fn Problem.message(self) -> Text {
@@ -15,5 +24,11 @@ export fn Problem.message(self) -> Text {
     :bad_join(index) => "join {index} names an end that doesn't exist"
     :joined_twice(index) => "join {index} uses an end that's already joined"
     :not_a_switch(piece) => "piece {piece} isn't a switch"
+    :bad_car(number) => "car {number} has impossible measurements"
+    :duplicate_car(number) => "there's already a car {number}"
+    :no_such_car(number) => "there's no car {number}"
+    :no_cars => "there are no cars to place"
+    :bad_position => "that position isn't on a route that's set"
+    :no_room => "the cars don't fit there"
   }
 }

@@ -1,0 +1,127 @@
+// A row of cars that touch each other, and the track that they stand on.
+//
+// A train has no fixed direction on the layout, which a reversing loop would make meaningless.
+// Instead it keeps its own path, and both that and its cars are listed from its tail to its head.
+
+import ./problem { Problem }
+import ./stock { Vehicle, total_length }
+import ./track { End, Leg, PieceEnd, Track }
+
+// A point on the track, and a direction. It's `distance` into the piece from the end `from`, by the
+// route that's set, and it faces away from that end.
+pub data Position { piece: Int, from: End, distance: Int }
+
+// Where a car is. Each position faces the way that the car does.
+pub data Whereabouts {
+  front: Position,
+  rear: Position,
+  // In the same order as the Car's.
+  axles: List<Position>,
+}
+
+// The part of a leg that a train covers, measured from the start of the leg.
+pub data Stretch { leg: Leg, start: Int, end: Int }
+
+// Returns the same stretch as it looks along `leg`, or none if it's on another route.
+pub fn Stretch.along(self, leg: Leg) -> Stretch? {
+  if @leg == leg { return self }
+  if @leg != leg.turned() { return none }
+  Stretch { leg, start: leg.length - @end, end: leg.length - @start }
+}
+
+fn Stretch.overlaps(self, other: Stretch) -> Bool {
+  other.along(@leg) is some(seen) and seen.start < @end and @start < seen.end
+}
+
+pub type Train {
+  pub readonly cars: List<Vehicle>,
+  // The legs that some part of a car is over. A leg that the train only touches isn't one of them.
+  pub readonly path: List<Leg>,
+  // How much of the first leg is behind the tail, and how much of the last is ahead of the head.
+  pub readonly tail_gap: Int,
+  pub readonly head_gap: Int,
+}
+
+// Lays the cars along the track from `start`, following the switches as they're set.
+pub fn Train.new(track: Track, start: Position, cars: [Vehicle]) -> Train {
+  if cars.is_empty() { fail Problem.no_cars }
+  if cars.first_where(vehicle => not vehicle.car.is_valid()) is some(vehicle) {
+    fail Problem.bad_car(vehicle.car.number)
+  }
+
+  first =
+    track.leg_from(PieceEnd { piece: start.piece, end: start.from }) else fail Problem.bad_position
+  if not 0 <= start.distance <= first.length { fail Problem.bad_position }
+
+  var path: List<Leg> = [first], tail_gap = start.distance
+  var head_gap = first.length - tail_gap - total_length(cars)
+  while head_gap < 0 {
+    :leg(next) = track.after(path[path.size - 1]) else fail Problem.no_room
+
+    // On a circle, the head may come round to the tail's leg, but no farther than the tail.
+    if next == first and -head_gap > tail_gap { fail Problem.no_room }
+    path.push(next)
+    head_gap += next.length
+  }
+
+  if tail_gap == first.length {
+    path.remove(0)
+    tail_gap = 0
+  }
+
+  Train { cars, path, tail_gap, head_gap }
+}
+
+pub fn Train.stretch(self, index: Int) -> Stretch {
+  leg = @path[index]
+  start = if index == 0 { @tail_gap } else { 0 }
+  end = if index == @path.size - 1 { leg.length - @head_gap } else { leg.length }
+  Stretch { leg, start, end }
+}
+
+pub fn Train.overlaps(self, other: Train) -> Bool {
+  any i in 0..@path.size {
+    any j in 0..other.path.size { @stretch(i).overlaps(other.stretch(j)) }
+  }
+}
+
+pub fn Train.find(self, number: Int) -> Int? {
+  @cars.find_where(vehicle => vehicle.car.number == number)
+}
+
+// A point that's exactly on a joint in the rails is on two legs, and this chooses between them.
+type Side = tailward | headward
+
+// Returns the index of the leg that's `distance` ahead of the tail, and how far into it that is.
+fn Train.locate(self, distance: Int, side: Side) -> (Int, Int) {
+  var rest = @tail_gap + distance
+  for index, leg in @path {
+    if rest < leg.length or (rest == leg.length and side is :tailward) { return (index, rest) }
+    rest -= leg.length
+  }
+
+  panic("a train's path is as long as its cars")
+}
+
+pub fn Train.whereabouts(self, index: Int) -> Whereabouts {
+  vehicle = @cars[index]
+  start = total_length(@cars[..index])
+  Whereabouts {
+    front: @position(vehicle, start, 0),
+    rear: @position(vehicle, start, vehicle.car.length),
+    axles: vehicle.car.axles.map(axle => @position(vehicle, start, axle)),
+  }
+}
+
+// Returns the position of a point of a car that begins `start` ahead of the tail. On a joint in the
+// rails, that's on the piece in front of the point, or for the very front, the one under the car.
+fn Train.position(self, vehicle: Vehicle, start: Int, behind_front: Int) -> Position {
+  side: Side = if vehicle.is_turned == (behind_front == 0) { :headward } else { :tailward }
+  (index, distance) = @locate(start + vehicle.along(behind_front), side)
+  leg = @path[index]
+  if vehicle.is_turned {
+    Position { piece: leg.piece, from: leg.to, distance: leg.length - distance }
+  } else {
+    Position { piece: leg.piece, from: leg.from, distance }
+  }
+}
