@@ -2,7 +2,7 @@
 
 import ./src/problem { Problem }
 import ./src/stock { Vehicle }
-import ./src/track { Join, Piece, Track }
+import ./src/track { Join, Piece, Setting, Track }
 import ./src/train { Position, Train, Whereabouts }
 
 // A layout and everything on it. Lengths are in nanometers, speeds in micrometers per second,
@@ -32,6 +32,28 @@ export fn Railway.place(edit self, start: Position, cars: [Vehicle]) fails Probl
 export fn Railway.whereabouts(self, number: Int) -> Whereabouts fails Problem {
   (train, index) = @find(number)
   @trains[train].whereabouts(index)
+}
+
+// Throws a switch, at once. That's refused while any part of a car is over it, even if no axle is.
+// Asking for the setting that it already has always succeeds.
+export fn Railway.set_switch(edit self, piece: Int, setting: Setting) fails Problem {
+  if @track.setting(piece) == setting { return }
+  if @is_covered(piece) { fail :switch_locked(piece) }
+  @track.set_switch(piece, setting)
+}
+
+// Returns the way that a switch is set.
+export fn Railway.switch_setting(self, piece: Int) -> Setting fails Problem {
+  @track.setting(piece)
+}
+
+// Says whether any part of a car is over a piece. A switch is locked for as long as that's so.
+export fn Railway.is_covered(self, piece: Int) -> Bool { @trains.any(train => train.covers(piece)) }
+
+// Says whether a train's first axle has entered the section, and its last axle hasn't yet left.
+export fn Railway.is_occupied(self, section: Int) -> Bool fails Problem {
+  if not @track.pieces.any(piece => piece.section == section) { fail :no_such_section(section) }
+  @trains.any(train => train.wheel_path().any(leg => @track.pieces[leg.piece].section == section))
 }
 
 // Returns the index of the car's train, and of the car in that train.

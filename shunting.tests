@@ -1,4 +1,4 @@
-import ./src/layouts { Layout, at, circle, line, plain, reversing_loop, turned, wagon }
+import ./src/layouts { Layout, at, circle, line, plain, points, reversing_loop, turned, wagon }
 import ./src/stock { Car }
 import ./src/units { mm }
 
@@ -74,4 +74,41 @@ test "a car with impossible measurements is refused" {
 
   var railway = build(line([plain(1000)]))
   expect railway.place(at(0, :a, 0), [Vehicle { car }]) fails :bad_car(7)
+}
+
+// Switches and sections
+
+test "a switch is locked by the least overhang, and not by a car that only reaches it" {
+  var railway = build(reversing_loop(900))
+  railway.place(at(0, :b, 900), [wagon(1)])
+  expect railway.set_switch(1, :diverging) succeeds
+
+  railway.place(Position { piece: 2, from: :a, distance: 800 * mm + 1 }, [wagon(2)])
+  expect railway.set_switch(1, :straight) fails :switch_locked(1)
+  expect railway.set_switch(1, :diverging) succeeds
+  expect railway.switch_setting(1) == :diverging
+  expect not railway.is_occupied(11)
+}
+
+test "a short switch between a car's axles is locked and reads occupied" {
+  var railway = build(line([plain(100), points(30, 30, 5), plain(100)]))
+  railway.place(at(0, :a, 70), [wagon(1)])
+  expect railway.set_switch(1, :diverging) fails :switch_locked(1)
+  expect railway.is_occupied(5)
+}
+
+test "an axle occupies a section, and an overhang doesn't" {
+  // The wagon's axles are 10 mm and 80 mm from where it starts.
+  (start, expected) =
+    each((119, [true, false]), (120, [true, true]), (190, [true, true]), (191, [false, true]))
+
+  var railway = build(line([plain(200, 1), plain(200, 2)]))
+  if each(true, false) {
+    railway.place(at(0, :a, start), [wagon(1)])
+  } else {
+    railway.place(at(1, :b, 300 - start), [turned(wagon(1))])
+  }
+
+  expect [railway.is_occupied(1), railway.is_occupied(2)] == expected
+  expect railway.is_occupied(3) fails :no_such_section(3)
 }

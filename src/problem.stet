@@ -16,6 +16,9 @@ pub type Problem =
   | bad_position
   // The cars would run out of track, or overlap other cars or each other.
   | no_room
+  // Some part of a car is over this switch.
+  | switch_locked(Int)
+  | no_such_section(Int)
 
 // Describes the problem in English.
 export fn Problem.message(self) -> Text {
@@ -30,5 +33,7 @@ export fn Problem.message(self) -> Text {
     :no_cars => "there are no cars to place"
     :bad_position => "that position isn't on a route that's set"
     :no_room => "the cars don't fit there"
+    :switch_locked(piece) => "a car is over switch {piece}"
+    :no_such_section(section) => "no piece is in section {section}"
   }
 }

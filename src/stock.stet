@@ -38,4 +38,11 @@ pub fn Vehicle.along(self, behind_front: Int) -> Int {
   if @is_turned { behind_front } else { @car.length - behind_front }
 }
 
+// Returns how far along the row its two outermost axles are, with the nearer first.
+pub fn Vehicle.axle_range(self) -> (Int, Int) {
+  front = @along(@car.axles[0])
+  rear = @along(@car.axles[@car.axles.size - 1])
+  if @is_turned { (front, rear) } else { (rear, front) }
+}
+
 pub fn total_length(cars: [Vehicle]) -> Int { cars.sum(vehicle => vehicle.car.length) }

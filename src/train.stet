@@ -85,6 +85,8 @@ pub fn Train.overlaps(self, other: Train) -> Bool {
   }
 }
 
+pub fn Train.covers(self, piece: Int) -> Bool { @path.any(leg => leg.piece == piece) }
+
 pub fn Train.find(self, number: Int) -> Int? {
   @cars.find_where(vehicle => vehicle.car.number == number)
 }
@@ -101,6 +103,15 @@ fn Train.locate(self, distance: Int, side: Side) -> (Int, Int) {
   }
 
   panic("a train's path is as long as its cars")
+}
+
+// Returns the legs from the last axle to the first. A wheel on a joint in the rails touches both.
+pub fn Train.wheel_path(self) -> [Leg] {
+  tail_car = @cars[0]
+  head_car = @cars[@cars.size - 1]
+  last_axle = tail_car.axle_range().0
+  first_axle = total_length(@cars) - head_car.car.length + head_car.axle_range().1
+  @path[@locate(last_axle, :tailward).0..@locate(first_axle, :headward).0 + 1]
 }
 
 pub fn Train.whereabouts(self, index: Int) -> Whereabouts {
