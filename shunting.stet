@@ -1,5 +1,6 @@
 // A model railway that a control program in C can drive while the real one is packed away.
 
+import ./src/physics { Physics }
 import ./src/problem { Problem }
 import ./src/stock { Vehicle }
 import ./src/track { Join, Piece, Setting, Track }
@@ -7,11 +8,12 @@ import ./src/train { Position, Train, Whereabouts }
 
 // A layout and everything on it. Lengths are in nanometers, speeds in micrometers per second,
 // accelerations in millimeters per second squared, and times in milliseconds.
-pub type Railway { track: Track, trains: List<Train> = [] }
+pub type Railway { track: Track, physics: Physics, trains: List<Train> = [] }
 
 // Builds an empty layout, with every switch set straight.
-export fn Railway.new(pieces: [Piece], joins: [Join]) -> Railway fails Problem {
-  Railway { track: Track.new(pieces, joins) }
+export fn Railway.new(pieces: [Piece], joins: [Join], physics: Physics) -> Railway fails Problem {
+  if not physics.is_valid() { fail :bad_physics }
+  Railway { track: Track.new(pieces, joins), physics }
 }
 
 // Puts a row of coupled cars on the track, at rest. The row begins at `start`, and runs the way
@@ -32,6 +34,12 @@ export fn Railway.place(edit self, start: Position, cars: [Vehicle]) fails Probl
 export fn Railway.whereabouts(self, number: Int) -> Whereabouts fails Problem {
   (train, index) = @find(number)
   @trains[train].whereabouts(index)
+}
+
+// Sets a locomotive's throttle. A positive setting drives it toward its own front.
+export fn Railway.set_throttle(edit self, number: Int, throttle: Int) fails Problem {
+  (train, index) = @find(number)
+  @trains[train].set_throttle(index, throttle)
 }
 
 // Throws a switch, at once. That's refused while any part of a car is over it, even if no axle is.

@@ -1,8 +1,10 @@
-import ./src/layouts { Layout, at, circle, line, plain, points, reversing_loop, turned, wagon }
-import ./src/stock { Car }
+import ./src/layouts {
+  Layout, at, circle, line, loco, plain, points, reversing_loop, turned, wagon,
+}
+import ./src/stock { Car, Motor }
 import ./src/units { mm }
 
-fn build(layout: Layout) -> Railway { Railway.new(layout.pieces, layout.joins) }
+fn build(layout: Layout) -> Railway { Railway.new(layout.pieces, layout.joins, Physics.h0()) }
 
 // Placing cars
 
@@ -64,6 +66,7 @@ test "a car with impossible measurements is refused" {
   car = each(
     Car { ..good, length: Int.max_value() },
     Car { ..good, mass: 0 },
+    Car { ..good, motor: Motor { top_speed: 1, acceleration: 0 } },
     Car { ..good, axles: [] },
     Car { ..good, axles: [50 * mm] },
     Car { ..good, axles: [0, 50 * mm] },
@@ -111,4 +114,22 @@ test "an axle occupies a section, and an overhang doesn't" {
 
   expect [railway.is_occupied(1), railway.is_occupied(2)] == expected
   expect railway.is_occupied(3) fails :no_such_section(3)
+}
+
+// Driving
+
+test "only a locomotive takes a throttle setting, and only one that's in range" {
+  var railway = build(line([plain(1000)]))
+  expect railway.place(at(0, :a, 0), [loco(1, 127)]) fails :bad_throttle(1)
+  railway.place(at(0, :a, 0), [loco(1), wagon(2)])
+  expect railway.set_throttle(1, each(-126, 126)) succeeds
+  expect railway.set_throttle(1, each(-127, 127)) fails :bad_throttle(1)
+  expect railway.set_throttle(2, 1) fails :bad_throttle(2)
+  expect railway.set_throttle(3, 1) fails :no_such_car(3)
+}
+
+test "physics that make no sense are refused" {
+  physics =
+    each(Physics { ..Physics.h0(), drag: -1 }, Physics { ..Physics.h0(), derailing_speed: 1 })
+  expect Railway.new([], [], physics) fails :bad_physics
 }

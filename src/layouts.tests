@@ -1,9 +1,9 @@
 // Layouts and cars for the tests, with lengths given in millimeters.
 
-import ./stock { Car, Vehicle }
+import ./stock { Car, Motor, Vehicle }
 import ./train { Position }
 import ./track { End, Join, Piece, PieceEnd, Routes }
-import ./units { mm }
+import ./units { mm, mm_per_s }
 
 pub data Layout { pieces: List<Piece>, joins: List<Join> }
 
@@ -43,6 +43,13 @@ pub fn circle(pieces: [Piece]) -> Layout {
 // It's 100 mm long, with axles 20 mm from its front and 10 mm from its rear.
 pub fn wagon(number: Int) -> Vehicle {
   Vehicle { car: Car { number, length: 100 * mm, axles: [20 * mm, 90 * mm], mass: 100 } }
+}
+
+// It's the size of a wagon and three times as heavy. Each step of its throttle is 10 mm/s, and it
+// gains or loses that much in 10 ms.
+pub fn loco(number: Int, throttle: Int = 0) -> Vehicle {
+  motor = Motor { top_speed: 1260 * mm_per_s, acceleration: 1000 }
+  Vehicle { car: Car { ..wagon(number).car, mass: 300, motor }, throttle }
 }
 
 pub fn turned(vehicle: Vehicle) -> Vehicle { Vehicle { ..vehicle, is_turned: true } }

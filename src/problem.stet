@@ -19,6 +19,9 @@ pub type Problem =
   // Some part of a car is over this switch.
   | switch_locked(Int)
   | no_such_section(Int)
+  | bad_physics
+  // A throttle is beyond full_throttle, or isn't 0 on a car with no motor. This is the car.
+  | bad_throttle(Int)
 
 // Describes the problem in English.
 export fn Problem.message(self) -> Text {
@@ -35,5 +38,7 @@ export fn Problem.message(self) -> Text {
     :no_room => "the cars don't fit there"
     :switch_locked(piece) => "a car is over switch {piece}"
     :no_such_section(section) => "no piece is in section {section}"
+    :bad_physics => "the speeds or the drag are out of range"
+    :bad_throttle(number) => "car {number} can't take that throttle setting"
   }
 }

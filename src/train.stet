@@ -45,8 +45,9 @@ pub type Train {
 // Lays the cars along the track from `start`, following the switches as they're set.
 pub fn Train.new(track: Track, start: Position, cars: [Vehicle]) -> Train {
   if cars.is_empty() { fail Problem.no_cars }
-  if cars.first_where(vehicle => not vehicle.car.is_valid()) is some(vehicle) {
-    fail Problem.bad_car(vehicle.car.number)
+  for vehicle in cars {
+    if not vehicle.car.is_valid() { fail Problem.bad_car(vehicle.car.number) }
+    if not vehicle.car.accepts(vehicle.throttle) { fail Problem.bad_throttle(vehicle.car.number) }
   }
 
   first =
@@ -89,6 +90,12 @@ pub fn Train.covers(self, piece: Int) -> Bool { @path.any(leg => leg.piece == pi
 
 pub fn Train.find(self, number: Int) -> Int? {
   @cars.find_where(vehicle => vehicle.car.number == number)
+}
+
+pub fn Train.set_throttle(edit self, index: Int, throttle: Int) {
+  edit vehicle = @cars[index]
+  if not vehicle.car.accepts(throttle) { fail Problem.bad_throttle(vehicle.car.number) }
+  vehicle.throttle = throttle
 }
 
 // A point that's exactly on a joint in the rails is on two legs, and this chooses between them.

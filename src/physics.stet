@@ -1,0 +1,52 @@
+// How fast cars go, and what happens when they meet. Nothing here depends on where they are.
+
+import ./stock { Vehicle, full_throttle }
+import ./units { max_speed, mm_per_s }
+
+// Each of these is from 0 to max_speed.
+pub data Physics {
+  // Cars that meet at up to this speed couple. Anything faster is a hard impact.
+  coupling_speed: Int,
+  // An impact faster than this derails. It can't be less than coupling_speed.
+  derailing_speed: Int,
+  // How quickly cars with no motor slow down, as an acceleration.
+  drag: Int,
+}
+
+// Values that suit H0, where 60 mm/s is about 19 km/h and 400 mm/s is about 125.
+export fn Physics.h0() -> Physics {
+  Physics { coupling_speed: 60 * mm_per_s, derailing_speed: 400 * mm_per_s, drag: 100 }
+}
+
+pub fn Physics.is_valid(self) -> Bool {
+  0 <= @coupling_speed <= @derailing_speed <= max_speed and 0 <= @drag <= max_speed
+}
+
+// Returns the speed of a row of cars a millisecond later, where a positive one is along the row.
+//
+// A model's worm gear sets its speed whatever the load. So motors that share a row head for the
+// mean of what their throttles ask, at the pace of the slowest, and a row with none rolls to a
+// stop.
+pub fn Physics.next_speed(self, cars: [Vehicle], speed: Int) -> Int {
+  var motors = 0, asked = 0, acceleration = max_speed
+  for vehicle in cars {
+    motor = vehicle.car.motor else continue
+    motors += 1
+    asked += motor.top_speed * if vehicle.is_turned { -vehicle.throttle } else { vehicle.throttle }
+    acceleration = min(acceleration, motor.acceleration)
+  }
+
+  if motors == 0 { return approach(speed, 0, @drag) }
+  approach(speed, asked / (motors * full_throttle), acceleration)
+}
+
+fn approach(speed: Int, target: Int, step: Int) -> Int {
+  if speed < target { min(speed + step, target) } else { max(speed - step, target) }
+}
+
+pub type Severity = gentle | hard | derailing
+
+pub fn Physics.severity(self, closing_speed: Int) -> Severity {
+  if closing_speed <= @coupling_speed { return :gentle }
+  if closing_speed <= @derailing_speed { :hard } else { :derailing }
+}

@@ -1,0 +1,29 @@
+import ./layouts { loco, turned, wagon }
+
+fn settled_speed(cars: [Vehicle]) -> Int {
+  var speed = 0
+  for _ in 0..1000 { speed = Physics.h0().next_speed(cars, speed) }
+  speed
+}
+
+test "a throttle drives a locomotive toward its own front" {
+  expect settled_speed([wagon(1), loco(2, 50)]) == 500 * mm_per_s
+  expect settled_speed([loco(2, -50)]) == -500 * mm_per_s
+  expect settled_speed([turned(loco(2, 50))]) == -500 * mm_per_s
+}
+
+test "locomotives in one train settle on the mean of their throttles" {
+  expect settled_speed([loco(1, 10), loco(2, 30)]) == 200 * mm_per_s
+  expect settled_speed([loco(1, 10), turned(loco(2, 10))]) == 0
+}
+
+test "wagons roll to a stop, and don't roll back" {
+  expect Physics.h0().next_speed([wagon(1)], 1000) == 900
+  expect Physics.h0().next_speed([wagon(1)], -1000) == -900
+  expect Physics.h0().next_speed([wagon(1)], each(-30, 0, 30)) == 0
+}
+
+test "a speed that's exactly at a limit gets the milder outcome" {
+  speeds = [60_000, 60_001, 400_000, 400_001]
+  expect speeds.map(speed => Physics.h0().severity(speed)) == [:gentle, :hard, :hard, :derailing]
+}
