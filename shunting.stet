@@ -1,5 +1,7 @@
 // A model railway that a control program in C can drive while the real one is packed away.
 
+import ./src/events { Event, Journal }
+import ./src/motion
 import ./src/physics { Physics }
 import ./src/problem { Problem }
 import ./src/stock { Vehicle }
@@ -8,7 +10,12 @@ import ./src/train { Position, Train, Whereabouts }
 
 // A layout and everything on it. Lengths are in nanometers, speeds in micrometers per second,
 // accelerations in millimeters per second squared, and times in milliseconds.
-pub type Railway { track: Track, physics: Physics, trains: List<Train> = [] }
+pub type Railway {
+  track: Track,
+  physics: Physics,
+  trains: List<Train> = [],
+  journal: Journal = Journal.new(),
+}
 
 // Builds an empty layout, with every switch set straight.
 export fn Railway.new(pieces: [Piece], joins: [Join], physics: Physics) -> Railway fails Problem {
@@ -30,7 +37,21 @@ export fn Railway.place(edit self, start: Position, cars: [Vehicle]) fails Probl
   @trains.push(train)
 }
 
-// Returns where a car's ends and axles are.
+// Lets time pass, and returns what has been reported since the last call, oldest first.
+export fn Railway.advance(edit self, milliseconds: Int) -> List<Event> fails Problem {
+  if milliseconds < 0 { fail :negative_time }
+  for _ in 0..milliseconds {
+    @journal.tick()
+    motion.tick(@track, @physics, edit @trains, edit @journal)
+  }
+
+  @journal.take_events()
+}
+
+// Puts a car's train back on the rails where it stopped. Its throttles stay as they're set.
+export fn Railway.rerail(edit self, number: Int) fails Problem { @trains[@find(number).0].rerail() }
+
+// Returns where a car's ends and axles are, and how fast it's going.
 export fn Railway.whereabouts(self, number: Int) -> Whereabouts fails Problem {
   (train, index) = @find(number)
   @trains[train].whereabouts(index)

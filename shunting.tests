@@ -1,10 +1,16 @@
+import ./src/events { Derailment, Impact, Report }
 import ./src/layouts {
-  Layout, at, circle, line, loco, plain, points, reversing_loop, turned, wagon,
+  Layout, at, buffer_stop, circle, line, loco, plain, points, reversing_loop, turned, wagon,
 }
 import ./src/stock { Car, Motor }
-import ./src/units { mm }
+import ./src/units { mm, mm_per_s }
 
 fn build(layout: Layout) -> Railway { Railway.new(layout.pieces, layout.joins, Physics.h0()) }
+
+// Lets time pass, and returns the reports.
+fn Railway.run(edit self, milliseconds: Int) -> List<Report> {
+  @advance(milliseconds).map(event => event.report)
+}
 
 // Placing cars
 
@@ -132,4 +138,91 @@ test "physics that make no sense are refused" {
   physics =
     each(Physics { ..Physics.h0(), drag: -1 }, Physics { ..Physics.h0(), derailing_speed: 1 })
   expect Railway.new([], [], physics) fails :bad_physics
+}
+
+test "a train gathers speed, and every axle follows" {
+  var railway = build(line([plain(250), plain(1), plain(1000)]))
+  railway.place(at(0, :a, 0), [turned(wagon(2)), loco(1, 10)])
+  expect railway.run(1100) == []
+
+  // That's 5.05 mm while it speeds up for 100 ms, and 100 mm in the second after.
+  expect railway.whereabouts(1).front == Position { piece: 2, from: :a, distance: 54_050_000 }
+  expect railway.whereabouts(2).axles.map(axle => axle.distance) == [124_950_000, 54_950_000]
+  expect railway.whereabouts(1).speed == 100 * mm_per_s
+  expect railway.whereabouts(2).speed == -100 * mm_per_s
+  expect railway.advance(-1) fails :negative_time
+}
+
+test "a train that backs up as far as it went is exactly where it was" {
+  var railway = build(circle([plain(170), plain(3), plain(90)]))
+  railway.place(at(0, :a, 20), [turned(wagon(2)), loco(1)])
+  before = [railway.whereabouts(1), railway.whereabouts(2)]
+  for throttle in [37, 0, -37, 0] {
+    railway.set_throttle(1, throttle)
+    expect railway.run(2000) == []
+  }
+
+  expect [railway.whereabouts(1), railway.whereabouts(2)] == before
+}
+
+test "a buffer stop holds a train, and reports it once if it came too fast" {
+  (throttle, reports) = each((6, 0), (7, 1), (40, 1), (41, 2))
+  var railway = build(line([buffer_stop(300)]))
+  railway.place(at(0, :a, 0), [loco(1, throttle)])
+
+  possible: List<Report> = [
+    :hard_impact(Impact { car: 1, other: none, speed: throttle * 10 * mm_per_s }),
+    :derailed(Derailment { car: 1, piece: 0, cause: :impact }),
+  ]
+
+  expect railway.run(5000) == possible[..reports]
+  expect railway.whereabouts(1).front == at(0, :a, 300) and railway.whereabouts(1).speed == 0
+}
+
+test "pressing against a buffer stop is no impact, however strong the motor" {
+  var railway = Railway.new([buffer_stop(100)], [], Physics { ..Physics.h0(), coupling_speed: 0 })
+  railway.place(at(0, :a, 0), [loco(1, 126)])
+  expect railway.run(100) == []
+}
+
+test "the leading car derails at an open end, and the train stays until it's rerailed" {
+  var railway = build(line([plain(500)]))
+  railway.place(at(0, :a, 50), [wagon(2), loco(1, -5)])
+  expect railway.run(2000) == [:derailed(Derailment { car: 2, piece: 0, cause: :open_end })]
+
+  railway.set_throttle(1, 5)
+  expect railway.run(1000) == []
+  expect railway.whereabouts(2).rear == at(0, :a, 0) and railway.whereabouts(1).is_derailed
+
+  railway.rerail(1)
+  expect railway.run(1000) == [] and railway.whereabouts(2).speed == 50 * mm_per_s
+}
+
+test "a train comes out of a reversing loop the other way round, if the switch is thrown for it" {
+  var railway = build(reversing_loop(900))
+  railway.place(at(0, :b, 700), [turned(wagon(3)), wagon(2), loco(1, 20)])
+  expect railway.run(2000) == []
+  expect railway.set_switch(1, :diverging) fails :switch_locked(1)
+  expect railway.run(1000) == []
+
+  if each(true, false) {
+    expect railway.run(5000) == [:derailed(Derailment { car: 1, piece: 1, cause: :switch_against })]
+    return
+  }
+
+  railway.set_switch(1, :diverging)
+  expect railway.run(5100) == []
+  fronts = [1, 2, 3].map(number => railway.whereabouts(number).front)
+  expect fronts == [
+    Position { piece: 0, from: :a, distance: 490_100_000 },
+    Position { piece: 0, from: :a, distance: 390_100_000 },
+    Position { piece: 0, from: :b, distance: 809_900_000 },
+  ]
+}
+
+test "a train that's longer than a reversing loop locks the switch against itself" {
+  var railway = build(reversing_loop(250))
+  railway.place(at(0, :b, 700), [wagon(3), wagon(2), loco(1, 20)])
+  expect railway.run(5000) == [:derailed(Derailment { car: 1, piece: 1, cause: :switch_against })]
+  expect railway.set_switch(1, :diverging) fails :switch_locked(1)
 }

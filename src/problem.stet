@@ -22,6 +22,7 @@ pub type Problem =
   | bad_physics
   // A throttle is beyond full_throttle, or isn't 0 on a car with no motor. This is the car.
   | bad_throttle(Int)
+  | negative_time
 
 // Describes the problem in English.
 export fn Problem.message(self) -> Text {
@@ -40,5 +41,6 @@ export fn Problem.message(self) -> Text {
     :no_such_section(section) => "no piece is in section {section}"
     :bad_physics => "the speeds or the drag are out of range"
     :bad_throttle(number) => "car {number} can't take that throttle setting"
+    :negative_time => "time can't run backward"
   }
 }

@@ -2,6 +2,7 @@
 //
 // A train has no fixed direction on the layout, which a reversing loop would make meaningless.
 // Instead it keeps its own path, and both that and its cars are listed from its tail to its head.
+// It only ever moves head first, and to go the other way it's reversed, which swaps those two ends.
 
 import ./problem { Problem }
 import ./stock { Vehicle, total_length }
@@ -11,12 +12,16 @@ import ./track { End, Leg, PieceEnd, Track }
 // route that's set, and it faces away from that end.
 pub data Position { piece: Int, from: End, distance: Int }
 
-// Where a car is. Each position faces the way that the car does.
+// Where a car is, and what it's doing. Each position faces the way that the car does.
 pub data Whereabouts {
   front: Position,
   rear: Position,
   // In the same order as the Car's.
   axles: List<Position>,
+  // It's negative if the car is going backward.
+  speed: Int,
+  // Whether it's in a train that has derailed.
+  is_derailed: Bool,
 }
 
 // The part of a leg that a train covers, measured from the start of the leg.
@@ -40,6 +45,13 @@ pub type Train {
   // How much of the first leg is behind the tail, and how much of the last is ahead of the head.
   pub readonly tail_gap: Int,
   pub readonly head_gap: Int,
+  // Toward the head.
+  pub readonly speed: Int = 0,
+  // How far it has yet to move in this millisecond.
+  pub readonly to_go: Int = 0,
+  // Whether it has moved since it was last stopped.
+  pub readonly has_rolled: Bool = false,
+  pub readonly is_derailed: Bool = false,
 }
 
 // Lays the cars along the track from `start`, following the switches as they're set.
@@ -86,6 +98,10 @@ pub fn Train.overlaps(self, other: Train) -> Bool {
   }
 }
 
+pub fn Train.head_leg(self) -> Leg { @path[@path.size - 1] }
+
+pub fn Train.head_car(self) -> Int { @cars[@cars.size - 1].car.number }
+
 pub fn Train.covers(self, piece: Int) -> Bool { @path.any(leg => leg.piece == piece) }
 
 pub fn Train.find(self, number: Int) -> Int? {
@@ -97,6 +113,49 @@ pub fn Train.set_throttle(edit self, index: Int, throttle: Int) {
   if not vehicle.car.accepts(throttle) { fail Problem.bad_throttle(vehicle.car.number) }
   vehicle.throttle = throttle
 }
+
+// Swaps the head and the tail. Nothing moves on the track.
+pub fn Train.reverse(edit self) {
+  @cars.reverse()
+  for edit vehicle in @cars { vehicle.is_turned = not vehicle.is_turned }
+  @path = @path.reversed().map(leg => leg.turned())
+  swap(edit @tail_gap, edit @head_gap)
+  @speed = -@speed
+}
+
+// Begins a millisecond at the given speed, with the head as the leading end.
+pub fn Train.set_off(edit self, speed: Int) {
+  if @is_derailed { return }
+  @speed = speed
+  if @speed < 0 { @reverse() }
+  @to_go = @speed
+}
+
+// Moves the head along `leg`, which is the next one if the head is at the end of its own.
+pub fn Train.advance(edit self, leg: Leg, distance: Int) {
+  require 0 < distance <= if @head_gap == 0 { leg.length } else { @head_gap }
+
+  if @head_gap == 0 {
+    @path.push(leg)
+    @head_gap = leg.length
+  }
+
+  @head_gap -= distance
+  @tail_gap += distance
+  while @tail_gap >= @path[0].length { @tail_gap -= @path.remove(0).length }
+
+  @to_go -= distance
+  @has_rolled = true
+}
+
+pub fn Train.stop(edit self) { (@speed, @to_go, @has_rolled) = (0, 0, false) }
+
+pub fn Train.derail(edit self) {
+  @stop()
+  @is_derailed = true
+}
+
+pub fn Train.rerail(edit self) { @is_derailed = false }
 
 // A point that's exactly on a joint in the rails is on two legs, and this chooses between them.
 type Side = tailward | headward
@@ -128,6 +187,8 @@ pub fn Train.whereabouts(self, index: Int) -> Whereabouts {
     front: @position(vehicle, start, 0),
     rear: @position(vehicle, start, vehicle.car.length),
     axles: vehicle.car.axles.map(axle => @position(vehicle, start, axle)),
+    speed: if vehicle.is_turned { -@speed } else { @speed },
+    is_derailed: @is_derailed,
   }
 }
 

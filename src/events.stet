@@ -1,0 +1,38 @@
+// What the railway reports to the control program.
+
+pub data Impact {
+  car: Int,
+  // The car that it hit, or none for a buffer stop.
+  other: Int?,
+  // How fast they were closing.
+  speed: Int,
+}
+
+pub type Cause = open_end | switch_against | impact
+
+// The car leaves the rails, and its whole train stops dead until it's rerailed.
+pub data Derailment {
+  car: Int,
+  // The switch that it ran into, or else the piece that it was on.
+  piece: Int,
+  cause: Cause,
+}
+
+pub type Report = hard_impact(Impact) | derailed(Derailment)
+
+pub data Event {
+  // Milliseconds since the railway was built.
+  time: Int,
+  report: Report,
+}
+
+// The clock, and the events that the caller hasn't been given yet.
+pub type Journal { pub readonly now: Int = 0, events: List<Event> = [] }
+
+pub fn Journal.new() -> Journal { Journal {} }
+
+pub fn Journal.tick(edit self) { @now += 1 }
+
+pub fn Journal.add(edit self, report: Report) { @events.push(Event { time: @now, report }) }
+
+pub fn Journal.take_events(edit self) -> List<Event> { @events.take() }
