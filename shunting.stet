@@ -4,6 +4,7 @@ import ./src/events { Event, Journal }
 import ./src/motion
 import ./src/physics { Physics }
 import ./src/problem { Problem }
+import ./src/signals { Signals }
 import ./src/stock { Vehicle }
 import ./src/track { Join, Piece, Setting, Track }
 import ./src/train { Position, Train, Whereabouts }
@@ -13,6 +14,7 @@ import ./src/train { Position, Train, Whereabouts }
 pub type Railway {
   track: Track,
   physics: Physics,
+  signals: Signals,
   trains: List<Train> = [],
   journal: Journal = Journal.new(),
 }
@@ -20,7 +22,8 @@ pub type Railway {
 // Builds an empty layout, with every switch set straight.
 export fn Railway.new(pieces: [Piece], joins: [Join], physics: Physics) -> Railway fails Problem {
   if not physics.is_valid() { fail :bad_physics }
-  Railway { track: Track.new(pieces, joins), physics }
+  track = Track.new(pieces, joins)
+  Railway { signals: Signals.new(track), track, physics }
 }
 
 // Puts a row of coupled cars on the track, at rest. The row begins at `start`, and runs the way
@@ -35,6 +38,7 @@ export fn Railway.place(edit self, start: Position, cars: [Vehicle]) fails Probl
   train = Train.new(@track, start, cars)
   if @trains.any(other => other.overlaps(train)) { fail :no_room }
   @trains.push(train)
+  @signals.update(@trains, edit @journal)
 }
 
 // Lets time pass, and returns what has been reported since the last call, oldest first.
@@ -43,6 +47,7 @@ export fn Railway.advance(edit self, milliseconds: Int) -> List<Event> fails Pro
   for _ in 0..milliseconds {
     @journal.tick()
     motion.tick(@track, @physics, edit @trains, edit @journal)
+    @signals.update(@trains, edit @journal)
   }
 
   @journal.take_events()

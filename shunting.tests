@@ -2,14 +2,16 @@ import ./src/events { Derailment, Impact, Report }
 import ./src/layouts {
   Layout, at, buffer_stop, circle, line, loco, plain, points, reversing_loop, turned, wagon,
 }
-import ./src/stock { Car, Motor }
-import ./src/units { mm, mm_per_s }
+import ./src/stock { Car, Motor, min_wheelbase }
+import ./src/units { max_speed, mm, mm_per_s }
 
 fn build(layout: Layout) -> Railway { Railway.new(layout.pieces, layout.joins, Physics.h0()) }
 
-// Lets time pass, and returns the reports.
+// Lets time pass, and returns the reports that aren't about sections.
 fn Railway.run(edit self, milliseconds: Int) -> List<Report> {
-  @advance(milliseconds).map(event => event.report)
+  @advance(milliseconds)
+    .map(event => event.report)
+    .filter(report => report is not :occupied(_) | :cleared(_))
 }
 
 // Placing cars
@@ -225,4 +227,39 @@ test "a train that's longer than a reversing loop locks the switch against itsel
   railway.place(at(0, :b, 700), [wagon(3), wagon(2), loco(1, 20)])
   expect railway.run(5000) == [:derailed(Derailment { car: 1, piece: 1, cause: :switch_against })]
   expect railway.set_switch(1, :diverging) fails :switch_locked(1)
+}
+
+// Signals
+
+test "a section is reported occupied at the first axle, and cleared after the last" {
+  var railway = build(line([plain(300, 1), plain(10, 2), plain(40, 3), plain(900, 3)]))
+  railway.place(at(0, :a, 0), [wagon(2), loco(1, 10)])
+
+  // After the first 100 ms it has gone 5.05 mm, and then it takes 10 ms for each millimeter. Its
+  // first axle starts at 180 mm, and its last at 10 mm.
+  expect railway.advance(5000) == [
+    Event { time: 0, report: :occupied(1) },
+    Event { time: 1250, report: :occupied(2) },
+    Event { time: 1350, report: :occupied(3) },
+    Event { time: 2950, report: :cleared(1) },
+    Event { time: 3050, report: :cleared(2) },
+  ]
+
+  expect railway.advance(0) == []
+}
+
+test "the smallest car at the highest speed is seen by the shortest section" {
+  var railway = build(line([plain(100), Piece { shape: :plain(1), section: 1 }, plain(900)]))
+  motor = Motor { top_speed: max_speed, acceleration: max_speed }
+  car = Car { number: 1, length: min_wheelbase + 2, axles: [1, min_wheelbase + 1], mass: 1, motor }
+  railway.place(at(0, :a, each(0..5)), [Vehicle { car, throttle: 126 }])
+  expect railway.advance(50).map(event => event.report) == [:occupied(1), :cleared(1)]
+}
+
+test "a section that two trains share is cleared when the second has left" {
+  var railway = build(line([plain(500, 1), plain(2000)]))
+  railway.place(at(0, :a, 300), [loco(1, 10)])
+  railway.place(at(0, :a, 0), [loco(2, 10)])
+  expect railway.advance(6000)
+    == [Event { time: 0, report: :occupied(1) }, Event { time: 4950, report: :cleared(1) }]
 }

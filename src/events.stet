@@ -18,7 +18,13 @@ pub data Derailment {
   cause: Cause,
 }
 
-pub type Report = hard_impact(Impact) | derailed(Derailment)
+pub type Report =
+  // This section now reads occupied.
+  | occupied(Int)
+  // This section now reads free.
+  | cleared(Int)
+  | hard_impact(Impact)
+  | derailed(Derailment)
 
 pub data Event {
   // Milliseconds since the railway was built.
