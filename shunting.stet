@@ -62,6 +62,13 @@ export fn Railway.whereabouts(self, number: Int) -> Whereabouts fails Problem {
   @trains[train].whereabouts(index)
 }
 
+// Returns the numbers of the cars that are coupled to one, itself included. They're in order, and
+// the first is the farthest in the direction that this car faces.
+export fn Railway.coupled_cars(self, number: Int) -> List<Int> fails Problem {
+  (train, index) = @find(number)
+  @trains[train].coupled_cars(index)
+}
+
 // Sets a locomotive's throttle. A positive setting drives it toward its own front.
 export fn Railway.set_throttle(edit self, number: Int, throttle: Int) fails Problem {
   (train, index) = @find(number)

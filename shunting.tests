@@ -1,4 +1,4 @@
-import ./src/events { Derailment, Impact, Report }
+import ./src/events { Cause, Derailment, Impact, Pair, Report }
 import ./src/layouts {
   Layout, at, buffer_stop, circle, line, loco, plain, points, reversing_loop, turned, wagon,
 }
@@ -262,4 +262,101 @@ test "a section that two trains share is cleared when the second has left" {
   railway.place(at(0, :a, 0), [loco(2, 10)])
   expect railway.advance(6000)
     == [Event { time: 0, report: :occupied(1) }, Event { time: 4950, report: :cleared(1) }]
+}
+
+// Meeting
+
+fn impact(car: Int, other: Int?, speed: Int) -> Report {
+  :hard_impact(Impact { car, other, speed: speed * mm_per_s })
+}
+
+fn coupled(car: Int, other: Int) -> Report { :coupled(Pair { car, other }) }
+
+fn derailed(car: Int, piece: Int, cause: Cause) -> Report {
+  :derailed(Derailment { car, piece, cause })
+}
+
+test "cars that meet gently couple, whichever way they were placed, and can then be pulled" {
+  // They meet just before a joint in the rails, on it, and just after it.
+  meeting = each(299, 300, 301)
+  var railway = build(line([plain(300), plain(1000)]))
+  railway.place(at(0, :a, 50), [wagon(1), loco(2, 6)])
+  if each(true, false) {
+    railway.place(if meeting < 300 { at(0, :a, meeting) } else { at(1, :a, meeting - 300) }, [
+      wagon(3),
+      wagon(4),
+    ])
+  } else {
+    railway.place(at(1, :b, 1100 - meeting), [turned(wagon(4)), turned(wagon(3))])
+  }
+
+  expect railway.run(2000) == [coupled(2, 3)]
+  railway.set_throttle(2, -6)
+  expect railway.run(1000) == []
+  expect railway.coupled_cars(each(1, 4)) == [4, 3, 2, 1]
+  expect railway.whereabouts(4).speed == -60 * mm_per_s
+  expect railway.whereabouts(3).rear == railway.whereabouts(2).front
+}
+
+test "after a hard impact the cars are pushed along uncoupled, and roll on when the push ends" {
+  var railway = build(line([plain(2000)]))
+  railway.place(at(0, :a, 0), [loco(1, 20)])
+  railway.place(at(0, :a, 200), [wagon(2)])
+  expect railway.run(600) == [impact(1, 2, 200)]
+  expect railway.whereabouts(2).speed == 150 * mm_per_s
+
+  expect railway.run(1000) == []
+  expect railway.whereabouts(2).rear == railway.whereabouts(1).front
+  expect railway.coupled_cars(1) == [1] and railway.coupled_cars(2) == [2]
+
+  // From 200 mm/s, the locomotive stops in 19.9 mm and the wagon in 199.9.
+  railway.set_throttle(1, 0)
+  expect railway.run(3000) == []
+  expect railway.whereabouts(2).rear.distance - railway.whereabouts(1).front.distance == 180 * mm
+}
+
+test "it's the closing speed that counts" {
+  var railway = build(line([plain(9000)]))
+  railway.place(at(0, :a, 0), [loco(1, 105)])
+  railway.place(at(0, :a, 200), [loco(2, 100)])
+  expect railway.run(4000) == [coupled(1, 2)]
+
+  railway = build(line([plain(1000)]))
+  railway.place(at(0, :a, 0), [loco(1, 4)])
+  railway.place(at(0, :b, 700), [loco(2, 4)])
+  expect railway.run(4000) == [impact(2, 1, 80)]
+}
+
+test "a train can follow another with no gap, and lose no ground" {
+  var railway = build(line([plain(150), plain(2000)]))
+  for number in each([0, 1], [1, 0]) { railway.place(at(0, :a, 100 * number), [loco(number, 50)]) }
+  expect railway.run(2000) == []
+  expect railway.whereabouts(1).rear == railway.whereabouts(0).front
+}
+
+test "a crash derails both trains, and the wreck then stands like a buffer stop" {
+  var railway = build(line([plain(1000), plain(1000)]))
+  railway.place(at(0, :a, 600), [loco(1, 41)])
+  railway.place(at(1, :a, 0), [wagon(2), wagon(3)])
+  railway.place(at(1, :b, 0), [loco(4, 20)])
+  expect railway.run(9000)
+    == [impact(1, 2, 410), derailed(1, 0, :impact), derailed(2, 1, :impact), impact(4, 3, 200)]
+
+  expect railway.whereabouts(2).rear == at(1, :a, 0) and not railway.whereabouts(4).is_derailed
+}
+
+test "a train that fills a circle runs round it without meeting itself" {
+  var railway = build(circle([plain(120), plain(80)]))
+  railway.place(at(0, :a, 10), [wagon(2), loco(1, 50)])
+  expect railway.run(2000) == [] and railway.whereabouts(2).speed == 500 * mm_per_s
+}
+
+test "a locomotive runs round a reversing loop and picks up its wagons with its other end" {
+  var railway = build(reversing_loop(900))
+  railway.place(at(0, :b, 600), [wagon(3), wagon(2)])
+  railway.place(at(0, :b, 900), [loco(1, 6)])
+  expect railway.run(5000) == []
+  railway.set_switch(1, :diverging)
+  expect railway.run(18_000) == [coupled(1, 2)]
+  expect railway.coupled_cars(1) == [3, 2, 1] and railway.coupled_cars(3) == [1, 2, 3]
 }

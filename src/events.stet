@@ -1,6 +1,9 @@
 // What the railway reports to the control program.
 
+pub data Pair { car: Int, other: Int }
+
 pub data Impact {
+  // The car that ran into something. If two met head on, it may be either.
   car: Int,
   // The car that it hit, or none for a buffer stop.
   other: Int?,
@@ -23,6 +26,8 @@ pub type Report =
   | occupied(Int)
   // This section now reads free.
   | cleared(Int)
+  // The car ran gently into the other.
+  | coupled(Pair)
   | hard_impact(Impact)
   | derailed(Derailment)
 

@@ -4,9 +4,14 @@ import ./events { Cause }
 import ./track { Leg, Track }
 import ./train { Train }
 
+// Another train that's touching the head of this one, by its index, and whether that's with its
+// head.
+pub data Contact { index: Int, is_head_on: Bool }
+
 pub type Ahead =
   // The train can go this far on this leg, which is the one that its head is on or the next.
   | clear(Leg, Int)
+  | train(Contact)
   | buffer_stop
   // It would leave the rails at this piece.
   | hazard(Cause, Int)
@@ -14,12 +19,34 @@ pub type Ahead =
 pub fn look_ahead(track: Track, trains: [Train], index: Int) -> Ahead {
   train = trains[index]
   last = train.head_leg()
-  if train.head_gap > 0 { return :clear(last, train.head_gap) }
+  if train.head_gap > 0 {
+    return look_along(last, last.length - train.head_gap, trains, index)
+  }
 
   match track.after(last) {
-    :leg(next) => :clear(next, next.length)
+    :leg(next) => look_along(next, 0, trains, index)
     :buffer_stop => :buffer_stop
     :open_end => :hazard(:open_end, last.piece)
     :switch_against(piece) => :hazard(:switch_against, piece)
   }
+}
+
+// Finds the nearest train on a leg, at or beyond `start`. Trains don't overlap, so only their ends
+// can be met. A train can't meet its own tail, which on a circle moves off as fast as it follows.
+fn look_along(leg: Leg, start: Int, trains: [Train], own_index: Int) -> Ahead {
+  var room = leg.length - start
+  for index, other in trains {
+    if index == own_index { continue }
+    if other.path[0] == leg and other.tail_gap >= start {
+      if other.tail_gap == start { return :train(Contact { index, is_head_on: false }) }
+      room = min(room, other.tail_gap - start)
+    }
+
+    if other.head_leg() == leg.turned() and other.head_gap >= start {
+      if other.head_gap == start { return :train(Contact { index, is_head_on: true }) }
+      room = min(room, other.head_gap - start)
+    }
+  }
+
+  :clear(leg, room)
 }

@@ -1,12 +1,13 @@
 // Moves the trains on by one millisecond.
 
-import ./events { Cause, Derailment, Impact, Journal }
-import ./lookout { look_ahead }
+import ./events { Cause, Derailment, Impact, Journal, Pair }
+import ./lookout { Contact, look_ahead }
 import ./physics { Physics }
 import ./track { Track }
 import ./train { Train }
 
 pub fn tick(track: Track, physics: Physics, edit trains: List<Train>, edit journal: Journal) {
+  separate(physics, edit trains)
   for edit train in trains { train.set_off(physics.next_speed(train.cars, train.speed)) }
   roll(track, edit trains)
 
@@ -16,11 +17,29 @@ pub fn tick(track: Track, physics: Physics, edit trains: List<Train>, edit journ
   }
 }
 
-// Moves each train until it has gone its distance, or something is in its way.
+// Splits trains where uncoupled cars are about to draw apart.
+fn separate(physics: Physics, edit trains: List<Train>) {
+  var parts = List<Train>()
+  for edit train in trains {
+    if train.is_derailed { continue }
+    partings = physics.partings(train.cars, train.couplings, train.speed)
+    for index in partings.reversed() { parts.push(train.split_off(index)) }
+  }
+
+  trains.append(parts)
+}
+
+// Moves each train until it has gone its distance, or something is in its way. That may be a train
+// that has yet to move, so they all get another turn until none can use it.
 fn roll(track: Track, edit trains: List<Train>) {
-  for index in 0..trains.size {
-    while trains[index].to_go > 0 and look_ahead(track, trains, index) is :clear(leg, room) {
-      trains[index].advance(leg, min(room, trains[index].to_go))
+  var has_moved = true
+  while has_moved {
+    has_moved = false
+    for index in 0..trains.size {
+      while trains[index].to_go > 0 and look_ahead(track, trains, index) is :clear(leg, room) {
+        trains[index].advance(leg, min(room, trains[index].to_go))
+        has_moved = true
+      }
     }
   }
 }
@@ -34,8 +53,56 @@ fn collide(
 ) {
   match look_ahead(track, trains, index) {
     :clear(_, _) => panic("a train rolls for as long as its way is clear")
+    :train(contact) => hit_train(physics, edit trains, index, contact, edit journal)
     :buffer_stop => hit_fixture(physics, edit trains[index], none, edit journal)
     :hazard(cause, piece) => derail(edit trains[index], cause, piece, edit journal)
+  }
+}
+
+fn hit_train(
+  physics: Physics,
+  edit trains: List<Train>,
+  index: Int,
+  contact: Contact,
+  edit journal: Journal,
+) {
+  // From here on, the other train faces the same way as this one, and its tail is what was hit.
+  if contact.is_head_on { trains[contact.index].reverse() }
+  pair = Pair { car: trains[index].head_car(), other: trains[contact.index].tail_car() }
+  if trains[contact.index].is_derailed {
+    hit_fixture(physics, edit trains[index], pair.other, edit journal)
+    return
+  }
+
+  // The other train is the faster, so it's been held up too, and hasn't yet been dealt with.
+  speed = trains[index].speed - trains[contact.index].speed
+  if speed < 0 {
+    trains[index].wait()
+    return
+  }
+
+  severity = physics.severity(speed)
+  if severity is not :gentle {
+    journal.add(:hard_impact(Impact { car: pair.car, other: pair.other, speed }))
+  }
+
+  if severity is :derailing {
+    trains[contact.index].reverse()
+    for each_index in [index, contact.index] {
+      edit train = trains[each_index]
+      derail(edit train, :impact, train.head_leg().piece, edit journal)
+    }
+
+    return
+  }
+
+  ahead = trains.remove(contact.index)
+  edit train = trains[if contact.index < index { index - 1 } else { index }]
+  coupling = train.cars.size - 1
+  train.join(ahead)
+  if severity is :gentle {
+    train.couple(coupling)
+    journal.add(:coupled(pair))
   }
 }
 

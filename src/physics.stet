@@ -44,6 +44,27 @@ fn approach(speed: Int, target: Int, step: Int) -> Int {
   if speed < target { min(speed + step, target) } else { max(speed - step, target) }
 }
 
+// Returns where a row comes apart, as the index of the first car of each part but the first. Cars
+// that aren't coupled stay together for as long as those behind would otherwise catch up.
+pub fn Physics.partings(self, cars: [Vehicle], couplings: [Bool], speed: Int) -> List<Int> {
+  var partings = List<Int>()
+  for end in 1..=cars.size {
+    if end < cars.size and couplings[end - 1] { continue }
+
+    // Once the part that ends here is being pushed, it may in turn be pushed by the one behind
+    // that.
+    while partings.last() is some(start) {
+      behind = cars[(partings.get(partings.size - 2) else 0)..start]
+      if @next_speed(behind, speed) < @next_speed(cars[start..end], speed) { break }
+      partings.pop()
+    }
+
+    if end < cars.size { partings.push(end) }
+  }
+
+  partings
+}
+
 pub type Severity = gentle | hard | derailing
 
 pub fn Physics.severity(self, closing_speed: Int) -> Severity {

@@ -71,4 +71,6 @@ pub fn Vehicle.axle_range(self) -> (Int, Int) {
   if @is_turned { (front, rear) } else { (rear, front) }
 }
 
+pub fn total_mass(cars: [Vehicle]) -> Int { cars.sum(vehicle => vehicle.car.mass) }
+
 pub fn total_length(cars: [Vehicle]) -> Int { cars.sum(vehicle => vehicle.car.length) }

@@ -5,7 +5,7 @@
 // It only ever moves head first, and to go the other way it's reversed, which swaps those two ends.
 
 import ./problem { Problem }
-import ./stock { Vehicle, total_length }
+import ./stock { Vehicle, total_length, total_mass }
 import ./track { End, Leg, PieceEnd, Track }
 
 // A point on the track, and a direction. It's `distance` into the piece from the end `from`, by the
@@ -40,6 +40,8 @@ fn Stretch.overlaps(self, other: Stretch) -> Bool {
 
 pub type Train {
   pub readonly cars: List<Vehicle>,
+  // Whether each car is coupled to the next. If it isn't, it can push that car, but not pull it.
+  pub readonly couplings: List<Bool>,
   // The legs that some part of a car is over. A leg that the train only touches isn't one of them.
   pub readonly path: List<Leg>,
   // How much of the first leg is behind the tail, and how much of the last is ahead of the head.
@@ -82,7 +84,7 @@ pub fn Train.new(track: Track, start: Position, cars: [Vehicle]) -> Train {
     tail_gap = 0
   }
 
-  Train { cars, path, tail_gap, head_gap }
+  Train { cars, couplings: List.filled(cars.size - 1, true), path, tail_gap, head_gap }
 }
 
 pub fn Train.stretch(self, index: Int) -> Stretch {
@@ -99,6 +101,8 @@ pub fn Train.overlaps(self, other: Train) -> Bool {
 }
 
 pub fn Train.head_leg(self) -> Leg { @path[@path.size - 1] }
+
+pub fn Train.tail_car(self) -> Int { @cars[0].car.number }
 
 pub fn Train.head_car(self) -> Int { @cars[@cars.size - 1].car.number }
 
@@ -118,9 +122,11 @@ pub fn Train.set_throttle(edit self, index: Int, throttle: Int) {
 pub fn Train.reverse(edit self) {
   @cars.reverse()
   for edit vehicle in @cars { vehicle.is_turned = not vehicle.is_turned }
+  @couplings.reverse()
   @path = @path.reversed().map(leg => leg.turned())
   swap(edit @tail_gap, edit @head_gap)
   @speed = -@speed
+  @to_go = 0
 }
 
 // Begins a millisecond at the given speed, with the head as the leading end.
@@ -147,6 +153,62 @@ pub fn Train.advance(edit self, leg: Leg, distance: Int) {
   @to_go -= distance
   @has_rolled = true
 }
+
+// Adds a train whose tail is touching this one's head, without coupling to it. The two go on at
+// the speed that keeps their momentum.
+pub fn Train.join(edit self, take ahead: Train) {
+  mass = total_mass(@cars)
+  mass_ahead = total_mass(ahead.cars)
+  @speed = (mass * @speed + mass_ahead * ahead.speed) / (mass + mass_ahead)
+  @to_go = 0
+  @has_rolled = @has_rolled or ahead.has_rolled
+
+  // Unless they meet on a joint in the rails, both paths have the leg where they do.
+  if @head_gap > 0 { @path.pop() }
+  @path.extend(ahead.path)
+  @head_gap = ahead.head_gap
+  @couplings.push(false)
+  @couplings.extend(ahead.couplings)
+  @cars.extend(ahead.cars)
+}
+
+// Removes the cars from `index` on, and returns them as a train of their own.
+pub fn Train.split_off(edit self, index: Int) -> Train {
+  require 0 < index < @cars.size
+
+  distance = total_length(@cars[..index])
+  (last, end) = @locate(distance, :tailward)
+  (first, start) = @locate(distance, :headward)
+  ahead = Train {
+    cars: @cars.split_off(index),
+    couplings: @couplings.split_off(index),
+    path: copy @path[first..],
+    tail_gap: start,
+    head_gap: @head_gap,
+    speed: @speed,
+    has_rolled: @has_rolled,
+    is_derailed: @is_derailed,
+  }
+
+  @couplings.pop()
+  @path.truncate(last + 1)
+  @head_gap = @path[last].length - end
+  ahead
+}
+
+// Couples the car at `index` to the next.
+pub fn Train.couple(edit self, index: Int) { @couplings[index] = true }
+
+// Returns the cars that are coupled to one, itself included, from its front to its rear.
+pub fn Train.coupled_cars(self, index: Int) -> List<Int> {
+  first = @couplings[..index].find_last_where(is_coupled => not is_coupled).map(at => at + 1) else 0
+  last = @couplings[index..].find(false).map(at => index + at) else (@cars.size - 1)
+  numbers = @cars[first..last + 1].map(vehicle => vehicle.car.number)
+  if @cars[index].is_turned { numbers } else { numbers.reversed() }
+}
+
+// Gives up the rest of this millisecond's distance, but keeps the speed.
+pub fn Train.wait(edit self) { @to_go = 0 }
 
 pub fn Train.stop(edit self) { (@speed, @to_go, @has_rolled) = (0, 0, false) }
 
