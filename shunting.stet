@@ -4,6 +4,7 @@ import ./src/events { Event, Journal }
 import ./src/motion
 import ./src/physics { Physics }
 import ./src/problem { Problem }
+import ./src/ramps
 import ./src/signals { Signals }
 import ./src/stock { Vehicle }
 import ./src/track { Join, Piece, Setting, Track }
@@ -19,7 +20,7 @@ pub type Railway {
   journal: Journal = Journal.new(),
 }
 
-// Builds an empty layout, with every switch set straight.
+// Builds an empty layout, with every switch set straight and every ramp lowered.
 export fn Railway.new(pieces: [Piece], joins: [Join], physics: Physics) -> Railway fails Problem {
   if not physics.is_valid() { fail :bad_physics }
   track = Track.new(pieces, joins)
@@ -35,8 +36,9 @@ export fn Railway.place(edit self, start: Position, cars: [Vehicle]) fails Probl
     numbers.add(vehicle.car.number)
   }
 
-  train = Train.new(@track, start, cars)
+  var train = Train.new(@track, start, cars)
   if @trains.any(other => other.overlaps(train)) { fail :no_room }
+  ramps.uncouple(@track, edit train, 0, edit @journal)
   @trains.push(train)
   @signals.update(@trains, edit @journal)
 }
@@ -86,6 +88,13 @@ export fn Railway.set_switch(edit self, piece: Int, setting: Setting) fails Prob
 // Returns the way that a switch is set.
 export fn Railway.switch_setting(self, piece: Int) -> Setting fails Problem {
   @track.setting(piece)
+}
+
+// Raises or lowers an uncoupling ramp. While it's raised, it opens each coupling that's over it or
+// passes it. Those cars can still be pushed, and don't couple again until they've drawn apart.
+export fn Railway.set_ramp(edit self, piece: Int, is_raised: Bool) fails Problem {
+  @track.set_ramp(piece, is_raised)
+  for edit train in @trains { ramps.uncouple(@track, edit train, 0, edit @journal) }
 }
 
 // Says whether any part of a car is over a piece. A switch is locked for as long as that's so.

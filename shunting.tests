@@ -1,6 +1,6 @@
 import ./src/events { Cause, Derailment, Impact, Pair, Report }
 import ./src/layouts {
-  Layout, at, buffer_stop, circle, line, loco, plain, points, reversing_loop, turned, wagon,
+  Layout, at, buffer_stop, circle, line, loco, plain, points, ramp, reversing_loop, turned, wagon,
 }
 import ./src/stock { Car, Motor, min_wheelbase }
 import ./src/units { max_speed, mm, mm_per_s }
@@ -359,4 +359,64 @@ test "a locomotive runs round a reversing loop and picks up its wagons with its 
   railway.set_switch(1, :diverging)
   expect railway.run(18_000) == [coupled(1, 2)]
   expect railway.coupled_cars(1) == [3, 2, 1] and railway.coupled_cars(3) == [1, 2, 3]
+}
+
+// Uncoupling
+
+fn uncoupled(car: Int, other: Int) -> Report { :uncoupled(Pair { car, other }) }
+
+test "a ramp opens just the coupling that's over it, and the locomotive leaves those cars behind" {
+  var railway = build(line([plain(300), ramp(20), plain(1000)]))
+  railway.place(at(0, :a, each(100, 110, 120)), [wagon(4), turned(wagon(3)), wagon(2), loco(1)])
+  left_behind = railway.whereabouts(3)
+  railway.set_ramp(1, true)
+  railway.set_ramp(1, false)
+  railway.set_throttle(1, 10)
+
+  expect railway.run(1000) == [uncoupled(3, 2)]
+  expect railway.coupled_cars(1) == [1, 2] and railway.coupled_cars(4) == [3, 4]
+  expect railway.whereabouts(3) == left_behind
+  expect railway.whereabouts(2).speed == 100 * mm_per_s
+}
+
+test "a ramp does nothing if it's lowered, or if no coupling is over it" {
+  var railway = build(line([plain(300), ramp(20), plain(1000)]))
+  railway.place(at(0, :a, each(199, 221)), [wagon(2), loco(1, 10)])
+  railway.set_ramp(1, true)
+  railway.set_ramp(1, false)
+  expect railway.run(3000) == []
+  expect railway.set_ramp(each(-1, 0, 3), true) fails :not_a_ramp(_)
+}
+
+test "a ramp that's held up opens every coupling that passes, however short it is" {
+  var railway = build(line([plain(900), Piece { shape: :ramp(1) }, plain(3000)]))
+  railway.set_ramp(1, true)
+  railway.place(at(0, :a, 0), [loco(1, 126), wagon(2), wagon(3)])
+  expect railway.run(2000) == [uncoupled(2, 3), uncoupled(1, 2)]
+}
+
+test "a wagon is uncoupled, pushed on into a siding, and left there" {
+  var railway = build(line([plain(300), ramp(20), buffer_stop(300)]))
+  railway.place(at(0, :a, 210), [loco(1, 5), wagon(2)])
+  railway.set_ramp(1, true)
+  railway.set_ramp(1, false)
+  expect railway.run(6000) == [uncoupled(1, 2)]
+
+  railway.set_throttle(1, -5)
+  expect railway.run(2000) == []
+  expect railway.whereabouts(2).front == at(2, :a, 300)
+
+  railway.set_throttle(1, 5)
+  expect railway.run(3000) == [coupled(1, 2)]
+}
+
+test "cars don't couple over a raised ramp, and aren't placed coupled over one" {
+  var railway = build(line([plain(300), ramp(20), plain(1000)]))
+  railway.set_ramp(1, true)
+  railway.place(at(0, :a, 210), [loco(1, -5), wagon(2)])
+  expect railway.run(1000) == [uncoupled(1, 2)]
+
+  railway.set_throttle(1, 5)
+  expect railway.run(3000) == []
+  expect railway.coupled_cars(1) == [1] and railway.whereabouts(2).speed == 50 * mm_per_s
 }

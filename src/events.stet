@@ -28,6 +28,8 @@ pub type Report =
   | cleared(Int)
   // The car ran gently into the other.
   | coupled(Pair)
+  // A ramp opened the coupling between these two, which are in either order.
+  | uncoupled(Pair)
   | hard_impact(Impact)
   | derailed(Derailment)
 

@@ -15,6 +15,10 @@ pub fn buffer_stop(length: Int, section: Int? = none) -> Piece {
   Piece { shape: :buffer_stop(length * mm), section }
 }
 
+pub fn ramp(length: Int, section: Int? = none) -> Piece {
+  Piece { shape: :ramp(length * mm), section }
+}
+
 pub fn points(straight: Int, diverging: Int, section: Int? = none) -> Piece {
   Piece { shape: :points(Routes { first: straight * mm, second: diverging * mm }), section }
 }

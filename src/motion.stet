@@ -3,13 +3,14 @@
 import ./events { Cause, Derailment, Impact, Journal, Pair }
 import ./lookout { Contact, look_ahead }
 import ./physics { Physics }
+import ./ramps
 import ./track { Track }
 import ./train { Train }
 
 pub fn tick(track: Track, physics: Physics, edit trains: List<Train>, edit journal: Journal) {
   separate(physics, edit trains)
   for edit train in trains { train.set_off(physics.next_speed(train.cars, train.speed)) }
-  roll(track, edit trains)
+  roll(track, edit trains, edit journal)
 
   // A train that still has some way to go has run into something.
   while trains.find_where(train => train.to_go > 0) is some(index) {
@@ -31,13 +32,15 @@ fn separate(physics: Physics, edit trains: List<Train>) {
 
 // Moves each train until it has gone its distance, or something is in its way. That may be a train
 // that has yet to move, so they all get another turn until none can use it.
-fn roll(track: Track, edit trains: List<Train>) {
+fn roll(track: Track, edit trains: List<Train>, edit journal: Journal) {
   var has_moved = true
   while has_moved {
     has_moved = false
     for index in 0..trains.size {
       while trains[index].to_go > 0 and look_ahead(track, trains, index) is :clear(leg, room) {
-        trains[index].advance(leg, min(room, trains[index].to_go))
+        distance = min(room, trains[index].to_go)
+        trains[index].advance(leg, distance)
+        ramps.uncouple(track, edit trains[index], distance, edit journal)
         has_moved = true
       }
     }
@@ -53,13 +56,14 @@ fn collide(
 ) {
   match look_ahead(track, trains, index) {
     :clear(_, _) => panic("a train rolls for as long as its way is clear")
-    :train(contact) => hit_train(physics, edit trains, index, contact, edit journal)
+    :train(contact) => hit_train(track, physics, edit trains, index, contact, edit journal)
     :buffer_stop => hit_fixture(physics, edit trains[index], none, edit journal)
     :hazard(cause, piece) => derail(edit trains[index], cause, piece, edit journal)
   }
 }
 
 fn hit_train(
+  track: Track,
   physics: Physics,
   edit trains: List<Train>,
   index: Int,
@@ -100,8 +104,8 @@ fn hit_train(
   edit train = trains[if contact.index < index { index - 1 } else { index }]
   coupling = train.cars.size - 1
   train.join(ahead)
-  if severity is :gentle {
-    train.couple(coupling)
+  if severity is :gentle and not ramps.is_lifted(track, train, coupling) {
+    train.set_coupling(coupling, true)
     journal.add(:coupled(pair))
   }
 }

@@ -7,6 +7,7 @@ pub type Problem =
   // The join at this index uses an end that's already in use.
   | joined_twice(Int)
   | not_a_switch(Int)
+  | not_a_ramp(Int)
   // The car with this number breaks a rule that's given in Car.
   | bad_car(Int)
   | duplicate_car(Int)
@@ -31,6 +32,7 @@ export fn Problem.message(self) -> Text {
     :bad_join(index) => "join {index} names an end that doesn't exist"
     :joined_twice(index) => "join {index} uses an end that's already joined"
     :not_a_switch(piece) => "piece {piece} isn't a switch"
+    :not_a_ramp(piece) => "piece {piece} isn't an uncoupling ramp"
     :bad_car(number) => "car {number} has impossible measurements"
     :duplicate_car(number) => "there's already a car {number}"
     :no_such_car(number) => "there's no car {number}"

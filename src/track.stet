@@ -15,6 +15,8 @@ pub type Shape =
   | plain(Int)
   // Track from a to a buffer stop at b, where nothing can be joined.
   | buffer_stop(Int)
+  // An uncoupling ramp, from a to b, which acts over its whole length.
+  | ramp(Int)
   // A switch, from its toe at a to either b (straight) or c (diverging).
   | points(Routes)
 
@@ -42,9 +44,11 @@ pub type Track {
   links: List<[PieceEnd?; 4]>,
   // One for each piece, though only a switch's ever changes.
   pub readonly settings: List<Setting>,
-} where links.size == pieces.size and settings.size == pieces.size
+  // The same, for ramps.
+  pub readonly raised: List<Bool>,
+} where links.size == pieces.size and settings.size == pieces.size and raised.size == pieces.size
 
-// Every switch starts out straight.
+// Every switch starts out straight, and every ramp lowered.
 pub fn Track.new(pieces: [Piece], joins: [Join]) -> Track {
   if pieces.find_where(piece => not piece.shape.has_valid_lengths()) is some(index) {
     fail Problem.bad_piece(index)
@@ -63,12 +67,13 @@ pub fn Track.new(pieces: [Piece], joins: [Join]) -> Track {
     }
   }
 
-  Track { pieces, links, settings: List.filled(pieces.size, Setting.straight) }
+  settings = List.filled(pieces.size, Setting.straight)
+  Track { pieces, links, settings, raised: List.filled(pieces.size, false) }
 }
 
 fn Shape.has_valid_lengths(self) -> Bool {
   match self {
-    :plain(length) | :buffer_stop(length) => Length.of(length) is not none
+    :plain(length) | :buffer_stop(length) | :ramp(length) => Length.of(length) is not none
     :points(routes) => Length.of(routes.first) is not none and Length.of(routes.second) is not none
   }
 }
@@ -86,7 +91,7 @@ table can_join(shape: Shape, end: End) -> Bool {
 pub fn Track.leg_from(self, start: PieceEnd) -> Leg? {
   piece = try @pieces.get(start.piece)
   route: (End, End, Int) = match piece.shape {
-    :plain(length) | :buffer_stop(length) => (:a, :b, length)
+    :plain(length) | :buffer_stop(length) | :ramp(length) => (:a, :b, length)
     :points(routes) if @settings[start.piece] is :straight => (:a, :b, routes.first)
     :points(routes) => (:a, :c, routes.second)
   }
@@ -110,4 +115,9 @@ pub fn Track.setting(self, piece: Int) -> Setting {
 pub fn Track.set_switch(edit self, piece: Int, setting: Setting) {
   _ = @setting(piece)
   @settings[piece] = setting
+}
+
+pub fn Track.set_ramp(edit self, piece: Int, is_raised: Bool) {
+  if @pieces.get(piece)?.shape is not some(:ramp(_)) { fail Problem.not_a_ramp(piece) }
+  @raised[piece] = is_raised
 }

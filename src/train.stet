@@ -196,8 +196,10 @@ pub fn Train.split_off(edit self, index: Int) -> Train {
   ahead
 }
 
-// Couples the car at `index` to the next.
-pub fn Train.couple(edit self, index: Int) { @couplings[index] = true }
+// Closes or opens the coupling between the car at `index` and the next.
+pub fn Train.set_coupling(edit self, index: Int, is_coupled: Bool) {
+  @couplings[index] = is_coupled
+}
 
 // Returns the cars that are coupled to one, itself included, from its front to its rear.
 pub fn Train.coupled_cars(self, index: Int) -> List<Int> {

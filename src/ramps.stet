@@ -1,0 +1,32 @@
+// Uncoupling ramps. A raised one opens each coupling that's over it, from end to end inclusive.
+
+import ./events { Journal, Pair }
+import ./stock { total_length }
+import ./track { Track }
+import ./train { Train }
+
+// Says whether the coupling after the car at `index` has been over a raised ramp, during the last
+// `distance` that the train moved.
+pub fn is_lifted(track: Track, train: Train, index: Int, distance: Int = 0) -> Bool {
+  coupling = train.tail_gap + total_length(train.cars[..index + 1])
+  var start = 0
+  for leg in train.path {
+    end = start + leg.length
+    if track.raised[leg.piece] and start <= coupling and coupling - distance <= end { return true }
+    start = end
+  }
+
+  false
+}
+
+// Opens each coupling that has been lifted during the last `distance` that the train moved.
+pub fn uncouple(track: Track, edit train: Train, distance: Int, edit journal: Journal) {
+  if not train.path.any(leg => track.raised[leg.piece]) { return }
+  for index in 0..train.couplings.size {
+    if train.couplings[index] and is_lifted(track, train, index, distance) {
+      train.set_coupling(index, false)
+      pair = Pair { car: train.cars[index].car.number, other: train.cars[index + 1].car.number }
+      journal.add(:uncoupled(pair))
+    }
+  }
+}
