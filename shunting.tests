@@ -1,6 +1,7 @@
 import ./src/events { Cause, Derailment, Impact, Pair, Report }
 import ./src/layouts {
-  Layout, at, buffer_stop, circle, line, loco, plain, points, ramp, reversing_loop, turned, wagon,
+  Layout, at, buffer_stop, circle, figure_of_eight, line, loco, plain, points, ramp, reversing_loop,
+  turned, wagon,
 }
 import ./src/stock { Car, Motor, min_wheelbase }
 import ./src/units { max_speed, mm, mm_per_s }
@@ -419,4 +420,32 @@ test "cars don't couple over a raised ramp, and aren't placed coupled over one" 
   railway.set_throttle(1, 5)
   expect railway.run(3000) == []
   expect railway.coupled_cars(1) == [1] and railway.whereabouts(2).speed == 50 * mm_per_s
+}
+
+// Crossings
+
+test "a train runs over both routes of a crossing, unless it's long enough to hit its own side" {
+  var railway = build(figure_of_eight(250))
+  railway.place(at(2, :a, 0), [wagon(2), loco(1, 50)])
+  expect railway.run(5000) == []
+
+  railway = build(figure_of_eight(150))
+  railway.place(at(2, :a, 0), [wagon(2), loco(1, 50)])
+  expect railway.run(5000) == [derailed(1, 0, :sideswipe)]
+}
+
+test "running into the side of a train derails both, at any speed" {
+  var railway = build(figure_of_eight(1000))
+  railway.place(at(2, :a, 870), [wagon(2), wagon(3), wagon(4)])
+  railway.place(at(1, :a, 890), [loco(1, 1)])
+  expect railway.run(5000) == [derailed(1, 0, :sideswipe), derailed(3, 0, :sideswipe)]
+  expect railway.whereabouts(1).front == at(1, :a, 1000) and railway.whereabouts(4).is_derailed
+}
+
+test "cars can't be placed on both routes of a crossing" {
+  var railway = build(figure_of_eight(150))
+  expect railway.place(at(0, :a, 0), [wagon(1), wagon(2)]) fails :no_room
+  railway.place(at(0, :a, 39), [wagon(1)])
+  expect railway.place(at(0, :c, 39), [wagon(2)]) fails :no_room
+  expect railway.place(at(0, :c, 40), [wagon(2)]) succeeds
 }

@@ -11,12 +11,20 @@ pub data Impact {
   speed: Int,
 }
 
-pub type Cause = open_end | switch_against | impact
+pub type Cause =
+  // It ran off an end that has neither a join nor a buffer stop.
+  | open_end
+  // It ran into the branch of a switch that was set the other way.
+  | switch_against
+  // It was in an impact faster than derailing_speed.
+  | impact
+  // It ran into the side of a train on a crossing, or it's the car that was hit.
+  | sideswipe
 
 // The car leaves the rails, and its whole train stops dead until it's rerailed.
 pub data Derailment {
   car: Int,
-  // The switch that it ran into, or else the piece that it was on.
+  // The switch or crossing that it ran into, or else the piece that it was on.
   piece: Int,
   cause: Cause,
 }

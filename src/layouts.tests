@@ -23,6 +23,10 @@ pub fn points(straight: Int, diverging: Int, section: Int? = none) -> Piece {
   Piece { shape: :points(Routes { first: straight * mm, second: diverging * mm }), section }
 }
 
+pub fn crossing(length: Int, section: Int? = none) -> Piece {
+  Piece { shape: :crossing(Routes { first: length * mm, second: length * mm }), section }
+}
+
 pub fn join(piece: Int, end: End, other_piece: Int, other_end: End) -> Join {
   Join { first: PieceEnd { piece, end }, second: PieceEnd { piece: other_piece, end: other_end } }
 }
@@ -37,6 +41,14 @@ pub fn reversing_loop(loop_length: Int) -> Layout {
   Layout {
     pieces: [buffer_stop(1000, 10), points(100, 110, 11), plain(loop_length, 12)],
     joins: [join(0, :a, 1, :a), join(1, :b, 2, :a), join(2, :b, 1, :c)],
+  }
+}
+
+// Two loops (1 and 2) that meet at a crossing (0).
+pub fn figure_of_eight(loop_length: Int) -> Layout {
+  Layout {
+    pieces: [crossing(40), plain(loop_length), plain(loop_length)],
+    joins: [join(0, :b, 1, :a), join(1, :b, 0, :c), join(0, :d, 2, :a), join(2, :b, 0, :a)],
   }
 }
 

@@ -12,6 +12,8 @@ pub type Ahead =
   // The train can go this far on this leg, which is the one that its head is on or the next.
   | clear(Leg, Int)
   | train(Contact)
+  // The side of the train at this index, which is on this crossing. It may be this train's own.
+  | flank(Int, Leg)
   | buffer_stop
   // It would leave the rails at this piece.
   | hazard(Cause, Int)
@@ -24,11 +26,17 @@ pub fn look_ahead(track: Track, trains: [Train], index: Int) -> Ahead {
   }
 
   match track.after(last) {
-    :leg(next) => look_along(next, 0, trains, index)
+    :leg(next) => find_flank(track, trains, next) else look_along(next, 0, trains, index)
     :buffer_stop => :buffer_stop
     :open_end => :hazard(:open_end, last.piece)
     :switch_against(piece) => :hazard(:switch_against, piece)
   }
+}
+
+// The whole of a crossing counts as shared, so it can be used by only one of its routes at a time.
+fn find_flank(track: Track, trains: [Train], leg: Leg) -> Ahead? {
+  if track.pieces[leg.piece].shape is not :crossing(_) { return none }
+  :flank(try trains.find_where(train => train.path.any(other => other.crosses(leg))), leg)
 }
 
 // Finds the nearest train on a leg, at or beyond `start`. Trains don't overlap, so only their ends

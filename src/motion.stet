@@ -4,7 +4,7 @@ import ./events { Cause, Derailment, Impact, Journal, Pair }
 import ./lookout { Contact, look_ahead }
 import ./physics { Physics }
 import ./ramps
-import ./track { Track }
+import ./track { Leg, Track }
 import ./train { Train }
 
 pub fn tick(track: Track, physics: Physics, edit trains: List<Train>, edit journal: Journal) {
@@ -57,6 +57,7 @@ fn collide(
   match look_ahead(track, trains, index) {
     :clear(_, _) => panic("a train rolls for as long as its way is clear")
     :train(contact) => hit_train(track, physics, edit trains, index, contact, edit journal)
+    :flank(other, leg) => hit_flank(edit trains, index, other, leg, edit journal)
     :buffer_stop => hit_fixture(physics, edit trains[index], none, edit journal)
     :hazard(cause, piece) => derail(edit trains[index], cause, piece, edit journal)
   }
@@ -108,6 +109,27 @@ fn hit_train(
     train.set_coupling(coupling, true)
     journal.add(:coupled(pair))
   }
+}
+
+// Derails a train that's about to enter a crossing by `leg`, and the one that's in its way.
+fn hit_flank(
+  edit trains: List<Train>,
+  index: Int,
+  other_index: Int,
+  leg: Leg,
+  edit journal: Journal,
+) {
+  derail(edit trains[index], :sideswipe, leg.piece, edit journal)
+
+  edit other = trains[other_index]
+  if other.is_derailed { return }
+  crossed = other.path.find_where(own => own.crosses(leg)) else panic("it's on the crossing")
+  other.derail()
+  journal.add(:derailed(Derailment {
+    car: other.car_over(crossed),
+    piece: leg.piece,
+    cause: :sideswipe,
+  }))
 }
 
 // Stops a train at something that can't be moved.

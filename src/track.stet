@@ -19,6 +19,8 @@ pub type Shape =
   | ramp(Int)
   // A switch, from its toe at a to either b (straight) or c (diverging).
   | points(Routes)
+  // A diamond crossing, where a route from a to b crosses one from c to d.
+  | crossing(Routes)
 
 // A piece is known by its index in the layout. Any pieces may share a section.
 pub data Piece { shape: Shape, section: Int? = none }
@@ -34,6 +36,11 @@ pub type Setting = straight | diverging
 pub data Leg { piece: Int, from: End, to: End, length: Length }
 
 pub fn Leg.turned(self) -> Leg { Leg { ..self, from: @to, to: @from } }
+
+// Says whether two legs are on different routes over the same piece.
+pub fn Leg.crosses(self, other: Leg) -> Bool {
+  @piece == other.piece and self != other and self != other.turned()
+}
 
 // What comes after a leg.
 pub type Onward = leg(Leg) | buffer_stop | open_end | switch_against(Int)
@@ -74,7 +81,8 @@ pub fn Track.new(pieces: [Piece], joins: [Join]) -> Track {
 fn Shape.has_valid_lengths(self) -> Bool {
   match self {
     :plain(length) | :buffer_stop(length) | :ramp(length) => Length.of(length) is not none
-    :points(routes) => Length.of(routes.first) is not none and Length.of(routes.second) is not none
+    :points(routes) | :crossing(routes) =>
+      Length.of(routes.first) is not none and Length.of(routes.second) is not none
   }
 }
 
@@ -83,6 +91,7 @@ table can_join(shape: Shape, end: End) -> Bool {
   :buffer_stop(_) | _  => false
   _               | :b => true
   :points(_)      | :c => true
+  :crossing(_)    | _  => true
   _               | _  => false
 }
 
@@ -94,6 +103,8 @@ pub fn Track.leg_from(self, start: PieceEnd) -> Leg? {
     :plain(length) | :buffer_stop(length) | :ramp(length) => (:a, :b, length)
     :points(routes) if @settings[start.piece] is :straight => (:a, :b, routes.first)
     :points(routes) => (:a, :c, routes.second)
+    :crossing(routes) if start.end is :a | :b => (:a, :b, routes.first)
+    :crossing(routes) => (:c, :d, routes.second)
   }
 
   leg = Leg { piece: start.piece, from: route.0, to: route.1, length: route.2 }

@@ -25,17 +25,12 @@ pub data Whereabouts {
 }
 
 // The part of a leg that a train covers, measured from the start of the leg.
-pub data Stretch { leg: Leg, start: Int, end: Int }
-
-// Returns the same stretch as it looks along `leg`, or none if it's on another route.
-pub fn Stretch.along(self, leg: Leg) -> Stretch? {
-  if @leg == leg { return self }
-  if @leg != leg.turned() { return none }
-  Stretch { leg, start: leg.length - @end, end: leg.length - @start }
-}
+data Stretch { leg: Leg, start: Int, end: Int }
 
 fn Stretch.overlaps(self, other: Stretch) -> Bool {
-  other.along(@leg) is some(seen) and seen.start < @end and @start < seen.end
+  if @leg == other.leg { return other.start < @end and @start < other.end }
+  if @leg != other.leg.turned() { return @leg.crosses(other.leg) }
+  @leg.length - other.end < @end and @start < @leg.length - other.start
 }
 
 pub type Train {
@@ -84,10 +79,12 @@ pub fn Train.new(track: Track, start: Position, cars: [Vehicle]) -> Train {
     tail_gap = 0
   }
 
+  if path.any(leg => path.any(other => leg.crosses(other))) { fail Problem.no_room }
+
   Train { cars, couplings: List.filled(cars.size - 1, true), path, tail_gap, head_gap }
 }
 
-pub fn Train.stretch(self, index: Int) -> Stretch {
+fn Train.stretch(self, index: Int) -> Stretch {
   leg = @path[index]
   start = if index == 0 { @tail_gap } else { 0 }
   end = if index == @path.size - 1 { leg.length - @head_gap } else { leg.length }
@@ -105,6 +102,17 @@ pub fn Train.head_leg(self) -> Leg { @path[@path.size - 1] }
 pub fn Train.tail_car(self) -> Int { @cars[0].car.number }
 
 pub fn Train.head_car(self) -> Int { @cars[@cars.size - 1].car.number }
+
+// Returns the number of the rearmost car that's over a leg of the path.
+pub fn Train.car_over(self, index: Int) -> Int {
+  var distance = @path[..index].sum(leg => leg.length) - @tail_gap
+  for vehicle in @cars {
+    if distance < vehicle.car.length { return vehicle.car.number }
+    distance -= vehicle.car.length
+  }
+
+  panic("some car is over each leg of a train's path")
+}
 
 pub fn Train.covers(self, piece: Int) -> Bool { @path.any(leg => leg.piece == piece) }
 
