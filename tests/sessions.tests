@@ -1,0 +1,276 @@
+// Runs random commands on random tangles of track, and checks the rules in NOTES.md after each.
+
+import random
+import /shunting { Railway }
+import /src/events { Cause, Report }
+import /src/layouts { Layout, buffer_stop, crossing, plain, points, ramp }
+import /src/physics { Physics }
+import /src/stock { Car, Motor, Vehicle }
+import /src/track { End, Join, Piece, PieceEnd, Setting }
+import /src/train { Position, Whereabouts }
+import /src/units { mm, mm_per_s }
+import ./survey { Span, Survey }
+
+const section_count = 5
+const top_speed = 630 * mm_per_s
+
+// In this long, two cars close by less than the shortest one's length, so they can't swap unseen.
+const longest_wait = 20
+
+// Lengths are multiples of 10 mm, so that cars often begin and end exactly on joints in the rails.
+fn random_layout(edit rng: random.Rng) -> Layout {
+  var pieces = List<Piece>(), ends = List<PieceEnd>()
+  for piece in 0..4 + rng.below(8) {
+    length = 10 + 10 * rng.below(25)
+    section = piece % section_count
+    (made, end_count) = match rng.below(10) {
+      0 => (buffer_stop(length, section), 1)
+      1 => (crossing(20, section), 4)
+      2 | 3 => (points(20, 30, section), 3)
+      4 | 5 => (ramp(20, section), 2)
+      else => (plain(length, section), 2)
+    }
+
+    pieces.push(made)
+    for end in End.all[..end_count] { ends.push(PieceEnd { piece, end }) }
+  }
+
+  rng.shuffle(edit ends)
+  joins = List.filled_by(ends.size / 2, i => Join { first: ends[2 * i], second: ends[2 * i + 1] })
+  Layout { pieces, joins }
+}
+
+fn random_vehicle(edit rng: random.Rng, number: Int) -> Vehicle {
+  length = (30 + 10 * rng.below(4)) * mm
+  axles: List<Int> = [(5 + 5 * rng.below(2)) * mm, length / 2, length - 10 * mm]
+  motor: Motor? = if rng.below(3) == 0 {
+    Motor { top_speed, acceleration: 500 + rng.below(4000) }
+  } else {
+    none
+  }
+
+  car = Car { number, length, axles, mass: 20 + rng.below(300), motor }
+  Vehicle { car, is_turned: rng.below(2) == 0 }
+}
+
+type Session {
+  layout: Layout,
+  railway: Railway,
+  // It gets the same commands, but its time passes a millisecond at a time.
+  twin: Railway,
+  // Each car's number is its index.
+  cars: List<Car> = [],
+  // What the reports so far say is occupied, and is coupled.
+  occupied: Set<Int> = Set(),
+  coupled: Set<(Int, Int)> = Set(),
+  reports: List<Report> = [],
+}
+
+fn unordered(car: Int, other: Int) -> (Int, Int) { (min(car, other), max(car, other)) }
+
+fn Session.place(edit self, edit rng: random.Rng) {
+  row = List.filled_by(1 + rng.below(3), i => random_vehicle(edit rng, @cars.size + i))
+  piece = rng.below(@layout.pieces.size)
+  start = Position { piece, from: End.all[rng.below(2)], distance: 10 * rng.below(3) * mm }
+  @railway.place(start, row) catch e {
+    expect e is :no_room | :bad_position
+    return
+  }
+
+  @twin.place(start, row)
+  for index, vehicle in row {
+    if index > 0 { @coupled.add((vehicle.car.number - 1, vehicle.car.number)) }
+    @cars.push(vehicle.car)
+  }
+}
+
+fn Session.drive(edit self, edit rng: random.Rng) {
+  car = rng.choice(@cars) else return
+  @railway.rerail(car.number)
+  @twin.rerail(car.number)
+  if car.motor is none { return }
+
+  limit = if rng.below(2) == 0 { 12 } else { 126 }
+  throttle = rng.below(2 * limit + 1) - limit
+  @railway.set_throttle(car.number, throttle)
+  @twin.set_throttle(car.number, throttle)
+}
+
+fn Session.work_track(edit self, edit rng: random.Rng) {
+  piece = rng.below(@layout.pieces.size)
+  if @layout.pieces[piece].shape is :ramp(_) {
+    is_raised = rng.below(3) == 0
+    @railway.set_ramp(piece, is_raised)
+    @twin.set_ramp(piece, is_raised)
+  }
+
+  if @layout.pieces[piece].shape is not :points(_) { return }
+  survey = Survey(@layout, @railway)
+  other: Setting = if survey.diverging[piece] { :straight } else { :diverging }
+  if @cars.any(
+    car => @body(survey, car).any(span => span.piece == piece and span.start < span.end)
+  ) {
+    expect @railway.set_switch(piece, other) fails :switch_locked(_)
+    expect @railway.switch_setting(piece) != other
+  } else {
+    @railway.set_switch(piece, other)
+    @twin.set_switch(piece, other)
+    expect @railway.switch_setting(piece) == other
+  }
+}
+
+fn Session.wait(edit self, milliseconds: Int) {
+  survey = Survey(@layout, @railway)
+  before = @cars.map(car => @railway.whereabouts(car.number))
+  events = @railway.advance(milliseconds)
+
+  var twin_events = @twin.advance(0)
+  for _ in 0..milliseconds { twin_events.extend(@twin.advance(1)) }
+  expect twin_events == events
+  expect Survey(@layout, @railway) == survey
+  for event in events { @follow(event.report) }
+
+  for car in @cars {
+    was = before[car.number]
+    now = @railway.whereabouts(car.number)
+    expect @twin.whereabouts(car.number) == now
+
+    // It has neither jumped nor turned round.
+    reach = top_speed * milliseconds
+    expect survey.walk(was.rear, 0, reach).any(span => span.holds(now.rear))
+      or survey.walk(now.rear, 0, reach).any(span => span.holds(was.rear))
+    if was.is_derailed { expect now == was }
+    if now.is_derailed and not was.is_derailed {
+      expect events.any(event => event.report is :derailed(_))
+    }
+  }
+
+  @check_cars(survey)
+  @check_sections(survey)
+}
+
+fn Session.follow(edit self, report: Report) {
+  @reports.push(report)
+  match report {
+    :occupied(section) => {
+      expect not @occupied.has(section)
+      @occupied.add(section)
+    }
+    :cleared(section) => {
+      expect @occupied.has(section)
+      _ = @occupied.swap_remove(section)
+    }
+    :coupled(pair) => {
+      expect not @coupled.has(unordered(pair.car, pair.other))
+      @coupled.add(unordered(pair.car, pair.other))
+    }
+    :uncoupled(pair) => {
+      expect @coupled.has(unordered(pair.car, pair.other))
+      _ = @coupled.swap_remove(unordered(pair.car, pair.other))
+    }
+    :hard_impact(impact) => expect impact.speed > Physics.h0().coupling_speed
+    :derailed(derailment) => expect @railway.whereabouts(derailment.car).is_derailed
+  }
+}
+
+fn Session.body(self, survey: Survey, car: Car) -> List<Span> {
+  survey.walk(@railway.whereabouts(car.number).rear, 0, car.length)
+}
+
+// Returns the cars that are touching this one's front and its rear.
+fn Session.touching(self, survey: Survey, bodies: [List<Span>], car: Car) -> List<Int?> {
+  place = @railway.whereabouts(car.number)
+  [place.front, survey.turn(place.rear)].map(end => {
+    beyond = survey.walk(end, 0, 1)
+    bodies.find_where(body => body.any(span => beyond.any(next => span.fouls(next))))
+  })
+}
+
+// Returns the cars that the library says are coupled to this one's front and its rear.
+fn Session.neighbors(self, car: Car) -> List<Int?> {
+  row = @railway.coupled_cars(car.number)
+  index = row.find(car.number) else panic("a car is missing from its own train")
+  [row.get(index - 1), row.get(index + 1)]
+}
+
+fn Session.check_cars(self, survey: Survey) {
+  bodies = @cars.map(car => @body(survey, car))
+  var coupled = Set<(Int, Int)>()
+  for car in @cars {
+    // Its front and its axles are as far along the rails from its rear as they were built to be.
+    place = @railway.whereabouts(car.number)
+    for index, point in [place.front] + place.axles {
+      ahead = car.length - if index == 0 { 0 } else { car.axles[index - 1] }
+      expect survey.walk(place.rear, ahead, ahead).any(span => span.holds(point))
+    }
+
+    touching = @touching(survey, bodies, car)
+    for end, neighbor in @neighbors(car) {
+      other = neighbor else continue
+      expect touching[end] == other
+      coupled.add(unordered(car.number, other))
+    }
+  }
+
+  expect coupled == @coupled
+  spans = bodies.flat_map(body => body)
+  for index, span in spans { expect not spans[..index].any(other => span.fouls(other)) }
+}
+
+fn Session.check_sections(self, survey: Survey) {
+  bodies = @cars.map(car => @body(survey, car))
+
+  // A caller can't tell whether uncoupled cars that touch count as one train, so a section that
+  // lies wholly between the axles of two such cars may read either way.
+  certain = Set.of(@cars.flat_map(car => @sections_under(survey, car, @neighbors(car))))
+  possible =
+    Set.of(@cars.flat_map(car => @sections_under(survey, car, @touching(survey, bodies, car))))
+  expect @occupied.has_all(certain) and possible.has_all(@occupied)
+  for section in 0..min(section_count, @layout.pieces.size) {
+    expect @railway.is_occupied(section) == @occupied.has(section)
+  }
+}
+
+// Returns the sections between a car's outer axles, and on to each end that has a neighbor.
+fn Session.sections_under(self, survey: Survey, car: Car, neighbors: [Int?]) -> List<Int> {
+  near = if neighbors[1] is none { car.length - car.axles[car.axles.size - 1] } else { 0 }
+  far = if neighbors[0] is none { car.length - car.axles[0] } else { car.length }
+  spans = survey.walk(@railway.whereabouts(car.number).rear, near, far)
+  spans.filter_map(span => @layout.pieces[span.piece].section)
+}
+
+// Returns all that was reported.
+fn run_session(seed: u32) -> List<Report> {
+  var rng = random.new(seed)
+  layout = random_layout(edit rng)
+  railway = Railway.new(layout.pieces, layout.joins, Physics.h0())
+  var session = Session { layout, railway, twin: railway }
+  for step in 0..400 {
+    if step % 10 == 0 and session.cars.size < 6 { session.place(edit rng) }
+    if rng.below(3) == 0 { session.drive(edit rng) }
+    if rng.below(2) == 0 { session.work_track(edit rng) }
+    session.wait(rng.below(longest_wait + 1))
+  }
+
+  session.reports
+}
+
+test "the rules hold through a random session" (seed: u32) {
+  set_time_limit(120s)
+  expect run_session(seed) succeeds
+}
+
+test "random sessions reach every kind of report" {
+  set_time_limit(120s)
+  var reports = List<Report>()
+  for seed in 0..120 { reports.extend(run_session(u32(seed))) }
+
+  expect reports.any(report => report is :cleared(_))
+  expect reports.any(report => report is :coupled(_))
+  expect reports.any(report => report is :uncoupled(_))
+  expect reports.any(report => report is :hard_impact(impact) and impact.other is none)
+  expect reports.any(report => report is :hard_impact(impact) and impact.other is not none)
+  for cause in Cause.all {
+    expect reports.any(report => report is :derailed(derailment) and derailment.cause == cause)
+  }
+}
