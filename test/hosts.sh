@@ -1,5 +1,6 @@
 #!/bin/sh
-# Builds the library for C, and checks what the demo prints. It runs in the package's folder.
+# Builds the library for C, checks what the demo prints, and runs the C tests. It runs in the
+# package's folder.
 set -eu
 
 stet build --lib c shunting.stet -o dist/c
@@ -10,3 +11,6 @@ compile() {
 compile demo
 dist/demo > dist/demo.txt
 diff hosts/c/demo.txt dist/demo.txt
+
+compile tests
+dist/tests

@@ -1,0 +1,129 @@
+// Tests what only a C caller can see: refusals, who owns memory, and the speed of a large layout.
+
+#include "shorthand.h"
+#include <string.h>
+#include <time.h>
+
+#define EXPECT(condition) \
+  do { \
+    if (!(condition)) { \
+      fprintf(stderr, "%s:%d: failed: %s\n", __FILE__, __LINE__, #condition); \
+      exit(1); \
+    } \
+  } while (0)
+
+#define EXPECT_REFUSED(call, problem) \
+  do { \
+    __auto_type result = (call); \
+    EXPECT(result.kind != 0 && result.failed.kind == shunting_Problem_##problem); \
+  } while (0)
+
+static shunting_RailwayOrProblem build(const shunting_Piece *pieces, size_t piece_count, const shunting_Join *joins,
+                                       size_t join_count) {
+  shunting_Physics physics = shunting_Physics_h0();
+  return shunting_Railway_new((shunting_PieceSlice){pieces, piece_count}, (shunting_JoinSlice){joins, join_count}, &physics);
+}
+
+static shunting_NothingOrProblem place(shunting_Railway *railway, int64_t piece, int64_t distance,
+                                       const shunting_Vehicle *cars, size_t count) {
+  shunting_Position start = {.piece = piece, .from = shunting_End_a, .distance = distance};
+  return shunting_Railway_place(railway, &start, (shunting_VehicleSlice){cars, count});
+}
+
+static void a_refusal_has_a_message(void) {
+  shunting_Piece pieces[] = {PIECE(plain, 100, 1), PIECE(plain, 0, 1)};
+  shunting_RailwayOrProblem result = build(pieces, 2, NULL, 0);
+  EXPECT(result.kind == shunting_RailwayOrProblem_failed && result.failed.bad_piece == 1);
+
+  const char expected[] = "piece 1 has an impossible length";
+  shunting_Text message = shunting_Problem_message(&result.failed);
+  EXPECT(message.size == strlen(expected) && memcmp(message.data, expected, message.size) == 0);
+  shunting_drop_Text(&message);
+}
+
+static void wild_numbers_are_refused_without_a_crash(int64_t wild) {
+  shunting_Piece pieces[] = {PIECE(plain, 500, 1)};
+  shunting_Join joins[] = {JOIN(0, a, wild, b)};
+  EXPECT_REFUSED(build(pieces, 1, joins, 1), bad_join);
+
+  shunting_Railway railway = MUST(build(pieces, 1, NULL, 0)).ok;
+  shunting_Vehicle car = engine(1);
+  EXPECT_REFUSED(place(&railway, wild, 0, &car, 1), bad_position);
+  EXPECT_REFUSED(place(&railway, 0, wild, &car, 1), bad_position);
+  MUST(place(&railway, 0, 0, &car, 1));
+
+  int64_t axles[] = {wild, MM(50), wild};
+  car = van(2);
+  car.car.axles = (shunting_IntList){axles, COUNT(axles), 0};
+  EXPECT_REFUSED(place(&railway, 0, MM(200), &car, 1), bad_car);
+
+  EXPECT_REFUSED(shunting_Railway_set_throttle(&railway, 1, wild), bad_throttle);
+  EXPECT_REFUSED(shunting_Railway_set_switch(&railway, wild, shunting_Setting_diverging), not_a_switch);
+  EXPECT_REFUSED(shunting_Railway_set_ramp(&railway, wild, true), not_a_ramp);
+  EXPECT_REFUSED(shunting_Railway_is_occupied(&railway, wild), no_such_section);
+  EXPECT_REFUSED(shunting_Railway_rerail(&railway, wild), no_such_car);
+  EXPECT(!shunting_Railway_is_covered(&railway, wild));
+  shunting_drop_Railway(&railway);
+}
+
+static void the_railway_keeps_its_own_copy_of_what_it_was_given(void) {
+  shunting_Piece pieces[] = {PIECE(plain, 500, 1)};
+  shunting_Railway railway = MUST(build(pieces, 1, NULL, 0)).ok;
+  int64_t axles[] = {MM(22), MM(100)};
+  shunting_Vehicle car = van(1);
+  car.car.axles.data = axles;
+  MUST(place(&railway, 0, 0, &car, 1));
+  memset(pieces, 0, sizeof pieces);
+  memset(axles, 0, sizeof axles);
+
+  shunting_Whereabouts van = MUST(shunting_Railway_whereabouts(&railway, 1)).ok;
+  EXPECT(van.axles.size == 2 && van.axles.data[0].distance == MM(100) && van.axles.data[1].distance == MM(22));
+  EXPECT(MUST(shunting_Railway_is_occupied(&railway, 1)).ok);
+  shunting_drop_Whereabouts(&van);
+  shunting_drop_Railway(&railway);
+}
+
+// 50 trains of 20 cars follow each other for a minute, round 2,000 pieces in 500 sections.
+static void a_large_layout_runs(void) {
+  enum { PIECES = 2000, TRAINS = 50, CARS = 20 };
+  static shunting_Piece pieces[PIECES];
+  static shunting_Join joins[PIECES];
+  for (int i = 0; i < PIECES; i++) {
+    pieces[i] = PIECE(plain, 180, i / 4);
+    joins[i] = JOIN(i, b, (i + 1) % PIECES, a);
+  }
+
+  shunting_Railway railway = MUST(build(pieces, PIECES, joins, PIECES)).ok;
+  for (int train = 0; train < TRAINS; train++) {
+    shunting_Vehicle cars[CARS];
+    for (int i = 0; i < CARS; i++) cars[i] = i == 0 ? engine(train * CARS) : van(train * CARS + i);
+    cars[0].throttle = shunting_full_throttle;
+    MUST(place(&railway, train * (PIECES / TRAINS), 0, cars, CARS));
+  }
+
+  clock_t start = clock();
+  shunting_EventList events = MUST(shunting_Railway_advance(&railway, 60000)).ok;
+  printf("A minute of the large layout took %.2f s.\n", (double)(clock() - start) / CLOCKS_PER_SEC);
+
+  // Each train has gone 22,442.049 mm, so its last axle has left 31 sections of 720 mm.
+  int cleared = 0;
+  for (size_t i = 0; i < events.size; i++) {
+    EXPECT(events.data[i].report.kind == shunting_Report_occupied || events.data[i].report.kind == shunting_Report_cleared);
+    cleared += events.data[i].report.kind == shunting_Report_cleared;
+  }
+  EXPECT(cleared == 31 * TRAINS);
+
+  shunting_Whereabouts first = MUST(shunting_Railway_whereabouts(&railway, 0)).ok;
+  EXPECT(first.rear.piece * MM(180) + first.rear.distance == MM(22442.049));
+  shunting_drop_Whereabouts(&first);
+  shunting_drop_EventList(&events);
+  shunting_drop_Railway(&railway);
+}
+
+int main(void) {
+  a_refusal_has_a_message();
+  wild_numbers_are_refused_without_a_crash(INT64_MIN);
+  wild_numbers_are_refused_without_a_crash(INT64_MAX);
+  the_railway_keeps_its_own_copy_of_what_it_was_given();
+  a_large_layout_runs();
+}
