@@ -19,6 +19,8 @@ pub type Railway {
   trains: List<Train> = [],
   journal: Journal = Journal.new(),
 }
+  // A switch only moves when it's told to.
+  claim every method except [set_switch] { @track.settings == old @track.settings }
 
 // Builds an empty layout, with every switch set straight and every ramp lowered.
 export fn Railway.new(pieces: [Piece], joins: [Join], physics: Physics) -> Railway fails Problem {
@@ -80,6 +82,24 @@ export fn Railway.set_throttle(edit self, number: Int, throttle: Int) fails Prob
 // Throws a switch, at once. That's refused while any part of a car is over it, even if no axle is.
 // Asking for the setting that it already has always succeeds.
 export fn Railway.set_switch(edit self, piece: Int, setting: Setting) fails Problem {
+  // No switch moves under a car.
+  claim every train in @trains {
+    every leg in train.path {
+      @track.settings.get(leg.piece) == (old @track.settings).get(leg.piece)
+    }
+  }
+
+  // A switch that's free always moves, and nothing else does.
+  claim succeeds
+    == (@track.pieces.get(piece)?.shape is some(:points(_))
+      and ((old @track.settings)[piece] == setting or not @is_covered(piece)))
+  claim every other: Int {
+    @track.settings.get(other)
+      == if succeeds and other == piece { some(setting) } else { (old @track.settings).get(other) }
+  }
+
+  claim identical(@trains, old @trains)
+
   if @track.setting(piece) == setting { return }
   if @is_covered(piece) { fail :switch_locked(piece) }
   @track.set_switch(piece, setting)

@@ -50,6 +50,29 @@ pub type Train {
   pub readonly has_rolled: Bool = false,
   pub readonly is_derailed: Bool = false,
 }
+  claim @cars.size >= 1 and @couplings.size == @cars.size - 1
+  claim every vehicle in @cars { vehicle.car.is_valid() }
+  // The path is just long enough for the cars, with no leg to spare at either end.
+  claim @path.size >= 1
+    and 0 <= @tail_gap < @path[0].length
+    and 0 <= @head_gap < @path[@path.size - 1].length
+  claim @tail_gap + row_length(@cars) + @head_gap == path_length(@path)
+  // Nothing else changes which cars it has, their order, or the way that they face.
+  claim every method except [reverse, set_off, join, split_off, set_throttle] { @cars == old @cars }
+
+spec fn row_length(cars: [Vehicle]) -> Int { cars.sum(vehicle => vehicle.car.length) }
+
+spec fn path_length(path: [Leg]) -> Int { path.sum(leg => leg.length) }
+
+// Says whether two rows are the same cars, seen from opposite ends.
+spec fn is_mirrored(cars: [Vehicle], before: [Vehicle]) -> Bool {
+  cars.size == before.size and every i in 0..cars.size {
+    was = before[cars.size - 1 - i]
+    cars[i].car == was.car
+      and cars[i].throttle == was.throttle
+      and cars[i].is_turned != was.is_turned
+  }
+}
 
 // Lays the cars along the track from `start`, following the switches as they're set.
 pub fn Train.new(track: Track, start: Position, cars: [Vehicle]) -> Train {
@@ -128,6 +151,10 @@ pub fn Train.set_throttle(edit self, index: Int, throttle: Int) {
 
 // Swaps the head and the tail. Nothing moves on the track.
 pub fn Train.reverse(edit self) {
+  claim is_mirrored(@cars, old @cars) and @couplings == (old @couplings).reversed()
+  claim @path == (old @path).reversed().map(leg => leg.turned())
+  claim @tail_gap == old @head_gap and @head_gap == old @tail_gap
+
   @cars.reverse()
   for edit vehicle in @cars { vehicle.is_turned = not vehicle.is_turned }
   @couplings.reverse()
@@ -139,6 +166,8 @@ pub fn Train.reverse(edit self) {
 
 // Begins a millisecond at the given speed, with the head as the leading end.
 pub fn Train.set_off(edit self, speed: Int) {
+  claim @cars == old @cars or is_mirrored(@cars, old @cars)
+
   if @is_derailed { return }
   @speed = speed
   if @speed < 0 { @reverse() }
@@ -165,6 +194,15 @@ pub fn Train.advance(edit self, leg: Leg, distance: Int) {
 // Adds a train whose tail is touching this one's head, without coupling to it. The two go on at
 // the speed that keeps their momentum.
 pub fn Train.join(edit self, take ahead: Train) {
+  require if @head_gap == 0 {
+    ahead.tail_gap == 0
+  } else {
+    ahead.path[0] == @head_leg() and ahead.tail_gap + @head_gap == @head_leg().length
+  }
+
+  claim @cars == old @cars + ahead.cars
+  claim @couplings == old @couplings + [false] + ahead.couplings
+
   mass = total_mass(@cars)
   mass_ahead = total_mass(ahead.cars)
   @speed = (mass * @speed + mass_ahead * ahead.speed) / (mass + mass_ahead)
@@ -183,6 +221,9 @@ pub fn Train.join(edit self, take ahead: Train) {
 // Removes the cars from `index` on, and returns them as a train of their own.
 pub fn Train.split_off(edit self, index: Int) -> Train {
   require 0 < index < @cars.size
+  claim @cars == (old @cars)[..index] and result.cars == (old @cars)[index..]
+  claim @couplings == (old @couplings)[..index - 1]
+    and result.couplings == (old @couplings)[index..]
 
   distance = total_length(@cars[..index])
   (last, end) = @locate(distance, :tailward)
@@ -234,8 +275,18 @@ type Side = tailward | headward
 
 // Returns the index of the leg that's `distance` ahead of the tail, and how far into it that is.
 fn Train.locate(self, distance: Int, side: Side) -> (Int, Int) {
+  claim 0 <= result.0 < @path.size
+  claim path_length(@path[..result.0]) + result.1 == @tail_gap + distance
+  claim if side is :tailward {
+    result.1 <= @path[result.0].length and (result.1 > 0 or result.0 == 0)
+  } else {
+    result.1 < @path[result.0].length and (result.1 >= 0 or result.0 == 0)
+  }
+
   var rest = @tail_gap + distance
   for index, leg in @path {
+    invariant path_length(@path[..index]) + rest == @tail_gap + distance
+
     if rest < leg.length or (rest == leg.length and side is :tailward) { return (index, rest) }
     rest -= leg.length
   }
