@@ -6,9 +6,9 @@ import ./src/physics { Physics }
 import ./src/problem { Problem }
 import ./src/ramps
 import ./src/signals { Signals }
-import ./src/stock { Vehicle }
+import ./src/stock { Car, Vehicle }
 import ./src/track { Join, Piece, Setting, Track }
-import ./src/train { Position, Train, Whereabouts }
+import ./src/train { Position, Train, Whereabouts, copies }
 
 // A layout and everything on it. Lengths are in nanometers, speeds in micrometers per second,
 // accelerations in millimeters per second squared, and times in milliseconds.
@@ -21,6 +21,10 @@ pub type Railway {
 }
   // A switch only moves when it's told to.
   claim every method except [set_switch] { @track.settings == old @track.settings }
+  // No car is ever lost, doubled or altered.
+  claim every method except [place] {
+    every car: Car { copies(@trains, car) == copies(old @trains, car) }
+  }
 
 // Builds an empty layout, with every switch set straight and every ramp lowered.
 export fn Railway.new(pieces: [Piece], joins: [Join], physics: Physics) -> Railway fails Problem {
@@ -32,6 +36,11 @@ export fn Railway.new(pieces: [Piece], joins: [Join], physics: Physics) -> Railw
 // Puts a row of coupled cars on the track, at rest. The row begins at `start`, and runs the way
 // that it faces, following the switches as they're set.
 export fn Railway.place(edit self, start: Position, cars: [Vehicle]) fails Problem {
+  claim every car: Car {
+    added = if succeeds { cars.count(vehicle => vehicle.car == car) } else { 0 }
+    copies(@trains, car) == copies(old @trains, car) + added
+  }
+
   var numbers = Set.of(@trains.flat_map(train => train.cars.map(vehicle => vehicle.car.number)))
   for vehicle in cars {
     if numbers.has(vehicle.car.number) { fail :duplicate_car(vehicle.car.number) }

@@ -4,10 +4,13 @@ import ./events { Cause, Derailment, Impact, Journal, Pair }
 import ./lookout { Contact, look_ahead }
 import ./physics { Physics }
 import ./ramps
+import ./stock { Car }
 import ./track { Leg, Track }
-import ./train { Train }
+import ./train { Train, copies }
 
 pub fn tick(track: Track, physics: Physics, edit trains: List<Train>, edit journal: Journal) {
+  claim every car: Car { copies(trains, car) == copies(old trains, car) }
+
   separate(physics, edit trains)
   for edit train in trains { train.set_off(physics.next_speed(train.cars, train.speed)) }
   roll(track, edit trains, edit journal)
@@ -20,6 +23,8 @@ pub fn tick(track: Track, physics: Physics, edit trains: List<Train>, edit journ
 
 // Splits trains where uncoupled cars are about to draw apart.
 fn separate(physics: Physics, edit trains: List<Train>) {
+  claim every car: Car { copies(trains, car) == copies(old trains, car) }
+
   var parts = List<Train>()
   for edit train in trains {
     if train.is_derailed { continue }
@@ -33,6 +38,8 @@ fn separate(physics: Physics, edit trains: List<Train>) {
 // Moves each train until it has gone its distance, or something is in its way. That may be a train
 // that has yet to move, so they all get another turn until none can use it.
 fn roll(track: Track, edit trains: List<Train>, edit journal: Journal) {
+  claim every car: Car { copies(trains, car) == copies(old trains, car) }
+
   var has_moved = true
   while has_moved {
     has_moved = false
@@ -54,6 +61,8 @@ fn collide(
   index: Int,
   edit journal: Journal,
 ) {
+  claim every car: Car { copies(trains, car) == copies(old trains, car) }
+
   match look_ahead(track, trains, index) {
     :clear(_, _) => panic("a train rolls for as long as its way is clear")
     :train(contact) => hit_train(track, physics, edit trains, index, contact, edit journal)
@@ -71,6 +80,8 @@ fn hit_train(
   contact: Contact,
   edit journal: Journal,
 ) {
+  claim every car: Car { copies(trains, car) == copies(old trains, car) }
+
   // From here on, the other train faces the same way as this one, and its tail is what was hit.
   if contact.is_head_on { trains[contact.index].reverse() }
   pair = Pair { car: trains[index].head_car(), other: trains[contact.index].tail_car() }
@@ -119,6 +130,8 @@ fn hit_flank(
   leg: Leg,
   edit journal: Journal,
 ) {
+  claim every car: Car { copies(trains, car) == copies(old trains, car) }
+
   derail(edit trains[index], :sideswipe, leg.piece, edit journal)
 
   edit other = trains[other_index]

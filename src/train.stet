@@ -5,7 +5,7 @@
 // It only ever moves head first, and to go the other way it's reversed, which swaps those two ends.
 
 import ./problem { Problem }
-import ./stock { Vehicle, total_length, total_mass }
+import ./stock { Car, Vehicle, total_length, total_mass }
 import ./track { End, Leg, PieceEnd, Track }
 
 // A point on the track, and a direction. It's `distance` into the piece from the end `from`, by the
@@ -63,6 +63,11 @@ pub type Train {
 spec fn row_length(cars: [Vehicle]) -> Int { cars.sum(vehicle => vehicle.car.length) }
 
 spec fn path_length(path: [Leg]) -> Int { path.sum(leg => leg.length) }
+
+// Returns how many times a car appears in all of the trains.
+pub spec fn copies(trains: [Train], car: Car) -> Int { trains.sum(train => train.copies(car)) }
+
+pub spec fn Train.copies(self, car: Car) -> Int { @cars.count(vehicle => vehicle.car == car) }
 
 // Says whether two rows are the same cars, seen from opposite ends.
 spec fn is_mirrored(cars: [Vehicle], before: [Vehicle]) -> Bool {
@@ -152,6 +157,7 @@ pub fn Train.set_throttle(edit self, index: Int, throttle: Int) {
 // Swaps the head and the tail. Nothing moves on the track.
 pub fn Train.reverse(edit self) {
   claim is_mirrored(@cars, old @cars) and @couplings == (old @couplings).reversed()
+  claim every car: Car { @copies(car) == (old self).copies(car) }
   claim @path == (old @path).reversed().map(leg => leg.turned())
   claim @tail_gap == old @head_gap and @head_gap == old @tail_gap
 
@@ -167,6 +173,7 @@ pub fn Train.reverse(edit self) {
 // Begins a millisecond at the given speed, with the head as the leading end.
 pub fn Train.set_off(edit self, speed: Int) {
   claim @cars == old @cars or is_mirrored(@cars, old @cars)
+  claim every car: Car { @copies(car) == (old self).copies(car) }
 
   if @is_derailed { return }
   @speed = speed
