@@ -131,6 +131,15 @@ export fn Railway.is_covered(self, piece: Int) -> Bool { @trains.any(train => tr
 
 // Says whether a train's first axle has entered the section, and its last axle hasn't yet left.
 export fn Railway.is_occupied(self, section: Int) -> Bool fails Problem {
+  claim succeeds == @track.pieces.any(piece => piece.section == section)
+  claim if succeeds {
+    result == any train in @trains {
+      any index, leg in train.path {
+        @track.pieces.get(leg.piece)?.section == section and train.is_passing(index)
+      }
+    }
+  }
+
   if not @track.pieces.any(piece => piece.section == section) { fail :no_such_section(section) }
   @trains.any(train => train.wheel_path().any(leg => @track.pieces[leg.piece].section == section))
 }

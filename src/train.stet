@@ -301,16 +301,78 @@ fn Train.locate(self, distance: Int, side: Side) -> (Int, Int) {
   panic("a train's path is as long as its cars")
 }
 
+// Returns how far an axle of the car at `index` is from the start of the path.
+spec fn Train.axle_at(self, index: Int, axle: Int) -> Int {
+  start = @tail_gap + row_length(@cars.first_items(index))
+  vehicle = @cars.get(index) else return start
+  start + if vehicle.is_turned { axle } else { vehicle.car.length - axle }
+}
+
+// Says whether some axle has reached the leg at `index`, and some axle has yet to leave it.
+pub spec fn Train.is_passing(self, index: Int) -> Bool {
+  if not 0 <= index < @path.size { return false }
+  has_reached = any i, vehicle in @cars {
+    any axle in vehicle.car.axles { @axle_at(i, axle) >= path_length(@path[..index]) }
+  }
+
+  has_left = every i, vehicle in @cars {
+    every axle in vehicle.car.axles { @axle_at(i, axle) > path_length(@path[..index + 1]) }
+  }
+
+  has_reached and not has_left
+}
+
 // Returns the legs from the last axle to the first. A wheel on a joint in the rails touches both.
 pub fn Train.wheel_path(self) -> [Leg] {
-  tail_car = @cars[0]
-  head_car = @cars[@cars.size - 1]
-  last_axle = tail_car.axle_range().0
-  first_axle = total_length(@cars) - head_car.car.length + head_car.axle_range().1
-  @path[@locate(last_axle, :tailward).0..@locate(first_axle, :headward).0 + 1]
+  claim every index, leg in @path {
+    if @is_passing(index) { result.has(leg) }
+  }
+
+  claim every leg in result {
+    any index in 0..@path.size { @path[index] == leg and @is_passing(index) }
+  }
+
+  (last_axle, first_axle) = @axle_range()
+  (from, _) = @locate(last_axle, :tailward)
+  (to, _) = @locate(first_axle, :headward)
+
+  prove every index in 0..@path.size { @is_passing(index) == (from <= index <= to) } by {
+    path_grows(@path, index + 1, from)
+    path_grows(@path, from + 1, index + 1)
+    path_grows(@path, to + 1, index)
+    path_grows(@path, index, to)
+  }
+
+  @path[from..to + 1]
+}
+
+// Returns how far the two outermost axles are ahead of the tail, with the nearer first.
+fn Train.axle_range(self) -> (Int, Int) {
+  claim every i, vehicle in @cars {
+    every axle in vehicle.car.axles { result.0 <= @axle_at(i, axle) - @tail_gap <= result.1 }
+  }
+
+  claim any axle in @cars[0].car.axles { result.0 == @axle_at(0, axle) - @tail_gap }
+  claim any axle in @cars[@cars.size - 1].car.axles {
+    result.1 == @axle_at(@cars.size - 1, axle) - @tail_gap
+  }
+
+  last = @cars.size - 1
+  prove every i in 0..@cars.size {
+    (i == 0 or @cars[0].car.length <= row_length(@cars[..i]))
+      and (i == last or row_length(@cars[..i]) + @cars[i].car.length <= row_length(@cars[..last]))
+  } by {
+    row_grows(@cars, 1, i)
+    row_grows(@cars, i + 1, last)
+  }
+
+  (@cars[0].axle_range().0, total_length(@cars[..last]) + @cars[last].axle_range().1)
 }
 
 pub fn Train.whereabouts(self, index: Int) -> Whereabouts {
+  claim @covers(result.front.piece) and @covers(result.rear.piece)
+  claim every axle in result.axles { @covers(axle.piece) }
+
   vehicle = @cars[index]
   start = total_length(@cars[..index])
   Whereabouts {
@@ -333,4 +395,13 @@ fn Train.position(self, vehicle: Vehicle, start: Int, behind_front: Int) -> Posi
   } else {
     Position { piece: leg.piece, from: leg.from, distance }
   }
+}
+
+proof fn row_grows(cars: [Vehicle], near: Int, far: Int) {
+  require every vehicle in cars { vehicle.car.length > 0 }
+  claim if 0 <= near <= far <= cars.size { row_length(cars[..near]) <= row_length(cars[..far]) }
+}
+
+proof fn path_grows(path: [Leg], near: Int, far: Int) {
+  claim if 0 <= near <= far <= path.size { path_length(path[..near]) <= path_length(path[..far]) }
 }
