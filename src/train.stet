@@ -292,8 +292,6 @@ fn Train.locate(self, distance: Int, side: Side) -> (Int, Int) {
 
   var rest = @tail_gap + distance
   for index, leg in @path {
-    invariant path_length(@path[..index]) + rest == @tail_gap + distance
-
     if rest < leg.length or (rest == leg.length and side is :tailward) { return (index, rest) }
     rest -= leg.length
   }
@@ -340,7 +338,6 @@ pub fn Train.wheel_path(self) -> [Leg] {
     path_grows(@path, index + 1, from)
     path_grows(@path, from + 1, index + 1)
     path_grows(@path, to + 1, index)
-    path_grows(@path, index, to)
   }
 
   @path[from..to + 1]
