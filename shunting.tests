@@ -422,6 +422,20 @@ test "cars don't couple over a raised ramp, and aren't placed coupled over one" 
   expect railway.coupled_cars(1) == [1] and railway.whereabouts(2).speed == 50 * mm_per_s
 }
 
+test "uncoupled locomotives that both press on a buffer stop stay uncoupled, and can back away" {
+  var railway = build(line([plain(300), ramp(20), buffer_stop(90)]))
+  sluggish = Car { ..loco(1).car, motor: Motor { top_speed: 1260 * mm_per_s, acceleration: 300 } }
+  railway.place(at(0, :a, 210), [Vehicle { car: sluggish, throttle: 5 }, loco(2, 5)])
+  railway.set_ramp(1, true)
+  railway.set_ramp(1, false)
+  expect railway.run(1000) == [uncoupled(1, 2)]
+
+  railway.set_throttle(1, -5)
+  expect railway.run(1000) == []
+  expect railway.whereabouts(1).speed == -50 * mm_per_s
+  expect railway.whereabouts(2).front == at(2, :a, 90)
+}
+
 // Crossings
 
 test "a train runs over both routes of a crossing, unless it's long enough to hit its own side" {

@@ -33,6 +33,15 @@ pub fn look_ahead(track: Track, trains: [Train], index: Int) -> Ahead {
   }
 }
 
+// Says whether a train's head is against something that can't be pushed.
+pub fn is_held(track: Track, trains: [Train], index: Int) -> Bool {
+  match look_ahead(track, trains, index) {
+    :buffer_stop => true
+    :train(contact) => trains[contact.index].is_derailed
+    :clear(_, _) | :flank(_, _) | :hazard(_, _) => false
+  }
+}
+
 // The whole of a crossing counts as shared, so it can be used by only one of its routes at a time.
 fn find_flank(track: Track, trains: [Train], leg: Leg) -> Ahead? {
   if track.pieces[leg.piece].shape is not :crossing(_) { return none }

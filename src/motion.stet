@@ -1,7 +1,7 @@
 // Moves the trains on by one millisecond.
 
 import ./events { Cause, Derailment, Impact, Journal, Pair }
-import ./lookout { Contact, look_ahead }
+import ./lookout { Contact, is_held, look_ahead }
 import ./physics { Physics }
 import ./ramps
 import ./stock { Car }
@@ -11,7 +11,7 @@ import ./train { Train, copies }
 pub fn tick(track: Track, physics: Physics, edit trains: List<Train>, edit journal: Journal) {
   claim every car: Car { copies(trains, car) == copies(old trains, car) }
 
-  separate(physics, edit trains)
+  separate(track, physics, edit trains)
   for edit train in trains { train.set_off(physics.next_speed(train.cars, train.speed)) }
   roll(track, edit trains, edit journal)
 
@@ -22,17 +22,38 @@ pub fn tick(track: Track, physics: Physics, edit trains: List<Train>, edit journ
 }
 
 // Splits trains where uncoupled cars are about to draw apart.
-fn separate(physics: Physics, edit trains: List<Train>) {
+fn separate(track: Track, physics: Physics, edit trains: List<Train>) {
   claim every car: Car { copies(trains, car) == copies(old trains, car) }
 
   var parts = List<Train>()
-  for edit train in trains {
-    if train.is_derailed { continue }
-    partings = physics.partings(train.cars, train.couplings, train.speed)
-    for index in partings.reversed() { parts.push(train.split_off(index)) }
+  for index in 0..trains.size {
+    invariant every car: Car {
+      copies(trains, car) + copies(parts, car) == copies(old trains, car)
+    }
+
+    partings = find_partings(track, physics, trains, index)
+    for at in partings.reversed() {
+      invariant every car: Car {
+        copies(trains, car) + copies(parts, car) == copies(old trains, car)
+      }
+
+      parts.push(trains[index].split_off(at))
+    }
   }
 
   trains.append(parts)
+}
+
+fn find_partings(track: Track, physics: Physics, trains: [Train], index: Int) -> List<Int> {
+  train = trains[index]
+  if train.is_derailed { return [] }
+  partings = physics.partings(train.cars, train.couplings, train.speed)
+  first = partings.first() else return []
+  if not is_held(track, trains, index) { return partings }
+
+  // The head can't pull away, so a gap only opens if the tail backs off. Splitting the train anyway
+  // would let its parts meet again at once, and couple.
+  if physics.next_speed(train.cars[..first], train.speed) < 0 { [first] } else { [] }
 }
 
 // Moves each train until it has gone its distance, or something is in its way. That may be a train
