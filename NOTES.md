@@ -13,3 +13,17 @@
 5. Cars couple only when they meet gently, and part only at a raised ramp.
 6. Every hard impact and every derailment is reported, once.
 7. The same commands at the same times give the same run, however the caller slices the time.
+
+## Other rules
+- A train is a row of cars that touch and move together, coupled or not. Occupancy, derailing and rerailing apply to the whole row.
+- An axle that's exactly on a joint in the rails occupies the sections on both sides. A car's overhang occupies nothing, but it does lock a switch, so a switch can be locked while its section reads free.
+- Within a millisecond, sections that become occupied are reported before those that clear.
+- A refused switch command isn't remembered. Switches and ramps move at once.
+- A locomotive's speed doesn't depend on its load, and its acceleration applies to braking too. Several in one train head for the mean of their throttles' speeds, at the lowest of their accelerations. Cars with no locomotive roll to a stop. There are no gradients, and curves have no speed limit.
+- What counts in an impact is the closing speed, and a speed exactly at a limit gets the milder outcome.
+- Trains that meet without derailing go on together, at the speed that keeps their momentum, and lose what's left of that millisecond's travel. After a hard impact they aren't coupled.
+- Uncoupled cars can be pushed but not pulled, and only couple after they've drawn apart and met again. Cars that were placed touching couple at the first gentle push.
+- Cars don't couple over a raised ramp, and a row that's placed over one is uncoupled there.
+- A train derails when its leading end, and not its first axle, reaches an open end, a switch that's set against it, or a crossing whose other route is in use. On a crossing both trains derail, at any speed, and no hard impact is reported.
+- A derailed train stops dead where it is. It still occupies sections and locks switches, and other trains hit it as they would a buffer stop. Its throttles keep their settings, so it moves off as soon as it's rerailed.
+- Limits: a piece or a car is at most 100 m long, a car weighs 1 g to 1,000 kg, speeds go up to 5 m/s, and a car's outer axles are at least 5 mm apart, so that it can't cross a section between two steps.
