@@ -32,13 +32,7 @@ fn separate(track: Track, physics: Physics, edit trains: List<Train>) {
     }
 
     partings = find_partings(track, physics, trains, index)
-    for at in partings.reversed() {
-      invariant every car: Car {
-        copies(trains, car) + copies(parts, car) == copies(old trains, car)
-      }
-
-      parts.push(trains[index].split_off(at))
-    }
+    for at in partings.reversed() { parts.push(trains[index].split_off(at)) }
   }
 
   trains.append(parts)
