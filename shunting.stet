@@ -127,7 +127,13 @@ export fn Railway.set_ramp(edit self, piece: Int, is_raised: Bool) fails Problem
 }
 
 // Says whether any part of a car is over a piece. A switch is locked for as long as that's so.
-export fn Railway.is_covered(self, piece: Int) -> Bool { @trains.any(train => train.covers(piece)) }
+export fn Railway.is_covered(self, piece: Int) -> Bool {
+  claim result == any train in @trains {
+    any leg in train.path { leg.piece == piece }
+  }
+
+  @trains.any(train => train.covers(piece))
+}
 
 // Says whether a train's first axle has entered the section, and its last axle hasn't yet left.
 export fn Railway.is_occupied(self, section: Int) -> Bool fails Problem {

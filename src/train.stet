@@ -142,7 +142,11 @@ pub fn Train.car_over(self, index: Int) -> Int {
   panic("some car is over each leg of a train's path")
 }
 
-pub fn Train.covers(self, piece: Int) -> Bool { @path.any(leg => leg.piece == piece) }
+pub fn Train.covers(self, piece: Int) -> Bool {
+  claim result == any leg in @path { leg.piece == piece }
+
+  @path.any(leg => leg.piece == piece)
+}
 
 pub fn Train.find(self, number: Int) -> Int? {
   @cars.find_where(vehicle => vehicle.car.number == number)
