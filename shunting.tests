@@ -1,7 +1,7 @@
 import ./src/events { Cause, Derailment, Impact, Pair, Report }
 import ./src/layouts {
-  Layout, at, buffer_stop, circle, figure_of_eight, line, loco, plain, points, ramp, reversing_loop,
-  turned, wagon,
+  Layout, at, buffer_stop, circle, figure_of_eight, join, line, loco, plain, points, ramp,
+  reversing_loop, turned, wagon,
 }
 import ./src/stock { Car, Motor, min_wheelbase }
 import ./src/units { max_speed, mm, mm_per_s }
@@ -434,6 +434,45 @@ test "uncoupled locomotives that both press on a buffer stop stay uncoupled, and
   expect railway.run(1000) == []
   expect railway.whereabouts(1).speed == -50 * mm_per_s
   expect railway.whereabouts(2).front == at(2, :a, 90)
+}
+
+// The sample cars of hosts/c/shorthand.h.
+fn engine(number: Int, acceleration: Int) -> Vehicle {
+  motor = Motor { top_speed: 378 * mm_per_s, acceleration }
+  axles: List<Int> = [35 * mm, 56 * mm, 85 * mm]
+  Vehicle { car: Car { number, length: 120 * mm, axles, mass: 180, motor } }
+}
+
+fn van(number: Int) -> Vehicle {
+  Vehicle { car: Car { number, length: 122 * mm, axles: [26 * mm, 96 * mm], mass: 55 } }
+}
+
+test "uncoupled locomotives that both back against a buffer stop stay uncoupled, and at rest" {
+  pieces = [buffer_stop(100), ramp(40), plain(1000)]
+  physics = Physics { ..Physics.h0(), coupling_speed: each(0, 60 * mm_per_s) }
+  var railway = Railway.new(pieces, [join(0, :a, 1, :a), join(1, :b, 2, :a)], physics)
+  railway.set_ramp(1, true)
+  railway.place(at(0, :b, 0), [engine(1, 400), engine(2, 300)])
+  railway.set_ramp(1, false)
+  before = [railway.whereabouts(1), railway.whereabouts(2)]
+
+  for number in [1, 2] { railway.set_throttle(number, -20) }
+  expect railway.run(1000) == [uncoupled(1, 2)]
+  expect [railway.whereabouts(1), railway.whereabouts(2)] == before
+}
+
+test "two uncoupled locomotives that leave a buffer stop don't pull an uncoupled van off it" {
+  var railway = build(line([plain(600), ramp(40), plain(82), ramp(40), buffer_stop(100)]))
+  for piece in [1, 3] { railway.set_ramp(piece, true) }
+  railway.place(at(0, :a, 500), [engine(1, 400), engine(2, 300), van(3)])
+  for piece in [1, 3] { railway.set_ramp(piece, false) }
+  before = railway.whereabouts(3)
+
+  railway.set_throttle(1, -20)
+  railway.set_throttle(2, -10)
+  expect railway.run(1000) == [uncoupled(1, 2), uncoupled(2, 3)]
+  expect railway.whereabouts(3) == before
+  expect [1, 2].map(number => railway.whereabouts(number).speed) == [-60_000, -30_000]
 }
 
 // Crossings

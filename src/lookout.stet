@@ -19,26 +19,34 @@ pub type Ahead =
   | hazard(Cause, Int)
 
 pub fn look_ahead(track: Track, trains: [Train], index: Int) -> Ahead {
-  train = trains[index]
-  last = train.head_leg()
-  if train.head_gap > 0 {
-    return look_along(last, last.length - train.head_gap, trains, index)
-  }
-
-  match track.after(last) {
-    :leg(next) => find_flank(track, trains, next) else look_along(next, 0, trains, index)
-    :buffer_stop => :buffer_stop
-    :open_end => :hazard(:open_end, last.piece)
-    :switch_against(piece) => :hazard(:switch_against, piece)
-  }
+  look_past(track, trains[index].head_leg(), trains[index].head_gap, trains, index)
 }
 
-// Says whether a train's head is against something that can't be pushed.
-pub fn is_held(track: Track, trains: [Train], index: Int) -> Bool {
-  match look_ahead(track, trains, index) {
+// Finds what would be ahead of a train if it were reversed.
+pub fn look_behind(track: Track, trains: [Train], index: Int) -> Ahead {
+  look_past(track, trains[index].path[0].turned(), trains[index].tail_gap, trains, index)
+}
+
+// Says whether the train is against something that can't be pushed.
+pub fn Ahead.is_fixture(self, trains: [Train]) -> Bool {
+  match self {
     :buffer_stop => true
     :train(contact) => trains[contact.index].is_derailed
     :clear(_, _) | :flank(_, _) | :hazard(_, _) => false
+  }
+}
+
+// Looks out from an end of a train, which faces along `last` and has `gap` of that leg before it.
+fn look_past(track: Track, last: Leg, gap: Int, trains: [Train], own_index: Int) -> Ahead {
+  if gap > 0 {
+    return look_along(last, last.length - gap, trains, own_index)
+  }
+
+  match track.after(last) {
+    :leg(next) => find_flank(track, trains, next) else look_along(next, 0, trains, own_index)
+    :buffer_stop => :buffer_stop
+    :open_end => :hazard(:open_end, last.piece)
+    :switch_against(piece) => :hazard(:switch_against, piece)
   }
 }
 

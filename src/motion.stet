@@ -1,7 +1,7 @@
 // Moves the trains on by one millisecond.
 
 import ./events { Cause, Derailment, Impact, Journal, Pair }
-import ./lookout { Contact, is_held, look_ahead }
+import ./lookout { Contact, look_ahead, look_behind }
 import ./physics { Physics }
 import ./ramps
 import ./stock { Car }
@@ -42,12 +42,23 @@ fn find_partings(track: Track, physics: Physics, trains: [Train], index: Int) ->
   train = trains[index]
   if train.is_derailed { return [] }
   partings = physics.partings(train.cars, train.couplings, train.speed)
-  first = partings.first() else return []
-  if not is_held(track, trains, index) { return partings }
+  if partings.is_empty() { return [] }
 
-  // The head can't pull away, so a gap only opens if the tail backs off. Splitting the train anyway
-  // would let its parts meet again at once, and couple.
-  if physics.next_speed(train.cars[..first], train.speed) < 0 { [first] } else { [] }
+  is_tail_held = look_behind(track, trains, index).is_fixture(trains)
+  is_head_held = look_ahead(track, trains, index).is_fixture(trains)
+  if is_tail_held and is_head_held { return [] }
+
+  // Where one end is held, a gap only opens if the part on its other side moves away from that end.
+  var opening = List<Int>()
+  for i, at in partings {
+    behind = physics.next_speed(train.cars[(partings.get(i - 1) else 0)..at], train.speed)
+    ahead =
+      physics.next_speed(train.cars[at..(partings.get(i + 1) else train.cars.size)], train.speed)
+    if (is_head_held and behind >= 0) or (is_tail_held and ahead <= 0) { continue }
+    opening.push(at)
+  }
+
+  opening
 }
 
 // Moves each train until it has gone its distance, or something is in its way. That may be a train
