@@ -22,7 +22,7 @@
 - A locomotive's speed doesn't depend on its load, and its acceleration applies to braking too. Several in one train head for the mean of their throttles' speeds, at the lowest of their accelerations. Cars with no locomotive roll to a stop. There are no gradients, and curves have no speed limit.
 - What counts in an impact is the closing speed, and a speed exactly at a limit gets the milder outcome.
 - Trains that meet without derailing go on together, at the speed that keeps their momentum, and lose what's left of that millisecond's travel. After a hard impact they aren't coupled.
-- Uncoupled cars can be pushed but not pulled, and only couple after they've drawn apart and met again. Cars that were placed touching couple at the first gentle push.
+- Uncoupled cars can be pushed but not pulled, and only couple after they've drawn apart and met again. That holds after a hard impact too, even if they derailed and were rerailed. Cars that were placed touching couple at the first gentle push, and so does one that came gently up to a derailed train, once that's rerailed.
 - Cars don't couple over a raised ramp, and a row that's placed over one is uncoupled there.
 - A train derails when its leading end, and not its first axle, reaches an open end, a switch that's set against it, or a crossing whose other route is in use. On a crossing both trains derail, at any speed, and no hard impact is reported.
 - A derailed train stops dead where it is. It still occupies sections and locks switches, and other trains hit it as they would a buffer stop. Its throttles keep their settings, so it moves off as soon as it's rerailed.

@@ -475,6 +475,62 @@ test "two uncoupled locomotives that leave a buffer stop don't pull an uncoupled
   expect [1, 2].map(number => railway.whereabouts(number).speed) == [-60_000, -30_000]
 }
 
+// Places two engines with an open coupling between them. The second picks up speed faster.
+fn Railway.place_uncoupled_engines(edit self, start: Position, ramp: Int) {
+  @set_ramp(ramp, true)
+  @place(start, [engine(1, 300), engine(2, 400)])
+  @set_ramp(ramp, false)
+  expect @run(0) == [uncoupled(1, 2)]
+}
+
+test "uncoupled cars stay uncoupled if another train keeps them from drawing apart" {
+  var railway = build(line([plain(100), ramp(40), plain(1000)]))
+  railway.place_uncoupled_engines(at(0, :a, 0), 1)
+  railway.place(at(2, :a, 100), [engine(3, 300)])
+  for number in [1, 2] { railway.set_throttle(number, 20) }
+  expect railway.run(1000) == [coupled(2, 3)]
+}
+
+test "uncoupled cars stay uncoupled if a derailment keeps them from drawing apart" {
+  var railway = build(line([plain(200), ramp(40), plain(100)]))
+  railway.place_uncoupled_engines(at(0, :a, 100), 1)
+  railway.set_throttle(2, 20)
+  expect railway.run(100) == [derailed(2, 2, :open_end)]
+
+  railway.rerail(2)
+  railway.set_throttle(2, -20)
+  expect railway.run(1000) == []
+  expect railway.whereabouts(1).speed < 0
+}
+
+test "cars that fill a circle stay uncoupled, however often they're split and joined" {
+  var railway = build(circle([plain(100), ramp(40), plain(80), ramp(20)]))
+  railway.place_uncoupled_engines(at(0, :a, 0), 1)
+
+  // Their other ends were placed touching.
+  railway.set_throttle(2, 1)
+  expect railway.run(10) == [coupled(2, 1)]
+
+  railway.set_ramp(3, true)
+  railway.set_throttle(2, -1)
+  expect railway.run(100) == [uncoupled(1, 2)]
+}
+
+test "cars that crashed don't couple once they're rerailed, until they've drawn apart" {
+  var railway = build(line([plain(3000)]))
+  railway.place(at(0, :a, 0), [loco(1, 41)])
+  railway.place(at(0, :a, 500), [wagon(2)])
+  expect railway.run(2000) == [impact(1, 2, 410), derailed(1, 0, :impact), derailed(2, 0, :impact)]
+
+  for number in [1, 2] { railway.rerail(number) }
+  railway.set_throttle(1, 5)
+  expect railway.run(1000) == []
+  railway.set_throttle(1, -5)
+  expect railway.run(1000) == []
+  railway.set_throttle(1, 5)
+  expect railway.run(2000) == [coupled(1, 2)]
+}
+
 // Crossings
 
 test "a train runs over both routes of a crossing, unless it's long enough to hit its own side" {

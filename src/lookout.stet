@@ -27,6 +27,16 @@ pub fn look_behind(track: Track, trains: [Train], index: Int) -> Ahead {
   look_past(track, trains[index].path[0].turned(), trains[index].tail_gap, trains, index)
 }
 
+// Says whether a train's head is touching any car, which on a circle may be its own last one.
+pub fn is_head_touching(track: Track, trains: [Train], index: Int) -> Bool {
+  look_past(track, trains[index].head_leg(), trains[index].head_gap, trains, none) is :train(_)
+}
+
+pub fn is_tail_touching(track: Track, trains: [Train], index: Int) -> Bool {
+  look_past(track, trains[index].path[0].turned(), trains[index].tail_gap, trains, none)
+    is :train(_)
+}
+
 // Says whether the train is against something that can't be pushed.
 pub fn Ahead.is_fixture(self, trains: [Train]) -> Bool {
   match self {
@@ -37,7 +47,8 @@ pub fn Ahead.is_fixture(self, trains: [Train]) -> Bool {
 }
 
 // Looks out from an end of a train, which faces along `last` and has `gap` of that leg before it.
-fn look_past(track: Track, last: Leg, gap: Int, trains: [Train], own_index: Int) -> Ahead {
+// It doesn't see the ends of the train at `own_index`.
+fn look_past(track: Track, last: Leg, gap: Int, trains: [Train], own_index: Int?) -> Ahead {
   if gap > 0 {
     return look_along(last, last.length - gap, trains, own_index)
   }
@@ -58,7 +69,7 @@ fn find_flank(track: Track, trains: [Train], leg: Leg) -> Ahead? {
 
 // Finds the nearest train on a leg, at or beyond `start`. Trains don't overlap, so only their ends
 // can be met. A train can't meet its own tail, which on a circle moves off as fast as it follows.
-fn look_along(leg: Leg, start: Int, trains: [Train], own_index: Int) -> Ahead {
+fn look_along(leg: Leg, start: Int, trains: [Train], own_index: Int?) -> Ahead {
   var room = leg.length - start
   for index, other in trains {
     if index == own_index { continue }

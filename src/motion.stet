@@ -1,7 +1,7 @@
 // Moves the trains on by one millisecond.
 
 import ./events { Cause, Derailment, Impact, Journal, Pair }
-import ./lookout { Contact, look_ahead, look_behind }
+import ./lookout { Contact, is_head_touching, is_tail_touching, look_ahead, look_behind }
 import ./physics { Physics }
 import ./ramps
 import ./stock { Car }
@@ -14,6 +14,7 @@ pub fn tick(track: Track, physics: Physics, edit trains: List<Train>, edit journ
   separate(track, physics, edit trains)
   for edit train in trains { train.set_off(physics.next_speed(train.cars, train.speed)) }
   roll(track, edit trains, edit journal)
+  rearm(track, edit trains)
 
   // A train that still has some way to go has run into something.
   while trains.find_where(train => train.to_go > 0) is some(index) {
@@ -80,6 +81,21 @@ fn roll(track: Track, edit trains: List<Train>, edit journal: Journal) {
   }
 }
 
+// Lets cars that have drawn apart couple again.
+fn rearm(track: Track, edit trains: List<Train>) {
+  claim every car: Car { copies(trains, car) == copies(old trains, car) }
+
+  for index in 0..trains.size {
+    if trains[index].is_head_disarmed and not is_head_touching(track, trains, index) {
+      trains[index].rearm_head()
+    }
+
+    if trains[index].is_tail_disarmed and not is_tail_touching(track, trains, index) {
+      trains[index].rearm_tail()
+    }
+  }
+}
+
 fn collide(
   track: Track,
   physics: Physics,
@@ -126,6 +142,7 @@ fn hit_train(
   severity = physics.severity(speed)
   if severity is not :gentle {
     journal.add(:hard_impact(Impact { car: pair.car, other: pair.other, speed }))
+    trains[index].disarm_head()
   }
 
   if severity is :derailing {
@@ -141,8 +158,9 @@ fn hit_train(
   ahead = trains.remove(contact.index)
   edit train = trains[if contact.index < index { index - 1 } else { index }]
   coupling = train.cars.size - 1
+  is_armed = not train.is_head_disarmed and not ahead.is_tail_disarmed
   train.join(ahead)
-  if severity is :gentle and not ramps.is_lifted(track, train, coupling) {
+  if severity is :gentle and is_armed and not ramps.is_lifted(track, train, coupling) {
     train.set_coupling(coupling, true)
     journal.add(:coupled(pair))
   }
@@ -178,6 +196,7 @@ fn hit_fixture(physics: Physics, edit train: Train, other: Int?, edit journal: J
   severity = physics.severity(speed)
   if severity is not :gentle {
     journal.add(:hard_impact(Impact { car: train.head_car(), other, speed }))
+    train.disarm_head()
   }
 
   train.stop()

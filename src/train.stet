@@ -49,6 +49,10 @@ pub type Train {
   // Whether it has moved since it was last stopped.
   pub readonly has_rolled: Bool = false,
   pub readonly is_derailed: Bool = false,
+  // A coupler is disarmed while it rests against a car that it was parted from, or that it hit
+  // hard.
+  pub readonly is_tail_disarmed: Bool = false,
+  pub readonly is_head_disarmed: Bool = false,
 }
   claim @cars.size >= 1 and @couplings.size == @cars.size - 1
   claim every vehicle in @cars { vehicle.car.is_valid() }
@@ -170,6 +174,7 @@ pub fn Train.reverse(edit self) {
   @couplings.reverse()
   @path = @path.reversed().map(leg => leg.turned())
   swap(edit @tail_gap, edit @head_gap)
+  swap(edit @is_tail_disarmed, edit @is_head_disarmed)
   @speed = -@speed
   @to_go = 0
 }
@@ -224,6 +229,7 @@ pub fn Train.join(edit self, take ahead: Train) {
   if @head_gap > 0 { @path.pop() }
   @path.extend(ahead.path)
   @head_gap = ahead.head_gap
+  @is_head_disarmed = ahead.is_head_disarmed
   @couplings.push(false)
   @couplings.extend(ahead.couplings)
   @cars.extend(ahead.cars)
@@ -248,8 +254,10 @@ pub fn Train.split_off(edit self, index: Int) -> Train {
     speed: @speed,
     has_rolled: @has_rolled,
     is_derailed: @is_derailed,
+    is_head_disarmed: @is_head_disarmed,
   }
 
+  @is_head_disarmed = true
   @couplings.pop()
   @path.truncate(last + 1)
   @head_gap = @path[last].length - end
@@ -260,6 +268,12 @@ pub fn Train.split_off(edit self, index: Int) -> Train {
 pub fn Train.set_coupling(edit self, index: Int, is_coupled: Bool) {
   @couplings[index] = is_coupled
 }
+
+pub fn Train.disarm_head(edit self) { @is_head_disarmed = true }
+
+pub fn Train.rearm_head(edit self) { @is_head_disarmed = false }
+
+pub fn Train.rearm_tail(edit self) { @is_tail_disarmed = false }
 
 // Returns the cars that are coupled to one, itself included, from its front to its rear.
 pub fn Train.coupled_cars(self, index: Int) -> List<Int> {
