@@ -1,0 +1,191 @@
+// Watches random yards a millisecond at a time, and judges each coupling, parting and push from
+// where the cars were before and after.
+//
+// A joint is the place between two neighbors. Joint i is to the left of car i, so the first and the
+// last are between a car and an end of the track.
+
+import random
+import /src/events { Report }
+import /src/stock { Vehicle }
+import ./yard { Sighting, Yard }
+
+type Joint =
+  | coupled
+  // The cars will couple if they meet gently.
+  | ready
+  // They were parted or hit hard, and haven't drawn apart since.
+  | spent
+  // They've touched over a raised ramp, which makes them spent only if one pushed the other there.
+  | unsure
+
+type Watch {
+  yard: Yard,
+  joints: List<Joint>,
+  before: List<Sighting>,
+  after: List<Sighting>,
+  // All that has been reported.
+  reports: List<Report> = [],
+}
+
+fn Watch.new(take yard: Yard) -> Watch {
+  joints = List.filled_by(yard.cars.size + 1, joint => {
+    if yard.placed_coupled.get(joint - 1) == true { Joint.coupled } else { :ready }
+  })
+
+  Watch { joints, before: yard.look(), after: yard.look(), yard }
+}
+
+fn Watch.gap(self, cars: [Sighting], joint: Int) -> Int {
+  (cars.get(joint)?.left else @yard.length()) - (cars.get(joint - 1)?.right else 0)
+}
+
+fn closing_speed(cars: [Sighting], joint: Int) -> Int {
+  (cars.get(joint - 1)?.speed else 0) - (cars.get(joint)?.speed else 0)
+}
+
+// Returns the most that motors and drag can change a closing speed by in a millisecond.
+fn Watch.leeway(self) -> Int {
+  accelerations = @yard.cars.map(vehicle => vehicle.car.motor?.acceleration else @yard.physics.drag)
+  2 * (accelerations.max() else 0)
+}
+
+fn joint_between(car: Int, other: Int) -> Int {
+  expect (car - other).abs() == 1
+  max(car, other)
+}
+
+// Lets 0 or 1 ms pass, and checks all that happened.
+fn Watch.step(edit self, milliseconds: Int) {
+  reports = @yard.advance(milliseconds)
+  @before = @after
+  @after = @yard.look()
+  @reports.extend(reports)
+  joints_before = @joints
+
+  @check_order()
+  @check_uncoupling(reports)
+  for report in reports {
+    if report is :coupled(pair) { @check_coupling(joint_between(pair.car, pair.other)) }
+    if report is :hard_impact(impact) and impact.other is some(other) {
+      @joints[joint_between(impact.car, other)] = :spent
+    }
+  }
+
+  @update_joints()
+  if milliseconds > 0 { @check_pushing(joints_before) }
+}
+
+// No car overlaps another, passes it or turns round.
+fn Watch.check_order(self) {
+  for joint in 0..@joints.size { expect @gap(@after, joint) >= 0 }
+  for index, car in @after { expect car.right - car.left == @yard.cars[index].car.length }
+}
+
+// Just those couplings open that have been over a raised ramp.
+fn Watch.check_uncoupling(edit self, reports: [Report]) {
+  var lifted = List<Int>(), reported = List<Int>()
+  for joint in 1..@after.size {
+    if @joints[joint] is :coupled
+        and @yard.has_raised_ramp(@before[joint].left, @after[joint].left) {
+      lifted.push(joint)
+      @joints[joint] = :spent
+    }
+  }
+
+  for report in reports {
+    if report is :uncoupled(pair) { reported.push(joint_between(pair.car, pair.other)) }
+  }
+
+  expect reported.sorted() == lifted
+}
+
+fn Watch.check_coupling(edit self, joint: Int) {
+  expect @joints[joint] is :ready | :unsure
+  expect closing_speed(@before, joint) <= @yard.physics.coupling_speed + @leeway()
+  expect not @yard.has_raised_ramp(@after[joint].left, @after[joint].left)
+  expect not @before[joint - 1].is_derailed and not @before[joint].is_derailed
+  @joints[joint] = :coupled
+}
+
+fn Watch.update_joints(edit self) {
+  for joint in 1..@after.size {
+    expect @yard.is_coupled(joint - 1, joint) == (@joints[joint] is :coupled)
+    if @joints[joint] is :coupled {
+      expect @gap(@after, joint) == 0 and closing_speed(@after, joint) == 0
+    } else if @gap(@after, joint) > 0 {
+      @joints[joint] = :ready
+    } else if @joints[joint] is :ready
+        and @yard.has_raised_ramp(@after[joint].left, @after[joint].left) {
+      @joints[joint] = :unsure
+    }
+  }
+}
+
+// Returns the speed that NOTES.md gives some cars a millisecond later, if nothing touches them.
+fn free_speed(cars: [Vehicle], speed: Int, drag: Int) -> Int {
+  asked = cars.filter_map(vehicle => vehicle.car.motor.map(motor => {
+    motor.top_speed * vehicle.throttle * if vehicle.is_turned { -1 } else { 1 }
+  }))
+
+  target = if asked.is_empty() { 0 } else { asked.sum() / (126 * asked.size) }
+  pace = cars.filter_map(vehicle => vehicle.car.motor?.acceleration).min() else drag
+  speed + (target - speed).clamp(-pace, pace)
+}
+
+// Cars that are coupled together go no faster either way than they would alone, unless they're
+// pushed from behind. So they're never pulled, and with nothing at either end their speed is exact.
+fn Watch.check_pushing(self, joints_before: [Joint]) {
+  var first = 0
+  for end in 1..@joints.size {
+    if joints_before[end] is :coupled { continue }
+    free = free_speed(@yard.cars[first..end], @before[first].speed, @yard.physics.drag)
+    (was, now) = (@before[first], @after[first])
+    if was.is_derailed { expect now == was }
+    if not now.is_derailed {
+      @check_push(first, first - 1, free, now.speed, now.left - was.left)
+      @check_push(end, end, -free, -now.speed, was.left - now.left)
+    }
+
+    first = end
+  }
+}
+
+// The speeds and the distance are away from `joint`, on whose other side is `neighbor`.
+fn Watch.check_push(self, joint: Int, neighbor: Int, free: Int, speed: Int, distance: Int) {
+  if @gap(@after, joint) > 0 {
+    expect speed <= free and distance <= free
+  } else if @after.get(neighbor)?.is_derailed != false {
+    // A buffer stop or a wreck can stop them, but can't push them.
+    expect speed <= max(free, 0) and distance <= max(free, 0)
+  } else if @joints[joint] is :ready {
+    // The least push would have coupled them, or been reported as an impact.
+    expect speed <= free and distance <= max(free, 0)
+  }
+}
+
+// Returns all that was reported.
+fn watch_yard(seed: u32) -> List<Report> {
+  var rng = random.new(seed)
+  var watch = Watch(Yard(edit rng))
+  for _ in 0..40 {
+    watch.yard.give_command(edit rng)
+    watch.step(0)
+    for _ in 0..rng.below(if rng.below(4) == 0 { 150 } else { 5 }) { watch.step(1) }
+  }
+
+  watch.reports
+}
+
+test "cars couple, part and are pushed by the rules in a random yard" (seed: u32) {
+  set_time_limit(120s)
+  expect watch_yard(seed) succeeds
+}
+
+test "the rules hold in many yards, which have plenty of each kind of meeting" {
+  set_time_limit(120s)
+  var reports = List<Report>()
+  for seed in 0..1000 { reports.extend(watch_yard(u32(seed))) }
+
+  expect reports.count(report => report is :coupled(_)) > 500
+  expect reports.count(report => report is :uncoupled(_)) > 500
+}
