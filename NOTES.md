@@ -21,6 +21,7 @@
 - A refused switch command isn't remembered. Switches and ramps move at once.
 - A locomotive's speed doesn't depend on its load, and its acceleration applies to braking too. Several in one train head for the mean of their throttles' speeds, at the lowest of their accelerations. Cars with no locomotive roll to a stop. There are no gradients, and curves have no speed limit.
 - What counts in an impact is the closing speed, and a speed exactly at a limit gets the milder outcome.
+- A blow is passed on through cars that touch, and is an impact of its own wherever two trains meet. But a car that's at rest against a buffer stop or a derailed train can't hit it, however hard it's driven or struck.
 - Trains that meet without derailing go on together, at the speed that keeps their momentum, and lose what's left of that millisecond's travel. After a hard impact they aren't coupled.
 - Uncoupled cars can be pushed but not pulled, and only couple after they've drawn apart and met again. That holds after a hard impact too, even if they derailed and were rerailed. Cars that were placed touching couple at the first gentle push, and so does one that came gently up to a derailed train, once that's rerailed.
 - Cars don't couple over a raised ramp, and a row that's placed over one is uncoupled there.

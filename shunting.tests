@@ -188,6 +188,17 @@ test "pressing against a buffer stop is no impact, however strong the motor" {
   expect railway.run(100) == []
 }
 
+test "nor is it an impact if the locomotive had braked to a stop exactly there" {
+  var railway = Railway.new([buffer_stop(101)], [], Physics { ..Physics.h0(), coupling_speed: 0 })
+  railway.place(at(0, :a, 0), [loco(1, 1)])
+  expect railway.run(100) == []
+  railway.set_throttle(1, 0)
+  expect railway.run(100) == [] and railway.whereabouts(1).front == at(0, :a, 101)
+
+  railway.set_throttle(1, 126)
+  expect railway.run(100) == []
+}
+
 test "the leading car derails at an open end, and the train stays until it's rerailed" {
   var railway = build(line([plain(500)]))
   railway.place(at(0, :a, 50), [wagon(2), loco(1, -5)])
@@ -333,6 +344,28 @@ test "a train can follow another with no gap, and lose no ground" {
   for number in each([0, 1], [1, 0]) { railway.place(at(0, :a, 100 * number), [loco(number, 50)]) }
   expect railway.run(2000) == []
   expect railway.whereabouts(1).rear == railway.whereabouts(0).front
+}
+
+test "a train that follows with no gap runs into one that's stopped, whichever was placed first" {
+  var railway = build(line([buffer_stop(500)]))
+  for number in each([0, 1], [1, 0]) { railway.place(at(0, :a, 100 * number), [loco(number, 20)]) }
+  expect railway.run(3000) == [impact(1, none, 200), impact(0, 1, 200)]
+}
+
+test "a wagon that stands against a buffer stop doesn't hit it when it's hit itself" {
+  var railway = build(line([buffer_stop(500)]))
+  railway.place(at(0, :a, 400), [wagon(2)])
+  railway.place(at(0, :a, 0), [loco(1, 20)])
+  expect railway.run(3000) == [impact(1, 2, 200)]
+}
+
+test "nor does one that came gently to rest there earlier in the same millisecond" {
+  var railway = build(line([buffer_stop(500)]))
+
+  // In 250 ms the one goes 2.455 mm, and the other 30.1 mm. Each is stopped just short of that.
+  railway.place(Position { piece: 0, from: :a, distance: 400 * mm - 2_454_000 }, [loco(2, 1)])
+  railway.place(Position { piece: 0, from: :a, distance: 300 * mm - 30_000_000 }, [loco(1, 20)])
+  expect railway.advance(1000) == [Event { time: 250, report: impact(1, 2, 200) }]
 }
 
 test "a crash derails both trains, and the wreck then stands like a buffer stop" {

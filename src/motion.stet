@@ -18,7 +18,7 @@ pub fn tick(track: Track, physics: Physics, edit trains: List<Train>, edit journ
 
   // A train that still has some way to go has run into something.
   while trains.find_where(train => train.to_go > 0) is some(index) {
-    collide(track, physics, edit trains, index, edit journal)
+    collide(track, physics, edit trains, front_of_queue(track, trains, index), edit journal)
   }
 }
 
@@ -96,6 +96,20 @@ fn rearm(track: Track, edit trains: List<Train>) {
   }
 }
 
+// Returns the first of the trains that are held up nose to tail. It has to be dealt with first,
+// since that decides how hard the next one hits it. On a circle there may be no first, and any will
+// do.
+fn front_of_queue(track: Track, trains: [Train], index: Int) -> Int {
+  var front = index
+  for _ in 0..trains.size {
+    :train(contact) = look_ahead(track, trains, front) else break
+    if contact.is_head_on or trains[contact.index].to_go <= 0 { break }
+    front = contact.index
+  }
+
+  front
+}
+
 fn collide(
   track: Track,
   physics: Physics,
@@ -132,7 +146,7 @@ fn hit_train(
     return
   }
 
-  // The other train is the faster, so it's been held up too, and hasn't yet been dealt with.
+  // The other train is the faster, and has only lost the rest of this millisecond's travel.
   speed = trains[index].speed - trains[contact.index].speed
   if speed < 0 {
     trains[index].wait()

@@ -1,11 +1,11 @@
-// Watches random yards a millisecond at a time, and judges each coupling, parting and push from
-// where the cars were before and after.
+// Watches random yards a millisecond at a time, and judges each coupling, parting, push, impact and
+// derailment from where the cars were before and after.
 //
 // A joint is the place between two neighbors. Joint i is to the left of car i, so the first and the
 // last are between a car and an end of the track.
 
 import random
-import /src/events { Report }
+import /src/events { Cause, Impact, Report }
 import /src/stock { Vehicle }
 import ./yard { Sighting, Yard }
 
@@ -23,6 +23,10 @@ type Watch {
   joints: List<Joint>,
   before: List<Sighting>,
   after: List<Sighting>,
+  // The joints whose two sides have come to rest against each other, and haven't moved since.
+  settled: Set<Int> = Set(),
+  // Each joint's closing speed, when it last had a gap.
+  approaches: Map<Int, Int> = Map(),
   // All that has been reported.
   reports: List<Report> = [],
 }
@@ -72,7 +76,11 @@ fn Watch.step(edit self, milliseconds: Int) {
   }
 
   @update_joints()
-  if milliseconds > 0 { @check_pushing(joints_before) }
+  @check_derailments(reports)
+  if milliseconds > 0 {
+    @check_pushing(joints_before)
+    @check_impacts(reports)
+  }
 }
 
 // No car overlaps another, passes it or turns round.
@@ -163,6 +171,106 @@ fn Watch.check_push(self, joint: Int, neighbor: Int, free: Int, speed: Int, dist
   }
 }
 
+fn Watch.is_open_end(self, joint: Int) -> Bool {
+  (joint == 0 and not @yard.has_left_stop) or (joint == @after.size and not @yard.has_right_stop)
+}
+
+fn Watch.joint_of(self, impact: Impact) -> Int {
+  if impact.other is some(other) { return joint_between(impact.car, other) }
+  expect impact.car == 0 or impact.car == @after.size - 1
+  if impact.car == 0 { 0 } else { @after.size }
+}
+
+// Says whether one side of a joint is an end of the track, or a wreck.
+fn Watch.has_fixture(self, joint: Int) -> Bool {
+  [joint - 1, joint].any(car => @before.get(car)?.is_derailed != false)
+}
+
+// Each hard impact is reported once, in the millisecond that it happens, and nothing else is.
+fn Watch.check_impacts(edit self, reports: [Report]) {
+  impacts = reports.filter_map(report => {
+    :hard_impact(impact) = report else return none
+    impact
+  })
+
+  for joint in 0..@joints.size {
+    closing = closing_speed(@before, joint)
+    if @gap(@before, joint) > 0 {
+      @approaches[joint] = closing
+    } else if closing <= 0 {
+      @settled.add(joint)
+    }
+
+    speeds = impacts.filter(impact => @joint_of(impact) == joint).map(impact => impact.speed)
+
+    // A car can come gently to rest against a fixture, and be struck, all in one millisecond.
+    least = if @has_fixture(joint) { min(closing, @approaches.get(joint) else 0) } else { closing }
+    is_pressing = @settled.has(joint) and @has_fixture(joint)
+    if is_pressing or @is_open_end(joint) or @gap(@after, joint) > 0 {
+      expect speeds == []
+    } else if least - @leeway() > max(@yard.physics.coupling_speed, @gap(@before, joint)) {
+      expect speeds.size == 1
+    }
+
+    if [joint - 1, joint].any(car => @after.get(car)?.left != @before.get(car)?.left) {
+      _ = @settled.swap_remove(joint)
+    }
+
+    speed = speeds.first() else continue
+    expect speeds.size == 1
+    expect speed > @yard.physics.coupling_speed and speed >= closing - @leeway()
+    expect speed <= closing + @leeway() or @is_jolted(joint)
+    @settled.add(joint)
+  }
+}
+
+// Says whether something ran into something else at another joint, which may have sent a blow here.
+fn Watch.is_jolted(self, joint: Int) -> Bool {
+  any other in 0..@joints.size {
+    other != joint
+      and @gap(@after, other) == 0
+      and (@gap(@before, other) > 0 or closing_speed(@before, other) > 0)
+  }
+}
+
+// Says why a car that's at a joint would leave the rails there.
+fn Watch.hazard_at(self, joint: Int, reports: [Report]) -> Cause? {
+  if @is_open_end(joint) and @gap(@after, joint) == 0 { return :open_end }
+  is_crash = reports.any(report => {
+    report is :hard_impact(impact)
+      and @joint_of(impact) == joint
+      and impact.speed > @yard.physics.derailing_speed
+  })
+
+  if is_crash { :impact } else { none }
+}
+
+// Says whether there's no gap anywhere from one car to another.
+fn Watch.are_touching(self, car: Int, other: Int) -> Bool {
+  every joint in min(car, other) + 1..max(car, other) + 1 { @gap(@after, joint) == 0 }
+}
+
+// Each derailment has a cause, and is reported once. Each cause derails the cars beside it.
+fn Watch.check_derailments(self, reports: [Report]) {
+  var named = List<Int>()
+  for report in reports {
+    :derailed(derailment) = report else continue
+    car = derailment.car
+    expect @after[car].is_derailed and not @before[car].is_derailed
+    expect not named.any(other => @yard.is_coupled(car, other))
+    expect [car, car + 1].any(joint => @hazard_at(joint, reports) == derailment.cause)
+    named.push(car)
+  }
+
+  for car, now in @after {
+    if now.is_derailed and not @before[car].is_derailed {
+      expect named.any(other => @are_touching(car, other))
+    }
+
+    if [car, car + 1].any(joint => @hazard_at(joint, reports) == :impact) { expect now.is_derailed }
+  }
+}
+
 // Returns all that was reported.
 fn watch_yard(seed: u32) -> List<Report> {
   var rng = random.new(seed)
@@ -188,4 +296,10 @@ test "the rules hold in many yards, which have plenty of each kind of meeting" {
 
   expect reports.count(report => report is :coupled(_)) > 500
   expect reports.count(report => report is :uncoupled(_)) > 500
+  expect reports.count(report => report is :hard_impact(impact) and impact.other is none) > 500
+  expect reports.count(report => report is :hard_impact(impact) and impact.other is not none) > 500
+  for cause in [Cause.open_end, :impact] {
+    expect reports.count(report => report is :derailed(derailment) and derailment.cause == cause)
+      > 50
+  }
 }

@@ -138,7 +138,9 @@ pub fn Yard.is_coupled(self, car: Int, other: Int) -> Bool { @railway.coupled_ca
 
 // Says whether a raised ramp is anywhere from one place to another.
 pub fn Yard.has_raised_ramp(self, one: Int, other: Int) -> Bool {
-  @plots.any(plot => plot.is_raised and plot.left <= max(one, other) and min(one, other) <= plot.right)
+  @plots.any(
+    plot => plot.is_raised and plot.left <= max(one, other) and min(one, other) <= plot.right
+  )
 }
 
 pub fn Yard.give_command(edit self, edit rng: random.Rng) {
