@@ -8,7 +8,7 @@ import ./src/ramps
 import ./src/signals { Signals }
 import ./src/stock { Car, Vehicle }
 import ./src/track { Join, Piece, Setting, Track }
-import ./src/train { Position, Train, Whereabouts, copies }
+import ./src/train { Position, Train, Whereabouts, are_on_rails, copies }
 
 // A layout and everything on it. Lengths are in nanometers, speeds in micrometers per second,
 // accelerations in millimeters per second squared, and times in milliseconds.
@@ -21,6 +21,8 @@ pub type Railway {
 }
   // A switch only moves when it's told to.
   claim every method except [set_switch] { @track.settings == old @track.settings }
+  // Each train stands on routes that are set, and that are joined end to end.
+  claim are_on_rails(@track, @trains)
   // No car is ever lost, doubled or altered.
   claim every method except [place] {
     every car: Car { copies(@trains, car) == copies(old @trains, car) }
@@ -28,6 +30,8 @@ pub type Railway {
 
 // Builds an empty layout, with every switch set straight and every ramp lowered.
 export fn Railway.new(pieces: [Piece], joins: [Join], physics: Physics) -> Railway fails Problem {
+  claim if succeeds { result.track.is_built_from(pieces, joins) }
+
   if not physics.is_valid() { fail :bad_physics }
   track = Track.new(pieces, joins)
   Railway { signals: Signals.new(track), track, physics }

@@ -8,6 +8,18 @@ import ./train { Train }
 // head.
 pub data Contact { index: Int, is_head_on: Bool }
 
+// Says whether the head of the train at `index` is touching the end that `contact` names.
+pub spec fn is_contact(track: Track, trains: [Train], index: Int, contact: Contact) -> Bool {
+  train = trains.get(index) else return false
+  other = trains.get(contact.index) else return false
+  contact.index != index
+    and if contact.is_head_on {
+      train.is_facing(track, other.head_leg().turned(), other.head_gap)
+    } else {
+      train.is_facing(track, other.path[0], other.tail_gap)
+    }
+}
+
 pub type Ahead =
   // The train can go this far on this leg, which is the one that its head is on or the next.
   | clear(Leg, Int)
@@ -19,6 +31,13 @@ pub type Ahead =
   | hazard(Cause, Int)
 
 pub fn look_ahead(track: Track, trains: [Train], index: Int) -> Ahead {
+  spec train = trains[index]
+  claim if result is :clear(leg, _) {
+    train.is_facing(track, leg, if train.head_gap == 0 { 0 } else { leg.length - train.head_gap })
+  }
+
+  claim if result is :train(contact) { is_contact(track, trains, index, contact) }
+
   look_past(track, trains[index].head_leg(), trains[index].head_gap, trains, index)
 }
 

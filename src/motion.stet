@@ -1,14 +1,18 @@
 // Moves the trains on by one millisecond.
 
 import ./events { Cause, Derailment, Impact, Journal, Pair }
-import ./lookout { Contact, is_head_touching, is_tail_touching, look_ahead, look_behind }
+import ./lookout {
+  Contact, is_contact, is_head_touching, is_tail_touching, look_ahead, look_behind,
+}
 import ./physics { Physics }
 import ./ramps
 import ./stock { Car }
 import ./track { Leg, Track }
-import ./train { Train, copies }
+import ./train { Train, are_on_rails, copies }
 
 pub fn tick(track: Track, physics: Physics, edit trains: List<Train>, edit journal: Journal) {
+  proved require are_on_rails(track, trains)
+  claim are_on_rails(track, trains)
   claim every car: Car { copies(trains, car) == copies(old trains, car) }
 
   separate(track, physics, edit trains)
@@ -24,6 +28,8 @@ pub fn tick(track: Track, physics: Physics, edit trains: List<Train>, edit journ
 
 // Splits trains where uncoupled cars are about to draw apart.
 fn separate(track: Track, physics: Physics, edit trains: List<Train>) {
+  proved require are_on_rails(track, trains)
+  claim are_on_rails(track, trains)
   claim every car: Car { copies(trains, car) == copies(old trains, car) }
 
   var parts = List<Train>()
@@ -65,6 +71,8 @@ fn find_partings(track: Track, physics: Physics, trains: [Train], index: Int) ->
 // Moves each train until it has gone its distance, or something is in its way. That may be a train
 // that has yet to move, so they all get another turn until none can use it.
 fn roll(track: Track, edit trains: List<Train>, edit journal: Journal) {
+  proved require are_on_rails(track, trains)
+  claim are_on_rails(track, trains)
   claim every car: Car { copies(trains, car) == copies(old trains, car) }
 
   var has_moved = true
@@ -83,6 +91,8 @@ fn roll(track: Track, edit trains: List<Train>, edit journal: Journal) {
 
 // Lets cars that have drawn apart couple again.
 fn rearm(track: Track, edit trains: List<Train>) {
+  proved require are_on_rails(track, trains)
+  claim are_on_rails(track, trains)
   claim every car: Car { copies(trains, car) == copies(old trains, car) }
 
   for index in 0..trains.size {
@@ -117,6 +127,8 @@ fn collide(
   index: Int,
   edit journal: Journal,
 ) {
+  proved require are_on_rails(track, trains)
+  claim are_on_rails(track, trains)
   claim every car: Car { copies(trains, car) == copies(old trains, car) }
 
   match look_ahead(track, trains, index) {
@@ -136,6 +148,8 @@ fn hit_train(
   contact: Contact,
   edit journal: Journal,
 ) {
+  proved require are_on_rails(track, trains) and is_contact(track, trains, index, contact)
+  claim are_on_rails(track, trains)
   claim every car: Car { copies(trains, car) == copies(old trains, car) }
 
   // From here on, the other train faces the same way as this one, and its tail is what was hit.

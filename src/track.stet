@@ -54,9 +54,62 @@ pub type Track {
   // The same, for ramps.
   pub readonly raised: List<Bool>,
 } where links.size == pieces.size and settings.size == pieces.size and raised.size == pieces.size
+  claim every piece in @pieces { piece.shape.has_valid_lengths() }
+  claim are_paired(@pieces, @links)
+  claim every method { @pieces == old @pieces and @links == old @links }
+
+spec fn link_at(links: [[PieceEnd?; 4]], end: PieceEnd) -> PieceEnd? {
+  if 0 <= end.piece < links.size { links[end.piece][Int(end.end)] } else { none }
+}
+
+// Says whether each end that's joined may be, and is joined to another that leads back to it.
+spec fn are_paired(pieces: [Piece], links: [[PieceEnd?; 4]]) -> Bool {
+  pieces.size == links.size and every here: PieceEnd {
+    if link_at(links, here) is some(there) {
+      there != here
+        and link_at(links, there) == here
+        and can_join(pieces[here.piece].shape, here.end)
+    }
+  }
+}
+
+spec fn Track.are_joined(self, end: PieceEnd, other: PieceEnd) -> Bool {
+  link_at(@links, end) == other
+}
+
+// Says whether `next` begins where `leg` ends.
+pub spec fn Track.leads(self, leg: Leg, next: Leg) -> Bool {
+  @are_joined(
+    PieceEnd { piece: leg.piece, end: leg.to },
+    PieceEnd { piece: next.piece, end: next.from },
+  )
+}
+
+// Says whether a leg is one of its piece's routes, and for a switch, the one that's set.
+pub spec fn Track.has_route(self, leg: Leg) -> Bool {
+  piece = @pieces.get(leg.piece) else return false
+  match piece.shape {
+    :plain(length) | :buffer_stop(length) | :ramp(length) => leg.runs(:a, :b, length)
+    :points(routes) if @settings[leg.piece] is :straight => leg.runs(:a, :b, routes.first)
+    :points(routes) => leg.runs(:a, :c, routes.second)
+    :crossing(routes) => leg.runs(:a, :b, routes.first) or leg.runs(:c, :d, routes.second)
+  }
+}
+
+spec fn Leg.runs(self, one: End, other: End, length: Int) -> Bool {
+  @length == length and ((@from == one and @to == other) or (@from == other and @to == one))
+}
+
+// Says whether a train could run along the legs in turn, as the switches are set.
+pub spec fn Track.has_path(self, path: [Leg]) -> Bool {
+  (every leg in path { @has_route(leg) })
+    and every i in 1..path.size { @leads(path[i - 1], path[i]) }
+}
 
 // Every switch starts out straight, and every ramp lowered.
 pub fn Track.new(pieces: [Piece], joins: [Join]) -> Track {
+  claim if succeeds { result.is_built_from(pieces, joins) }
+
   if pieces.find_where(piece => not piece.shape.has_valid_lengths()) is some(index) {
     fail Problem.bad_piece(index)
   }
@@ -64,18 +117,46 @@ pub fn Track.new(pieces: [Piece], joins: [Join]) -> Track {
   unjoined: [PieceEnd?; 4] = [none; 4]
   var links = List.filled(pieces.size, unjoined)
   for index, join in joins {
-    for (here, there) in [(join.first, join.second), (join.second, join.first)] {
-      piece = pieces.get(here.piece) else fail Problem.bad_join(index)
-      if not can_join(piece.shape, here.end) { fail Problem.bad_join(index) }
-
-      edit link = links[here.piece][Int(here.end)]
-      if link is not none { fail Problem.joined_twice(index) }
-      link = there
+    invariant are_paired(pieces, links)
+    invariant every end: PieceEnd {
+      every other: PieceEnd {
+        (link_at(links, end) == other) == has_join(joins[..index], end, other)
+      }
     }
+
+    link(pieces, edit links, join.first, join.second, index)
+    link(pieces, edit links, join.second, join.first, index)
   }
 
   settings = List.filled(pieces.size, Setting.straight)
   Track { pieces, links, settings, raised: List.filled(pieces.size, false) }
+}
+
+// Says whether the track has these pieces, and just these joins.
+pub spec fn Track.is_built_from(self, pieces: [Piece], joins: [Join]) -> Bool {
+  @pieces == pieces and every end: PieceEnd {
+    every other: PieceEnd { @are_joined(end, other) == has_join(joins, end, other) }
+  }
+}
+
+spec fn has_join(joins: [Join], end: PieceEnd, other: PieceEnd) -> Bool {
+  joins.has(Join { first: end, second: other }) or joins.has(Join { first: other, second: end })
+}
+
+// Makes one half of the join at `index`.
+fn link(
+  pieces: [Piece],
+  edit links: List<[PieceEnd?; 4]>,
+  here: PieceEnd,
+  there: PieceEnd,
+  index: Int,
+) {
+  piece = pieces.get(here.piece) else fail Problem.bad_join(index)
+  if not can_join(piece.shape, here.end) { fail Problem.bad_join(index) }
+
+  edit joined = links[here.piece][Int(here.end)]
+  if joined is not none { fail Problem.joined_twice(index) }
+  joined = there
 }
 
 fn Shape.has_valid_lengths(self) -> Bool {
@@ -98,6 +179,10 @@ table can_join(shape: Shape, end: End) -> Bool {
 // Returns the leg that starts at an end. It's none if there's no such end, or if that's the branch
 // of a switch that's set the other way.
 pub fn Track.leg_from(self, start: PieceEnd) -> Leg? {
+  claim every leg: Leg {
+    (result == leg) == (@has_route(leg) and leg.piece == start.piece and leg.from == start.end)
+  }
+
   piece = try @pieces.get(start.piece)
   route: (End, End, Int) = match piece.shape {
     :plain(length) | :buffer_stop(length) | :ramp(length) => (:a, :b, length)
@@ -112,6 +197,10 @@ pub fn Track.leg_from(self, start: PieceEnd) -> Leg? {
 }
 
 pub fn Track.after(self, leg: Leg) -> Onward {
+  claim every next: Leg {
+    (result == :leg(next)) == (@has_route(next) and @leads(leg, next))
+  }
+
   if @pieces[leg.piece].shape is :buffer_stop(_) and leg.to is :b { return :buffer_stop }
   start = @links[leg.piece][Int(leg.to)] else return :open_end
   :leg(@leg_from(start) else return :switch_against(start.piece))

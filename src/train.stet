@@ -73,6 +73,20 @@ pub spec fn copies(trains: [Train], car: Car) -> Int { trains.sum(train => train
 
 pub spec fn Train.copies(self, car: Car) -> Int { @cars.count(vehicle => vehicle.car == car) }
 
+// Says whether each train's path follows the rails.
+pub spec fn are_on_rails(track: Track, trains: [Train]) -> Bool {
+  every train in trains { track.has_path(train.path) }
+}
+
+// Says whether the head is at the point `distance` along a leg, and would go on along that leg.
+pub spec fn Train.is_facing(self, track: Track, leg: Leg, distance: Int) -> Bool {
+  if @head_gap == 0 {
+    distance == 0 and track.has_route(leg) and track.leads(@head_leg(), leg)
+  } else {
+    leg == @head_leg() and distance == leg.length - @head_gap
+  }
+}
+
 // Says whether two rows are the same cars, seen from opposite ends.
 spec fn is_mirrored(cars: [Vehicle], before: [Vehicle]) -> Bool {
   cars.size == before.size and every i in 0..cars.size {
@@ -85,6 +99,8 @@ spec fn is_mirrored(cars: [Vehicle], before: [Vehicle]) -> Bool {
 
 // Lays the cars along the track from `start`, following the switches as they're set.
 pub fn Train.new(track: Track, start: Position, cars: [Vehicle]) -> Train {
+  claim if succeeds { track.has_path(result.path) }
+
   if cars.is_empty() { fail Problem.no_cars }
   for vehicle in cars {
     if not vehicle.car.is_valid() { fail Problem.bad_car(vehicle.car.number) }
@@ -98,6 +114,8 @@ pub fn Train.new(track: Track, start: Position, cars: [Vehicle]) -> Train {
   var path: List<Leg> = [first], tail_gap = start.distance
   var head_gap = first.length - tail_gap - total_length(cars)
   while head_gap < 0 {
+    invariant track.has_path(path)
+
     :leg(next) = track.after(path[path.size - 1]) else fail Problem.no_room
 
     // On a circle, the head may come round to the tail's leg, but no farther than the tail.
@@ -168,6 +186,9 @@ pub fn Train.reverse(edit self) {
   claim every car: Car { @copies(car) == (old self).copies(car) }
   claim @path == (old @path).reversed().map(leg => leg.turned())
   claim @tail_gap == old @head_gap and @head_gap == old @tail_gap
+  claim every track: Track {
+    if track.has_path(old @path) { track.has_path(@path) }
+  }
 
   @cars.reverse()
   for edit vehicle in @cars { vehicle.is_turned = not vehicle.is_turned }
@@ -183,6 +204,9 @@ pub fn Train.reverse(edit self) {
 pub fn Train.set_off(edit self, speed: Int) {
   claim @cars == old @cars or is_mirrored(@cars, old @cars)
   claim every car: Car { @copies(car) == (old self).copies(car) }
+  claim every track: Track {
+    if track.has_path(old @path) { track.has_path(@path) }
+  }
 
   if @is_derailed { return }
   @speed = speed
@@ -194,6 +218,11 @@ pub fn Train.set_off(edit self, speed: Int) {
 // Moves the head along `leg`, which is the next one if the head is at the end of its own.
 pub fn Train.advance(edit self, leg: Leg, distance: Int) {
   require 0 < distance <= if @head_gap == 0 { leg.length } else { @head_gap }
+  claim every track: Track {
+    if track.has_path(old @path) and (old @head_gap > 0 or (old self).is_facing(track, leg, 0)) {
+      track.has_path(@path)
+    }
+  }
 
   if @head_gap == 0 {
     @path.push(leg)
@@ -219,6 +248,12 @@ pub fn Train.join(edit self, take ahead: Train) {
 
   claim @cars == old @cars + ahead.cars
   claim @couplings == old @couplings + [false] + ahead.couplings
+  claim every track: Track {
+    is_touching = (old self).is_facing(track, ahead.path[0], ahead.tail_gap)
+    if is_touching and track.has_path(old @path) and track.has_path(ahead.path) {
+      track.has_path(@path)
+    }
+  }
 
   mass = total_mass(@cars)
   mass_ahead = total_mass(ahead.cars)
@@ -242,6 +277,9 @@ pub fn Train.split_off(edit self, index: Int) -> Train {
   claim @cars == (old @cars)[..index] and result.cars == (old @cars)[index..]
   claim @couplings == (old @couplings)[..index - 1]
     and result.couplings == (old @couplings)[index..]
+  claim every track: Track {
+    if track.has_path(old @path) { track.has_path(@path) and track.has_path(result.path) }
+  }
 
   distance = total_length(@cars[..index])
   (last, end) = @locate(distance, :tailward)
@@ -318,22 +356,22 @@ fn Train.locate(self, distance: Int, side: Side) -> (Int, Int) {
   panic("a train's path is as long as its cars")
 }
 
-// Returns how far an axle of the car at `index` is from the start of the path.
-spec fn Train.axle_at(self, index: Int, axle: Int) -> Int {
+// Returns how far a point of the car at `index` is from the start of the path.
+spec fn Train.point_at(self, index: Int, behind_front: Int) -> Int {
   start = @tail_gap + row_length(@cars.first_items(index))
   vehicle = @cars.get(index) else return start
-  start + if vehicle.is_turned { axle } else { vehicle.car.length - axle }
+  start + if vehicle.is_turned { behind_front } else { vehicle.car.length - behind_front }
 }
 
 // Says whether some axle has reached the leg at `index`, and some axle has yet to leave it.
 pub spec fn Train.is_passing(self, index: Int) -> Bool {
   if not 0 <= index < @path.size { return false }
   has_reached = any i, vehicle in @cars {
-    any axle in vehicle.car.axles { @axle_at(i, axle) >= path_length(@path[..index]) }
+    any axle in vehicle.car.axles { @point_at(i, axle) >= path_length(@path[..index]) }
   }
 
   has_left = every i, vehicle in @cars {
-    every axle in vehicle.car.axles { @axle_at(i, axle) > path_length(@path[..index + 1]) }
+    every axle in vehicle.car.axles { @point_at(i, axle) > path_length(@path[..index + 1]) }
   }
 
   has_reached and not has_left
@@ -365,12 +403,12 @@ pub fn Train.wheel_path(self) -> [Leg] {
 // Returns how far the two outermost axles are ahead of the tail, with the nearer first.
 fn Train.axle_range(self) -> (Int, Int) {
   claim every i, vehicle in @cars {
-    every axle in vehicle.car.axles { result.0 <= @axle_at(i, axle) - @tail_gap <= result.1 }
+    every axle in vehicle.car.axles { result.0 <= @point_at(i, axle) - @tail_gap <= result.1 }
   }
 
-  claim any axle in @cars[0].car.axles { result.0 == @axle_at(0, axle) - @tail_gap }
+  claim any axle in @cars[0].car.axles { result.0 == @point_at(0, axle) - @tail_gap }
   claim any axle in @cars[@cars.size - 1].car.axles {
-    result.1 == @axle_at(@cars.size - 1, axle) - @tail_gap
+    result.1 == @point_at(@cars.size - 1, axle) - @tail_gap
   }
 
   last = @cars.size - 1
@@ -385,7 +423,23 @@ fn Train.axle_range(self) -> (Int, Int) {
   (@cars[0].axle_range().0, total_length(@cars[..last]) + @cars[last].axle_range().1)
 }
 
+// Says whether a position is that of the point `behind_front` on the car at `index`, and faces the
+// way that the car does.
+spec fn Train.is_point(self, position: Position, index: Int, behind_front: Int) -> Bool {
+  vehicle = @cars.get(index) else return false
+  any at, leg in @path {
+    along = if vehicle.is_turned { leg.length - position.distance } else { position.distance }
+    position.piece == leg.piece
+      and position.from == (if vehicle.is_turned { leg.to } else { leg.from })
+      and 0 <= along <= leg.length
+      and path_length(@path[..at]) + along == @point_at(index, behind_front)
+  }
+}
+
 pub fn Train.whereabouts(self, index: Int) -> Whereabouts {
+  claim @is_point(result.front, index, 0) and @is_point(result.rear, index, @cars[index].car.length)
+  claim result.axles.size == @cars[index].car.axles.size
+  claim every i, axle in @cars[index].car.axles { @is_point(result.axles[i], index, axle) }
   claim @covers(result.front.piece) and @covers(result.rear.piece)
   claim every axle in result.axles { @covers(axle.piece) }
 
