@@ -6,6 +6,7 @@ import ./src/physics { Physics }
 import ./src/problem { Problem }
 import ./src/ramps
 import ./src/signals { Signals }
+import ./src/spacing { adding_keeps_apart, are_apart }
 import ./src/stock { Car, Vehicle }
 import ./src/track { Join, Piece, Setting, Track }
 import ./src/train { Position, Train, Whereabouts, are_on_rails, copies }
@@ -23,6 +24,8 @@ pub type Railway {
   claim every method except [set_switch] { @track.settings == old @track.settings }
   // Each train stands on routes that are set, and that are joined end to end.
   claim are_on_rails(@track, @trains)
+  // Cars never overlap.
+  claim are_apart(@trains)
   // No car is ever lost, doubled or altered.
   claim every method except [place] {
     every car: Car { copies(@trains, car) == copies(old @trains, car) }
@@ -54,6 +57,7 @@ export fn Railway.place(edit self, start: Position, cars: [Vehicle]) fails Probl
   var train = Train.new(@track, start, cars)
   if @trains.any(other => other.overlaps(train)) { fail :no_room }
   ramps.uncouple(@track, edit train, 0, edit @journal)
+  proof adding_keeps_apart(@trains, train)
   @trains.push(train)
   @signals.update(@trains, edit @journal)
 }

@@ -1,8 +1,9 @@
 // Finds what's directly ahead of a train.
 
 import ./events { Cause }
+import ./spacing { has_no_end_within, has_room }
 import ./track { Leg, Track }
-import ./train { Train }
+import ./train { Train, are_on_rails }
 
 // Another train that's touching the head of this one, by its index, and whether that's with its
 // head.
@@ -31,9 +32,8 @@ pub type Ahead =
   | hazard(Cause, Int)
 
 pub fn look_ahead(track: Track, trains: [Train], index: Int) -> Ahead {
-  spec train = trains[index]
-  claim if result is :clear(leg, _) {
-    train.is_facing(track, leg, if train.head_gap == 0 { 0 } else { leg.length - train.head_gap })
+  claim if result is :clear(leg, room) and are_on_rails(track, trains) {
+    has_room(track, trains, index, leg, room)
   }
 
   claim if result is :train(contact) { is_contact(track, trains, index, contact) }
@@ -91,6 +91,11 @@ fn find_flank(track: Track, trains: [Train], leg: Leg) -> Ahead? {
 fn look_along(leg: Leg, start: Int, trains: [Train], own_index: Int?) -> Ahead {
   var room = leg.length - start
   for index, other in trains {
+    invariant room <= leg.length - start and (room > 0 or start >= leg.length)
+    invariant every i in 0..index {
+      i == own_index or has_no_end_within(trains[i], leg, start, start + room)
+    }
+
     if index == own_index { continue }
     if other.path[0] == leg and other.tail_gap >= start {
       if other.tail_gap == start { return :train(Contact { index, is_head_on: false }) }

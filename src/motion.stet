@@ -6,13 +6,14 @@ import ./lookout {
 }
 import ./physics { Physics }
 import ./ramps
+import ./spacing { Spot, all_layers, are_apart, moving_keeps_apart }
 import ./stock { Car }
 import ./track { Leg, Track }
 import ./train { Train, are_on_rails, copies }
 
 pub fn tick(track: Track, physics: Physics, edit trains: List<Train>, edit journal: Journal) {
-  proved require are_on_rails(track, trains)
-  claim are_on_rails(track, trains)
+  proved require are_on_rails(track, trains) and are_apart(trains)
+  claim are_on_rails(track, trains) and are_apart(trains)
   claim every car: Car { copies(trains, car) == copies(old trains, car) }
 
   separate(track, physics, edit trains)
@@ -30,12 +31,17 @@ pub fn tick(track: Track, physics: Physics, edit trains: List<Train>, edit journ
 fn separate(track: Track, physics: Physics, edit trains: List<Train>) {
   proved require are_on_rails(track, trains)
   claim are_on_rails(track, trains)
+  claim every spot: Spot { all_layers(trains, spot) == all_layers(old trains, spot) }
   claim every car: Car { copies(trains, car) == copies(old trains, car) }
 
   var parts = List<Train>()
   for index in 0..trains.size {
     invariant every car: Car {
       copies(trains, car) + copies(parts, car) == copies(old trains, car)
+    }
+
+    invariant every spot: Spot {
+      all_layers(trains, spot) + all_layers(parts, spot) == all_layers(old trains, spot)
     }
 
     partings = find_partings(track, physics, trains, index)
@@ -71,8 +77,8 @@ fn find_partings(track: Track, physics: Physics, trains: [Train], index: Int) ->
 // Moves each train until it has gone its distance, or something is in its way. That may be a train
 // that has yet to move, so they all get another turn until none can use it.
 fn roll(track: Track, edit trains: List<Train>, edit journal: Journal) {
-  proved require are_on_rails(track, trains)
-  claim are_on_rails(track, trains)
+  proved require are_on_rails(track, trains) and are_apart(trains)
+  claim are_on_rails(track, trains) and are_apart(trains)
   claim every car: Car { copies(trains, car) == copies(old trains, car) }
 
   var has_moved = true
@@ -81,7 +87,9 @@ fn roll(track: Track, edit trains: List<Train>, edit journal: Journal) {
     for index in 0..trains.size {
       while trains[index].to_go > 0 and look_ahead(track, trains, index) is :clear(leg, room) {
         distance = min(room, trains[index].to_go)
+        spec before = trains
         trains[index].advance(leg, distance)
+        proof moving_keeps_apart(track, before, index, trains[index], leg, distance)
         ramps.uncouple(track, edit trains[index], distance, edit journal)
         has_moved = true
       }
@@ -93,6 +101,7 @@ fn roll(track: Track, edit trains: List<Train>, edit journal: Journal) {
 fn rearm(track: Track, edit trains: List<Train>) {
   proved require are_on_rails(track, trains)
   claim are_on_rails(track, trains)
+  claim every spot: Spot { all_layers(trains, spot) == all_layers(old trains, spot) }
   claim every car: Car { copies(trains, car) == copies(old trains, car) }
 
   for index in 0..trains.size {
@@ -129,6 +138,7 @@ fn collide(
 ) {
   proved require are_on_rails(track, trains)
   claim are_on_rails(track, trains)
+  claim every spot: Spot { all_layers(trains, spot) == all_layers(old trains, spot) }
   claim every car: Car { copies(trains, car) == copies(old trains, car) }
 
   match look_ahead(track, trains, index) {
@@ -150,6 +160,7 @@ fn hit_train(
 ) {
   proved require are_on_rails(track, trains) and is_contact(track, trains, index, contact)
   claim are_on_rails(track, trains)
+  claim every spot: Spot { all_layers(trains, spot) == all_layers(old trains, spot) }
   claim every car: Car { copies(trains, car) == copies(old trains, car) }
 
   // From here on, the other train faces the same way as this one, and its tail is what was hit.
@@ -202,6 +213,7 @@ fn hit_flank(
   leg: Leg,
   edit journal: Journal,
 ) {
+  claim every spot: Spot { all_layers(trains, spot) == all_layers(old trains, spot) }
   claim every car: Car { copies(trains, car) == copies(old trains, car) }
 
   derail(edit trains[index], :sideswipe, leg.piece, edit journal)

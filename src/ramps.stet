@@ -21,6 +21,9 @@ pub fn is_lifted(track: Track, train: Train, index: Int, distance: Int = 0) -> B
 
 // Opens each coupling that has been lifted during the last `distance` that the train moved.
 pub fn uncouple(track: Track, edit train: Train, distance: Int, edit journal: Journal) {
+  claim train.cars == old train.cars and train.path == old train.path
+  claim train.tail_gap == old train.tail_gap and train.head_gap == old train.head_gap
+
   if not train.path.any(leg => track.raised[leg.piece]) { return }
   for index in 0..train.couplings.size {
     if train.couplings[index] and is_lifted(track, train, index, distance) {

@@ -33,7 +33,7 @@ pub data Join { first: PieceEnd, second: PieceEnd }
 pub type Setting = straight | diverging
 
 // One route over one piece, in one direction.
-pub data Leg { piece: Int, from: End, to: End, length: Length }
+pub data Leg { piece: Int, from: End, to: End, length: Length } where from != to
 
 pub fn Leg.turned(self) -> Leg { Leg { ..self, from: @to, to: @from } }
 

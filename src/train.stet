@@ -5,6 +5,10 @@
 // It only ever moves head first, and to go the other way it's reversed, which swaps those two ends.
 
 import ./problem { Problem }
+import ./spacing {
+  Spot, are_clear_of, can_share, has_moved, heading_over, is_clear_of_itself, layers, leg_over,
+  passes, what_leaves_enters,
+}
 import ./stock { Car, Vehicle, total_length, total_mass }
 import ./track { End, Leg, PieceEnd, Track }
 
@@ -78,6 +82,11 @@ pub spec fn are_on_rails(track: Track, trains: [Train]) -> Bool {
   every train in trains { track.has_path(train.path) }
 }
 
+// Returns how far along a leg the head is, given that it's the head's own leg or the next.
+pub spec fn Train.start_on(self, leg: Leg) -> Int {
+  if @head_gap == 0 { 0 } else { leg.length - @head_gap }
+}
+
 // Says whether the head is at the point `distance` along a leg, and would go on along that leg.
 pub spec fn Train.is_facing(self, track: Track, leg: Leg, distance: Int) -> Bool {
   if @head_gap == 0 {
@@ -97,9 +106,13 @@ spec fn is_mirrored(cars: [Vehicle], before: [Vehicle]) -> Bool {
   }
 }
 
+spec fn uses(path: [Leg], leg: Leg) -> Int {
+  path.count(each => each == leg) + path.count(each => each == leg.turned())
+}
+
 // Lays the cars along the track from `start`, following the switches as they're set.
 pub fn Train.new(track: Track, start: Position, cars: [Vehicle]) -> Train {
-  claim if succeeds { track.has_path(result.path) }
+  claim if succeeds { track.has_path(result.path) and is_clear_of_itself(result) }
 
   if cars.is_empty() { fail Problem.no_cars }
   for vehicle in cars {
@@ -115,11 +128,20 @@ pub fn Train.new(track: Track, start: Position, cars: [Vehicle]) -> Train {
   var head_gap = first.length - tail_gap - total_length(cars)
   while head_gap < 0 {
     invariant track.has_path(path)
+      and path[0] == first
+      and head_gap < path[path.size - 1].length + 1
+    invariant head_gap >= 0 or every leg: Leg { uses(path, leg) <= 1 }
+    invariant every spot: Spot {
+      passes(path, tail_gap, head_gap, spot) + passes(path, tail_gap, head_gap, spot.turned()) <= 1
+    }
 
     :leg(next) = track.after(path[path.size - 1]) else fail Problem.no_room
 
     // On a circle, the head may come round to the tail's leg, but no farther than the tail.
     if next == first and -head_gap > tail_gap { fail Problem.no_room }
+    proof what_leaves_enters(track, path, path[path.size - 1], next)
+    proof what_leaves_enters(track, path, next.turned(), path[path.size - 1].turned())
+    prove uses(path, next) == if next == first { 1 } else { 0 }
     path.push(next)
     head_gap += next.length
   }
@@ -142,6 +164,10 @@ fn Train.stretch(self, index: Int) -> Stretch {
 }
 
 pub fn Train.overlaps(self, other: Train) -> Bool {
+  claim result or are_clear_of(self, other) by {
+    if not result { stretches_settle_it(self, other) }
+  }
+
   any i in 0..@path.size {
     any j in 0..other.path.size { @stretch(i).overlaps(other.stretch(j)) }
   }
@@ -186,6 +212,10 @@ pub fn Train.reverse(edit self) {
   claim every car: Car { @copies(car) == (old self).copies(car) }
   claim @path == (old @path).reversed().map(leg => leg.turned())
   claim @tail_gap == old @head_gap and @head_gap == old @tail_gap
+  claim every spot: Spot {
+    heading_over(self, spot) == heading_over(old self, spot.turned())
+  }
+
   claim every track: Track {
     if track.has_path(old @path) { track.has_path(@path) }
   }
@@ -203,6 +233,7 @@ pub fn Train.reverse(edit self) {
 // Begins a millisecond at the given speed, with the head as the leading end.
 pub fn Train.set_off(edit self, speed: Int) {
   claim @cars == old @cars or is_mirrored(@cars, old @cars)
+  claim every spot: Spot { layers(self, spot) == layers(old self, spot) }
   claim every car: Car { @copies(car) == (old self).copies(car) }
   claim every track: Track {
     if track.has_path(old @path) { track.has_path(@path) }
@@ -218,6 +249,10 @@ pub fn Train.set_off(edit self, speed: Int) {
 // Moves the head along `leg`, which is the next one if the head is at the end of its own.
 pub fn Train.advance(edit self, leg: Leg, distance: Int) {
   require 0 < distance <= if @head_gap == 0 { leg.length } else { @head_gap }
+  claim if old @head_gap == 0 or leg == (old self).head_leg() {
+    has_moved(old self, self, leg, distance)
+  }
+
   claim every track: Track {
     if track.has_path(old @path) and (old @head_gap > 0 or (old self).is_facing(track, leg, 0)) {
       track.has_path(@path)
@@ -231,7 +266,15 @@ pub fn Train.advance(edit self, leg: Leg, distance: Int) {
 
   @head_gap -= distance
   @tail_gap += distance
-  while @tail_gap >= @path[0].length { @tail_gap -= @path.remove(0).length }
+  spec path = @path
+  spec tail_gap = @tail_gap
+  while @tail_gap >= @path[0].length {
+    invariant every spot: Spot {
+      passes(@path, @tail_gap, @head_gap, spot) <= passes(path, tail_gap, @head_gap, spot)
+    }
+
+    @tail_gap -= @path.remove(0).length
+  }
 
   @to_go -= distance
   @has_rolled = true
@@ -248,6 +291,10 @@ pub fn Train.join(edit self, take ahead: Train) {
 
   claim @cars == old @cars + ahead.cars
   claim @couplings == old @couplings + [false] + ahead.couplings
+  claim every spot: Spot {
+    heading_over(self, spot) == heading_over(old self, spot) + heading_over(ahead, spot)
+  }
+
   claim every track: Track {
     is_touching = (old self).is_facing(track, ahead.path[0], ahead.tail_gap)
     if is_touching and track.has_path(old @path) and track.has_path(ahead.path) {
@@ -277,6 +324,10 @@ pub fn Train.split_off(edit self, index: Int) -> Train {
   claim @cars == (old @cars)[..index] and result.cars == (old @cars)[index..]
   claim @couplings == (old @couplings)[..index - 1]
     and result.couplings == (old @couplings)[index..]
+  claim every spot: Spot {
+    heading_over(self, spot) + heading_over(result, spot) == heading_over(old self, spot)
+  }
+
   claim every track: Track {
     if track.has_path(old @path) { track.has_path(@path) and track.has_path(result.path) }
   }
@@ -474,4 +525,25 @@ proof fn row_grows(cars: [Vehicle], near: Int, far: Int) {
 
 proof fn path_grows(path: [Leg], near: Int, far: Int) {
   claim if 0 <= near <= far <= path.size { path_length(path[..near]) <= path_length(path[..far]) }
+}
+
+proof fn stretches_settle_it(train: Train, other: Train) {
+  require every i in 0..train.path.size {
+    every j in 0..other.path.size { not train.stretch(i).overlaps(other.stretch(j)) }
+  }
+
+  claim are_clear_of(train, other)
+
+  prove every spot: Spot {
+    every theirs: Spot {
+      if layers(train, spot) > 0 and layers(other, theirs) > 0 {
+        spot != theirs and can_share(spot.leg, theirs.leg)
+      }
+    }
+  } by {
+    own = if heading_over(train, spot) > 0 { spot } else { spot.turned() }
+    their = if heading_over(other, theirs) > 0 { theirs } else { theirs.turned() }
+    prove not train.stretch(leg_over(train, own)).overlaps(other.stretch(leg_over(other, their)))
+    prove own != their and own != their.turned() and can_share(own.leg, their.leg)
+  }
 }
