@@ -1,12 +1,12 @@
 // A model railway that a control program in C can drive while the real one is packed away.
 
-import ./src/events { Event, Journal }
+import ./src/events { Event, Journal, balance }
 import ./src/motion
 import ./src/physics { Physics }
 import ./src/problem { Problem }
 import ./src/ramps
-import ./src/signals { Signals }
-import ./src/spacing { adding_keeps_apart, are_apart }
+import ./src/signals { Signals, is_in_use, standing_still_changes_nothing }
+import ./src/spacing { adding_keeps_apart, are_apart, one_if }
 import ./src/stock { Car, Vehicle }
 import ./src/track { Join, Piece, Setting, Track }
 import ./src/train { Position, Train, Whereabouts, are_on_rails, copies }
@@ -19,7 +19,18 @@ pub type Railway {
   signals: Signals,
   trains: List<Train> = [],
   journal: Journal = Journal.new(),
+  // Every event that `advance` has returned.
+  given: ProofOnly<List<Event>> = proof_only([]),
 }
+  claim every method except [advance] { @given == old @given }
+  // The events so far, including those that are yet to be returned, add up to each section's state.
+  claim @signals.pieces == @track.pieces
+  claim every section: Int {
+    is_occupied = is_in_use(@track.pieces, @trains, section)
+    @signals.shows(section) == is_occupied
+      and balance(@given, section) + balance(@journal.events, section) == one_if(is_occupied)
+  }
+
   // A switch only moves when it's told to.
   claim every method except [set_switch] { @track.settings == old @track.settings }
   // Each train stands on routes that are set, and that are joined end to end.
@@ -64,6 +75,15 @@ export fn Railway.place(edit self, start: Position, cars: [Vehicle]) fails Probl
 
 // Lets time pass, and returns what has been reported since the last call, oldest first.
 export fn Railway.advance(edit self, milliseconds: Int) -> List<Event> fails Problem {
+  claim succeeds == (milliseconds >= 0)
+
+  // A caller that follows the events knows just which sections are occupied.
+  claim if succeeds {
+    @given == old @given + result and every section: Int {
+      balance(@given, section) == one_if(is_in_use(@track.pieces, @trains, section))
+    }
+  }
+
   if milliseconds < 0 { fail :negative_time }
   for _ in 0..milliseconds {
     @journal.tick()
@@ -71,6 +91,7 @@ export fn Railway.advance(edit self, milliseconds: Int) -> List<Event> fails Pro
     @signals.update(@trains, edit @journal)
   }
 
+  @given = proof_only(@given + @journal.events)
   @journal.take_events()
 }
 
@@ -94,6 +115,7 @@ export fn Railway.coupled_cars(self, number: Int) -> List<Int> fails Problem {
 export fn Railway.set_throttle(edit self, number: Int, throttle: Int) fails Problem {
   (train, index) = @find(number)
   @trains[train].set_throttle(index, throttle)
+  proof standing_still_changes_nothing(@track.pieces, @trains, old @trains)
 }
 
 // Throws a switch, at once. That's refused while any part of a car is over it, even if no axle is.
@@ -132,6 +154,7 @@ export fn Railway.switch_setting(self, piece: Int) -> Setting fails Problem {
 export fn Railway.set_ramp(edit self, piece: Int, is_raised: Bool) fails Problem {
   @track.set_ramp(piece, is_raised)
   for edit train in @trains { ramps.uncouple(@track, edit train, 0, edit @journal) }
+  proof standing_still_changes_nothing(@track.pieces, @trains, old @trains)
 }
 
 // Says whether any part of a car is over a piece. A switch is locked for as long as that's so.
@@ -146,13 +169,7 @@ export fn Railway.is_covered(self, piece: Int) -> Bool {
 // Says whether a train's first axle has entered the section, and its last axle hasn't yet left.
 export fn Railway.is_occupied(self, section: Int) -> Bool fails Problem {
   claim succeeds == @track.pieces.any(piece => piece.section == section)
-  claim if succeeds {
-    result == any train in @trains {
-      any index, leg in train.path {
-        @track.pieces.get(leg.piece)?.section == section and train.is_passing(index)
-      }
-    }
-  }
+  claim if succeeds { result == is_in_use(@track.pieces, @trains, section) }
 
   if not @track.pieces.any(piece => piece.section == section) { fail :no_such_section(section) }
   @trains.any(train => train.wheel_path().any(leg => @track.pieces[leg.piece].section == section))

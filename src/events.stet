@@ -47,8 +47,25 @@ pub data Event {
   report: Report,
 }
 
+pub spec fn times_reported(events: [Event], report: Report) -> Int {
+  events.count(event => event.report == report)
+}
+
+// Returns how many more times a section has been reported as occupied than as cleared.
+pub spec fn balance(events: [Event], section: Int) -> Int {
+  times_reported(events, :occupied(section)) - times_reported(events, :cleared(section))
+}
+
+// Says whether two lists of events have the same number of each report about a section.
+pub spec fn have_same_signals(events: [Event], other: [Event]) -> Bool {
+  every section: Int {
+    times_reported(events, :occupied(section)) == times_reported(other, :occupied(section))
+      and times_reported(events, :cleared(section)) == times_reported(other, :cleared(section))
+  }
+}
+
 // The clock, and the events that the caller hasn't been given yet.
-pub type Journal { pub readonly now: Int = 0, events: List<Event> = [] }
+pub type Journal { pub readonly now: Int = 0, pub readonly events: List<Event> = [] }
 
 pub fn Journal.new() -> Journal { Journal {} }
 

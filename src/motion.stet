@@ -1,6 +1,6 @@
 // Moves the trains on by one millisecond.
 
-import ./events { Cause, Derailment, Impact, Journal, Pair }
+import ./events { Cause, Derailment, Impact, Journal, Pair, have_same_signals }
 import ./lookout {
   Contact, is_contact, is_head_touching, is_tail_touching, look_ahead, look_behind,
 }
@@ -15,6 +15,7 @@ pub fn tick(track: Track, physics: Physics, edit trains: List<Train>, edit journ
   proved require are_on_rails(track, trains) and are_apart(trains)
   claim are_on_rails(track, trains) and are_apart(trains)
   claim every car: Car { copies(trains, car) == copies(old trains, car) }
+  claim have_same_signals(journal.events, old journal.events)
 
   separate(track, physics, edit trains)
   for edit train in trains { train.set_off(physics.next_speed(train.cars, train.speed)) }
@@ -80,6 +81,7 @@ fn roll(track: Track, edit trains: List<Train>, edit journal: Journal) {
   proved require are_on_rails(track, trains) and are_apart(trains)
   claim are_on_rails(track, trains) and are_apart(trains)
   claim every car: Car { copies(trains, car) == copies(old trains, car) }
+  claim have_same_signals(journal.events, old journal.events)
 
   var has_moved = true
   while has_moved {
@@ -140,6 +142,7 @@ fn collide(
   claim are_on_rails(track, trains)
   claim every spot: Spot { all_layers(trains, spot) == all_layers(old trains, spot) }
   claim every car: Car { copies(trains, car) == copies(old trains, car) }
+  claim have_same_signals(journal.events, old journal.events)
 
   match look_ahead(track, trains, index) {
     :clear(_, _) => panic("a train rolls for as long as its way is clear")
@@ -162,6 +165,7 @@ fn hit_train(
   claim are_on_rails(track, trains)
   claim every spot: Spot { all_layers(trains, spot) == all_layers(old trains, spot) }
   claim every car: Car { copies(trains, car) == copies(old trains, car) }
+  claim have_same_signals(journal.events, old journal.events)
 
   // From here on, the other train faces the same way as this one, and its tail is what was hit.
   if contact.is_head_on { trains[contact.index].reverse() }
@@ -215,6 +219,7 @@ fn hit_flank(
 ) {
   claim every spot: Spot { all_layers(trains, spot) == all_layers(old trains, spot) }
   claim every car: Car { copies(trains, car) == copies(old trains, car) }
+  claim have_same_signals(journal.events, old journal.events)
 
   derail(edit trains[index], :sideswipe, leg.piece, edit journal)
 

@@ -1,6 +1,6 @@
 // Uncoupling ramps. A raised one opens each coupling that's over it, from end to end inclusive.
 
-import ./events { Journal, Pair }
+import ./events { Journal, Pair, have_same_signals }
 import ./stock { total_length }
 import ./track { Track }
 import ./train { Train }
@@ -23,6 +23,7 @@ pub fn is_lifted(track: Track, train: Train, index: Int, distance: Int = 0) -> B
 pub fn uncouple(track: Track, edit train: Train, distance: Int, edit journal: Journal) {
   claim train.cars == old train.cars and train.path == old train.path
   claim train.tail_gap == old train.tail_gap and train.head_gap == old train.head_gap
+  claim have_same_signals(journal.events, old journal.events)
 
   if not train.path.any(leg => track.raised[leg.piece]) { return }
   for index in 0..train.couplings.size {

@@ -96,6 +96,17 @@ pub spec fn Train.is_facing(self, track: Track, leg: Leg, distance: Int) -> Bool
   }
 }
 
+// Says whether two trains have the same cars, facing the same way in the same places.
+pub spec fn Train.stands_like(self, other: Train) -> Bool {
+  @path == other.path
+    and @tail_gap == other.tail_gap
+    and @head_gap == other.head_gap
+    and @cars.size == other.cars.size
+    and every i, vehicle in @cars {
+      vehicle.car == other.cars[i].car and vehicle.is_turned == other.cars[i].is_turned
+    }
+}
+
 // Says whether two rows are the same cars, seen from opposite ends.
 spec fn is_mirrored(cars: [Vehicle], before: [Vehicle]) -> Bool {
   cars.size == before.size and every i in 0..cars.size {
@@ -201,6 +212,9 @@ pub fn Train.find(self, number: Int) -> Int? {
 }
 
 pub fn Train.set_throttle(edit self, index: Int, throttle: Int) {
+  claim @stands_like(old self) and @couplings == old @couplings
+  claim if fails { identical(self, old self) }
+
   edit vehicle = @cars[index]
   if not vehicle.car.accepts(throttle) { fail Problem.bad_throttle(vehicle.car.number) }
   vehicle.throttle = throttle
@@ -545,5 +559,15 @@ proof fn stretches_settle_it(train: Train, other: Train) {
     their = if heading_over(other, theirs) > 0 { theirs } else { theirs.turned() }
     prove not train.stretch(leg_over(train, own)).overlaps(other.stretch(leg_over(other, their)))
     prove own != their and own != their.turned() and can_share(own.leg, their.leg)
+  }
+}
+
+pub proof fn passes_alike(train: Train, other: Train) {
+  require train.stands_like(other)
+  claim every index: Int { train.is_passing(index) == other.is_passing(index) }
+
+  prove every i in 0..train.cars.size { row_length(train.cars[..i]) == row_length(other.cars[..i]) }
+  prove every i in 0..train.cars.size {
+    every axle: Int { train.point_at(i, axle) == other.point_at(i, axle) }
   }
 }
