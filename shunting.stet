@@ -1,5 +1,6 @@
 // A model railway that a control program in C can drive while the real one is packed away.
 
+import ./src/couplers { are_changes_reported }
 import ./src/events { Event, Journal, balance }
 import ./src/motion
 import ./src/physics { Physics }
@@ -77,6 +78,12 @@ export fn Railway.place(edit self, start: Position, cars: [Vehicle]) fails Probl
 export fn Railway.advance(edit self, milliseconds: Int) -> List<Event> fails Problem {
   claim succeeds == (milliseconds >= 0)
 
+  // The same ends of the same cars stay coupled, unless it's reported that they've coupled or
+  // parted.
+  claim if succeeds {
+    are_changes_reported(@trains, result, old @trains, old @journal.events)
+  }
+
   // A caller that follows the events knows just which sections are occupied.
   claim if succeeds {
     @given == old @given + result and every section: Int {
@@ -152,6 +159,8 @@ export fn Railway.switch_setting(self, piece: Int) -> Setting fails Problem {
 // Raises or lowers an uncoupling ramp. While it's raised, it opens each coupling that's over it or
 // passes it. Those cars can still be pushed, and don't couple again until they've drawn apart.
 export fn Railway.set_ramp(edit self, piece: Int, is_raised: Bool) fails Problem {
+  claim are_changes_reported(@trains, @journal.events, old @trains, old @journal.events)
+
   @track.set_ramp(piece, is_raised)
   for edit train in @trains { ramps.uncouple(@track, edit train, 0, edit @journal) }
   proof standing_still_changes_nothing(@track.pieces, @trains, old @trains)

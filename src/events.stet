@@ -71,6 +71,14 @@ pub fn Journal.new() -> Journal { Journal {} }
 
 pub fn Journal.tick(edit self) { @now += 1 }
 
-pub fn Journal.add(edit self, report: Report) { @events.push(Event { time: @now, report }) }
+pub fn Journal.add(edit self, report: Report) {
+  claim @events == old @events + [Event { time: @now, report }]
+  claim every other: Report {
+    times_reported(@events, other)
+      == times_reported(old @events, other) + if other == report { 1 } else { 0 }
+  }
+
+  @events.push(Event { time: @now, report })
+}
 
 pub fn Journal.take_events(edit self) -> List<Event> { @events.take() }

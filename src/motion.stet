@@ -1,21 +1,43 @@
 // Moves the trains on by one millisecond.
 
+import ./couplers { Link, are_changes_reported, is_closed }
 import ./events { Cause, Derailment, Impact, Journal, Pair, have_same_signals }
 import ./lookout {
   Contact, is_contact, is_head_touching, is_tail_touching, look_ahead, look_behind,
 }
-import ./physics { Physics }
+import ./physics { Physics, are_open }
 import ./ramps
-import ./spacing { Spot, all_layers, are_apart, moving_keeps_apart }
+import ./spacing { Spot, all_layers, are_apart, has_room, moving_keeps_apart }
 import ./stock { Car }
 import ./track { Leg, Track }
 import ./train { Train, are_on_rails, copies }
+
+// Says whether the same cars are on the same track, though they may be grouped into other trains.
+spec fn is_unmoved(trains: [Train], before: [Train]) -> Bool {
+  (every car: Car { copies(trains, car) == copies(before, car) })
+    and every spot: Spot { all_layers(trains, spot) == all_layers(before, spot) }
+}
+
+spec fn has_nothing_to_report(trains: [Train], before: [Train]) -> Bool {
+  every link: Link { is_closed(trains, link) == is_closed(before, link) }
+}
+
+// Says whether the journal has been told of each change, but of no section, which Signals does.
+pub spec fn is_all_reported(
+  trains: [Train],
+  journal: Journal,
+  before: [Train],
+  earlier: Journal,
+) -> Bool {
+  are_changes_reported(trains, journal.events, before, earlier.events)
+    and have_same_signals(journal.events, earlier.events)
+}
 
 pub fn tick(track: Track, physics: Physics, edit trains: List<Train>, edit journal: Journal) {
   proved require are_on_rails(track, trains) and are_apart(trains)
   claim are_on_rails(track, trains) and are_apart(trains)
   claim every car: Car { copies(trains, car) == copies(old trains, car) }
-  claim have_same_signals(journal.events, old journal.events)
+  claim is_all_reported(trains, journal, old trains, old journal)
 
   separate(track, physics, edit trains)
   for edit train in trains { train.set_off(physics.next_speed(train.cars, train.speed)) }
@@ -32,8 +54,8 @@ pub fn tick(track: Track, physics: Physics, edit trains: List<Train>, edit journ
 fn separate(track: Track, physics: Physics, edit trains: List<Train>) {
   proved require are_on_rails(track, trains)
   claim are_on_rails(track, trains)
-  claim every spot: Spot { all_layers(trains, spot) == all_layers(old trains, spot) }
-  claim every car: Car { copies(trains, car) == copies(old trains, car) }
+  claim is_unmoved(trains, old trains)
+  claim has_nothing_to_report(trains, old trains)
 
   var parts = List<Train>()
   for index in 0..trains.size {
@@ -45,14 +67,20 @@ fn separate(track: Track, physics: Physics, edit trains: List<Train>) {
       all_layers(trains, spot) + all_layers(parts, spot) == all_layers(old trains, spot)
     }
 
+    invariant every link: Link {
+      (is_closed(trains, link) or is_closed(parts, link)) == is_closed(old trains, link)
+    }
+
     partings = find_partings(track, physics, trains, index)
-    for at in partings.reversed() { parts.push(trains[index].split_off(at)) }
+    for _, at in reverse partings { parts.push(trains[index].split_off(at)) }
   }
 
   trains.append(parts)
 }
 
 fn find_partings(track: Track, physics: Physics, trains: [Train], index: Int) -> List<Int> {
+  claim are_open(trains[index].couplings, result)
+
   train = trains[index]
   if train.is_derailed { return [] }
   partings = physics.partings(train.cars, train.couplings, train.speed)
@@ -81,30 +109,46 @@ fn roll(track: Track, edit trains: List<Train>, edit journal: Journal) {
   proved require are_on_rails(track, trains) and are_apart(trains)
   claim are_on_rails(track, trains) and are_apart(trains)
   claim every car: Car { copies(trains, car) == copies(old trains, car) }
-  claim have_same_signals(journal.events, old journal.events)
+  claim is_all_reported(trains, journal, old trains, old journal)
 
   var has_moved = true
   while has_moved {
     has_moved = false
     for index in 0..trains.size {
       while trains[index].to_go > 0 and look_ahead(track, trains, index) is :clear(leg, room) {
-        distance = min(room, trains[index].to_go)
-        spec before = trains
-        trains[index].advance(leg, distance)
-        proof moving_keeps_apart(track, before, index, trains[index], leg, distance)
-        ramps.uncouple(track, edit trains[index], distance, edit journal)
+        move(track, edit trains, index, leg, min(room, trains[index].to_go), edit journal)
         has_moved = true
       }
     }
   }
 }
 
+fn move(
+  track: Track,
+  edit trains: List<Train>,
+  index: Int,
+  leg: Leg,
+  distance: Int,
+  edit journal: Journal,
+) {
+  proved require are_on_rails(track, trains)
+    and are_apart(trains)
+    and has_room(track, trains, index, leg, distance)
+  claim are_on_rails(track, trains) and are_apart(trains)
+  claim every car: Car { copies(trains, car) == copies(old trains, car) }
+  claim is_all_reported(trains, journal, old trains, old journal)
+
+  trains[index].advance(leg, distance)
+  ramps.uncouple(track, edit trains[index], distance, edit journal)
+  proof moving_keeps_apart(track, old trains, index, trains[index], leg, distance)
+}
+
 // Lets cars that have drawn apart couple again.
 fn rearm(track: Track, edit trains: List<Train>) {
   proved require are_on_rails(track, trains)
   claim are_on_rails(track, trains)
-  claim every spot: Spot { all_layers(trains, spot) == all_layers(old trains, spot) }
-  claim every car: Car { copies(trains, car) == copies(old trains, car) }
+  claim is_unmoved(trains, old trains)
+  claim has_nothing_to_report(trains, old trains)
 
   for index in 0..trains.size {
     if trains[index].is_head_disarmed and not is_head_touching(track, trains, index) {
@@ -140,9 +184,8 @@ fn collide(
 ) {
   proved require are_on_rails(track, trains)
   claim are_on_rails(track, trains)
-  claim every spot: Spot { all_layers(trains, spot) == all_layers(old trains, spot) }
-  claim every car: Car { copies(trains, car) == copies(old trains, car) }
-  claim have_same_signals(journal.events, old journal.events)
+  claim is_unmoved(trains, old trains)
+  claim is_all_reported(trains, journal, old trains, old journal)
 
   match look_ahead(track, trains, index) {
     :clear(_, _) => panic("a train rolls for as long as its way is clear")
@@ -163,20 +206,44 @@ fn hit_train(
 ) {
   proved require are_on_rails(track, trains) and is_contact(track, trains, index, contact)
   claim are_on_rails(track, trains)
-  claim every spot: Spot { all_layers(trains, spot) == all_layers(old trains, spot) }
-  claim every car: Car { copies(trains, car) == copies(old trains, car) }
-  claim have_same_signals(journal.events, old journal.events)
+  claim is_unmoved(trains, old trains)
+  claim is_all_reported(trains, journal, old trains, old journal)
 
-  // From here on, the other train faces the same way as this one, and its tail is what was hit.
-  if contact.is_head_on { trains[contact.index].reverse() }
-  pair = Pair { car: trains[index].head_car(), other: trains[contact.index].tail_car() }
-  if trains[contact.index].is_derailed {
-    hit_fixture(physics, edit trains[index], pair.other, edit journal)
+  // This makes the other train face the same way as this one, so that its tail is what was hit.
+  if contact.is_head_on { reverse_train(track, edit trains, contact.index) }
+  hit_tail(track, physics, edit trains, index, contact.index, edit journal)
+}
+
+fn reverse_train(track: Track, edit trains: List<Train>, index: Int) {
+  proved require are_on_rails(track, trains)
+  claim are_on_rails(track, trains)
+  claim is_unmoved(trains, old trains) and has_nothing_to_report(trains, old trains)
+
+  trains[index].reverse()
+}
+
+fn hit_tail(
+  track: Track,
+  physics: Physics,
+  edit trains: List<Train>,
+  index: Int,
+  ahead_index: Int,
+  edit journal: Journal,
+) {
+  proved require are_on_rails(track, trains)
+    and is_contact(track, trains, index, Contact { index: ahead_index, is_head_on: false })
+  claim are_on_rails(track, trains)
+  claim is_unmoved(trains, old trains)
+  claim is_all_reported(trains, journal, old trains, old journal)
+
+  other = trains[ahead_index].tail_car()
+  if trains[ahead_index].is_derailed {
+    hit_fixture(physics, edit trains[index], other, edit journal)
     return
   }
 
   // The other train is the faster, and has only lost the rest of this millisecond's travel.
-  speed = trains[index].speed - trains[contact.index].speed
+  speed = trains[index].speed - trains[ahead_index].speed
   if speed < 0 {
     trains[index].wait()
     return
@@ -184,26 +251,56 @@ fn hit_train(
 
   severity = physics.severity(speed)
   if severity is not :gentle {
-    journal.add(:hard_impact(Impact { car: pair.car, other: pair.other, speed }))
+    journal.add(:hard_impact(Impact { car: trains[index].head_car(), other, speed }))
     trains[index].disarm_head()
   }
 
   if severity is :derailing {
-    trains[contact.index].reverse()
-    for each_index in [index, contact.index] {
-      edit train = trains[each_index]
-      derail(edit train, :impact, train.head_leg().piece, edit journal)
-    }
-
-    return
+    crash(track, edit trains, index, ahead_index, edit journal)
+  } else {
+    merge(track, edit trains, index, ahead_index, edit journal)
   }
+}
 
-  ahead = trains.remove(contact.index)
-  edit train = trains[if contact.index < index { index - 1 } else { index }]
+// Derails a train, and the one whose tail it has hit.
+fn crash(
+  track: Track,
+  edit trains: List<Train>,
+  index: Int,
+  ahead_index: Int,
+  edit journal: Journal,
+) {
+  proved require are_on_rails(track, trains)
+  claim are_on_rails(track, trains)
+  claim is_unmoved(trains, old trains)
+  claim is_all_reported(trains, journal, old trains, old journal)
+
+  reverse_train(track, edit trains, ahead_index)
+  derail(edit trains[index], :impact, trains[index].head_leg().piece, edit journal)
+  derail(edit trains[ahead_index], :impact, trains[ahead_index].head_leg().piece, edit journal)
+}
+
+// Makes one train of two, and couples them unless a coupler is disarmed or lifted.
+fn merge(
+  track: Track,
+  edit trains: List<Train>,
+  index: Int,
+  ahead_index: Int,
+  edit journal: Journal,
+) {
+  proved require are_on_rails(track, trains)
+    and is_contact(track, trains, index, Contact { index: ahead_index, is_head_on: false })
+  claim are_on_rails(track, trains)
+  claim is_unmoved(trains, old trains)
+  claim is_all_reported(trains, journal, old trains, old journal)
+
+  ahead = trains.remove(ahead_index)
+  edit train = trains[if ahead_index < index { index - 1 } else { index }]
+  pair = Pair { car: train.head_car(), other: ahead.tail_car() }
   coupling = train.cars.size - 1
   is_armed = not train.is_head_disarmed and not ahead.is_tail_disarmed
   train.join(ahead)
-  if severity is :gentle and is_armed and not ramps.is_lifted(track, train, coupling) {
+  if is_armed and not ramps.is_lifted(track, train, coupling) {
     train.set_coupling(coupling, true)
     journal.add(:coupled(pair))
   }
@@ -217,9 +314,8 @@ fn hit_flank(
   leg: Leg,
   edit journal: Journal,
 ) {
-  claim every spot: Spot { all_layers(trains, spot) == all_layers(old trains, spot) }
-  claim every car: Car { copies(trains, car) == copies(old trains, car) }
-  claim have_same_signals(journal.events, old journal.events)
+  claim is_unmoved(trains, old trains)
+  claim is_all_reported(trains, journal, old trains, old journal)
 
   derail(edit trains[index], :sideswipe, leg.piece, edit journal)
 

@@ -44,16 +44,29 @@ fn approach(speed: Int, target: Int, step: Int) -> Int {
   if speed < target { min(speed + step, target) } else { max(speed - step, target) }
 }
 
+// Says whether the partings are in order, and each is just after a coupling that's open.
+pub spec fn are_open(couplings: [Bool], partings: [Int]) -> Bool {
+  (every at in partings { couplings.get(at - 1) == false }) and every i in 0..partings.size {
+    every j in 0..i { partings[j] < partings[i] }
+  }
+}
+
 // Returns where a row comes apart, as the index of the first car of each part but the first. Cars
 // that aren't coupled stay together for as long as those behind would otherwise catch up.
 pub fn Physics.partings(self, cars: [Vehicle], couplings: [Bool], speed: Int) -> List<Int> {
+  claim are_open(couplings, result)
+
   var partings = List<Int>()
   for end in 1..=cars.size {
+    invariant are_open(couplings, partings) and every at in partings { at < end }
+
     if end < cars.size and couplings[end - 1] { continue }
 
     // Once the part that ends here is being pushed, it may in turn be pushed by the one behind
     // that.
     while partings.last() is some(start) {
+      invariant are_open(couplings, partings) and every at in partings { at < end }
+
       behind = cars[(partings.get(partings.size - 2) else 0)..start]
       if @next_speed(behind, speed) < @next_speed(cars[start..end], speed) { break }
       partings.pop()

@@ -1,6 +1,8 @@
 // Uncoupling ramps. A raised one opens each coupling that's over it, from end to end inclusive.
 
+import ./couplers { Link, holds }
 import ./events { Journal, Pair, have_same_signals }
+import ./spacing { one_if }
 import ./stock { total_length }
 import ./track { Track }
 import ./train { Train }
@@ -24,6 +26,12 @@ pub fn uncouple(track: Track, edit train: Train, distance: Int, edit journal: Jo
   claim train.cars == old train.cars and train.path == old train.path
   claim train.tail_gap == old train.tail_gap and train.head_gap == old train.head_gap
   claim have_same_signals(journal.events, old journal.events)
+  claim every link: Link {
+    (if holds(train, link) { holds(old train, link) })
+      and link.closings(journal.events) == link.closings(old journal.events)
+      and one_if(holds(old train, link) and not holds(train, link))
+        <= link.openings(journal.events) - link.openings(old journal.events)
+  }
 
   if not train.path.any(leg => track.raised[leg.piece]) { return }
   for index in 0..train.couplings.size {

@@ -4,6 +4,7 @@
 // Instead it keeps its own path, and both that and its cars are listed from its tail to its head.
 // It only ever moves head first, and to go the other way it's reversed, which swaps those two ends.
 
+import ./couplers { Link, holds }
 import ./problem { Problem }
 import ./spacing {
   Spot, are_clear_of, can_share, has_moved, heading_over, is_clear_of_itself, layers, leg_over,
@@ -226,6 +227,7 @@ pub fn Train.reverse(edit self) {
   claim every car: Car { @copies(car) == (old self).copies(car) }
   claim @path == (old @path).reversed().map(leg => leg.turned())
   claim @tail_gap == old @head_gap and @head_gap == old @tail_gap
+  claim every link: Link { holds(self, link) == holds(old self, link) }
   claim every spot: Spot {
     heading_over(self, spot) == heading_over(old self, spot.turned())
   }
@@ -248,6 +250,7 @@ pub fn Train.reverse(edit self) {
 pub fn Train.set_off(edit self, speed: Int) {
   claim @cars == old @cars or is_mirrored(@cars, old @cars)
   claim every spot: Spot { layers(self, spot) == layers(old self, spot) }
+  claim every link: Link { holds(self, link) == holds(old self, link) }
   claim every car: Car { @copies(car) == (old self).copies(car) }
   claim every track: Track {
     if track.has_path(old @path) { track.has_path(@path) }
@@ -305,6 +308,10 @@ pub fn Train.join(edit self, take ahead: Train) {
 
   claim @cars == old @cars + ahead.cars
   claim @couplings == old @couplings + [false] + ahead.couplings
+  claim every link: Link {
+    holds(self, link) == (holds(old self, link) or holds(ahead, link))
+  }
+
   claim every spot: Spot {
     heading_over(self, spot) == heading_over(old self, spot) + heading_over(ahead, spot)
   }
@@ -335,6 +342,11 @@ pub fn Train.join(edit self, take ahead: Train) {
 // Removes the cars from `index` on, and returns them as a train of their own.
 pub fn Train.split_off(edit self, index: Int) -> Train {
   require 0 < index < @cars.size
+  proved require @couplings.get(index - 1) == false
+  claim every link: Link {
+    (holds(self, link) or holds(result, link)) == holds(old self, link)
+  }
+
   claim @cars == (old @cars)[..index] and result.cars == (old @cars)[index..]
   claim @couplings == (old @couplings)[..index - 1]
     and result.couplings == (old @couplings)[index..]
