@@ -1,7 +1,7 @@
 // A model railway that a control program in C can drive while the real one is packed away.
 
 import ./src/couplers { are_changes_reported }
-import ./src/events { Event, Journal, balance }
+import ./src/events { Event, Journal, Pair, balance, derailments, times_reported }
 import ./src/motion
 import ./src/physics { Physics }
 import ./src/problem { Problem }
@@ -10,7 +10,7 @@ import ./src/signals { Signals, is_in_use, standing_still_changes_nothing }
 import ./src/spacing { adding_keeps_apart, are_apart, one_if }
 import ./src/stock { Car, Vehicle }
 import ./src/track { Join, Piece, Setting, Track }
-import ./src/train { Position, Train, Whereabouts, are_on_rails, copies }
+import ./src/train { Position, Train, Whereabouts, are_on_rails, copies, wrecks }
 
 // A layout and everything on it. Lengths are in nanometers, speeds in micrometers per second,
 // accelerations in millimeters per second squared, and times in milliseconds.
@@ -32,6 +32,7 @@ pub type Railway {
       and balance(@given, section) + balance(@journal.events, section) == one_if(is_occupied)
   }
 
+  claim @physics.is_valid()
   // A switch only moves when it's told to.
   claim every method except [set_switch] { @track.settings == old @track.settings }
   // Each train stands on routes that are set, and that are joined end to end.
@@ -82,6 +83,19 @@ export fn Railway.advance(edit self, milliseconds: Int) -> List<Event> fails Pro
   // parted.
   claim if succeeds {
     are_changes_reported(@trains, result, old @trains, old @journal.events)
+  }
+
+  // With every ramp lowered, none part.
+  claim if succeeds and not @track.raised.has(true) {
+    every pair: Pair {
+      times_reported(result, :uncoupled(pair))
+        == times_reported(old @journal.events, :uncoupled(pair))
+    }
+  }
+
+  // There's one report for each train that derails.
+  claim if succeeds {
+    derailments(result) - derailments(old @journal.events) == wrecks(@trains) - wrecks(old @trains)
   }
 
   // A caller that follows the events knows just which sections are occupied.

@@ -56,6 +56,10 @@ pub spec fn balance(events: [Event], section: Int) -> Int {
   times_reported(events, :occupied(section)) - times_reported(events, :cleared(section))
 }
 
+pub spec fn derailments(events: [Event]) -> Int {
+  events.count(event => event.report is :derailed(_))
+}
+
 // Says whether two lists of events have the same number of each report about a section.
 pub spec fn have_same_signals(events: [Event], other: [Event]) -> Bool {
   every section: Int {

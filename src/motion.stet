@@ -1,16 +1,18 @@
 // Moves the trains on by one millisecond.
 
 import ./couplers { Link, are_changes_reported, is_closed }
-import ./events { Cause, Derailment, Impact, Journal, Pair, have_same_signals }
+import ./events {
+  Cause, Derailment, Impact, Journal, Pair, Report, derailments, have_same_signals, times_reported,
+}
 import ./lookout {
   Contact, is_contact, is_head_touching, is_tail_touching, look_ahead, look_behind,
 }
 import ./physics { Physics, are_open }
 import ./ramps
-import ./spacing { Spot, all_layers, are_apart, has_room, moving_keeps_apart }
+import ./spacing { Spot, all_layers, are_apart, one_if, has_room, moving_keeps_apart }
 import ./stock { Car }
 import ./track { Leg, Track }
-import ./train { Train, are_on_rails, copies }
+import ./train { Train, are_on_rails, copies, wrecks }
 
 // Says whether the same cars are on the same track, though they may be grouped into other trains.
 spec fn is_unmoved(trains: [Train], before: [Train]) -> Bool {
@@ -19,7 +21,8 @@ spec fn is_unmoved(trains: [Train], before: [Train]) -> Bool {
 }
 
 spec fn has_nothing_to_report(trains: [Train], before: [Train]) -> Bool {
-  every link: Link { is_closed(trains, link) == is_closed(before, link) }
+  wrecks(trains) == wrecks(before)
+    and every link: Link { is_closed(trains, link) == is_closed(before, link) }
 }
 
 // Says whether the journal has been told of each change, but of no section, which Signals does.
@@ -28,16 +31,23 @@ pub spec fn is_all_reported(
   journal: Journal,
   before: [Train],
   earlier: Journal,
+  may_part: Bool,
 ) -> Bool {
   are_changes_reported(trains, journal.events, before, earlier.events)
     and have_same_signals(journal.events, earlier.events)
+    and wrecks(trains) - wrecks(before) == derailments(journal.events) - derailments(earlier.events)
+    and (may_part or every pair: Pair { added(journal, earlier, :uncoupled(pair)) == 0 })
+}
+
+pub spec fn added(journal: Journal, earlier: Journal, report: Report) -> Int {
+  times_reported(journal.events, report) - times_reported(earlier.events, report)
 }
 
 pub fn tick(track: Track, physics: Physics, edit trains: List<Train>, edit journal: Journal) {
   proved require are_on_rails(track, trains) and are_apart(trains)
   claim are_on_rails(track, trains) and are_apart(trains)
   claim every car: Car { copies(trains, car) == copies(old trains, car) }
-  claim is_all_reported(trains, journal, old trains, old journal)
+  claim is_all_reported(trains, journal, old trains, old journal, may_part: track.raised.has(true))
 
   separate(track, physics, edit trains)
   for edit train in trains { train.set_off(physics.next_speed(train.cars, train.speed)) }
@@ -71,6 +81,8 @@ fn separate(track: Track, physics: Physics, edit trains: List<Train>) {
       (is_closed(trains, link) or is_closed(parts, link)) == is_closed(old trains, link)
     }
 
+    invariant wrecks(trains) == wrecks(old trains) and wrecks(parts) == 0
+
     partings = find_partings(track, physics, trains, index)
     for _, at in reverse partings { parts.push(trains[index].split_off(at)) }
   }
@@ -80,6 +92,7 @@ fn separate(track: Track, physics: Physics, edit trains: List<Train>) {
 
 fn find_partings(track: Track, physics: Physics, trains: [Train], index: Int) -> List<Int> {
   claim are_open(trains[index].couplings, result)
+    and (result.is_empty() or not trains[index].is_derailed)
 
   train = trains[index]
   if train.is_derailed { return [] }
@@ -109,7 +122,7 @@ fn roll(track: Track, edit trains: List<Train>, edit journal: Journal) {
   proved require are_on_rails(track, trains) and are_apart(trains)
   claim are_on_rails(track, trains) and are_apart(trains)
   claim every car: Car { copies(trains, car) == copies(old trains, car) }
-  claim is_all_reported(trains, journal, old trains, old journal)
+  claim is_all_reported(trains, journal, old trains, old journal, may_part: track.raised.has(true))
 
   var has_moved = true
   while has_moved {
@@ -136,7 +149,7 @@ fn move(
     and has_room(track, trains, index, leg, distance)
   claim are_on_rails(track, trains) and are_apart(trains)
   claim every car: Car { copies(trains, car) == copies(old trains, car) }
-  claim is_all_reported(trains, journal, old trains, old journal)
+  claim is_all_reported(trains, journal, old trains, old journal, may_part: track.raised.has(true))
 
   trains[index].advance(leg, distance)
   ramps.uncouple(track, edit trains[index], distance, edit journal)
@@ -165,6 +178,8 @@ fn rearm(track: Track, edit trains: List<Train>) {
 // since that decides how hard the next one hits it. On a circle there may be no first, and any will
 // do.
 fn front_of_queue(track: Track, trains: [Train], index: Int) -> Int {
+  claim result == index or (0 <= result < trains.size and trains[result].to_go > 0)
+
   var front = index
   for _ in 0..trains.size {
     :train(contact) = look_ahead(track, trains, front) else break
@@ -182,10 +197,11 @@ fn collide(
   index: Int,
   edit journal: Journal,
 ) {
+  proved require trains.get(index)?.is_derailed == false
   proved require are_on_rails(track, trains)
   claim are_on_rails(track, trains)
   claim is_unmoved(trains, old trains)
-  claim is_all_reported(trains, journal, old trains, old journal)
+  claim is_all_reported(trains, journal, old trains, old journal, may_part: false)
 
   match look_ahead(track, trains, index) {
     :clear(_, _) => panic("a train rolls for as long as its way is clear")
@@ -204,10 +220,11 @@ fn hit_train(
   contact: Contact,
   edit journal: Journal,
 ) {
+  proved require trains.get(index)?.is_derailed == false
   proved require are_on_rails(track, trains) and is_contact(track, trains, index, contact)
   claim are_on_rails(track, trains)
   claim is_unmoved(trains, old trains)
-  claim is_all_reported(trains, journal, old trains, old journal)
+  claim is_all_reported(trains, journal, old trains, old journal, may_part: false)
 
   // This makes the other train face the same way as this one, so that its tail is what was hit.
   if contact.is_head_on { reverse_train(track, edit trains, contact.index) }
@@ -230,11 +247,36 @@ fn hit_tail(
   ahead_index: Int,
   edit journal: Journal,
 ) {
+  proved require trains.get(index)?.is_derailed == false
   proved require are_on_rails(track, trains)
     and is_contact(track, trains, index, Contact { index: ahead_index, is_head_on: false })
   claim are_on_rails(track, trains)
   claim is_unmoved(trains, old trains)
-  claim is_all_reported(trains, journal, old trains, old journal)
+  claim is_all_reported(trains, journal, old trains, old journal, may_part: false)
+
+  spec behind = (old trains)[index]
+  spec ahead = (old trains)[ahead_index]
+  spec closing = behind.speed - ahead.speed
+
+  // Each hard impact is reported once, and nothing else is.
+  claim ahead.is_derailed or not physics.is_valid() or every impact: Impact {
+    is_this = impact.car == behind.head_car()
+      and impact.other == ahead.tail_car()
+      and impact.speed == closing
+    added(journal, old journal, :hard_impact(impact))
+      == one_if(is_this and closing > physics.coupling_speed)
+  }
+
+  // Only cars that meet gently couple, and they always do unless they're disarmed or a ramp is up.
+  claim every pair: Pair {
+    may_couple = pair.car == behind.head_car()
+      and pair.other == ahead.tail_car()
+      and 0 <= closing <= physics.coupling_speed
+      and not (ahead.is_derailed or behind.is_head_disarmed or ahead.is_tail_disarmed)
+    one_if(may_couple and not track.raised.has(true))
+      <= added(journal, old journal, :coupled(pair))
+      <= one_if(may_couple)
+  }
 
   other = trains[ahead_index].tail_car()
   if trains[ahead_index].is_derailed {
@@ -270,10 +312,16 @@ fn crash(
   ahead_index: Int,
   edit journal: Journal,
 ) {
+  proved require trains.get(index)?.is_derailed == false
+    and trains.get(ahead_index)?.is_derailed == false
+    and index != ahead_index
   proved require are_on_rails(track, trains)
   claim are_on_rails(track, trains)
   claim is_unmoved(trains, old trains)
-  claim is_all_reported(trains, journal, old trains, old journal)
+  claim is_all_reported(trains, journal, old trains, old journal, may_part: false)
+  claim every report: Report {
+    report is :derailed(_) or added(journal, old journal, report) == 0
+  }
 
   reverse_train(track, edit trains, ahead_index)
   derail(edit trains[index], :impact, trains[index].head_leg().piece, edit journal)
@@ -288,11 +336,23 @@ fn merge(
   ahead_index: Int,
   edit journal: Journal,
 ) {
+  proved require trains.get(index)?.is_derailed == false
+    and trains.get(ahead_index)?.is_derailed == false
   proved require are_on_rails(track, trains)
     and is_contact(track, trains, index, Contact { index: ahead_index, is_head_on: false })
   claim are_on_rails(track, trains)
   claim is_unmoved(trains, old trains)
-  claim is_all_reported(trains, journal, old trains, old journal)
+  claim is_all_reported(trains, journal, old trains, old journal, may_part: false)
+  claim every report: Report {
+    may_couple = report == :coupled(Pair {
+      car: (old trains)[index].head_car(),
+      other: (old trains)[ahead_index].tail_car(),
+    }) and not ((old trains)[index].is_head_disarmed or (old trains)[ahead_index].is_tail_disarmed)
+
+    one_if(may_couple and not track.raised.has(true))
+      <= added(journal, old journal, report)
+      <= one_if(may_couple)
+  }
 
   ahead = trains.remove(ahead_index)
   edit train = trains[if ahead_index < index { index - 1 } else { index }]
@@ -314,8 +374,9 @@ fn hit_flank(
   leg: Leg,
   edit journal: Journal,
 ) {
+  proved require trains.get(index)?.is_derailed == false
   claim is_unmoved(trains, old trains)
-  claim is_all_reported(trains, journal, old trains, old journal)
+  claim is_all_reported(trains, journal, old trains, old journal, may_part: false)
 
   derail(edit trains[index], :sideswipe, leg.piece, edit journal)
 
@@ -332,6 +393,16 @@ fn hit_flank(
 
 // Stops a train at something that can't be moved.
 fn hit_fixture(physics: Physics, edit train: Train, other: Int?, edit journal: Journal) {
+  claim not physics.is_valid() or every impact: Impact {
+    is_this =
+      impact.car == train.head_car() and impact.other == other and impact.speed == old train.speed
+    is_hard = old train.has_rolled and old train.speed > physics.coupling_speed
+    added(journal, old journal, :hard_impact(impact)) == one_if(is_this and is_hard)
+  }
+
+  // So it isn't reported again until it has moved.
+  claim not train.has_rolled
+
   // A locomotive that keeps pressing against it mustn't be reported again every millisecond.
   speed = if train.has_rolled { train.speed } else { 0 }
   severity = physics.severity(speed)

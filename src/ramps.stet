@@ -1,15 +1,28 @@
 // Uncoupling ramps. A raised one opens each coupling that's over it, from end to end inclusive.
 
 import ./couplers { Link, holds }
-import ./events { Journal, Pair, have_same_signals }
+import ./events { Journal, Pair, derailments, have_same_signals }
 import ./spacing { one_if }
 import ./stock { total_length }
 import ./track { Track }
-import ./train { Train }
+import ./train { Train, path_length, row_length }
+
+// Says whether a raised ramp is anywhere from the coupling after the car at `index` to `distance`
+// behind it.
+pub spec fn has_passed_ramp(track: Track, train: Train, index: Int, distance: Int) -> Bool {
+  coupling = train.tail_gap + row_length(train.cars.first_items(max(index + 1, 0)))
+  any at, leg in train.path {
+    track.raised.get(leg.piece) == true
+      and path_length(train.path[..at]) <= coupling
+      and coupling - distance <= path_length(train.path[..at + 1])
+  }
+}
 
 // Says whether the coupling after the car at `index` has been over a raised ramp, during the last
 // `distance` that the train moved.
 pub fn is_lifted(track: Track, train: Train, index: Int, distance: Int = 0) -> Bool {
+  claim result == has_passed_ramp(track, train, index, distance)
+
   coupling = train.tail_gap + total_length(train.cars[..index + 1])
   var start = 0
   for leg in train.path {
@@ -23,6 +36,14 @@ pub fn is_lifted(track: Track, train: Train, index: Int, distance: Int = 0) -> B
 
 // Opens each coupling that has been lifted during the last `distance` that the train moved.
 pub fn uncouple(track: Track, edit train: Train, distance: Int, edit journal: Journal) {
+  claim every index in 0..train.couplings.size {
+    train.couplings[index]
+      == ((old train.couplings)[index] and not has_passed_ramp(track, old train, index, distance))
+  }
+
+  claim track.raised.has(true) or identical(journal, old journal)
+  claim train.is_derailed == old train.is_derailed
+    and derailments(journal.events) == derailments(old journal.events)
   claim train.cars == old train.cars and train.path == old train.path
   claim train.tail_gap == old train.tail_gap and train.head_gap == old train.head_gap
   claim have_same_signals(journal.events, old journal.events)

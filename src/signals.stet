@@ -1,6 +1,6 @@
 // Reports each change in a section's occupancy, as a layout's feedback modules would.
 
-import ./events { Journal, Report, times_reported }
+import ./events { Journal, Report, derailments, times_reported }
 import ./spacing { one_if }
 import ./track { Piece, Track }
 import ./train { Train, passes_alike }
@@ -62,6 +62,8 @@ pub fn Signals.new(track: Track) -> Signals {
 
 pub fn Signals.update(edit self, trains: [Train], edit journal: Journal) {
   claim every section: Int { @shows(section) == is_in_use(@pieces, trains, section) }
+
+  claim derailments(journal.events) == derailments(old journal.events)
 
   // Each change is reported once, and nothing else is.
   claim every report: Report {

@@ -66,17 +66,20 @@ pub type Train {
     and 0 <= @tail_gap < @path[0].length
     and 0 <= @head_gap < @path[@path.size - 1].length
   claim @tail_gap + row_length(@cars) + @head_gap == path_length(@path)
+  claim not @is_derailed or @to_go <= 0
   // Nothing else changes which cars it has, their order, or the way that they face.
   claim every method except [reverse, set_off, join, split_off, set_throttle] { @cars == old @cars }
 
-spec fn row_length(cars: [Vehicle]) -> Int { cars.sum(vehicle => vehicle.car.length) }
+pub spec fn row_length(cars: [Vehicle]) -> Int { cars.sum(vehicle => vehicle.car.length) }
 
-spec fn path_length(path: [Leg]) -> Int { path.sum(leg => leg.length) }
+pub spec fn path_length(path: [Leg]) -> Int { path.sum(leg => leg.length) }
 
 // Returns how many times a car appears in all of the trains.
 pub spec fn copies(trains: [Train], car: Car) -> Int { trains.sum(train => train.copies(car)) }
 
 pub spec fn Train.copies(self, car: Car) -> Int { @cars.count(vehicle => vehicle.car == car) }
+
+pub spec fn wrecks(trains: [Train]) -> Int { trains.count(train => train.is_derailed) }
 
 // Says whether each train's path follows the rails.
 pub spec fn are_on_rails(track: Track, trains: [Train]) -> Bool {
@@ -249,6 +252,7 @@ pub fn Train.reverse(edit self) {
 // Begins a millisecond at the given speed, with the head as the leading end.
 pub fn Train.set_off(edit self, speed: Int) {
   claim @cars == old @cars or is_mirrored(@cars, old @cars)
+  claim @is_derailed == old @is_derailed
   claim every spot: Spot { layers(self, spot) == layers(old self, spot) }
   claim every link: Link { holds(self, link) == holds(old self, link) }
   claim every car: Car { @copies(car) == (old self).copies(car) }
@@ -308,6 +312,7 @@ pub fn Train.join(edit self, take ahead: Train) {
 
   claim @cars == old @cars + ahead.cars
   claim @couplings == old @couplings + [false] + ahead.couplings
+  claim @is_derailed == old @is_derailed
   claim every link: Link {
     holds(self, link) == (holds(old self, link) or holds(ahead, link))
   }
@@ -350,6 +355,7 @@ pub fn Train.split_off(edit self, index: Int) -> Train {
   claim @cars == (old @cars)[..index] and result.cars == (old @cars)[index..]
   claim @couplings == (old @couplings)[..index - 1]
     and result.couplings == (old @couplings)[index..]
+  claim @is_derailed == old @is_derailed and result.is_derailed == @is_derailed
   claim every spot: Spot {
     heading_over(self, spot) + heading_over(result, spot) == heading_over(old self, spot)
   }
