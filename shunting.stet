@@ -11,6 +11,7 @@ import ./src/spacing { adding_keeps_apart, are_apart, one_if }
 import ./src/stock { Car, Vehicle }
 import ./src/track { Join, Piece, Setting, Track }
 import ./src/train { Position, Train, Whereabouts, are_on_rails, copies, wrecks }
+import ./src/travel { is_within_reach }
 
 // A layout and everything on it. Lengths are in nanometers, speeds in micrometers per second,
 // accelerations in millimeters per second squared, and times in milliseconds.
@@ -84,6 +85,9 @@ export fn Railway.advance(edit self, milliseconds: Int) -> List<Event> fails Pro
   claim if succeeds {
     are_changes_reported(@trains, result, old @trains, old @journal.events)
   }
+
+  // No car jumps or turns round. In a longer time it may go anywhere, and round a reversing loop.
+  claim if milliseconds == 1 { is_within_reach(@track, @trains, old @trains) }
 
   // With every ramp lowered, none part.
   claim if succeeds and not @track.raised.has(true) {

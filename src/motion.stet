@@ -12,12 +12,21 @@ import ./ramps
 import ./spacing { Spot, all_layers, are_apart, one_if, has_room, moving_keeps_apart }
 import ./stock { Car }
 import ./track { Leg, Track }
+import ./travel {
+  fronts_exist, has_rolled, have_rolled, is_front_at, is_within_reach, rolling_adds_up,
+  rolling_stays_within_reach,
+}
 import ./train { Train, are_on_rails, copies, wrecks }
 
 // Says whether the same cars are on the same track, though they may be grouped into other trains.
 spec fn is_unmoved(trains: [Train], before: [Train]) -> Bool {
   (every car: Car { copies(trains, car) == copies(before, car) })
     and every spot: Spot { all_layers(trains, spot) == all_layers(before, spot) }
+    and every car: Car {
+      every spot: Spot {
+        is_front_at(trains, car, spot) == is_front_at(before, car, spot)
+      }
+    }
 }
 
 spec fn has_nothing_to_report(trains: [Train], before: [Train]) -> Bool {
@@ -44,18 +53,23 @@ pub spec fn added(journal: Journal, earlier: Journal, report: Report) -> Int {
 }
 
 pub fn tick(track: Track, physics: Physics, edit trains: List<Train>, edit journal: Journal) {
+  proved require physics.is_valid()
+  claim is_within_reach(track, trains, old trains)
   proved require are_on_rails(track, trains) and are_apart(trains)
   claim are_on_rails(track, trains) and are_apart(trains)
   claim every car: Car { copies(trains, car) == copies(old trains, car) }
   claim is_all_reported(trains, journal, old trains, old journal, may_part: track.raised.has(true))
 
   separate(track, physics, edit trains)
-  for edit train in trains { train.set_off(physics.next_speed(train.cars, train.speed)) }
+  set_off(track, physics, edit trains)
   roll(track, edit trains, edit journal)
+  spec rolled = trains
   rearm(track, edit trains)
 
   // A train that still has some way to go has run into something.
   while trains.find_where(train => train.to_go > 0) is some(index) {
+    invariant is_unmoved(trains, rolled)
+
     collide(track, physics, edit trains, front_of_queue(track, trains, index), edit journal)
   }
 }
@@ -82,6 +96,13 @@ fn separate(track: Track, physics: Physics, edit trains: List<Train>) {
     }
 
     invariant wrecks(trains) == wrecks(old trains) and wrecks(parts) == 0
+
+    invariant every car: Car {
+      every spot: Spot {
+        (is_front_at(trains, car, spot) or is_front_at(parts, car, spot))
+          == is_front_at(old trains, car, spot)
+      }
+    }
 
     partings = find_partings(track, physics, trains, index)
     for _, at in reverse partings { parts.push(trains[index].split_off(at)) }
@@ -116,6 +137,14 @@ fn find_partings(track: Track, physics: Physics, trains: [Train], index: Int) ->
   opening
 }
 
+fn set_off(track: Track, physics: Physics, edit trains: List<Train>) {
+  proved require physics.is_valid() and are_on_rails(track, trains)
+  claim are_on_rails(track, trains)
+  claim is_unmoved(trains, old trains) and has_nothing_to_report(trains, old trains)
+
+  for edit train in trains { train.set_off(physics.next_speed(train.cars, train.speed)) }
+}
+
 // Moves each train until it has gone its distance, or something is in its way. That may be a train
 // that has yet to move, so they all get another turn until none can use it.
 fn roll(track: Track, edit trains: List<Train>, edit journal: Journal) {
@@ -123,17 +152,41 @@ fn roll(track: Track, edit trains: List<Train>, edit journal: Journal) {
   claim are_on_rails(track, trains) and are_apart(trains)
   claim every car: Car { copies(trains, car) == copies(old trains, car) }
   claim is_all_reported(trains, journal, old trains, old journal, may_part: track.raised.has(true))
+  claim is_within_reach(track, trains, old trains)
+
+  prove every train in trains { has_rolled(track, train, train, 0) } by {
+    fronts_exist(track, train)
+  }
 
   var has_moved = true
   while has_moved {
+    invariant have_rolled(track, old trains, trains)
+
     has_moved = false
     for index in 0..trains.size {
+      invariant have_rolled(track, old trains, trains)
+
       while trains[index].to_go > 0 and look_ahead(track, trains, index) is :clear(leg, room) {
-        move(track, edit trains, index, leg, min(room, trains[index].to_go), edit journal)
+        invariant have_rolled(track, old trains, trains)
+
+        spec first = (old trains)[index]
+        spec between = trains[index]
+        distance = min(room, trains[index].to_go)
+        move(track, edit trains, index, leg, distance, edit journal)
+        proof rolling_adds_up(
+          track,
+          first,
+          between,
+          trains[index],
+          first.to_go - between.to_go,
+          distance,
+        )
         has_moved = true
       }
     }
   }
+
+  proof rolling_stays_within_reach(track, old trains, trains)
 }
 
 fn move(
@@ -147,6 +200,10 @@ fn move(
   proved require are_on_rails(track, trains)
     and are_apart(trains)
     and has_room(track, trains, index, leg, distance)
+    and distance <= trains[index].to_go
+  claim identical(trains, (old trains).with_item_at(index, trains[index]))
+  claim has_rolled(track, (old trains)[index], trains[index], distance)
+  claim trains[index].to_go == (old trains)[index].to_go - distance
   claim are_on_rails(track, trains) and are_apart(trains)
   claim every car: Car { copies(trains, car) == copies(old trains, car) }
   claim is_all_reported(trains, journal, old trains, old journal, may_part: track.raised.has(true))

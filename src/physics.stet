@@ -28,8 +28,18 @@ pub fn Physics.is_valid(self) -> Bool {
 // mean of what their throttles ask, at the pace of the slowest, and a row with none rolls to a
 // stop.
 pub fn Physics.next_speed(self, cars: [Vehicle], speed: Int) -> Int {
+  spec is_sane = @is_valid() and every vehicle in cars {
+    vehicle.car.is_valid() and vehicle.car.accepts(vehicle.throttle)
+  }
+
+  claim if is_sane and -max_speed <= speed <= max_speed { -max_speed <= result <= max_speed }
+
   var motors = 0, asked = 0, acceleration = max_speed
   for vehicle in cars {
+    invariant if is_sane {
+      motors >= 0 and acceleration >= 0 and asked.abs() <= motors * full_throttle * max_speed
+    }
+
     motor = vehicle.car.motor else continue
     motors += 1
     asked += motor.top_speed * if vehicle.is_turned { -vehicle.throttle } else { vehicle.throttle }

@@ -45,7 +45,9 @@ pub fn uncouple(track: Track, edit train: Train, distance: Int, edit journal: Jo
   claim train.is_derailed == old train.is_derailed
     and derailments(journal.events) == derailments(old journal.events)
   claim train.cars == old train.cars and train.path == old train.path
-  claim train.tail_gap == old train.tail_gap and train.head_gap == old train.head_gap
+  claim train.tail_gap == old train.tail_gap
+    and train.head_gap == old train.head_gap
+    and train.to_go == old train.to_go
   claim have_same_signals(journal.events, old journal.events)
   claim every link: Link {
     (if holds(train, link) { holds(old train, link) })

@@ -12,6 +12,10 @@ import ./spacing {
 }
 import ./stock { Car, Vehicle, total_length, total_mass }
 import ./track { End, Leg, PieceEnd, Track }
+import ./travel {
+  advancing_rolls, has_front, has_rolled, parts_make_the_whole, reversing_moves_nothing,
+}
+import ./units { max_speed }
 
 // A point on the track, and a direction. It's `distance` into the piece from the end `from`, by the
 // route that's set, and it faces away from that end.
@@ -60,13 +64,16 @@ pub type Train {
   pub readonly is_head_disarmed: Bool = false,
 }
   claim @cars.size >= 1 and @couplings.size == @cars.size - 1
-  claim every vehicle in @cars { vehicle.car.is_valid() }
+  claim every vehicle in @cars {
+    vehicle.car.is_valid() and vehicle.car.accepts(vehicle.throttle)
+  }
   // The path is just long enough for the cars, with no leg to spare at either end.
   claim @path.size >= 1
     and 0 <= @tail_gap < @path[0].length
     and 0 <= @head_gap < @path[@path.size - 1].length
   claim @tail_gap + row_length(@cars) + @head_gap == path_length(@path)
-  claim not @is_derailed or @to_go <= 0
+  claim -max_speed <= @speed <= max_speed and 0 <= @to_go <= max_speed
+  claim not @is_derailed or @to_go == 0
   // Nothing else changes which cars it has, their order, or the way that they face.
   claim every method except [reverse, set_off, join, split_off, set_throttle] { @cars == old @cars }
 
@@ -112,7 +119,7 @@ pub spec fn Train.stands_like(self, other: Train) -> Bool {
 }
 
 // Says whether two rows are the same cars, seen from opposite ends.
-spec fn is_mirrored(cars: [Vehicle], before: [Vehicle]) -> Bool {
+pub spec fn is_mirrored(cars: [Vehicle], before: [Vehicle]) -> Bool {
   cars.size == before.size and every i in 0..cars.size {
     was = before[cars.size - 1 - i]
     cars[i].car == was.car
@@ -226,6 +233,10 @@ pub fn Train.set_throttle(edit self, index: Int, throttle: Int) {
 
 // Swaps the head and the tail. Nothing moves on the track.
 pub fn Train.reverse(edit self) {
+  claim every car: Car {
+    every spot: Spot { has_front(self, car, spot) == has_front(old self, car, spot) }
+  }
+
   claim is_mirrored(@cars, old @cars) and @couplings == (old @couplings).reversed()
   claim every car: Car { @copies(car) == (old self).copies(car) }
   claim @path == (old @path).reversed().map(leg => leg.turned())
@@ -247,10 +258,16 @@ pub fn Train.reverse(edit self) {
   swap(edit @is_tail_disarmed, edit @is_head_disarmed)
   @speed = -@speed
   @to_go = 0
+  proof reversing_moves_nothing(old self, self)
 }
 
 // Begins a millisecond at the given speed, with the head as the leading end.
 pub fn Train.set_off(edit self, speed: Int) {
+  proved require -max_speed <= speed <= max_speed
+  claim every car: Car {
+    every spot: Spot { has_front(self, car, spot) == has_front(old self, car, spot) }
+  }
+
   claim @cars == old @cars or is_mirrored(@cars, old @cars)
   claim @is_derailed == old @is_derailed
   claim every spot: Spot { layers(self, spot) == layers(old self, spot) }
@@ -270,6 +287,14 @@ pub fn Train.set_off(edit self, speed: Int) {
 // Moves the head along `leg`, which is the next one if the head is at the end of its own.
 pub fn Train.advance(edit self, leg: Leg, distance: Int) {
   require 0 < distance <= if @head_gap == 0 { leg.length } else { @head_gap }
+  proved require distance <= @to_go
+  claim @to_go == old @to_go - distance
+  claim every track: Track {
+    if track.has_path(old @path) and (old @head_gap > 0 or (old self).is_facing(track, leg, 0)) {
+      has_rolled(track, old self, self, distance)
+    }
+  }
+
   claim if old @head_gap == 0 or leg == (old self).head_leg() {
     has_moved(old self, self, leg, distance)
   }
@@ -290,6 +315,8 @@ pub fn Train.advance(edit self, leg: Leg, distance: Int) {
   spec path = @path
   spec tail_gap = @tail_gap
   while @tail_gap >= @path[0].length {
+    invariant @path.size <= path.size and path[path.size - @path.size..] == @path
+    invariant path_length(path[..path.size - @path.size]) + @tail_gap == tail_gap
     invariant every spot: Spot {
       passes(@path, @tail_gap, @head_gap, spot) <= passes(path, tail_gap, @head_gap, spot)
     }
@@ -299,6 +326,21 @@ pub fn Train.advance(edit self, leg: Leg, distance: Int) {
 
   @to_go -= distance
   @has_rolled = true
+
+  prove every track: Track {
+    if track.has_path(old @path) and (old @head_gap > 0 or (old self).is_facing(track, leg, 0)) {
+      has_rolled(track, old self, self, distance)
+    }
+  } by {
+    advancing_rolls(
+      track,
+      old self,
+      self,
+      path[..path.size - @path.size],
+      path[(old @path).size..],
+      distance,
+    )
+  }
 }
 
 // Adds a train whose tail is touching this one's head, without coupling to it. The two go on at
@@ -312,6 +354,12 @@ pub fn Train.join(edit self, take ahead: Train) {
 
   claim @cars == old @cars + ahead.cars
   claim @couplings == old @couplings + [false] + ahead.couplings
+  claim every car: Car {
+    every spot: Spot {
+      has_front(self, car, spot) == (has_front(old self, car, spot) or has_front(ahead, car, spot))
+    }
+  }
+
   claim @is_derailed == old @is_derailed
   claim every link: Link {
     holds(self, link) == (holds(old self, link) or holds(ahead, link))
@@ -342,6 +390,7 @@ pub fn Train.join(edit self, take ahead: Train) {
   @couplings.push(false)
   @couplings.extend(ahead.couplings)
   @cars.extend(ahead.cars)
+  proof parts_make_the_whole(old self, ahead, self)
 }
 
 // Removes the cars from `index` on, and returns them as a train of their own.
@@ -355,6 +404,12 @@ pub fn Train.split_off(edit self, index: Int) -> Train {
   claim @cars == (old @cars)[..index] and result.cars == (old @cars)[index..]
   claim @couplings == (old @couplings)[..index - 1]
     and result.couplings == (old @couplings)[index..]
+  claim every car: Car {
+    every spot: Spot {
+      has_front(old self, car, spot) == (has_front(self, car, spot) or has_front(result, car, spot))
+    }
+  }
+
   claim @is_derailed == old @is_derailed and result.is_derailed == @is_derailed
   claim every spot: Spot {
     heading_over(self, spot) + heading_over(result, spot) == heading_over(old self, spot)
@@ -383,6 +438,7 @@ pub fn Train.split_off(edit self, index: Int) -> Train {
   @couplings.pop()
   @path.truncate(last + 1)
   @head_gap = @path[last].length - end
+  proof parts_make_the_whole(self, ahead, old self)
   ahead
 }
 
