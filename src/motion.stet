@@ -164,11 +164,7 @@ fn roll(track: Track, edit trains: List<Train>, edit journal: Journal) {
 
     has_moved = false
     for index in 0..trains.size {
-      invariant have_rolled(track, old trains, trains)
-
       while trains[index].to_go > 0 and look_ahead(track, trains, index) is :clear(leg, room) {
-        invariant have_rolled(track, old trains, trains)
-
         spec first = (old trains)[index]
         spec between = trains[index]
         distance = min(room, trains[index].to_go)

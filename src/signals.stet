@@ -79,14 +79,12 @@ pub fn Signals.update(edit self, trains: [Train], edit journal: Journal) {
 
   var occupied = List.filled(@sections.size, false)
   for done, train in trains {
-    invariant occupied.size == @sections.size
     invariant every index, section in @sections {
       occupied[index] == is_in_use(@pieces, trains[..done], section)
     }
 
     wheels = train.wheel_path()
     for at, leg in wheels {
-      invariant occupied.size == @sections.size
       invariant every index, section in @sections {
         occupied[index]
           == (is_in_use(@pieces, trains[..done], section)

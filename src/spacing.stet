@@ -114,10 +114,7 @@ pub proof fn what_leaves_enters(track: Track, path: [Leg], leg: Leg, next: Leg) 
   claim path.count(each => each == next) - one_if(path[0] == next)
     == path.count(each => each == leg) - one_if(path[path.size - 1] == leg)
 
-  if path.size > 1 {
-    what_leaves_enters(track, path[..path.size - 1], leg, next)
-    prove (path[path.size - 2] == leg) == (path[path.size - 1] == next)
-  }
+  if path.size > 1 { what_leaves_enters(track, path[..path.size - 1], leg, next) }
 }
 
 pub proof fn is_never_negative(train: Train, spot: Spot) {
@@ -130,15 +127,7 @@ spec fn head_spot(train: Train) -> Spot {
   Spot { leg: train.head_leg(), at: train.head_leg().length - train.head_gap - 1 }
 }
 
-proof fn covers_its_head(train: Train) {
-  claim heading_over(train, head_spot(train)) > 0
-
-  last = train.path.size - 1
-  prove train.path == train.path[..last] + [train.head_leg()]
-  prove if last > 0 and train.path[0] == train.head_leg() {
-    train.path[..last].has(train.head_leg())
-  }
-}
+proof fn covers_its_head(train: Train) { claim heading_over(train, head_spot(train)) > 0 }
 
 // Whatever is over a spot ahead of a train is also under that train's head, unless it ends between
 // the two.
@@ -157,16 +146,8 @@ proof fn reaches_back(track: Track, train: Train, other: Train, spot: Spot) {
       + one_if(other.head_leg() == spot.leg.turned() and start <= other.head_gap <= spot.at)
 
   if train.head_gap == 0 {
-    what_leaves_enters(track, other.path, train.head_leg(), spot.leg)
     what_leaves_enters(track, other.path, spot.leg.turned(), train.head_leg().turned())
   }
-}
-
-proof fn adds_to_all(trains: [Train], index: Int, spot: Spot) {
-  require 0 <= index < trains.size
-  claim all_layers(trains, spot)
-    == all_layers(trains.without(index), spot) + layers(trains[index], spot)
-  claim all_layers(trains.without(index), spot) >= 0
 }
 
 // The only thing that can be in the room ahead of a train is its own tail.
@@ -190,9 +171,6 @@ proof fn room_is_empty(track: Track, trains: [Train], index: Int, room: Int, spo
 
   prove all_layers(others, spot) <= all_layers(others, head)
   reaches_back(track, train, train, spot)
-  prove train.head_leg() != spot.leg.turned()
-  adds_to_all(trains, index, spot)
-  adds_to_all(trains, index, head)
 }
 
 proof fn is_on_a_path(trains: [Train], spot: Spot) {
@@ -239,9 +217,7 @@ pub proof fn moving_keeps_apart(
     }
   }
 
-  adds_to_all(trains, index, head_spot(train))
   covers_its_head(train)
-  is_never_negative(train, head_spot(train).turned())
   prove all_layers(trains, head_spot(train)) > 0
   prove every spot: Spot {
     if all_layers(trains, spot) > 0 { can_share(spot.leg, leg) }

@@ -632,7 +632,6 @@ proof fn stretches_settle_it(train: Train, other: Train) {
     own = if heading_over(train, spot) > 0 { spot } else { spot.turned() }
     their = if heading_over(other, theirs) > 0 { theirs } else { theirs.turned() }
     prove not train.stretch(leg_over(train, own)).overlaps(other.stretch(leg_over(other, their)))
-    prove own != their and own != their.turned() and can_share(own.leg, their.leg)
   }
 }
 
@@ -640,7 +639,6 @@ pub proof fn passes_alike(train: Train, other: Train) {
   require train.stands_like(other)
   claim every index: Int { train.is_passing(index) == other.is_passing(index) }
 
-  prove every i in 0..train.cars.size { row_length(train.cars[..i]) == row_length(other.cars[..i]) }
   prove every i in 0..train.cars.size {
     every axle: Int { train.point_at(i, axle) == other.point_at(i, axle) }
   }

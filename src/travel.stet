@@ -93,20 +93,13 @@ pub proof fn spot_of_joined(path: [Leg], more: [Leg], distance: Int) {
       spot_at(more, distance - path_length(path))
     }
 
-  if path.first() is some(first) {
-    spot_of_joined(path[1..], more, distance - first.length)
-    prove (path + more)[1..] == path[1..] + more
-    prove path_length(path) == first.length + path_length(path[1..])
-  }
+  if path.first() is some(first) { spot_of_joined(path[1..], more, distance - first.length) }
 }
 
 proof fn spot_exists(path: [Leg], distance: Int) {
   claim (spot_at(path, distance) is not none) == (0 <= distance < path_length(path))
 
-  if path.first() is some(first) {
-    spot_exists(path[1..], distance - first.length)
-    prove path_length(path) == first.length + path_length(path[1..])
-  }
+  if path.first() is some(first) { spot_exists(path[1..], distance - first.length) }
 }
 
 proof fn spot_of_reversed(path: [Leg], distance: Int) {
@@ -115,9 +108,7 @@ proof fn spot_of_reversed(path: [Leg], distance: Int) {
 
   if path.first() is some(first) {
     rest = path[1..].reversed().map(leg => leg.turned())
-    prove path.reversed().map(leg => leg.turned()) == rest + [first.turned()]
     prove path_length(rest) == path_length(path[1..])
-    prove path_length(path) == first.length + path_length(path[1..])
     spot_of_reversed(path[1..], distance)
     spot_of_joined(rest, [first.turned()], distance)
   }
@@ -147,13 +138,10 @@ proof fn path_leads_along(track: Track, path: [Leg], start: Int, distance: Int) 
   decreases distance
 
   spot_exists(path, start)
-  spot_exists(path, start + distance)
   if distance > 0 {
     path_leads_along(track, path, start, distance - 1)
-    spot_exists(path, start + distance - 1)
     spots_are_in_turn(track, path, start + distance - 1)
     path_leads_along(track, path, start + 1, distance - 1)
-    spot_exists(path, start + 1)
     spots_are_in_turn(track, path, start)
   }
 }
@@ -204,13 +192,10 @@ pub proof fn reversing_moves_nothing(was: Train, now: Train) {
   last = now.cars.size - 1
   prove every index in 0..now.cars.size { front_of(now, index) == front_of(was, last - index) } by {
     mirrored_rows_match(now.cars, was.cars, index)
-    car_is_within_row(was, last - index)
     start = now.tail_gap + row_length(now.cars[..index])
     spot_of_reversed(was.path, start)
     spot_of_reversed(was.path, start + now.cars[index].car.length - 1)
   }
-
-  prove every index in 0..was.cars.size { front_of(was, index) == front_of(now, last - index) }
 }
 
 proof fn mirrored_rows_match(cars: [Vehicle], before: [Vehicle], count: Int) {
@@ -239,12 +224,10 @@ proof fn part_is_in_place(part: Train, whole: Train, cars_behind: Int, legs_behi
 
   behind = whole.path[..legs_behind]
   ahead = whole.path[legs_behind + part.path.size..]
-  prove whole.path == behind + (part.path + ahead)
   prove every distance in 0..path_length(part.path) {
     spot_at(part.path, distance) == spot_at(whole.path, path_length(behind) + distance)
   } by {
     spot_of_joined(behind, part.path + ahead, path_length(behind) + distance)
-    spot_of_joined(part.path, ahead, distance)
   }
 
   prove every index in 0..part.cars.size {
@@ -252,7 +235,6 @@ proof fn part_is_in_place(part: Train, whole: Train, cars_behind: Int, legs_behi
   } by {
     car_is_within_row(part, index)
     prove whole.cars[..cars_behind + index] == whole.cars[..cars_behind] + part.cars[..index]
-    prove whole.cars[cars_behind + index] == part.cars[index]
   }
 }
 
@@ -269,9 +251,6 @@ pub proof fn parts_make_the_whole(behind: Train, ahead: Train, whole: Train) {
 
   part_is_in_place(behind, whole, 0, 0)
   part_is_in_place(ahead, whole, behind.cars.size, whole.path.size - ahead.path.size)
-  prove every index in behind.cars.size..whole.cars.size {
-    front_of(whole, index) == front_of(ahead, index - behind.cars.size)
-  }
 }
 
 // `trail` is the track under both trains, and `left` is the part of it that has been left behind.
@@ -301,7 +280,6 @@ pub proof fn advancing_rolls(
       + if vehicle.is_turned { 0 } else { vehicle.car.length - 1 }
     spot_of_joined(was.path, entered, was.tail_gap + along)
     spot_of_joined(left, now.path, was.tail_gap + along + distance)
-    prove path_length(trail) == path_length(left) + path_length(now.path)
     path_leads_along(track, trail, was.tail_gap + along, distance)
   }
 }
@@ -310,7 +288,6 @@ pub proof fn fronts_exist(track: Track, train: Train) {
   claim has_rolled(track, train, train, 0)
 
   prove every index, vehicle in train.cars { front_of(train, index) is not none } by {
-    car_is_within_row(train, index)
     spot_exists(train.path, train.tail_gap + row_length(train.cars[..index]))
     spot_exists(
       train.path,
