@@ -24,7 +24,6 @@ pub type Railway {
   // Every event that `advance` has returned.
   given: ProofOnly<List<Event>> = proof_only([]),
 }
-  claim every method except [advance] { @given == old @given }
   // The events so far, including those that are yet to be returned, add up to each section's state.
   claim @signals.pieces == @track.pieces
   claim every section: Int {
@@ -33,6 +32,7 @@ pub type Railway {
       and balance(@given, section) + balance(@journal.events, section) == one_if(is_occupied)
   }
 
+  claim every method except [advance] { @given == old @given }
   claim @physics.is_valid()
   // A switch only moves when it's told to.
   claim every method except [set_switch] { @track.settings == old @track.settings }
@@ -47,7 +47,9 @@ pub type Railway {
 
 // Builds an empty layout, with every switch set straight and every ramp lowered.
 export fn Railway.new(pieces: [Piece], joins: [Join], physics: Physics) -> Railway fails Problem {
-  claim if succeeds { result.track.is_built_from(pieces, joins) }
+  claim if succeeds {
+    result.track.is_built_from(pieces, joins) and result.given == []
+  }
 
   if not physics.is_valid() { fail :bad_physics }
   track = Track.new(pieces, joins)
@@ -121,7 +123,10 @@ export fn Railway.advance(edit self, milliseconds: Int) -> List<Event> fails Pro
 }
 
 // Puts a car's train back on the rails where it stopped. Its throttles stay as they're set.
-export fn Railway.rerail(edit self, number: Int) fails Problem { @trains[@find(number).0].rerail() }
+export fn Railway.rerail(edit self, number: Int) fails Problem {
+  @trains[@find(number).0].rerail()
+  proof standing_still_changes_nothing(@track.pieces, @trains, old @trains)
+}
 
 // Returns where a car's ends and axles are, and how fast it's going.
 export fn Railway.whereabouts(self, number: Int) -> Whereabouts fails Problem {

@@ -13,7 +13,7 @@ import ./spacing { Spot, all_layers, are_apart, one_if, has_room, moving_keeps_a
 import ./stock { Car }
 import ./track { Leg, Track }
 import ./travel {
-  fronts_exist, has_rolled, have_rolled, is_front_at, is_within_reach, rolling_adds_up,
+  fronts_exist, has_advanced, have_advanced, is_front_at, is_within_reach, rolling_adds_up,
   rolling_stays_within_reach,
 }
 import ./train { Train, are_on_rails, copies, wrecks }
@@ -29,13 +29,14 @@ spec fn is_unmoved(trains: [Train], before: [Train]) -> Bool {
     }
 }
 
+// Says whether the same ends are coupled, and as many trains are derailed.
 spec fn has_nothing_to_report(trains: [Train], before: [Train]) -> Bool {
   wrecks(trains) == wrecks(before)
     and every link: Link { is_closed(trains, link) == is_closed(before, link) }
 }
 
 // Says whether the journal has been told of each change, but of no section, which Signals does.
-pub spec fn is_all_reported(
+spec fn is_all_reported(
   trains: [Train],
   journal: Journal,
   before: [Train],
@@ -48,7 +49,8 @@ pub spec fn is_all_reported(
     and (may_part or every pair: Pair { added(journal, earlier, :uncoupled(pair)) == 0 })
 }
 
-pub spec fn added(journal: Journal, earlier: Journal, report: Report) -> Int {
+// Returns how many times a report has been made since `earlier`.
+spec fn added(journal: Journal, earlier: Journal, report: Report) -> Int {
   times_reported(journal.events, report) - times_reported(earlier.events, report)
 }
 
@@ -154,13 +156,13 @@ fn roll(track: Track, edit trains: List<Train>, edit journal: Journal) {
   claim is_all_reported(trains, journal, old trains, old journal, may_part: track.raised.has(true))
   claim is_within_reach(track, trains, old trains)
 
-  prove every train in trains { has_rolled(track, train, train, 0) } by {
+  prove every train in trains { has_advanced(track, train, train, 0) } by {
     fronts_exist(track, train)
   }
 
   var has_moved = true
   while has_moved {
-    invariant have_rolled(track, old trains, trains)
+    invariant have_advanced(track, old trains, trains)
 
     has_moved = false
     for index in 0..trains.size {
@@ -185,6 +187,7 @@ fn roll(track: Track, edit trains: List<Train>, edit journal: Journal) {
   proof rolling_stays_within_reach(track, old trains, trains)
 }
 
+// Moves a train along one leg, and opens the couplings that pass a raised ramp on the way.
 fn move(
   track: Track,
   edit trains: List<Train>,
@@ -198,7 +201,7 @@ fn move(
     and has_room(track, trains, index, leg, distance)
     and distance <= trains[index].to_go
   claim identical(trains, (old trains).with_item_at(index, trains[index]))
-  claim has_rolled(track, (old trains)[index], trains[index], distance)
+  claim has_advanced(track, (old trains)[index], trains[index], distance)
   claim trains[index].to_go == (old trains)[index].to_go - distance
   claim are_on_rails(track, trains) and are_apart(trains)
   claim every car: Car { copies(trains, car) == copies(old trains, car) }
@@ -292,6 +295,7 @@ fn reverse_train(track: Track, edit trains: List<Train>, index: Int) {
   trains[index].reverse()
 }
 
+// Settles what happens when a train runs into the tail of another.
 fn hit_tail(
   track: Track,
   physics: Physics,
@@ -377,8 +381,17 @@ fn crash(
   }
 
   reverse_train(track, edit trains, ahead_index)
+  wreck(track, edit trains, index, edit journal)
+  wreck(track, edit trains, ahead_index, edit journal)
+}
+
+fn wreck(track: Track, edit trains: List<Train>, index: Int, edit journal: Journal) {
+  proved require are_on_rails(track, trains) and trains.get(index)?.is_derailed == false
+  claim are_on_rails(track, trains)
+  claim is_unmoved(trains, old trains)
+  claim is_all_reported(trains, journal, old trains, old journal, may_part: false)
+
   derail(edit trains[index], :impact, trains[index].head_leg().piece, edit journal)
-  derail(edit trains[ahead_index], :impact, trains[ahead_index].head_leg().piece, edit journal)
 }
 
 // Makes one train of two, and couples them unless a coupler is disarmed or lifted.

@@ -13,7 +13,7 @@ import ./spacing {
 import ./stock { Car, Vehicle, total_length, total_mass }
 import ./track { End, Leg, PieceEnd, Track }
 import ./travel {
-  advancing_rolls, has_front, has_rolled, parts_make_the_whole, reversing_moves_nothing,
+  advancing_rolls, has_front, has_advanced, parts_make_the_whole, reversing_moves_nothing,
 }
 import ./units { max_speed }
 
@@ -128,12 +128,14 @@ pub spec fn is_mirrored(cars: [Vehicle], before: [Vehicle]) -> Bool {
   }
 }
 
+// Returns how many times a path runs over a leg, in either direction.
 spec fn uses(path: [Leg], leg: Leg) -> Int {
   path.count(each => each == leg) + path.count(each => each == leg.turned())
 }
 
 // Lays the cars along the track from `start`, following the switches as they're set.
 pub fn Train.new(track: Track, start: Position, cars: [Vehicle]) -> Train {
+  claim if succeeds { result.cars == cars and not result.couplings.has(false) }
   claim if succeeds { track.has_path(result.path) and is_clear_of_itself(result) }
 
   if cars.is_empty() { fail Problem.no_cars }
@@ -149,9 +151,7 @@ pub fn Train.new(track: Track, start: Position, cars: [Vehicle]) -> Train {
   var path: List<Leg> = [first], tail_gap = start.distance
   var head_gap = first.length - tail_gap - total_length(cars)
   while head_gap < 0 {
-    invariant track.has_path(path)
-      and path[0] == first
-      and head_gap < path[path.size - 1].length + 1
+    invariant track.has_path(path) and path[0] == first and head_gap <= path[path.size - 1].length
     invariant head_gap >= 0 or every leg: Leg { uses(path, leg) <= 1 }
     invariant every spot: Spot {
       passes(path, tail_gap, head_gap, spot) + passes(path, tail_gap, head_gap, spot.turned()) <= 1
@@ -291,7 +291,7 @@ pub fn Train.advance(edit self, leg: Leg, distance: Int) {
   claim @to_go == old @to_go - distance
   claim every track: Track {
     if track.has_path(old @path) and (old @head_gap > 0 or (old self).is_facing(track, leg, 0)) {
-      has_rolled(track, old self, self, distance)
+      has_advanced(track, old self, self, distance)
     }
   }
 
@@ -329,7 +329,7 @@ pub fn Train.advance(edit self, leg: Leg, distance: Int) {
 
   prove every track: Track {
     if track.has_path(old @path) and (old @head_gap > 0 or (old self).is_facing(track, leg, 0)) {
-      has_rolled(track, old self, self, distance)
+      has_advanced(track, old self, self, distance)
     }
   } by {
     advancing_rolls(

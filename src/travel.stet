@@ -57,7 +57,7 @@ pub spec fn is_along(track: Track, from: Spot?, to: Spot?, distance: Int) -> Boo
 }
 
 // Says whether each car of a train has gone `distance` toward the head, and faces as it did.
-pub spec fn has_rolled(track: Track, was: Train, now: Train, distance: Int) -> Bool {
+pub spec fn has_advanced(track: Track, was: Train, now: Train, distance: Int) -> Bool {
   distance >= 0 and now.cars == was.cars and every index, vehicle in now.cars {
     if vehicle.is_turned {
       is_along(track, front_of(now, index), front_of(was, index), distance)
@@ -253,7 +253,7 @@ pub proof fn parts_make_the_whole(behind: Train, ahead: Train, whole: Train) {
   part_is_in_place(ahead, whole, behind.cars.size, whole.path.size - ahead.path.size)
 }
 
-// `trail` is the track under both trains, and `left` is the part of it that has been left behind.
+// `left` is the legs that the train has left behind, and `entered` is those that it has come onto.
 pub proof fn advancing_rolls(
   track: Track,
   was: Train,
@@ -265,7 +265,7 @@ pub proof fn advancing_rolls(
   require now.cars == was.cars and distance >= 0
   require was.path + entered == left + now.path and track.has_path(was.path + entered)
   require path_length(left) + now.tail_gap == was.tail_gap + distance
-  claim has_rolled(track, was, now, distance)
+  claim has_advanced(track, was, now, distance)
 
   trail = was.path + entered
   prove every index, vehicle in now.cars {
@@ -285,7 +285,7 @@ pub proof fn advancing_rolls(
 }
 
 pub proof fn fronts_exist(track: Track, train: Train) {
-  claim has_rolled(track, train, train, 0)
+  claim has_advanced(track, train, train, 0)
 
   prove every index, vehicle in train.cars { front_of(train, index) is not none } by {
     spot_exists(train.path, train.tail_gap + row_length(train.cars[..index]))
@@ -304,8 +304,8 @@ pub proof fn rolling_adds_up(
   first: Int,
   second: Int,
 ) {
-  require has_rolled(track, was, between, first) and has_rolled(track, between, now, second)
-  claim has_rolled(track, was, now, first + second)
+  require has_advanced(track, was, between, first) and has_advanced(track, between, now, second)
+  claim has_advanced(track, was, now, first + second)
 
   prove every index, vehicle in now.cars {
     if vehicle.is_turned {
@@ -334,14 +334,14 @@ pub proof fn rolling_adds_up(
 }
 
 // Says whether each train has rolled as far as it has taken off its distance to go.
-pub spec fn have_rolled(track: Track, before: [Train], trains: [Train]) -> Bool {
+pub spec fn have_advanced(track: Track, before: [Train], trains: [Train]) -> Bool {
   trains.size == before.size and every i, train in trains {
-    has_rolled(track, before[i], train, before[i].to_go - train.to_go)
+    has_advanced(track, before[i], train, before[i].to_go - train.to_go)
   }
 }
 
 pub proof fn rolling_stays_within_reach(track: Track, before: [Train], trains: [Train]) {
-  require have_rolled(track, before, trains)
+  require have_advanced(track, before, trains)
   claim is_within_reach(track, trains, before)
 
   prove every i, train in trains {
