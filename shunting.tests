@@ -368,6 +368,17 @@ test "nor does one that came gently to rest there earlier in the same millisecon
   expect railway.advance(1000) == [Event { time: 250, report: impact(1, 2, 200) }]
 }
 
+test "nor does a locomotive that's struck just as it starts away from there" {
+  var railway = build(line([buffer_stop(500)]))
+  railway.place(at(0, :b, 0), [loco(2)])
+
+  // In 1,000 ms it goes 180.1 mm, which just brings it into touch.
+  railway.place(Position { piece: 0, from: :a, distance: 119_900_000 }, [loco(1, 20)])
+  expect railway.run(1000) == []
+  railway.set_throttle(2, 1)
+  expect railway.run(1000) == [impact(2, 1, 201)]
+}
+
 test "a crash derails both trains, and the wreck then stands like a buffer stop" {
   var railway = build(line([plain(1000), plain(1000)]))
   railway.place(at(0, :a, 600), [loco(1, 41)])
@@ -506,6 +517,29 @@ test "two uncoupled locomotives that leave a buffer stop don't pull an uncoupled
   expect railway.run(1000) == [uncoupled(1, 2), uncoupled(2, 3)]
   expect railway.whereabouts(3) == before
   expect [1, 2].map(number => railway.whereabouts(number).speed) == [-60_000, -30_000]
+}
+
+test "a section stays occupied under an uncoupled row that's wedged between two buffer stops" {
+  pieces = [buffer_stop(95), ramp(10, 7), buffer_stop(95)]
+  var railway = Railway.new(pieces, [join(0, :a, 1, :a), join(1, :b, 2, :a)], Physics.h0())
+  railway.set_ramp(1, true)
+  railway.place(at(0, :b, 0), [loco(1, -5), loco(2, 5)])
+  expect railway.advance(100).map(event => event.report) == [uncoupled(1, 2), :occupied(7)]
+}
+
+test "a wagon that's let go just as it reaches a buffer stop still hits it" {
+  var railway = build(line([plain(90), ramp(20), buffer_stop(190)]))
+  railway.set_ramp(1, true)
+
+  // This motor starts and reverses at once, so in 1,000 ms it goes exactly 100 mm.
+  motor = Motor { top_speed: 1260 * mm_per_s, acceleration: max_speed }
+  railway.place(at(0, :a, 0), [
+    Vehicle { car: Car { ..loco(1).car, motor }, throttle: 10 },
+    wagon(2),
+  ])
+  expect railway.run(1000) == [uncoupled(1, 2)]
+  railway.set_throttle(1, -10)
+  expect railway.run(100) == [:hard_impact(Impact { car: 2, other: none, speed: 99_900 })]
 }
 
 // Places two engines with an open coupling between them. The second picks up speed faster.

@@ -31,6 +31,7 @@ test "a speed that's exactly at a limit gets the milder outcome" {
 test "uncoupled cars can be pushed, but not pulled" {
   physics = Physics.h0()
   expect physics.partings([loco(1, 5), wagon(2), wagon(3)], [false, false], 0) == []
+  expect physics.partings([wagon(1), wagon(2)], [false], each(0, 50_000)) == []
   expect physics.partings([loco(1, -5), wagon(2), wagon(3)], [true, false], 0) == [2]
   expect physics.partings([wagon(1), loco(2, 5), wagon(3)], [false, false], 0) == [1]
   expect physics.partings([loco(1, 5), wagon(2), loco(3, 9)], [false, false], 50_000) == [2]
