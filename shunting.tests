@@ -598,6 +598,39 @@ test "cars that crashed don't couple once they're rerailed, until they've drawn 
   expect railway.run(2000) == [coupled(1, 2)]
 }
 
+fn pairs_hit(reports: [Report]) -> List<(Int, Int?)> {
+  reports.filter_map(report => {
+    :hard_impact(hit) = report else return none
+    (hit.car, hit.other)
+  })
+}
+
+test "an engine that runs into a line of vans hits the first one once, even if it's braking" {
+  var railway = build(line([plain(5000)]))
+  railway.place(at(0, :a, 0), [Vehicle { ..engine(1, 300), throttle: 126 }])
+  for i in 0..4 { railway.place(at(0, :a, 600 + 122 * i), [van(2 + i)]) }
+  expect railway.run(1800) == []
+
+  railway.set_throttle(1, each(126, 0))
+  expect pairs_hit(railway.run(1000)) == [(1, 2), (2, 3), (3, 4), (4, 5)]
+}
+
+test "cars that fill a circle don't hit each other again, since they can't draw apart" {
+  layout = circle([plain(100), ramp(40), plain(100)])
+  physics = Physics { ..Physics.h0(), coupling_speed: 0 }
+  var railway = Railway.new(layout.pieces, layout.joins, physics)
+  railway.place_uncoupled_engines(at(0, :a, 0), 1)
+
+  // Their other ends were placed touching.
+  railway.set_throttle(2, 20)
+  expect pairs_hit(railway.run(100)) == [(2, 1)]
+
+  for throttle in [-20, 20, -20] {
+    railway.set_throttle(2, throttle)
+    expect railway.run(1000) == []
+  }
+}
+
 // Crossings
 
 test "a train runs over both routes of a crossing, unless it's long enough to hit its own side" {
