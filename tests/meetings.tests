@@ -79,7 +79,7 @@ fn Watch.step(edit self, milliseconds: Int) {
   @check_derailments(reports)
   if milliseconds > 0 {
     @check_pushing(joints_before)
-    @check_impacts(reports)
+    @check_impacts(reports, joints_before)
   }
 }
 
@@ -187,7 +187,7 @@ fn Watch.has_fixture(self, joint: Int) -> Bool {
 }
 
 // Each hard impact is reported once, in the millisecond that it happens, and nothing else is.
-fn Watch.check_impacts(edit self, reports: [Report]) {
+fn Watch.check_impacts(edit self, reports: [Report], joints_before: [Joint]) {
   impacts = reports.filter_map(report => {
     :hard_impact(impact) = report else return none
     impact
@@ -206,9 +206,15 @@ fn Watch.check_impacts(edit self, reports: [Report]) {
     // A car can come gently to rest against a fixture, and be struck, all in one millisecond.
     least = if @has_fixture(joint) { min(closing, @approaches.get(joint) else 0) } else { closing }
     is_pressing = @settled.has(joint) and @has_fixture(joint)
-    if is_pressing or @is_open_end(joint) or @gap(@after, joint) > 0 {
+
+    // Two cars can't meet again without drawing apart, unless one leaves the rails and stops dead.
+    is_pushing = joints_before[joint] is :spent
+      and not @after[joint - 1..joint + 1].any(car => car.is_derailed)
+    can_meet = joints_before[joint] is :ready or @has_fixture(joint)
+    is_hard = least - @leeway() > max(@yard.physics.coupling_speed, @gap(@before, joint))
+    if is_pressing or is_pushing or @is_open_end(joint) or @gap(@after, joint) > 0 {
       expect speeds == []
-    } else if least - @leeway() > max(@yard.physics.coupling_speed, @gap(@before, joint)) {
+    } else if can_meet and is_hard {
       expect speeds.size == 1
     }
 
