@@ -3,7 +3,7 @@
 ## Open questions
 - **Is a short section occupied while it lies between two axles of a passing train?** SPEC.md says "until the last axle has left", so here it is. A real current detector would flicker there. A caller that wants the flicker can work it out from the axles' positions.
 - **May a train run through a switch that's set against it?** Here it always derails, since that's a mistake that a control program should hear of. Sprung switches, which allow it, aren't modelled.
-- **Is a blow that's passed on a second impact?** Here it is wherever it makes two trains meet, as when a car is knocked into another that it was placed touching. It isn't for a car that's already at rest against a buffer stop or a derailed train, so one collision there gives one report.
+- **Is a blow that's passed on a second impact?** Here it is wherever it makes two trains meet, as when a car is knocked into another that it was placed touching. It isn't for a car that's already at rest against a buffer stop or a derailed train, so one collision there gives one report. Nor is it between cars that were parted or hit hard, and haven't drawn apart since.
 - **How gently is "gently"?** SPEC.md gives no speeds, so the caller sets them, and the library offers values that suit H0.
 
 ## Rules that must always hold
@@ -25,6 +25,7 @@
 - Trains that are held up nose to tail hit in order from the front. A car that's at rest against a buffer stop or a derailed train can't hit it, however hard it's driven or struck.
 - Trains that meet without derailing go on together, at the speed that keeps their momentum, and lose what's left of that millisecond's travel. After a hard impact they aren't coupled.
 - Uncoupled cars can be pushed but not pulled, and only couple after they've drawn apart, by however little, and met again. That holds after a hard impact too, even if they derailed and were rerailed. Cars that were placed touching couple at the first gentle push, and so does one that came gently up to a derailed train, once that's rerailed.
+- Until they've drawn apart, cars that were parted or hit hard can't hit each other either, unless the one in front derails and stops dead.
 - Cars don't couple over a raised ramp, and a row that's placed over one is uncoupled there.
 - A train derails when its leading end, and not its first axle, reaches an open end, a switch that's set against it, or a crossing whose other route is in use. On a crossing both trains derail, at any speed, and no hard impact is reported.
 - A derailed train stops dead where it is. It still occupies sections and locks switches, and other trains hit it as they would a buffer stop. Its throttles keep their settings, so it moves off as soon as it's rerailed.

@@ -7,7 +7,7 @@ import ./events {
 import ./lookout {
   Contact, is_contact, is_head_touching, is_tail_touching, look_ahead, look_behind,
 }
-import ./physics { Physics, are_open }
+import ./physics { Physics, Severity, are_open }
 import ./ramps
 import ./spacing { Spot, all_layers, are_apart, one_if, has_room, moving_keeps_apart }
 import ./stock { Car }
@@ -314,6 +314,7 @@ fn hit_tail(
   spec behind = (old trains)[index]
   spec ahead = (old trains)[ahead_index]
   spec closing = behind.speed - ahead.speed
+  spec is_new = not (behind.is_head_disarmed or ahead.is_tail_disarmed)
 
   // Each hard impact is reported once, and nothing else is.
   claim ahead.is_derailed or not physics.is_valid() or every impact: Impact {
@@ -321,7 +322,7 @@ fn hit_tail(
       and impact.other == ahead.tail_car()
       and impact.speed == closing
     added(journal, old journal, :hard_impact(impact))
-      == one_if(is_this and closing > physics.coupling_speed)
+      == one_if(is_this and is_new and closing > physics.coupling_speed)
   }
 
   // Only cars that meet gently couple, and they always do unless they're disarmed or a ramp is up.
@@ -329,7 +330,8 @@ fn hit_tail(
     may_couple = pair.car == behind.head_car()
       and pair.other == ahead.tail_car()
       and 0 <= closing <= physics.coupling_speed
-      and not (ahead.is_derailed or behind.is_head_disarmed or ahead.is_tail_disarmed)
+      and is_new
+      and not ahead.is_derailed
     one_if(may_couple and not track.raised.has(true))
       <= added(journal, old journal, :coupled(pair))
       <= one_if(may_couple)
@@ -348,7 +350,9 @@ fn hit_tail(
     return
   }
 
-  severity = physics.severity(speed)
+  // Cars that haven't drawn apart are still one row, in which one can only push the other.
+  is_push = trains[index].is_head_disarmed or trains[ahead_index].is_tail_disarmed
+  severity: Severity = if is_push { :gentle } else { physics.severity(speed) }
   if severity is not :gentle {
     journal.add(:hard_impact(Impact { car: trains[index].head_car(), other, speed }))
     trains[index].disarm_head()

@@ -59,7 +59,7 @@ pub type Train {
   pub readonly has_rolled: Bool = false,
   pub readonly is_derailed: Bool = false,
   // A coupler is disarmed while it rests against a car that it was parted from, or that it hit
-  // hard.
+  // hard. It can push that car, but can't couple to it or hit it again.
   pub readonly is_tail_disarmed: Bool = false,
   pub readonly is_head_disarmed: Bool = false,
 }
