@@ -379,6 +379,20 @@ test "nor does a locomotive that's struck just as it starts away from there" {
   expect railway.run(1000) == [impact(2, 1, 201)]
 }
 
+// Its motor starts and reverses at once.
+fn sharp_loco(number: Int, throttle: Int, mass: Int = 300) -> Vehicle {
+  motor = Motor { top_speed: 1260 * mm_per_s, acceleration: max_speed }
+  Vehicle { car: Car { ..loco(number).car, mass, motor }, throttle }
+}
+
+test "nor does one that's then overpowered, and pressed back before it has moved" {
+  var railway = build(line([buffer_stop(500)]))
+  railway.place(Position { piece: 0, from: :a, distance: 299_900_000 }, [sharp_loco(1, 20, 50)])
+  railway.place(at(0, :b, 0), [sharp_loco(2, 5)])
+  expect railway.run(1000) == [impact(1, 2, 250)]
+  expect railway.whereabouts(2).rear == at(0, :b, 0)
+}
+
 test "a crash derails both trains, and the wreck then stands like a buffer stop" {
   var railway = build(line([plain(1000), plain(1000)]))
   railway.place(at(0, :a, 600), [loco(1, 41)])
@@ -531,12 +545,8 @@ test "a wagon that's let go just as it reaches a buffer stop still hits it" {
   var railway = build(line([plain(90), ramp(20), buffer_stop(190)]))
   railway.set_ramp(1, true)
 
-  // This motor starts and reverses at once, so in 1,000 ms it goes exactly 100 mm.
-  motor = Motor { top_speed: 1260 * mm_per_s, acceleration: max_speed }
-  railway.place(at(0, :a, 0), [
-    Vehicle { car: Car { ..loco(1).car, motor }, throttle: 10 },
-    wagon(2),
-  ])
+  // In 1,000 ms it goes exactly 100 mm.
+  railway.place(at(0, :a, 0), [sharp_loco(1, 10), wagon(2)])
   expect railway.run(1000) == [uncoupled(1, 2)]
   railway.set_throttle(1, -10)
   expect railway.run(100) == [:hard_impact(Impact { car: 2, other: none, speed: 99_900 })]
