@@ -76,6 +76,8 @@ pub type Train {
   claim not @is_derailed or @to_go == 0
   // Nothing else changes which cars it has, their order, or the way that they face.
   claim every method except [reverse, set_off, join, split_off, set_throttle] { @cars == old @cars }
+  // A car that's at rest stays so until it moves, whatever it's joined to or split from.
+  claim every method except [advance] { old @has_rolled or not @has_rolled }
 
 pub spec fn row_length(cars: [Vehicle]) -> Int { cars.sum(vehicle => vehicle.car.length) }
 
@@ -361,6 +363,7 @@ pub fn Train.join(edit self, take ahead: Train) {
   }
 
   claim @is_derailed == old @is_derailed
+  claim ahead.has_rolled or not @has_rolled
   claim every link: Link {
     holds(self, link) == (holds(old self, link) or holds(ahead, link))
   }
@@ -411,6 +414,7 @@ pub fn Train.split_off(edit self, index: Int) -> Train {
   }
 
   claim @is_derailed == old @is_derailed and result.is_derailed == @is_derailed
+  claim result.has_rolled == old @has_rolled
   claim every spot: Spot {
     heading_over(self, spot) + heading_over(result, spot) == heading_over(old self, spot)
   }
