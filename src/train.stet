@@ -55,7 +55,7 @@ pub type Train {
   pub readonly speed: Int = 0,
   // How far it has yet to move in this millisecond.
   pub readonly to_go: Int = 0,
-  // Whether its leading end has moved since it was last at rest.
+  // Whether each of its cars has moved since it was last at rest.
   pub readonly has_rolled: Bool = false,
   pub readonly is_derailed: Bool = false,
   // A coupler is disarmed while it rests against a car that it was parted from, or that it hit
@@ -383,7 +383,7 @@ pub fn Train.join(edit self, take ahead: Train) {
   mass_ahead = total_mass(ahead.cars)
   @speed = (mass * @speed + mass_ahead * ahead.speed) / (mass + mass_ahead)
   @to_go = 0
-  if @speed >= 0 { @has_rolled = ahead.has_rolled }
+  @has_rolled = @has_rolled and ahead.has_rolled
 
   // Unless they meet on a joint in the rails, both paths have the leg where they do.
   if @head_gap > 0 { @path.pop() }
