@@ -81,6 +81,7 @@ export fn Railway.place(edit self, start: Position, cars: [Vehicle]) fails Probl
 // Lets time pass, and returns what has been reported since the last call, oldest first.
 export fn Railway.advance(edit self, milliseconds: Int) -> List<Event> fails Problem {
   claim succeeds == (milliseconds >= 0)
+  claim terminates
 
   // The same ends of the same cars stay coupled, unless it's reported that they've coupled or
   // parted.

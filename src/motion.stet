@@ -54,6 +54,18 @@ spec fn added(journal: Journal, earlier: Journal, report: Report) -> Int {
   times_reported(journal.events, report) - times_reported(earlier.events, report)
 }
 
+// Returns how far all the trains have yet to move in this millisecond.
+spec fn travel_left(trains: [Train]) -> Int {
+  claim result >= 0
+
+  trains.sum(train => train.to_go)
+}
+
+// Says whether the train at `index` has given up its travel, and no other has gained any.
+spec fn has_given_up(trains: [Train], before: [Train], index: Int) -> Bool {
+  travel_left(trains) <= travel_left(before) - (before.get(index)?.to_go else 0)
+}
+
 pub fn tick(track: Track, physics: Physics, edit trains: List<Train>, edit journal: Journal) {
   proved require physics.is_valid()
   claim is_within_reach(track, trains, old trains)
@@ -71,6 +83,7 @@ pub fn tick(track: Track, physics: Physics, edit trains: List<Train>, edit journ
   // A train that still has some way to go has run into something.
   while trains.find_where(train => train.to_go > 0) is some(index) {
     invariant is_unmoved(trains, rolled)
+    decreases travel_left(trains)
 
     collide(track, physics, edit trains, front_of_queue(track, trains, index), edit journal)
   }
@@ -163,10 +176,17 @@ fn roll(track: Track, edit trains: List<Train>, edit journal: Journal) {
   var has_moved = true
   while has_moved {
     invariant have_advanced(track, old trains, trains)
+    decreases travel_left(trains) + one_if(has_moved)
 
+    spec left = travel_left(trains)
     has_moved = false
     for index in 0..trains.size {
+      invariant travel_left(trains) + one_if(has_moved) <= left
+
       while trains[index].to_go > 0 and look_ahead(track, trains, index) is :clear(leg, room) {
+        invariant travel_left(trains) + one_if(has_moved) <= left
+        decreases trains[index].to_go
+
         spec first = (old trains)[index]
         spec between = trains[index]
         distance = min(room, trains[index].to_go)
@@ -257,6 +277,7 @@ fn collide(
   proved require are_on_rails(track, trains)
   claim are_on_rails(track, trains)
   claim is_unmoved(trains, old trains)
+  claim has_given_up(trains, old trains, index)
   claim is_all_reported(trains, journal, old trains, old journal, may_part: false)
 
   match look_ahead(track, trains, index) {
@@ -280,6 +301,7 @@ fn hit_train(
   proved require are_on_rails(track, trains) and is_contact(track, trains, index, contact)
   claim are_on_rails(track, trains)
   claim is_unmoved(trains, old trains)
+  claim has_given_up(trains, old trains, index)
   claim is_all_reported(trains, journal, old trains, old journal, may_part: false)
 
   // This makes the other train face the same way as this one, so that its tail is what was hit.
@@ -291,6 +313,7 @@ fn reverse_train(track: Track, edit trains: List<Train>, index: Int) {
   proved require are_on_rails(track, trains)
   claim are_on_rails(track, trains)
   claim is_unmoved(trains, old trains) and has_nothing_to_report(trains, old trains)
+  claim has_given_up(trains, old trains, index)
 
   trains[index].reverse()
 }
@@ -309,6 +332,7 @@ fn hit_tail(
     and is_contact(track, trains, index, Contact { index: ahead_index, is_head_on: false })
   claim are_on_rails(track, trains)
   claim is_unmoved(trains, old trains)
+  claim has_given_up(trains, old trains, index)
   claim is_all_reported(trains, journal, old trains, old journal, may_part: false)
 
   spec behind = (old trains)[index]
@@ -379,6 +403,7 @@ fn crash(
   proved require are_on_rails(track, trains)
   claim are_on_rails(track, trains)
   claim is_unmoved(trains, old trains)
+  claim has_given_up(trains, old trains, index)
   claim is_all_reported(trains, journal, old trains, old journal, may_part: false)
   claim every report: Report {
     report is :derailed(_) or added(journal, old journal, report) == 0
@@ -393,6 +418,7 @@ fn wreck(track: Track, edit trains: List<Train>, index: Int, edit journal: Journ
   proved require are_on_rails(track, trains) and trains.get(index)?.is_derailed == false
   claim are_on_rails(track, trains)
   claim is_unmoved(trains, old trains)
+  claim has_given_up(trains, old trains, index)
   claim is_all_reported(trains, journal, old trains, old journal, may_part: false)
 
   derail(edit trains[index], :impact, trains[index].head_leg().piece, edit journal)
@@ -412,6 +438,7 @@ fn merge(
     and is_contact(track, trains, index, Contact { index: ahead_index, is_head_on: false })
   claim are_on_rails(track, trains)
   claim is_unmoved(trains, old trains)
+  claim has_given_up(trains, old trains, index)
   claim is_all_reported(trains, journal, old trains, old journal, may_part: false)
   claim every report: Report {
     may_couple = report == :coupled(Pair {
