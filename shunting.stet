@@ -45,6 +45,18 @@ pub type Railway {
     every car: Car { copies(@trains, car) == copies(old @trains, car) }
   }
 
+  // Cars only move as time passes.
+  claim every method except [advance] {
+    @trains.size >= old @trains.size
+      and every i, train in old @trains { @trains[i].stands_like(train) }
+  }
+
+  // Only time and ramps couple or part the cars that are on the track.
+  claim every method except [advance, set_ramp] {
+    @trains.size >= old @trains.size
+      and every i, train in old @trains { @trains[i].couplings == train.couplings }
+  }
+
 // Builds an empty layout, with every switch set straight and every ramp lowered.
 export fn Railway.new(pieces: [Piece], joins: [Join], physics: Physics) -> Railway fails Problem {
   claim if succeeds {

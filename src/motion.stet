@@ -340,13 +340,14 @@ fn hit_tail(
   spec closing = behind.speed - ahead.speed
   spec is_new = not (behind.is_head_disarmed or ahead.is_tail_disarmed)
 
-  // Each hard impact is reported once, and nothing else is.
-  claim ahead.is_derailed or not physics.is_valid() or every impact: Impact {
-    is_this = impact.car == behind.head_car()
-      and impact.other == ahead.tail_car()
-      and impact.speed == closing
+  // Each hard impact is reported once, and nothing else is. A wreck stands like a buffer stop.
+  claim not physics.is_valid() or every impact: Impact {
+    speed = if ahead.is_derailed { behind.speed } else { closing }
+    is_meeting = if ahead.is_derailed { behind.has_rolled } else { is_new }
+    is_this =
+      impact.car == behind.head_car() and impact.other == ahead.tail_car() and impact.speed == speed
     added(journal, old journal, :hard_impact(impact))
-      == one_if(is_this and is_new and closing > physics.coupling_speed)
+      == one_if(is_this and is_meeting and speed > physics.coupling_speed)
   }
 
   // Only cars that meet gently couple, and they always do unless they're disarmed or a ramp is up.
