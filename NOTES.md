@@ -1,9 +1,10 @@
 # Notes
 
 ## Open questions
-- **Is a short section occupied while it lies between two axles of a passing train?** SPEC.md says "until the last axle has left", so here it is. A real current detector would flicker there. A caller that wants the flicker can work it out from the axles' positions.
+- **Is a short section occupied while it lies between two axles of a passing train?** SPEC.md says "until the last axle has left", so here it is. A real current detector would flicker there. A caller that wants the flicker can work it out from the axles' positions. The same rule makes a section read occupied when two trains meet over it, though it lies between their axles and none has entered it, and clear when they draw apart. In H0 that takes a section shorter than about 60 mm, such as a ramp that has one of its own.
 - **May a train run through a switch that's set against it?** Here it always derails, since that's a mistake that a control program should hear of. Sprung switches, which allow it, aren't modelled.
 - **Is a blow that's passed on a second impact?** Here it is wherever it makes two trains meet, as when a car is knocked into another that it was placed touching. It isn't for a car that's already at rest against a buffer stop or a derailed train, so one collision there gives one report. Nor is it between cars that were parted or hit hard, and haven't drawn apart since.
+- **Do separate trains ever fill a circle to within a fraction of a micrometer?** If they also run at exactly the same speed, the answers are right but slow. With 1 nm to spare, a second takes about 25 s. Counting so small a gap as touching would cure that, but would couple trains that never met.
 - **How gently is "gently"?** SPEC.md gives no speeds, so the caller sets them, and the library offers values that suit H0.
 
 ## Rules that must always hold
