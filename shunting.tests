@@ -393,6 +393,16 @@ test "nor does one that's then overpowered, and pressed back before it has moved
   expect railway.whereabouts(2).rear == at(0, :b, 0)
 }
 
+test "a wagon that's struck doesn't hit a car that it rests on, if that derails first" {
+  var railway = build(line([plain(500)]))
+  railway.place(at(0, :a, 400), [loco(3)])
+  railway.place(at(0, :a, 300), [wagon(2)])
+  railway.place(at(0, :a, 0), [loco(1, 20)])
+  expect railway.run(1100) == [impact(1, 2, 200)]
+  railway.set_throttle(3, 1)
+  expect railway.run(1000) == [derailed(3, 0, :open_end)]
+}
+
 test "a crash derails both trains, and the wreck then stands like a buffer stop" {
   var railway = build(line([plain(1000), plain(1000)]))
   railway.place(at(0, :a, 600), [loco(1, 41)])

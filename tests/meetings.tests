@@ -210,7 +210,12 @@ fn Watch.check_impacts(edit self, reports: [Report], joints_before: [Joint]) {
     // Two cars can't meet again without drawing apart, unless one leaves the rails and stops dead.
     is_pushing = joints_before[joint] is :spent
       and not @after[joint - 1..joint + 1].any(car => car.is_derailed)
-    can_meet = joints_before[joint] is :ready or @has_fixture(joint)
+
+    // If a car derails just as a blow reaches the one that rests on it, it matters which came
+    // first.
+    is_race =
+      @settled.has(joint) and [joint - 1, joint].any(car => @after.get(car)?.is_derailed == true)
+    can_meet = (joints_before[joint] is :ready and not is_race) or @has_fixture(joint)
     is_hard = least - @leeway() > max(@yard.physics.coupling_speed, @gap(@before, joint))
     if is_pressing or is_pushing or @is_open_end(joint) or @gap(@after, joint) > 0 {
       expect speeds == []
@@ -308,4 +313,8 @@ test "the rules hold in many yards, which have plenty of each kind of meeting" {
     expect reports.count(report => report is :derailed(derailment) and derailment.cause == cause)
       > 50
   }
+}
+
+test "a yard in which a car derails just as a blow reaches it" {
+  expect watch_yard(4_258_888_406) succeeds
 }
