@@ -7,7 +7,7 @@ import ./events {
 import ./lookout {
   Contact, is_contact, is_head_touching, is_tail_touching, look_ahead, look_behind,
 }
-import ./physics { Physics, Severity, are_open }
+import ./physics { Physics, are_open }
 import ./ramps
 import ./spacing { Spot, all_layers, are_apart, one_if, has_room, moving_keeps_apart }
 import ./stock { Car }
@@ -362,8 +362,8 @@ fn hit_tail(
       <= one_if(may_couple)
   }
 
-  other = trains[ahead_index].tail_car()
   if trains[ahead_index].is_derailed {
+    other = trains[ahead_index].tail_car()
     hit_fixture(physics, edit trains[index], other, edit journal)
     return
   }
@@ -377,13 +377,43 @@ fn hit_tail(
 
   // Cars that haven't drawn apart are still one row, in which one can only push the other.
   is_push = trains[index].is_head_disarmed or trains[ahead_index].is_tail_disarmed
-  severity: Severity = if is_push { :gentle } else { physics.severity(speed) }
-  if severity is not :gentle {
-    journal.add(:hard_impact(Impact { car: trains[index].head_car(), other, speed }))
-    trains[index].disarm_head()
+  if is_push or physics.severity(speed) is :gentle {
+    merge(track, edit trains, index, ahead_index, edit journal)
+  } else {
+    hit_hard(track, physics, edit trains, index, ahead_index, speed, edit journal)
+  }
+}
+
+// Reports that a train has hit the tail of another at `speed`, which is too fast to couple.
+fn hit_hard(
+  track: Track,
+  physics: Physics,
+  edit trains: List<Train>,
+  index: Int,
+  ahead_index: Int,
+  speed: Int,
+  edit journal: Journal,
+) {
+  proved require trains.get(index)?.is_derailed == false
+    and trains.get(ahead_index)?.is_derailed == false
+  proved require are_on_rails(track, trains)
+    and is_contact(track, trains, index, Contact { index: ahead_index, is_head_on: false })
+  claim are_on_rails(track, trains)
+  claim is_unmoved(trains, old trains)
+  claim has_given_up(trains, old trains, index)
+  claim is_all_reported(trains, journal, old trains, old journal, may_part: false)
+  claim every report: Report {
+    is_this = report is :hard_impact(impact)
+      and impact.car == (old trains)[index].head_car()
+      and impact.other == (old trains)[ahead_index].tail_car()
+      and impact.speed == speed
+    report is :derailed(_) or added(journal, old journal, report) == one_if(is_this)
   }
 
-  if severity is :derailing {
+  other = trains[ahead_index].tail_car()
+  journal.add(:hard_impact(Impact { car: trains[index].head_car(), other, speed }))
+  trains[index].disarm_head()
+  if physics.severity(speed) is :derailing {
     crash(track, edit trains, index, ahead_index, edit journal)
   } else {
     merge(track, edit trains, index, ahead_index, edit journal)
