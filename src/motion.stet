@@ -82,6 +82,7 @@ pub fn tick(track: Track, physics: Physics, edit trains: List<Train>, edit journ
 
   // A train that still has some way to go has run into something.
   while trains.find_where(train => train.to_go > 0) is some(index) {
+    // Meetings regroup the cars, but move none of them.
     invariant is_unmoved(trains, rolled)
     decreases travel_left(trains)
 

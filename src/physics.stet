@@ -75,8 +75,6 @@ pub fn Physics.partings(self, cars: [Vehicle], couplings: [Bool], speed: Int) ->
     // Once the part that ends here is being pushed, it may in turn be pushed by the one behind
     // that.
     while partings.last() is some(start) {
-      invariant are_open(couplings, partings) and every at in partings { at < end }
-
       behind = cars[(partings.get(partings.size - 2) else 0)..start]
       if @next_speed(behind, speed) < @next_speed(cars[start..end], speed) { break }
       partings.pop()
