@@ -9,7 +9,8 @@ import ./src/ramps
 import ./src/signals { Signals, is_in_use, standing_still_changes_nothing }
 import ./src/spacing { adding_keeps_apart, are_apart, one_if }
 import ./src/stock { Car, Vehicle }
-import ./src/track { Join, Piece, Setting, Track }
+import ./src/switches { Contacts, Setting }
+import ./src/track { Join, Piece, Track }
 import ./src/train { Position, Train, Whereabouts, are_on_rails, copies, wrecks }
 import ./src/travel { is_within_reach }
 
@@ -35,7 +36,12 @@ pub type Railway {
   claim every method except [advance] { @given == old @given }
   claim @physics.is_valid()
   // A switch only moves when it's told to.
-  claim every method except [set_switch] { @track.settings == old @track.settings }
+  claim every method except [set_switch] {
+    every piece, switch in @track.switches {
+      switch.setting == (old @track.switches)[piece].setting
+    }
+  }
+
   // Each train stands on routes that are set, and that are joined end to end.
   claim are_on_rails(@track, @trains)
   // Cars never overlap.
@@ -127,6 +133,7 @@ export fn Railway.advance(edit self, milliseconds: Int) -> List<Event> fails Pro
   if milliseconds < 0 { fail :negative_time }
   for _ in 0..milliseconds {
     @journal.tick()
+    @track.move_blades(edit @journal)
     motion.tick(@track, @physics, edit @trains, edit @journal)
     @signals.update(@trains, edit @journal)
   }
@@ -161,35 +168,52 @@ export fn Railway.set_throttle(edit self, number: Int, throttle: Int) fails Prob
   proof standing_still_changes_nothing(@track.pieces, @trains, old @trains)
 }
 
-// Throws a switch, at once. That's refused while any part of a car is over it, even if no axle is.
-// Asking for the setting that it already has always succeeds.
+// Throws a switch. That's refused while any part of a car is over it, even if no axle is. Asking
+// for the setting that it has, or is heading for, always succeeds and changes nothing.
+//
+// With no throw time it moves at once. Otherwise it's between settings, and has no route, until its
+// arrival is reported. The opposite command turns its blades back from where they are.
 export fn Railway.set_switch(edit self, piece: Int, setting: Setting) fails Problem {
   // No switch moves under a car.
   claim every train in @trains {
     every leg in train.path {
-      @track.settings.get(leg.piece) == (old @track.settings).get(leg.piece)
+      @track.switches.get(leg.piece) == (old @track.switches).get(leg.piece)
     }
   }
 
   // A switch that's free always moves, and nothing else does.
   claim succeeds
     == (@track.pieces.get(piece)?.shape is some(:points(_))
-      and ((old @track.settings)[piece] == setting or not @is_covered(piece)))
-  claim every other: Int {
-    @track.settings.get(other)
-      == if succeeds and other == piece { some(setting) } else { (old @track.settings).get(other) }
+      and ((old @track.switches)[piece].setting == setting or not @is_covered(piece)))
+  claim every other, switch in @track.switches {
+    if succeeds and other == piece {
+      switch.setting == setting
+    } else {
+      switch == (old @track.switches)[other]
+    }
   }
 
   claim identical(@trains, old @trains)
 
-  if @track.setting(piece) == setting { return }
+  if @track.switch_at(piece).setting == setting { return }
   if @is_covered(piece) { fail :switch_locked(piece) }
-  @track.set_switch(piece, setting)
+  @track.set_switch(piece, setting, edit @journal)
 }
 
-// Returns the way that a switch is set.
+// Returns the setting that a switch has, or is heading for.
 export fn Railway.switch_setting(self, piece: Int) -> Setting fails Problem {
-  @track.setting(piece)
+  @track.switch_at(piece).setting
+}
+
+// Returns where a switch's blades are, as its motor's end contacts would.
+export fn Railway.switch_contacts(self, piece: Int) -> Contacts fails Problem {
+  @track.switch_at(piece).contacts()
+}
+
+// Sets how long a switch takes to move, from 0 to max_throw_time. At 0, which is how it starts out,
+// it moves at once and sends no report. This is refused while it's between settings.
+export fn Railway.set_throw_time(edit self, piece: Int, milliseconds: Int) fails Problem {
+  @track.set_throw_time(piece, milliseconds)
 }
 
 // Raises or lowers an uncoupling ramp. While it's raised, it opens each coupling that's over it or

@@ -1,9 +1,10 @@
-import ./src/events { Cause, Derailment, Impact, Pair, Report }
+import ./src/events { Arrival, Cause, Derailment, Impact, Pair, Report }
 import ./src/layouts {
   Layout, at, buffer_stop, circle, figure_of_eight, join, line, loco, plain, points, ramp,
   reversing_loop, turned, wagon,
 }
 import ./src/stock { Car, Motor, min_wheelbase }
+import ./src/track { End }
 import ./src/units { max_speed, mm, mm_per_s }
 
 fn build(layout: Layout) -> Railway { Railway.new(layout.pieces, layout.joins, Physics.h0()) }
@@ -677,4 +678,116 @@ test "cars can't be placed on both routes of a crossing" {
   railway.place(at(0, :a, 39), [wagon(1)])
   expect railway.place(at(0, :c, 39), [wagon(2)]) fails :no_room
   expect railway.place(at(0, :c, 40), [wagon(2)]) succeeds
+}
+
+// Switch motors
+
+// Piece 0 leads to the toe of a switch (1), which takes 2 s to move. Its straight route leads on to
+// piece 2, and its diverging one to piece 3.
+fn junction() -> Railway {
+  pieces = [plain(1000, 0), points(200, 200, 1), plain(1000, 2), plain(1000, 3)]
+  joins = [join(0, :b, 1, :a), join(1, :b, 2, :a), join(1, :c, 3, :a)]
+  var railway = Railway.new(pieces, joins, Physics.h0())
+  railway.set_throw_time(1, 2000)
+  railway
+}
+
+// Lets time pass until the clock reads `time`, and returns the events.
+fn Railway.until(edit self, time: Int) -> List<Event> { @advance(time - @journal.now) }
+
+fn Railway.readings(self) -> (Setting, Contacts) { (@switch_setting(1), @switch_contacts(1)) }
+
+fn arrival(time: Int, setting: Setting, piece: Int = 1) -> Event {
+  Event { time, report: :switch_arrived(Arrival { piece, setting }) }
+}
+
+test "a switch arrives one throw time after its command, however often that's repeated" {
+  var railway = junction()
+  railway.set_switch(1, :diverging)
+  expect railway.readings() == (:diverging, :between)
+  expect railway.until(1000) == []
+  railway.set_switch(1, :diverging)
+  expect railway.until(1999) == [] and railway.readings() == (:diverging, :between)
+  expect railway.until(2000) == [arrival(2000, :diverging)]
+  expect railway.readings() == (:diverging, :diverging)
+
+  expect railway.until(2500) == []
+  railway.set_switch(1, :diverging)
+  expect railway.until(9000) == []
+}
+
+test "blades turn back from where they are, and only the setting that they reach is reported" {
+  var railway = junction()
+  railway.set_switch(1, :diverging)
+  expect railway.until(500) == []
+  railway.set_switch(1, :straight)
+  expect railway.until(700) == [] and railway.readings() == (:straight, :between)
+
+  if each(true, false) {
+    expect railway.until(9000) == [arrival(1000, :straight)]
+    return
+  }
+
+  railway.set_switch(1, :diverging)
+  expect railway.until(9000) == [arrival(2400, :diverging)]
+}
+
+test "blades that are turned back before they've moved arrive at once" {
+  var railway = junction()
+  railway.set_switch(1, :diverging)
+  railway.set_switch(1, :straight)
+  expect railway.readings() == (:straight, :straight)
+  expect railway.until(each(0, 9000)) == [arrival(0, :straight)]
+}
+
+test "switches that arrive together are reported lowest first, unless they arrive at once" {
+  var railway = build(Layout { pieces: List.filled(3, points(200, 200)), joins: [] })
+  for piece in [2, 0, 1] {
+    railway.set_throw_time(piece, 10)
+    railway.set_switch(piece, :diverging)
+  }
+
+  expect railway.until(10) == [0, 1, 2].map(piece => arrival(10, :diverging, piece))
+  for piece in [2, 0, 1] {
+    railway.set_switch(piece, :straight)
+    railway.set_switch(piece, :diverging)
+  }
+
+  expect railway.until(99) == [2, 0, 1].map(piece => arrival(10, :diverging, piece))
+}
+
+test "a throw time needs a switch that's at a setting, and has to be in range" {
+  var railway = junction()
+  expect railway.set_throw_time(1, each(-1, 60_001)) fails :bad_throw_time(1)
+  piece = each(-1, 0, 4)
+  expect railway.set_throw_time(piece, 2000) fails :not_a_switch(_)
+  expect railway.switch_contacts(piece) fails :not_a_switch(_)
+
+  railway.set_switch(1, :diverging)
+  expect railway.set_throw_time(1, each(0, 2000)) fails :switch_between(1)
+  expect railway.until(2000) == [arrival(2000, :diverging)]
+
+  railway.set_throw_time(1, 60_000)
+  railway.set_switch(1, :straight)
+  expect railway.until(62_000) == [arrival(62_000, :straight)]
+
+  railway.set_throw_time(1, 0)
+  railway.set_switch(1, :diverging)
+  expect railway.readings() == (:diverging, :diverging) and railway.until(63_000) == []
+}
+
+test "a switch with a throw time is locked by an overhang, and doesn't start to move" {
+  var railway = junction()
+  railway.place(at(0, :a, 879), [van(1)])
+  expect railway.set_switch(1, :diverging) fails :switch_locked(1)
+  expect railway.run(3000) == [] and railway.readings() == (:straight, :straight)
+}
+
+test "cars can be placed up to a switch that's between settings, but not over it" {
+  var railway = junction()
+  railway.set_switch(1, :diverging)
+  expect railway.place(at(1, each(:a, :b, :c), each(0, 200)), [van(1)]) fails :bad_position
+  (piece, from) = each((0, End.a), (2, End.b), (3, End.b))
+  expect railway.place(at(piece, from, 879), [van(1)]) fails :no_room
+  expect railway.place(at(piece, from, 878), [van(1)]) succeeds
 }

@@ -1,5 +1,7 @@
 // What the railway reports to the control program.
 
+import ./switches { Setting }
+
 pub data Pair { car: Int, other: Int }
 
 pub data Impact {
@@ -29,6 +31,8 @@ pub data Derailment {
   cause: Cause,
 }
 
+pub data Arrival { piece: Int, setting: Setting }
+
 pub type Report =
   // This section now reads occupied.
   | occupied(Int)
@@ -40,6 +44,8 @@ pub type Report =
   | uncoupled(Pair)
   | hard_impact(Impact)
   | derailed(Derailment)
+  // A switch that has a throw time has reached this setting.
+  | switch_arrived(Arrival)
 
 pub data Event {
   // Milliseconds since the railway was built.

@@ -13,7 +13,7 @@ pub type Problem =
   | duplicate_car(Int)
   | no_such_car(Int)
   | no_cars
-  // There's no such place, or it's on the branch of a switch that's set the other way.
+  // There's no such place, or it's on a switch that's set the other way or is between settings.
   | bad_position
   // The cars would run out of track, or overlap other cars or each other.
   | no_room
@@ -24,6 +24,10 @@ pub type Problem =
   // A throttle is beyond full_throttle, or isn't 0 on a car with no motor. This is the car.
   | bad_throttle(Int)
   | negative_time
+  // The throw time for this switch isn't from 0 to max_throw_time.
+  | bad_throw_time(Int)
+  // This switch is between settings, so its throw time can't be set.
+  | switch_between(Int)
 
 // Describes the problem in English.
 export fn Problem.message(self) -> Text {
@@ -44,5 +48,7 @@ export fn Problem.message(self) -> Text {
     :bad_physics => "the speeds or the drag are out of range"
     :bad_throttle(number) => "car {number} can't take that throttle setting"
     :negative_time => "time can't run backward"
+    :bad_throw_time(piece) => "switch {piece} can't take that throw time"
+    :switch_between(piece) => "switch {piece} is between settings"
   }
 }

@@ -1,6 +1,8 @@
 // The track: which pieces there are, how they're joined, and where each leads now.
 
+import ./events { Arrival, Journal }
 import ./problem { Problem }
+import ./switches { Setting, Switch, ThrowTime }
 import ./units { Length }
 
 // One end of a piece. Shape says which ends each kind of piece has.
@@ -30,8 +32,6 @@ pub data PieceEnd { piece: Int, end: End }
 // Any end may be joined to any other, so reversing loops and triangles need nothing special.
 pub data Join { first: PieceEnd, second: PieceEnd }
 
-pub type Setting = straight | diverging
-
 // One route over one piece, in one direction.
 pub data Leg { piece: Int, from: End, to: End, length: Length } where from != to
 
@@ -50,10 +50,12 @@ pub type Track {
   // For each piece, what each of its ends is joined to.
   links: List<[PieceEnd?; 4]>,
   // One for each piece, though only a switch's ever changes.
-  pub readonly settings: List<Setting>,
+  pub readonly switches: List<Switch>,
   // The same, for ramps.
   pub readonly raised: List<Bool>,
-} where links.size == pieces.size and settings.size == pieces.size and raised.size == pieces.size
+  // The switches whose blades are moving, lowest first, so that the others cost no time.
+  moving: List<Int> = [],
+} where links.size == pieces.size and switches.size == pieces.size and raised.size == pieces.size
   claim every piece in @pieces { piece.shape.has_valid_lengths() }
   claim are_paired(@pieces, @links)
   claim every method { @pieces == old @pieces and @links == old @links }
@@ -85,12 +87,14 @@ pub spec fn Track.leads(self, leg: Leg, next: Leg) -> Bool {
   )
 }
 
-// Says whether a leg is one of its piece's routes, and for a switch, the one that's set.
+// Says whether a leg is one of its piece's routes, and for a switch, the one that's set. A switch
+// that's between settings has none.
 pub spec fn Track.has_route(self, leg: Leg) -> Bool {
   piece = @pieces.get(leg.piece) else return false
   match piece.shape {
     :plain(length) | :buffer_stop(length) | :ramp(length) => leg.runs(:a, :b, length)
-    :points(routes) if @settings[leg.piece] is :straight => leg.runs(:a, :b, routes.first)
+    :points(_) if @switches[leg.piece].is_between() => false
+    :points(routes) if @switches[leg.piece].setting is :straight => leg.runs(:a, :b, routes.first)
     :points(routes) => leg.runs(:a, :c, routes.second)
     :crossing(routes) => leg.runs(:a, :b, routes.first) or leg.runs(:c, :d, routes.second)
   }
@@ -128,8 +132,8 @@ pub fn Track.new(pieces: [Piece], joins: [Join]) -> Track {
     link(pieces, edit links, join.second, join.first, index)
   }
 
-  settings = List.filled(pieces.size, Setting.straight)
-  Track { pieces, links, settings, raised: List.filled(pieces.size, false) }
+  switches = List.filled(pieces.size, Switch.new())
+  Track { pieces, links, switches, raised: List.filled(pieces.size, false) }
 }
 
 // Says whether the track has these pieces, and just these joins.
@@ -176,8 +180,8 @@ table can_join(shape: Shape, end: End) -> Bool {
   _               | _  => false
 }
 
-// Returns the leg that starts at an end. It's none if there's no such end, or if that's the branch
-// of a switch that's set the other way.
+// Returns the leg that starts at an end. It's none if there's no such end, or if it's on a switch
+// that's set the other way or is between settings.
 pub fn Track.leg_from(self, start: PieceEnd) -> Leg? {
   claim every leg: Leg {
     (result == leg) == (@has_route(leg) and leg.piece == start.piece and leg.from == start.end)
@@ -186,7 +190,8 @@ pub fn Track.leg_from(self, start: PieceEnd) -> Leg? {
   piece = try @pieces.get(start.piece)
   route: (End, End, Int) = match piece.shape {
     :plain(length) | :buffer_stop(length) | :ramp(length) => (:a, :b, length)
-    :points(routes) if @settings[start.piece] is :straight => (:a, :b, routes.first)
+    :points(_) if @switches[start.piece].is_between() => return none
+    :points(routes) if @switches[start.piece].setting is :straight => (:a, :b, routes.first)
     :points(routes) => (:a, :c, routes.second)
     :crossing(routes) if start.end is :a | :b => (:a, :b, routes.first)
     :crossing(routes) => (:c, :d, routes.second)
@@ -206,15 +211,44 @@ pub fn Track.after(self, leg: Leg) -> Onward {
   :leg(@leg_from(start) else return :switch_against(start.piece))
 }
 
-pub fn Track.setting(self, piece: Int) -> Setting {
+pub fn Track.switch_at(self, piece: Int) -> Switch {
   if @pieces.get(piece)?.shape is not some(:points(_)) { fail Problem.not_a_switch(piece) }
-  @settings[piece]
+  @switches[piece]
 }
 
 // The track doesn't know where the cars are, so the caller has to check that the switch is clear.
-pub fn Track.set_switch(edit self, piece: Int, setting: Setting) {
-  _ = @setting(piece)
-  @settings[piece] = setting
+pub fn Track.set_switch(edit self, piece: Int, setting: Setting, edit journal: Journal) {
+  _ = @switch_at(piece)
+  if @switches[piece].command(setting) { journal.add(:switch_arrived(Arrival { piece, setting })) }
+  update_moving(edit @moving, piece, @switches[piece].is_moving())
+}
+
+pub fn Track.set_throw_time(edit self, piece: Int, milliseconds: Int) {
+  switch = @switch_at(piece)
+  throw_time = ThrowTime.of(milliseconds) else fail Problem.bad_throw_time(piece)
+  if switch.is_between() { fail Problem.switch_between(piece) }
+  @switches[piece].set_throw_time(throw_time)
+}
+
+// Moves the switches' blades on by one millisecond, and reports those that arrive.
+pub fn Track.move_blades(edit self, edit journal: Journal) {
+  for piece in @moving {
+    edit switch = @switches[piece]
+    switch.tick()
+    if not switch.is_between() {
+      journal.add(:switch_arrived(Arrival { piece, setting: switch.setting }))
+    }
+  }
+
+  @moving.retain(piece => @switches[piece].is_moving())
+}
+
+// Adds a piece to a sorted list or removes it, unless that's been done already.
+fn update_moving(edit moving: List<Int>, piece: Int, is_moving: Bool) {
+  at = moving.partition_point(other => other < piece)
+  is_listed = moving.get(at) == piece
+  if is_moving and not is_listed { moving.insert(at, piece) }
+  if is_listed and not is_moving { moving.remove(at) }
 }
 
 pub fn Track.set_ramp(edit self, piece: Int, is_raised: Bool) {

@@ -19,7 +19,8 @@ test "a switch leads the way that it's set, and bars its other branch" {
   expect track.after(leg(0, :b, :a, 1000)) == :leg(leg(1, :a, :b, 100))
   expect track.after(leg(2, :a, :b, 900)) == :switch_against(1)
 
-  track.set_switch(1, :diverging)
+  var journal = Journal.new()
+  track.set_switch(1, :diverging, edit journal)
   expect track.after(leg(0, :b, :a, 1000)) == :leg(leg(1, :a, :c, 110))
   expect track.after(leg(2, :a, :b, 900)) == :leg(leg(1, :c, :a, 110))
   expect track.after(leg(2, :b, :a, 900)) == :switch_against(1)
@@ -29,7 +30,8 @@ test "a switch leads the way that it's set, and bars its other branch" {
 test "only a switch can be set" {
   var track = build(reversing_loop(900))
   piece = each(-1, 0, 2, 3)
-  expect track.set_switch(piece, :diverging) fails :not_a_switch(_)
+  var journal = Journal.new()
+  expect track.set_switch(piece, :diverging, edit journal) fails :not_a_switch(_)
 }
 
 test "a piece with an impossible length is refused" {

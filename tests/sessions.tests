@@ -6,7 +6,8 @@ import /src/events { Cause, Report }
 import /src/layouts { Layout, buffer_stop, crossing, plain, points, ramp }
 import /src/physics { Physics }
 import /src/stock { Car, Motor, Vehicle }
-import /src/track { End, Join, Piece, PieceEnd, Setting }
+import /src/switches { Setting }
+import /src/track { End, Join, Piece, PieceEnd }
 import /src/train { Position, Whereabouts }
 import /src/units { mm, mm_per_s }
 import ./survey { Span, Survey }
@@ -170,6 +171,7 @@ fn Session.follow(edit self, report: Report) {
     }
     :hard_impact(impact) => expect impact.speed > Physics.h0().coupling_speed
     :derailed(derailment) => expect @railway.whereabouts(derailment.car).is_derailed
+    :switch_arrived(_) => panic("no switch has a throw time")
   }
 }
 

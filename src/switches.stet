@@ -1,0 +1,52 @@
+// A switch and its motor. Nothing here depends on where it is, or on the cars.
+
+pub type Setting = straight | diverging
+
+// What a motor's end contacts read.
+pub type Contacts = straight | diverging | between
+
+// The longest that a switch can take to move, in milliseconds.
+export const max_throw_time = 60_000
+
+pub type ThrowTime = Int where 0 <= it <= max_throw_time
+
+pub type Switch {
+  // The setting that it has, or is heading for.
+  pub readonly setting: Setting = :straight,
+  pub readonly throw_time: ThrowTime = 0,
+  // How far the blades are from that setting, in milliseconds of travel.
+  pub readonly time_left: ThrowTime = 0,
+} where time_left <= throw_time
+
+pub fn Switch.new() -> Switch { Switch {} }
+
+pub fn Switch.is_between(self) -> Bool { @time_left > 0 }
+
+pub fn Switch.is_moving(self) -> Bool { @is_between() }
+
+pub fn Switch.contacts(self) -> Contacts {
+  if @is_between() { return :between }
+  if @setting is :straight { :straight } else { :diverging }
+}
+
+pub fn Switch.set_throw_time(edit self, throw_time: ThrowTime) {
+  proved require not @is_between()
+
+  @throw_time = throw_time
+}
+
+// Sends the blades toward a setting, and says whether there's an arrival to report at once. That's
+// so if they're turned back before they've moved.
+pub fn Switch.command(edit self, setting: Setting) -> Bool {
+  if setting == @setting { return false }
+  @setting = setting
+  @time_left = @throw_time - @time_left
+  @throw_time > 0 and @time_left == 0
+}
+
+// Moves the blades on by one millisecond.
+pub fn Switch.tick(edit self) {
+  proved require @is_moving()
+
+  @time_left -= 1
+}
