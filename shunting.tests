@@ -791,3 +791,56 @@ test "cars can be placed up to a switch that's between settings, but not over it
   expect railway.place(at(piece, from, 879), [van(1)]) fails :no_room
   expect railway.place(at(piece, from, 878), [van(1)]) succeeds
 }
+
+// Places the sample engine, running toward the switch. Its front would pass onto it at 6,700 ms.
+fn Railway.approach(edit self, piece: Int) {
+  start = at(piece, if piece == 0 { :a } else { :b }, 100)
+  @place(start, [Vehicle { ..engine(60, 300), throttle: 40 }])
+}
+
+fn entry(time: Int, section: Int) -> Event { Event { time, report: :occupied(section) } }
+
+fn clearing(time: Int, section: Int) -> Event { Event { time, report: :cleared(section) } }
+
+test "a switch that arrives in the millisecond that a train reaches it is just in time" {
+  var railway = junction()
+  railway.approach(0)
+  expect railway.until(4700) == [entry(0, 0)]
+  railway.set_switch(1, :diverging)
+  expect railway.until(9000)
+    == [arrival(6700, :diverging), entry(6992, 1), clearing(7408, 0), entry(8658, 3)]
+}
+
+test "one that's a millisecond later derails the train at its edge, and still arrives" {
+  var railway = junction()
+  railway.approach(0)
+  expect railway.until(4701) == [entry(0, 0)]
+  railway.set_switch(1, :diverging)
+  expect railway.until(7000)
+    == [Event { time: 6700, report: derailed(60, 1, :switch_between) }, arrival(6701, :diverging)]
+  expect railway.whereabouts(60).front == at(0, :a, 1000)
+
+  railway.rerail(60)
+  expect railway.until(9500) == [entry(7492, 1), clearing(7908, 0), entry(9158, 3)]
+}
+
+test "a train derails at any end of a moving switch, even if that's heading for its route" {
+  piece = each(0, 2, 3)
+  var railway = junction()
+  railway.approach(piece)
+  expect railway.until(6000) == [entry(0, piece)]
+  railway.set_switch(1, :diverging)
+  expect railway.until(6600) == []
+  railway.set_switch(1, :straight)
+  expect railway.until(9000)
+    == [Event { time: 6700, report: derailed(60, 1, :switch_between) }, arrival(7200, :straight)]
+}
+
+test "an arrival is reported before what the trains do in that millisecond" {
+  var railway = junction()
+  railway.approach(2)
+  expect railway.until(4700) == [entry(0, 2)]
+  railway.set_switch(1, :diverging)
+  expect railway.until(9000)
+    == [arrival(6700, :diverging), Event { time: 6700, report: derailed(60, 1, :switch_against) }]
+}

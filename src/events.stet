@@ -22,6 +22,8 @@ pub type Cause =
   | impact
   // It ran into the side of a train on a crossing, or it's the car that was hit.
   | sideswipe
+  // It ran onto a switch that was between settings.
+  | switch_between
 
 // The car leaves the rails, and its whole train stops dead until it's rerailed.
 pub data Derailment {

@@ -77,6 +77,7 @@ fn look_past(track: Track, last: Leg, gap: Int, trains: [Train], own_index: Int?
     :buffer_stop => :buffer_stop
     :open_end => :hazard(:open_end, last.piece)
     :switch_against(piece) => :hazard(:switch_against, piece)
+    :switch_between(piece) => :hazard(:switch_between, piece)
   }
 }
 

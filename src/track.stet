@@ -43,7 +43,7 @@ pub fn Leg.crosses(self, other: Leg) -> Bool {
 }
 
 // What comes after a leg.
-pub type Onward = leg(Leg) | buffer_stop | open_end | switch_against(Int)
+pub type Onward = leg(Leg) | buffer_stop | open_end | switch_against(Int) | switch_between(Int)
 
 pub type Track {
   pub readonly pieces: List<Piece>,
@@ -208,6 +208,7 @@ pub fn Track.after(self, leg: Leg) -> Onward {
 
   if @pieces[leg.piece].shape is :buffer_stop(_) and leg.to is :b { return :buffer_stop }
   start = @links[leg.piece][Int(leg.to)] else return :open_end
+  if @switches[start.piece].is_between() { return :switch_between(start.piece) }
   :leg(@leg_from(start) else return :switch_against(start.piece))
 }
 

@@ -2,7 +2,7 @@
 
 import random
 import /shunting { Railway }
-import /src/events { Cause, Report }
+import /src/events { Arrival, Cause, Event, Report }
 import /src/layouts { Layout, buffer_stop, crossing, plain, points, ramp }
 import /src/physics { Physics }
 import /src/stock { Car, Motor, Vehicle }
@@ -10,6 +10,7 @@ import /src/switches { Setting }
 import /src/track { End, Join, Piece, PieceEnd }
 import /src/train { Position, Whereabouts }
 import /src/units { mm, mm_per_s }
+import ./motors { Blades }
 import ./survey { Span, Survey }
 
 const section_count = 5
@@ -59,6 +60,11 @@ type Session {
   railway: Railway,
   // It gets the same commands, but its time passes a millisecond at a time.
   twin: Railway,
+  // One for each piece.
+  blades: List<Blades>,
+  now: Int = 0,
+  // The arrivals that the next call of `advance` has to return.
+  arrivals_due: List<Event> = [],
   // Each car's number is its index.
   cars: List<Car> = [],
   // What the reports so far say is occupied, and is coupled.
@@ -106,29 +112,90 @@ fn Session.work_track(edit self, edit rng: random.Rng) {
   }
 
   if @layout.pieces[piece].shape is not :points(_) { return }
+  @command(piece, if @blades[piece].heading is :diverging { :straight } else { :diverging })
+}
+
+fn Session.command(edit self, piece: Int, setting: Setting) {
   survey = Survey(@layout, @railway)
-  other: Setting = if survey.diverging[piece] { :straight } else { :diverging }
-  if @cars.any(
-    car => @body(survey, car).any(span => span.piece == piece and span.start < span.end)
-  ) {
-    expect @railway.set_switch(piece, other) fails :switch_locked(_)
-    expect @railway.switch_setting(piece) != other
+  is_covered =
+    @cars.any(car => @body(survey, car).any(span => span.piece == piece and span.start < span.end))
+
+  if is_covered and setting != @blades[piece].heading {
+    expect @railway.set_switch(piece, setting) fails :switch_locked(_)
   } else {
-    @railway.set_switch(piece, other)
-    @twin.set_switch(piece, other)
-    expect @railway.switch_setting(piece) == other
+    @railway.set_switch(piece, setting)
+    @twin.set_switch(piece, setting)
+    if @blades[piece].command(setting) { @expect_arrival(piece) }
+  }
+
+  @check_switches()
+}
+
+fn Session.work_motor(edit self, edit rng: random.Rng) {
+  piece = rng.below(@layout.pieces.size)
+  if @layout.pieces[piece].shape is not :points(_) { return }
+  if rng.below(2) == 0 {
+    @command(piece, Setting.all[rng.below(2)])
+    return
+  }
+
+  throw_time = rng.below([3, 30, 300][rng.below(3)])
+  if @blades[piece].contacts() is :between {
+    expect @railway.set_throw_time(piece, throw_time) fails :switch_between(_)
+  } else {
+    @railway.set_throw_time(piece, throw_time)
+    @twin.set_throw_time(piece, throw_time)
+    @blades[piece].set_throw_time(throw_time)
+  }
+}
+
+fn Session.expect_arrival(edit self, piece: Int) {
+  arrival = Arrival { piece, setting: @blades[piece].heading }
+  @arrivals_due.push(Event { time: @now, report: :switch_arrived(arrival) })
+}
+
+fn Session.check_switches(self) {
+  for piece, blades in @blades {
+    if @layout.pieces[piece].shape is not :points(_) { continue }
+    expect @railway.switch_setting(piece) == blades.heading
+    expect @railway.switch_contacts(piece) == blades.contacts()
+    if blades.contacts() is :between { expect not @railway.is_covered(piece) }
+  }
+}
+
+// Moves the plain blades on by a millisecond, and checks the twin's events in it against them.
+fn Session.check_millisecond(edit self, events: [Event]) {
+  @now += 1
+  earlier = @arrivals_due.size
+  for piece in 0..@blades.size {
+    if @blades[piece].step() { @expect_arrival(piece) }
+  }
+
+  expect events.first_items(@arrivals_due.size - earlier) == @arrivals_due[earlier..]
+  for event in events {
+    :derailed(derailment) = event.report else continue
+    is_between = @blades[derailment.piece].contacts() is :between
+    expect (derailment.cause is :switch_between) == is_between
   }
 }
 
 fn Session.wait(edit self, milliseconds: Int) {
-  survey = Survey(@layout, @railway)
   before = @cars.map(car => @railway.whereabouts(car.number))
   events = @railway.advance(milliseconds)
 
   var twin_events = @twin.advance(0)
-  for _ in 0..milliseconds { twin_events.extend(@twin.advance(1)) }
+  for _ in 0..milliseconds {
+    latest = @twin.advance(1)
+    @check_millisecond(latest)
+    twin_events.extend(latest)
+  }
+
   expect twin_events == events
-  expect Survey(@layout, @railway) == survey
+  expect events.filter(event => event.report is :switch_arrived(_)) == @arrivals_due.take()
+  @check_switches()
+
+  // Time only ever opens routes, so this has all those that the cars have run over.
+  survey = Survey(@layout, @railway)
   for event in events { @follow(event.report) }
 
   for car in @cars {
@@ -171,7 +238,7 @@ fn Session.follow(edit self, report: Report) {
     }
     :hard_impact(impact) => expect impact.speed > Physics.h0().coupling_speed
     :derailed(derailment) => expect @railway.whereabouts(derailment.car).is_derailed
-    :switch_arrived(_) => panic("no switch has a throw time")
+    :switch_arrived(_) => {}
   }
 }
 
@@ -241,16 +308,18 @@ fn Session.sections_under(self, survey: Survey, car: Car, neighbors: [Int?]) -> 
   spans.filter_map(span => @layout.pieces[span.piece].section)
 }
 
-// Returns all that was reported.
-fn run_session(seed: u32) -> List<Report> {
+// Returns all that was reported. Without motors, every switch is left to move at once.
+fn run_session(seed: u32, has_motors: Bool) -> List<Report> {
   var rng = random.new(seed)
   layout = random_layout(edit rng)
   railway = Railway.new(layout.pieces, layout.joins, Physics.h0())
-  var session = Session { layout, railway, twin: railway }
+  blades = List.filled(layout.pieces.size, Blades {})
+  var session = Session { layout, railway, twin: railway, blades }
   for step in 0..400 {
     if step % 10 == 0 and session.cars.size < 6 { session.place(edit rng) }
     if rng.below(3) == 0 { session.drive(edit rng) }
     if rng.below(2) == 0 { session.work_track(edit rng) }
+    if has_motors { session.work_motor(edit rng) }
     session.wait(rng.below(longest_wait + 1))
   }
 
@@ -259,19 +328,27 @@ fn run_session(seed: u32) -> List<Report> {
 
 test "the rules hold through a random session" (seed: u32) {
   set_time_limit(120s)
-  expect run_session(seed) succeeds
+  expect run_session(seed, has_motors: false) succeeds
+}
+
+test "the rules hold through a random session with switch motors" (seed: u32) {
+  set_time_limit(120s)
+  expect run_session(seed, has_motors: true) succeeds
 }
 
 test "random sessions reach every kind of report" {
   set_time_limit(120s)
   var reports = List<Report>()
-  for seed in 0..120 { reports.extend(run_session(u32(seed))) }
+  for seed in 0..160 {
+    reports.extend(run_session(u32(seed), has_motors: seed >= 120))
+  }
 
   expect reports.any(report => report is :cleared(_))
   expect reports.any(report => report is :coupled(_))
   expect reports.any(report => report is :uncoupled(_))
   expect reports.any(report => report is :hard_impact(impact) and impact.other is none)
   expect reports.any(report => report is :hard_impact(impact) and impact.other is not none)
+  expect reports.any(report => report is :switch_arrived(_))
   for cause in Cause.all {
     expect reports.any(report => report is :derailed(derailment) and derailment.cause == cause)
   }

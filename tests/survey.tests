@@ -3,27 +3,34 @@
 
 import /shunting { Railway }
 import /src/layouts { Layout }
+import /src/switches { Contacts }
 import /src/track { End, Piece, PieceEnd }
 import /src/train { Position }
 
 // Part of a route over a piece, from `start` to `end` as measured from the end `from`.
 pub data Span { piece: Int, from: End, to: End, length: Int, start: Int, end: Int }
 
-pub data Survey { layout: Layout, diverging: List<Bool> }
+// A piece that isn't a switch has no contacts.
+pub data Survey { layout: Layout, contacts: List<Contacts?> }
 
 pub fn Survey.new(layout: Layout, railway: Railway) -> Survey {
-  diverging = List.filled_by(layout.pieces.size, piece => {
-    layout.pieces[piece].shape is :points(_) and railway.switch_setting(piece) == :diverging
+  contacts = List.filled_by(layout.pieces.size, piece => {
+    if layout.pieces[piece].shape is :points(_) {
+      some(railway.switch_contacts(piece))
+    } else {
+      none
+    }
   })
 
-  Survey { layout, diverging }
+  Survey { layout, contacts }
 }
 
 // Returns the far end and the length of the route that starts at an end, if it's open.
 fn Survey.route(self, piece: Int, from: End) -> (End, Int)? {
   routes: List<(End, End, Int)> = match @layout.pieces[piece].shape {
     :plain(length) | :buffer_stop(length) | :ramp(length) => [(:a, :b, length)]
-    :points(both) if @diverging[piece] => [(:a, :c, both.second)]
+    :points(_) if @contacts[piece] is some(:between) => []
+    :points(both) if @contacts[piece] is some(:diverging) => [(:a, :c, both.second)]
     :points(both) => [(:a, :b, both.first)]
     :crossing(both) => [(:a, :b, both.first), (:c, :d, both.second)]
   }
