@@ -181,12 +181,12 @@ export fn Railway.set_switch(edit self, piece: Int, setting: Setting) fails Prob
     }
   }
 
-  // A switch that's free always moves, and nothing else does.
+  // A switch that's neither locked nor jammed always takes the command, and nothing else does.
   claim succeeds
     == (@track.pieces.get(piece)?.shape is some(:points(_))
       and ((old @track.switches)[piece].setting == setting or not @is_covered(piece)))
   claim every other, switch in @track.switches {
-    if succeeds and other == piece {
+    if succeeds and other == piece and not (old @track.switches)[other].is_jammed {
       switch.setting == setting
     } else {
       switch == (old @track.switches)[other]
@@ -214,6 +214,13 @@ export fn Railway.switch_contacts(self, piece: Int) -> Contacts fails Problem {
 // it moves at once and sends no report. This is refused while it's between settings.
 export fn Railway.set_throw_time(edit self, piece: Int, milliseconds: Int) fails Problem {
   @track.set_throw_time(piece, milliseconds)
+}
+
+// Jams a switch or frees it, at any time and with no report. While it's jammed, its blades stay
+// where they are, and `set_switch` answers as usual but does nothing. Once it's freed, it finishes
+// any throw that it was making, in the time that was left.
+export fn Railway.set_jammed(edit self, piece: Int, is_jammed: Bool) fails Problem {
+  @track.set_jammed(piece, is_jammed)
 }
 
 // Raises or lowers an uncoupling ramp. While it's raised, it opens each coupling that's over it or

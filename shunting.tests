@@ -844,3 +844,61 @@ test "an arrival is reported before what the trains do in that millisecond" {
   expect railway.until(9000)
     == [arrival(6700, :diverging), Event { time: 6700, report: derailed(60, 1, :switch_against) }]
 }
+
+// Jams
+
+test "a switch that's jammed at a setting answers commands, forgets them, and carries trains" {
+  var railway = junction()
+  railway.set_throw_time(1, each(2000, 0))
+  railway.approach(0)
+  railway.set_jammed(1, true)
+  expect railway.until(100) == [entry(0, 0)]
+  expect railway.set_switch(1, :diverging) succeeds
+  expect railway.readings() == (:straight, :straight)
+
+  expect railway.until(7400) == [entry(6992, 1)]
+  expect railway.set_switch(1, :diverging) fails :switch_locked(1)
+  expect railway.set_switch(1, :straight) succeeds
+  expect railway.until(7500) == [clearing(7408, 0)]
+  railway.set_jammed(1, false)
+  expect railway.until(12_000) == [entry(8658, 2), clearing(9075, 1)]
+  expect railway.readings() == (:straight, :straight)
+}
+
+test "one that's jammed between settings stays so, and finishes its throw once it's freed" {
+  times = each(1, 2)
+  var railway = junction()
+  railway.set_switch(1, :diverging)
+  expect railway.until(500) == []
+  for _ in 0..times { railway.set_jammed(1, true) }
+  expect railway.until(1000) == []
+  expect railway.set_switch(1, :straight) succeeds
+
+  expect railway.until(2000) == [] and railway.readings() == (:diverging, :between)
+  expect railway.set_throw_time(1, 1000) fails :switch_between(1)
+  expect railway.place(at(0, :a, 879), [van(1)]) fails :no_room
+  expect railway.place(at(0, :a, 878), [van(1)]) succeeds
+
+  expect railway.until(3000) == [entry(2000, 0)]
+  for _ in 0..times { railway.set_jammed(1, false) }
+  expect railway.until(9000) == [arrival(4500, :diverging)]
+}
+
+test "one that's jammed before its blades have moved can't be turned back, and derails trains" {
+  var railway = junction()
+  railway.approach(0)
+  railway.set_switch(1, :diverging)
+  railway.set_jammed(1, true)
+  railway.set_switch(1, :straight)
+  expect railway.run(7000) == [derailed(60, 1, :switch_between)]
+  railway.rerail(60)
+  expect railway.run(1000) == [derailed(60, 1, :switch_between)]
+
+  railway.set_jammed(1, false)
+  expect railway.until(20_000) == [arrival(10_000, :diverging)]
+}
+
+test "only a switch can be jammed or freed" {
+  var railway = junction()
+  expect railway.set_jammed(each(-1, 0, 4), each(true, false)) fails :not_a_switch(_)
+}

@@ -16,13 +16,14 @@ pub type Switch {
   pub readonly throw_time: ThrowTime = 0,
   // How far the blades are from that setting, in milliseconds of travel.
   pub readonly time_left: ThrowTime = 0,
+  pub readonly is_jammed: Bool = false,
 } where time_left <= throw_time
 
 pub fn Switch.new() -> Switch { Switch {} }
 
 pub fn Switch.is_between(self) -> Bool { @time_left > 0 }
 
-pub fn Switch.is_moving(self) -> Bool { @is_between() }
+pub fn Switch.is_moving(self) -> Bool { @is_between() and not @is_jammed }
 
 pub fn Switch.contacts(self) -> Contacts {
   if @is_between() { return :between }
@@ -35,10 +36,12 @@ pub fn Switch.set_throw_time(edit self, throw_time: ThrowTime) {
   @throw_time = throw_time
 }
 
+pub fn Switch.set_jammed(edit self, is_jammed: Bool) { @is_jammed = is_jammed }
+
 // Sends the blades toward a setting, and says whether there's an arrival to report at once. That's
 // so if they're turned back before they've moved.
 pub fn Switch.command(edit self, setting: Setting) -> Bool {
-  if setting == @setting { return false }
+  if @is_jammed or setting == @setting { return false }
   @setting = setting
   @time_left = @throw_time - @time_left
   @throw_time > 0 and @time_left == 0

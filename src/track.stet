@@ -231,6 +231,12 @@ pub fn Track.set_throw_time(edit self, piece: Int, milliseconds: Int) {
   @switches[piece].set_throw_time(throw_time)
 }
 
+pub fn Track.set_jammed(edit self, piece: Int, is_jammed: Bool) {
+  _ = @switch_at(piece)
+  @switches[piece].set_jammed(is_jammed)
+  update_moving(edit @moving, piece, @switches[piece].is_moving())
+}
+
 // Moves the switches' blades on by one millisecond, and reports those that arrive.
 pub fn Track.move_blades(edit self, edit journal: Journal) {
   for piece in @moving {

@@ -8,6 +8,7 @@ pub data Blades {
   heading: Setting = :straight,
   // From 0 at straight to the throw time at diverging.
   position: Int = 0,
+  is_jammed: Bool = false,
 }
 
 fn Blades.goal(self) -> Int {
@@ -31,6 +32,7 @@ pub fn Blades.set_throw_time(edit self, throw_time: Int) {
 
 // Takes a command that was accepted, and says whether an arrival is due at once.
 pub fn Blades.command(edit self, setting: Setting) -> Bool {
+  if @is_jammed { return false }
   was_between = @contacts() is :between
   @heading = setting
   was_between and @position == @goal()
@@ -38,7 +40,7 @@ pub fn Blades.command(edit self, setting: Setting) -> Bool {
 
 // Lets a millisecond pass, and says whether an arrival is due in it.
 pub fn Blades.step(edit self) -> Bool {
-  if @position == @goal() { return false }
+  if @is_jammed or @position == @goal() { return false }
   @position += if @heading is :straight { -1 } else { 1 }
   @position == @goal()
 }

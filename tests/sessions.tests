@@ -139,6 +139,14 @@ fn Session.work_motor(edit self, edit rng: random.Rng) {
     return
   }
 
+  if rng.below(2) == 0 {
+    is_jammed = rng.below(3) == 0
+    @railway.set_jammed(piece, is_jammed)
+    @twin.set_jammed(piece, is_jammed)
+    @blades[piece].is_jammed = is_jammed
+    return
+  }
+
   throw_time = rng.below([3, 30, 300][rng.below(3)])
   if @blades[piece].contacts() is :between {
     expect @railway.set_throw_time(piece, throw_time) fails :switch_between(_)
