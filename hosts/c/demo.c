@@ -14,6 +14,7 @@ static const char *const names[] = {"headshunt", "west switch", "ramp", "siding"
 
 enum { ENGINE = 60, NEAR_VAN = 1, FAR_VAN = 2 };
 enum { CRAWL = 15, LINE_SPEED = 80 };
+enum { THROW_TIME = 2000 };
 
 static shunting_Railway railway;
 
@@ -21,6 +22,8 @@ static shunting_Railway railway;
 static struct {
   int64_t now;
   bool occupied[PIECE_COUNT];
+  // The setting that each switch last arrived at. They all start out straight.
+  shunting_Setting settings[PIECE_COUNT];
   int couplings, impacts;
 } panel;
 
@@ -35,6 +38,11 @@ static void show(const shunting_Event *event) {
   case shunting_Report_cleared:
     panel.occupied[report->cleared] = false;
     printf("%s clear\n", names[report->cleared]);
+    break;
+  case shunting_Report_switch_arrived:
+    panel.settings[report->switch_arrived.piece] = report->switch_arrived.setting;
+    printf("%s arrives %s\n", names[report->switch_arrived.piece],
+           report->switch_arrived.setting == shunting_Setting_straight ? "straight" : "diverging");
     break;
   case shunting_Report_coupled:
     panel.couplings++;
@@ -90,7 +98,8 @@ static void halt(void) {
 }
 
 // A switch is still locked for a moment after its section clears, until the overhang is off it too.
-static void throw_when_free(int piece, shunting_Setting setting) {
+// Once it's thrown, the train stops and waits for its report, since a motor that sticks sends none.
+static void throw_and_wait(int piece, shunting_Setting setting) {
   for (;; cycle()) {
     shunting_NothingOrProblem result = shunting_Railway_set_switch(&railway, piece, setting);
     if (result.kind == shunting_NothingOrProblem_ok) break;
@@ -98,6 +107,8 @@ static void throw_when_free(int piece, shunting_Setting setting) {
   }
 
   printf("%7.3f s  %s thrown\n", panel.now / 1e3, names[piece]);
+  halt();
+  UNTIL(panel.settings[piece] == setting);
 }
 
 static void announce(const char *job) {
@@ -125,6 +136,8 @@ static void build(void) {
   shunting_Physics physics = shunting_Physics_h0();
   railway = MUST(shunting_Railway_new((shunting_PieceSlice){pieces, COUNT(pieces)},
                                       (shunting_JoinSlice){joins, COUNT(joins)}, &physics)).ok;
+  MUST(shunting_Railway_set_throw_time(&railway, WEST, THROW_TIME));
+  MUST(shunting_Railway_set_throw_time(&railway, EAST, THROW_TIME));
 
   shunting_Vehicle cars[] = {engine(ENGINE), van(NEAR_VAN), van(FAR_VAN)};
   shunting_Position start = {.piece = HEADSHUNT, .from = shunting_End_b, .distance = MM(400)};
@@ -135,23 +148,22 @@ int main(void) {
   build();
 
   announce("Leave van 2 in the siding.");
-  throw_when_free(WEST, shunting_Setting_diverging);
+  throw_and_wait(WEST, shunting_Setting_diverging);
   drive(CRAWL);
   UNTIL(piece_under_front(NEAR_VAN) == RAMP);
   MUST(shunting_Railway_set_ramp(&railway, RAMP, true));
   MUST(shunting_Railway_set_ramp(&railway, RAMP, false));
   UNTIL(piece_under_front(ENGINE) == RAMP);
   drive(-LINE_SPEED);
-  throw_when_free(WEST, shunting_Setting_straight);
-  halt();
+  throw_and_wait(WEST, shunting_Setting_straight);
 
   announce("Turn on the loop.");
   drive(LINE_SPEED);
   UNTIL(panel.occupied[LOOP]);
-  throw_when_free(EAST, shunting_Setting_diverging);
+  throw_and_wait(EAST, shunting_Setting_diverging);
+  drive(LINE_SPEED);
   UNTIL(!panel.occupied[LOOP] && panel.occupied[HEADSHUNT]);
-  throw_when_free(WEST, shunting_Setting_diverging);
-  halt();
+  throw_and_wait(WEST, shunting_Setting_diverging);
 
   announce("Fetch van 2.");
   drive(-CRAWL);

@@ -2,45 +2,49 @@
 Leave van 2 in the siding. The train, from the engine's front: 2 1 60
   0.000 s  west switch thrown
   0.000 s  headshunt occupied
-  3.675 s  west switch occupied
-  7.797 s  ramp occupied
-  8.464 s  siding occupied
-  9.940 s  cars 1 and 2 uncouple
- 10.408 s  headshunt clear
- 13.628 s  ramp clear
- 13.646 s  headshunt occupied
- 14.400 s  west switch clear
- 14.520 s  west switch thrown
+  2.000 s  west switch arrives diverging
+  5.675 s  west switch occupied
+  9.797 s  ramp occupied
+ 10.464 s  siding occupied
+ 11.940 s  cars 1 and 2 uncouple
+ 12.408 s  headshunt clear
+ 15.628 s  ramp clear
+ 15.646 s  headshunt occupied
+ 16.400 s  west switch clear
+ 16.520 s  west switch thrown
+ 18.520 s  west switch arrives straight
 
 Turn on the loop. The train, from the engine's front: 1 60
- 16.240 s  west switch occupied
- 16.994 s  headshunt clear
- 17.024 s  main line occupied
- 17.778 s  west switch clear
- 20.024 s  east switch occupied
- 20.778 s  main line clear
- 20.809 s  loop occupied
- 21.563 s  east switch clear
- 21.720 s  east switch thrown
- 31.642 s  east switch occupied
- 32.396 s  loop clear
- 32.415 s  main line occupied
- 33.169 s  east switch clear
- 35.415 s  west switch occupied
- 36.169 s  main line clear
- 36.200 s  headshunt occupied
- 36.954 s  west switch clear
- 37.100 s  west switch thrown
+ 19.440 s  west switch occupied
+ 20.194 s  headshunt clear
+ 20.224 s  main line occupied
+ 20.978 s  west switch clear
+ 23.224 s  east switch occupied
+ 23.978 s  main line clear
+ 24.009 s  loop occupied
+ 24.763 s  east switch clear
+ 24.920 s  east switch thrown
+ 26.920 s  east switch arrives diverging
+ 36.842 s  east switch occupied
+ 37.596 s  loop clear
+ 37.615 s  main line occupied
+ 38.369 s  east switch clear
+ 40.615 s  west switch occupied
+ 41.369 s  main line clear
+ 41.400 s  headshunt occupied
+ 42.154 s  west switch clear
+ 42.300 s  west switch thrown
+ 44.300 s  west switch arrives diverging
 
 Fetch van 2. The train, from the engine's front: 1 60
- 40.888 s  west switch occupied
- 44.911 s  headshunt clear
- 45.011 s  ramp occupied
- 47.187 s  car 60 couples to car 2
+ 47.288 s  west switch occupied
+ 51.311 s  headshunt clear
+ 51.411 s  ramp occupied
+ 53.587 s  car 60 couples to car 2
 
 Go home, and forget to brake. The train, from the engine's front: 1 60 2
- 48.180 s  headshunt occupied
- 48.582 s  siding clear
- 48.707 s  ramp clear
- 49.480 s  west switch clear
- 51.822 s  HARD IMPACT: car 1 at 240 mm/s
+ 54.580 s  headshunt occupied
+ 54.982 s  siding clear
+ 55.107 s  ramp clear
+ 55.880 s  west switch clear
+ 58.222 s  HARD IMPACT: car 1 at 240 mm/s
