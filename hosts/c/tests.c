@@ -42,11 +42,11 @@ static void a_refusal_has_a_message(void) {
 }
 
 static void wild_numbers_are_refused_without_a_crash(int64_t wild) {
-  shunting_Piece pieces[] = {PIECE(plain, 500, 1)};
+  shunting_Piece pieces[] = {PIECE(plain, 500, 1), FORK(points, 200, 200, 1)};
   shunting_Join joins[] = {JOIN(0, a, wild, b)};
-  EXPECT_REFUSED(build(pieces, 1, joins, 1), bad_join);
+  EXPECT_REFUSED(build(pieces, 2, joins, 1), bad_join);
 
-  shunting_Railway railway = MUST(build(pieces, 1, NULL, 0)).ok;
+  shunting_Railway railway = MUST(build(pieces, 2, NULL, 0)).ok;
   shunting_Vehicle car = engine(1);
   EXPECT_REFUSED(place(&railway, wild, 0, &car, 1), bad_position);
   EXPECT_REFUSED(place(&railway, 0, wild, &car, 1), bad_position);
@@ -59,6 +59,10 @@ static void wild_numbers_are_refused_without_a_crash(int64_t wild) {
 
   EXPECT_REFUSED(shunting_Railway_set_throttle(&railway, 1, wild), bad_throttle);
   EXPECT_REFUSED(shunting_Railway_set_switch(&railway, wild, shunting_Setting_diverging), not_a_switch);
+  EXPECT_REFUSED(shunting_Railway_switch_contacts(&railway, wild), not_a_switch);
+  EXPECT_REFUSED(shunting_Railway_set_throw_time(&railway, wild, 0), not_a_switch);
+  EXPECT_REFUSED(shunting_Railway_set_throw_time(&railway, 1, wild), bad_throw_time);
+  EXPECT_REFUSED(shunting_Railway_set_jammed(&railway, wild, true), not_a_switch);
   EXPECT_REFUSED(shunting_Railway_set_ramp(&railway, wild, true), not_a_ramp);
   EXPECT_REFUSED(shunting_Railway_is_occupied(&railway, wild), no_such_section);
   EXPECT_REFUSED(shunting_Railway_rerail(&railway, wild), no_such_car);
@@ -120,10 +124,55 @@ static void a_large_layout_runs(void) {
   shunting_drop_Railway(&railway);
 }
 
+// Of 100,000 switches, 1,000 make the longest throw there is. The rest stand still: they've arrived,
+// or they're jammed between settings, or they were never thrown.
+static void switches_that_stand_still_cost_no_time(void) {
+  enum { PIECES = 100000, MOVING = 1000 };
+  static shunting_Piece pieces[PIECES];
+  for (int i = 0; i < PIECES; i++) pieces[i] = FORK(points, 200, 200, 0);
+  shunting_Railway railway = MUST(build(pieces, PIECES, NULL, 0)).ok;
+  for (int i = MOVING; i < PIECES; i++) {
+    MUST(shunting_Railway_set_throw_time(&railway, i, 1));
+    if (i % 3 != 0) MUST(shunting_Railway_set_switch(&railway, i, shunting_Setting_diverging));
+    if (i % 3 == 1) MUST(shunting_Railway_set_jammed(&railway, i, true));
+  }
+
+  shunting_EventList events = MUST(shunting_Railway_advance(&railway, 1)).ok;
+  EXPECT(events.size == (PIECES - MOVING) / 3);
+  shunting_drop_EventList(&events);
+
+  // This takes milliseconds. A look at a third of the switches in each step would take many seconds.
+  clock_t start = clock();
+  EXPECT(MUST(shunting_Railway_advance(&railway, 600000)).ok.size == 0);
+  EXPECT(clock() - start < 2 * CLOCKS_PER_SEC);
+
+  for (int i = MOVING - 1; i >= 0; i--) {
+    MUST(shunting_Railway_set_throw_time(&railway, i, shunting_max_throw_time));
+    MUST(shunting_Railway_set_switch(&railway, i, shunting_Setting_diverging));
+  }
+
+  events = MUST(shunting_Railway_advance(&railway, shunting_max_throw_time)).ok;
+  EXPECT(events.size == MOVING);
+  for (int i = 0; i < MOVING; i++) {
+    shunting_Report report = events.data[i].report;
+    EXPECT(events.data[i].time == 660001 && report.kind == shunting_Report_switch_arrived);
+    EXPECT(report.switch_arrived.piece == i && report.switch_arrived.setting == shunting_Setting_diverging);
+  }
+
+  EXPECT(MUST(shunting_Railway_switch_contacts(&railway, MOVING)).ok == shunting_Contacts_between);
+  shunting_drop_EventList(&events);
+  shunting_drop_Railway(&railway);
+}
+
+// A caller may have stored these numbers, so new cases have to go after the first ones.
+_Static_assert(shunting_Report_derailed == 5 && shunting_Cause_sideswipe == 3 && shunting_Problem_negative_time == 15,
+               "the cases keep their numbers");
+
 int main(void) {
   a_refusal_has_a_message();
   wild_numbers_are_refused_without_a_crash(INT64_MIN);
   wild_numbers_are_refused_without_a_crash(INT64_MAX);
   the_railway_keeps_its_own_copy_of_what_it_was_given();
   a_large_layout_runs();
+  switches_that_stand_still_cost_no_time();
 }
