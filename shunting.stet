@@ -35,10 +35,37 @@ pub type Railway {
 
   claim every method except [advance] { @given == old @given }
   claim @physics.is_valid()
-  // A switch only moves when it's told to.
+  // A switch only heads for another setting when it's told to.
   claim every method except [set_switch] {
     every piece, switch in @track.switches {
       switch.setting == (old @track.switches)[piece].setting
+    }
+  }
+
+  // Otherwise its blades only move as time passes.
+  claim every method except [set_switch, advance] {
+    every piece, switch in @track.switches {
+      switch.time_left == (old @track.switches)[piece].time_left
+    }
+  }
+
+  // Only the caller gives it a throw time, or jams it or frees it.
+  claim every method except [set_throw_time] {
+    every piece, switch in @track.switches {
+      switch.throw_time == (old @track.switches)[piece].throw_time
+    }
+  }
+
+  claim every method except [set_jammed] {
+    every piece, switch in @track.switches {
+      switch.is_jammed == (old @track.switches)[piece].is_jammed
+    }
+  }
+
+  // No part of a car is ever over a switch that's between settings.
+  claim every train in @trains {
+    every leg in train.path {
+      if @track.is_switch(leg.piece) { @track.switches[leg.piece].time_left == 0 }
     }
   }
 
@@ -67,6 +94,10 @@ pub type Railway {
 export fn Railway.new(pieces: [Piece], joins: [Join], physics: Physics) -> Railway fails Problem {
   claim if succeeds {
     result.track.is_built_from(pieces, joins) and result.given == []
+  }
+
+  claim if succeeds {
+    every switch in result.track.switches { switch.throw_time == 0 and not switch.is_jammed }
   }
 
   if not physics.is_valid() { fail :bad_physics }
@@ -123,6 +154,11 @@ export fn Railway.advance(edit self, milliseconds: Int) -> List<Event> fails Pro
     derailments(result) - derailments(old @journal.events) == wrecks(@trains) - wrecks(old @trains)
   }
 
+  // Blades move at an even pace until they arrive, unless they're jammed.
+  claim every piece, switch in @track.switches {
+    switch.follows((old @track.switches)[piece], max(milliseconds, 0))
+  }
+
   // A caller that follows the events knows just which sections are occupied.
   claim if succeeds {
     @given == old @given + result and every section: Int {
@@ -131,7 +167,11 @@ export fn Railway.advance(edit self, milliseconds: Int) -> List<Event> fails Pro
   }
 
   if milliseconds < 0 { fail :negative_time }
-  for _ in 0..milliseconds {
+  for passed in 0..milliseconds {
+    invariant every piece, switch in @track.switches {
+      switch.follows((old @track.switches)[piece], passed)
+    }
+
     @journal.tick()
     @track.move_blades(edit @journal)
     motion.tick(@track, @physics, edit @trains, edit @journal)
@@ -183,7 +223,7 @@ export fn Railway.set_switch(edit self, piece: Int, setting: Setting) fails Prob
 
   // A switch that's neither locked nor jammed always takes the command, and nothing else does.
   claim succeeds
-    == (@track.pieces.get(piece)?.shape is some(:points(_))
+    == (@track.is_switch(piece)
       and ((old @track.switches)[piece].setting == setting or not @is_covered(piece)))
   claim every other, switch in @track.switches {
     if succeeds and other == piece and not (old @track.switches)[other].is_jammed {
@@ -191,6 +231,11 @@ export fn Railway.set_switch(edit self, piece: Int, setting: Setting) fails Prob
     } else {
       switch == (old @track.switches)[other]
     }
+  }
+
+  // Blades that take time never jump, so they turn back from where they are.
+  claim every other, switch in @track.switches {
+    switch.blades() == (old @track.switches)[other].blades()
   }
 
   claim identical(@trains, old @trains)
@@ -207,12 +252,34 @@ export fn Railway.switch_setting(self, piece: Int) -> Setting fails Problem {
 
 // Returns where a switch's blades are, as its motor's end contacts would.
 export fn Railway.switch_contacts(self, piece: Int) -> Contacts fails Problem {
+  claim succeeds == @track.is_switch(piece)
+  claim if succeeds {
+    switch = @track.switches[piece]
+    match result {
+      :straight => switch.time_left == 0 and switch.setting is :straight
+      :diverging => switch.time_left == 0 and switch.setting is :diverging
+      :between => switch.time_left > 0
+    }
+  }
+
   @track.switch_at(piece).contacts()
 }
 
 // Sets how long a switch takes to move, from 0 to max_throw_time. At 0, which is how it starts out,
 // it moves at once and sends no report. This is refused while it's between settings.
 export fn Railway.set_throw_time(edit self, piece: Int, milliseconds: Int) fails Problem {
+  claim succeeds
+    == (@track.is_switch(piece)
+      and 0 <= milliseconds <= 60_000
+      and (old @track.switches)[piece].time_left == 0)
+  claim if fails { identical(self, old self) }
+  claim if succeeds {
+    every other, switch in @track.switches {
+      switch.throw_time
+        == if other == piece { milliseconds } else { (old @track.switches)[other].throw_time }
+    }
+  }
+
   @track.set_throw_time(piece, milliseconds)
 }
 
@@ -220,6 +287,15 @@ export fn Railway.set_throw_time(edit self, piece: Int, milliseconds: Int) fails
 // where they are, and `set_switch` answers as usual but does nothing. Once it's freed, it finishes
 // any throw that it was making, in the time that was left.
 export fn Railway.set_jammed(edit self, piece: Int, is_jammed: Bool) fails Problem {
+  claim succeeds == @track.is_switch(piece)
+  claim if fails { identical(self, old self) }
+  claim if succeeds {
+    every other, switch in @track.switches {
+      switch.is_jammed
+        == if other == piece { is_jammed } else { (old @track.switches)[other].is_jammed }
+    }
+  }
+
   @track.set_jammed(piece, is_jammed)
 }
 

@@ -19,6 +19,20 @@ pub type Switch {
   pub readonly is_jammed: Bool = false,
 } where time_left <= throw_time
 
+// Returns how far the blades are from straight, in milliseconds of travel.
+pub spec fn Switch.blades(self) -> Int {
+  if @setting is :straight { @time_left } else { @throw_time - @time_left }
+}
+
+// Says whether a switch is as `was` would be, after some time with no commands.
+pub spec fn Switch.follows(self, was: Switch, milliseconds: Int) -> Bool {
+  @setting == was.setting
+    and @throw_time == was.throw_time
+    and @is_jammed == was.is_jammed
+    and @time_left
+      == if was.is_jammed { was.time_left } else { max(was.time_left - milliseconds, 0) }
+}
+
 pub fn Switch.new() -> Switch { Switch {} }
 
 pub fn Switch.is_between(self) -> Bool { @time_left > 0 }

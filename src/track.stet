@@ -1,6 +1,6 @@
 // The track: which pieces there are, how they're joined, and where each leads now.
 
-import ./events { Arrival, Journal }
+import ./events { Arrival, Journal, Report, derailments, times_reported }
 import ./problem { Problem }
 import ./switches { Setting, Switch, ThrowTime }
 import ./units { Length }
@@ -58,7 +58,20 @@ pub type Track {
 } where links.size == pieces.size and switches.size == pieces.size and raised.size == pieces.size
   claim every piece in @pieces { piece.shape.has_valid_lengths() }
   claim are_paired(@pieces, @links)
+  claim lists_moving(@moving, @switches)
   claim every method { @pieces == old @pieces and @links == old @links }
+
+spec fn is_rising(pieces: [Int]) -> Bool {
+  every i in 0..pieces.size {
+    every j in 0..i { pieces[j] < pieces[i] }
+  }
+}
+
+spec fn lists_moving(moving: [Int], switches: [Switch]) -> Bool {
+  is_rising(moving) and every piece: Int {
+    moving.has(piece) == (switches.get(piece) is some(switch) and switch.is_moving())
+  }
+}
 
 spec fn link_at(links: [[PieceEnd?; 4]], end: PieceEnd) -> PieceEnd? {
   if 0 <= end.piece < links.size { links[end.piece][Int(end.end)] } else { none }
@@ -73,6 +86,10 @@ spec fn are_paired(pieces: [Piece], links: [[PieceEnd?; 4]]) -> Bool {
         and can_join(pieces[here.piece].shape, here.end)
     }
   }
+}
+
+pub spec fn Track.is_switch(self, piece: Int) -> Bool {
+  @pieces.get(piece)?.shape is some(:points(_))
 }
 
 spec fn Track.are_joined(self, end: PieceEnd, other: PieceEnd) -> Bool {
@@ -113,6 +130,9 @@ pub spec fn Track.has_path(self, path: [Leg]) -> Bool {
 // Every switch starts out straight, and every ramp lowered.
 pub fn Track.new(pieces: [Piece], joins: [Join]) -> Track {
   claim if succeeds { result.is_built_from(pieces, joins) }
+  claim if succeeds {
+    every switch in result.switches { switch == Switch.new() }
+  }
 
   if pieces.find_where(piece => not piece.shape.has_valid_lengths()) is some(index) {
     fail Problem.bad_piece(index)
@@ -208,8 +228,9 @@ pub fn Track.after(self, leg: Leg) -> Onward {
 
   if @pieces[leg.piece].shape is :buffer_stop(_) and leg.to is :b { return :buffer_stop }
   start = @links[leg.piece][Int(leg.to)] else return :open_end
+  if @leg_from(start) is some(next) { return :leg(next) }
   if @switches[start.piece].is_between() { return :switch_between(start.piece) }
-  :leg(@leg_from(start) else return :switch_against(start.piece))
+  :switch_against(start.piece)
 }
 
 pub fn Track.switch_at(self, piece: Int) -> Switch {
@@ -239,7 +260,19 @@ pub fn Track.set_jammed(edit self, piece: Int, is_jammed: Bool) {
 
 // Moves the switches' blades on by one millisecond, and reports those that arrive.
 pub fn Track.move_blades(edit self, edit journal: Journal) {
-  for piece in @moving {
+  claim every piece, switch in @switches { switch.follows((old @switches)[piece], 1) }
+  claim every report: Report {
+    report is :switch_arrived(_)
+      or times_reported(journal.events, report) == times_reported(old journal.events, report)
+  }
+
+  claim derailments(journal.events) == derailments(old journal.events)
+
+  for at, piece in @moving {
+    invariant every other, switch in @switches {
+      switch.follows((old @switches)[other], if @moving[..at].has(other) { 1 } else { 0 })
+    }
+
     edit switch = @switches[piece]
     switch.tick()
     if not switch.is_between() {
@@ -252,6 +285,12 @@ pub fn Track.move_blades(edit self, edit journal: Journal) {
 
 // Adds a piece to a sorted list or removes it, unless that's been done already.
 fn update_moving(edit moving: List<Int>, piece: Int, is_moving: Bool) {
+  proved require is_rising(moving)
+  claim is_rising(moving)
+  claim every other: Int {
+    moving.has(other) == if other == piece { is_moving } else { (old moving).has(other) }
+  }
+
   at = moving.partition_point(other => other < piece)
   is_listed = moving.get(at) == piece
   if is_moving and not is_listed { moving.insert(at, piece) }
