@@ -1,7 +1,9 @@
 // A model railway that a control program in C can drive while the real one is packed away.
 
 import ./src/couplers { are_changes_reported }
-import ./src/events { Event, Journal, Pair, balance, derailments, times_reported }
+import ./src/events {
+  Arrival, Event, Journal, Pair, Report, balance, derailments, times_arrived, times_reported,
+}
 import ./src/motion
 import ./src/physics { Physics }
 import ./src/problem { Problem }
@@ -9,7 +11,7 @@ import ./src/ramps
 import ./src/signals { Signals, is_in_use, standing_still_changes_nothing }
 import ./src/spacing { adding_keeps_apart, are_apart, one_if }
 import ./src/stock { Car, Vehicle }
-import ./src/switches { Contacts, Setting }
+import ./src/switches { Contacts, Setting, is_due }
 import ./src/track { Join, Piece, Track }
 import ./src/train { Position, Train, Whereabouts, are_on_rails, copies, wrecks }
 import ./src/travel { is_within_reach }
@@ -48,6 +50,9 @@ pub type Railway {
       switch.time_left == (old @track.switches)[piece].time_left
     }
   }
+
+  // No other call moves the clock or reports an arrival, or loses one that's yet to be returned.
+  claim every method except [set_switch, advance] { @journal.has_same_arrivals(old @journal) }
 
   // Only the caller gives it a throw time, or jams it or frees it.
   claim every method except [set_throw_time] {
@@ -159,6 +164,22 @@ export fn Railway.advance(edit self, milliseconds: Int) -> List<Event> fails Pro
     switch.follows((old @track.switches)[piece], max(milliseconds, 0))
   }
 
+  // Each arrival is reported once, in its own millisecond, and no other is.
+  claim if succeeds {
+    @journal.now == old @journal.now + milliseconds
+      and @journal.events == []
+      and every arrival: Arrival {
+        every time: Int {
+          wait = time - old @journal.now
+          times_arrived(result, arrival, time)
+            == times_arrived(old @journal.events, arrival, time)
+              + one_if(wait <= milliseconds and is_due(old @track.switches, arrival, wait))
+        }
+      }
+  }
+
+  claim if fails { identical(self, old self) }
+
   // A caller that follows the events knows just which sections are occupied.
   claim if succeeds {
     @given == old @given + result and every section: Int {
@@ -170,6 +191,16 @@ export fn Railway.advance(edit self, milliseconds: Int) -> List<Event> fails Pro
   for passed in 0..milliseconds {
     invariant every piece, switch in @track.switches {
       switch.follows((old @track.switches)[piece], passed)
+    }
+
+    invariant @journal.now == old @journal.now + passed
+    invariant every arrival: Arrival {
+      every time: Int {
+        wait = time - old @journal.now
+        times_arrived(@journal.events, arrival, time)
+          == times_arrived(old @journal.events, arrival, time)
+            + one_if(wait <= passed and is_due(old @track.switches, arrival, wait))
+      }
     }
 
     @journal.tick()
@@ -238,6 +269,17 @@ export fn Railway.set_switch(edit self, piece: Int, setting: Setting) fails Prob
     switch.blades() == (old @track.switches)[other].blades()
   }
 
+  // It reports an arrival just when it turns back blades that haven't moved yet.
+  claim @journal.now == old @journal.now
+  claim if succeeds
+      and (old @track.switches)[piece].time_left > 0
+      and @track.switches[piece].time_left == 0 {
+    report: Report = :switch_arrived(Arrival { piece, setting })
+    @journal.events == old @journal.events + [Event { time: @journal.now, report }]
+  } else {
+    @journal.events == old @journal.events
+  }
+
   claim identical(@trains, old @trains)
 
   if @track.switch_at(piece).setting == setting { return }
@@ -247,6 +289,9 @@ export fn Railway.set_switch(edit self, piece: Int, setting: Setting) fails Prob
 
 // Returns the setting that a switch has, or is heading for.
 export fn Railway.switch_setting(self, piece: Int) -> Setting fails Problem {
+  claim succeeds == @track.is_switch(piece)
+  claim if succeeds { result == @track.switches[piece].setting }
+
   @track.switch_at(piece).setting
 }
 

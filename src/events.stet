@@ -76,8 +76,22 @@ pub spec fn have_same_signals(events: [Event], other: [Event]) -> Bool {
   }
 }
 
+// Returns how many times an arrival has been reported, with this time.
+pub spec fn times_arrived(events: [Event], arrival: Arrival, time: Int) -> Int {
+  events.count(event => event.time == time and event.report == :switch_arrived(arrival))
+}
+
 // The clock, and the events that the caller hasn't been given yet.
 pub type Journal { pub readonly now: Int = 0, pub readonly events: List<Event> = [] }
+
+// Says whether no time has passed since `earlier`, and no switch has been reported as arriving.
+pub spec fn Journal.has_same_arrivals(self, earlier: Journal) -> Bool {
+  @now == earlier.now and every arrival: Arrival {
+    every time: Int {
+      times_arrived(@events, arrival, time) == times_arrived(earlier.events, arrival, time)
+    }
+  }
+}
 
 pub fn Journal.new() -> Journal { Journal {} }
 
@@ -89,6 +103,8 @@ pub fn Journal.add(edit self, report: Report) {
     times_reported(@events, other)
       == times_reported(old @events, other) + if other == report { 1 } else { 0 }
   }
+
+  claim report is :switch_arrived(_) or @has_same_arrivals(old self)
 
   @events.push(Event { time: @now, report })
 }

@@ -35,7 +35,8 @@ spec fn has_nothing_to_report(trains: [Train], before: [Train]) -> Bool {
     and every link: Link { is_closed(trains, link) == is_closed(before, link) }
 }
 
-// Says whether the journal has been told of each change, but of no section, which Signals does.
+// Says whether the journal has been told of each change, but of no section or switch, which
+// Signals and Track do.
 spec fn is_all_reported(
   trains: [Train],
   journal: Journal,
@@ -45,6 +46,7 @@ spec fn is_all_reported(
 ) -> Bool {
   are_changes_reported(trains, journal.events, before, earlier.events)
     and have_same_signals(journal.events, earlier.events)
+    and journal.has_same_arrivals(earlier)
     and wrecks(trains) - wrecks(before) == derailments(journal.events) - derailments(earlier.events)
     and (may_part or every pair: Pair { added(journal, earlier, :uncoupled(pair)) == 0 })
 }

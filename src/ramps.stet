@@ -49,6 +49,7 @@ pub fn uncouple(track: Track, edit train: Train, distance: Int, edit journal: Jo
     and train.head_gap == old train.head_gap
     and train.to_go == old train.to_go
   claim have_same_signals(journal.events, old journal.events)
+  claim journal.has_same_arrivals(old journal)
   claim every link: Link {
     (if holds(train, link) { holds(old train, link) })
       and link.closings(journal.events) == link.closings(old journal.events)

@@ -64,6 +64,7 @@ pub fn Signals.update(edit self, trains: [Train], edit journal: Journal) {
   claim every section: Int { @shows(section) == is_in_use(@pieces, trains, section) }
 
   claim derailments(journal.events) == derailments(old journal.events)
+  claim journal.has_same_arrivals(old journal)
 
   // Each change is reported once, and nothing else is.
   claim every report: Report {

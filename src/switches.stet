@@ -1,5 +1,7 @@
 // A switch and its motor. Nothing here depends on where it is, or on the cars.
 
+import ./events { Arrival }
+
 pub type Setting = straight | diverging
 
 // What a motor's end contacts read.
@@ -31,6 +33,14 @@ pub spec fn Switch.follows(self, was: Switch, milliseconds: Int) -> Bool {
     and @is_jammed == was.is_jammed
     and @time_left
       == if was.is_jammed { was.time_left } else { max(was.time_left - milliseconds, 0) }
+}
+
+// Says whether an arrival would come in exactly this many milliseconds, with no more commands.
+pub spec fn is_due(switches: [Switch], arrival: Arrival, milliseconds: Int) -> Bool {
+  switch = switches.get(arrival.piece) else return false
+  not switch.is_jammed
+    and switch.setting == arrival.setting
+    and 0 < switch.time_left == milliseconds
 }
 
 pub fn Switch.new() -> Switch { Switch {} }

@@ -1,8 +1,9 @@
 // The track: which pieces there are, how they're joined, and where each leads now.
 
-import ./events { Arrival, Journal, Report, derailments, times_reported }
+import ./events { Arrival, Journal, Report, derailments, times_arrived, times_reported }
 import ./problem { Problem }
-import ./switches { Setting, Switch, ThrowTime }
+import ./spacing { one_if }
+import ./switches { Setting, Switch, ThrowTime, is_due }
 import ./units { Length }
 
 // One end of a piece. Shape says which ends each kind of piece has.
@@ -267,10 +268,27 @@ pub fn Track.move_blades(edit self, edit journal: Journal) {
   }
 
   claim derailments(journal.events) == derailments(old journal.events)
+    and journal.now == old journal.now
+  claim every arrival: Arrival {
+    every time: Int {
+      times_arrived(journal.events, arrival, time)
+        == times_arrived(old journal.events, arrival, time)
+          + one_if(time == journal.now and is_due(old @switches, arrival, 1))
+    }
+  }
 
   for at, piece in @moving {
     invariant every other, switch in @switches {
-      switch.follows((old @switches)[other], if @moving[..at].has(other) { 1 } else { 0 })
+      switch.follows((old @switches)[other], one_if(@moving[..at].has(other)))
+    }
+
+    invariant every arrival: Arrival {
+      every time: Int {
+        is_done = @moving[..at].has(arrival.piece) and is_due(old @switches, arrival, 1)
+        times_arrived(journal.events, arrival, time)
+          == times_arrived(old journal.events, arrival, time)
+            + one_if(time == journal.now and is_done)
+      }
     }
 
     edit switch = @switches[piece]
