@@ -176,21 +176,24 @@ fn roll(track: Track, edit trains: List<Train>, edit journal: Journal) {
     fronts_exist(track, train)
   }
 
-  spec may_part = track.raised.has(true)
   var has_moved = true
   while has_moved {
-    invariant is_all_reported(trains, journal, old trains, old journal, may_part)
     invariant have_advanced(track, old trains, trains)
     decreases travel_left(trains) + one_if(has_moved)
 
     spec left = travel_left(trains)
     has_moved = false
     for index in 0..trains.size {
-      invariant is_all_reported(trains, journal, old trains, old journal, may_part)
       invariant travel_left(trains) + one_if(has_moved) <= left
 
       while trains[index].to_go > 0 and look_ahead(track, trains, index) is :clear(leg, room) {
-        invariant is_all_reported(trains, journal, old trains, old journal, may_part)
+        invariant is_all_reported(
+          trains,
+          journal,
+          old trains,
+          old journal,
+          may_part: track.raised.has(true),
+        )
         invariant travel_left(trains) + one_if(has_moved) <= left
         decreases trains[index].to_go
 

@@ -196,6 +196,8 @@ pub proof fn moving_keeps_apart(
   train = trains[index]
   start = train.start_on(leg)
   after = trains.with_item_at(index, moved)
+
+  // Only the train that moved lies over other spots than before.
   prove every spot: Spot {
     all_layers(after, spot) == all_layers(trains, spot) - layers(train, spot) + layers(moved, spot)
   }
