@@ -54,7 +54,7 @@ pub type Railway {
   // No other call moves the clock or reports an arrival, or loses one that's yet to be returned.
   claim every method except [set_switch, advance] { @journal.has_same_arrivals(old @journal) }
 
-  // Only the caller gives it a throw time, or jams it or frees it.
+  // Only the caller gives a switch a throw time, or jams it or frees it.
   claim every method except [set_throw_time] {
     every piece, switch in @track.switches {
       switch.throw_time == (old @track.switches)[piece].throw_time
@@ -102,7 +102,8 @@ export fn Railway.new(pieces: [Piece], joins: [Join], physics: Physics) -> Railw
   }
 
   claim if succeeds {
-    every switch in result.track.switches { switch.throw_time == 0 and not switch.is_jammed }
+    result.journal.events == []
+      and every switch in result.track.switches { switch.throw_time == 0 and not switch.is_jammed }
   }
 
   if not physics.is_valid() { fail :bad_physics }

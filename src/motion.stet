@@ -514,6 +514,7 @@ fn hit_flank(
 ) {
   proved require trains.get(index)?.is_derailed == false
   claim is_unmoved(trains, old trains)
+  claim has_given_up(trains, old trains, index)
   claim is_all_reported(trains, journal, old trains, old journal, may_part: false)
 
   derail(edit trains[index], :sideswipe, leg.piece, edit journal)
