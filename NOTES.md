@@ -13,7 +13,7 @@ None.
 7. The same commands at the same times give the same run, however the caller slices the time.
 8. No part of a car is ever over a switch that's between settings.
 9. Each arrival of a switch is reported once, in its own millisecond, however the caller slices the time.
-10. A caller that sets no throw time and jams nothing never finds a switch between settings, and gets no arrivals.
+10. A caller that sets no throw time and jams nothing needs no change for switch motors, and gets the same answers as without them. It never finds a switch between settings, and gets no arrivals.
 
 ## Switches
 - A switch's throw time is from 0 to 60,000 ms, and can't be set while it's between settings. At 0, the default, the switch moves at once and sends no report.
