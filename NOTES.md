@@ -14,6 +14,9 @@ None.
 8. No part of a car is ever over a switch that's between settings.
 9. Each arrival of a switch is reported once, in its own millisecond, however the caller slices the time.
 10. A caller that sets no throw time and jams nothing needs no change for switch motors, and gets the same answers as without them. It never finds a switch between settings, and gets no arrivals.
+11. A stored command is never carried out while its switch's section reads occupied.
+12. A stored command stays stored until it's carried out or cancelled, and is carried out only once.
+13. A caller that stores nothing needs no change for stored commands, and gets the same answers as without them.
 
 ## Switches
 - A switch's throw time is from 0 to 60,000 ms, and can't be set while it's between settings. At 0, the default, the switch moves at once and sends no report.
@@ -23,7 +26,15 @@ None.
 - `switch_setting` gives the setting that a switch has or is heading for. `switch_contacts` gives straight, diverging or between.
 - A switch that's between settings has no route. A train that would run onto it, by any end, derails at its edge with a cause of its own, and the blades go on moving. A row that would start on it is refused as `bad_position`, even at its very end, and one that would reach onto it as `no_room`.
 - A switch can be jammed and freed at any time, even under a car. Neither is reported, and doing either twice is harmless. While it's jammed its blades stay where they are, and it answers each command as it otherwise would, but ignores and forgets it. Jammed at a setting, it carries trains on that route and can be given a throw time. Jammed between settings, it finishes its throw once it's freed, in the time that was left.
-- Switches that stand still, jammed or not, mustn't slow a layout down.
+- Switches that stand still mustn't slow a layout down, even if they're jammed or have a stored command.
+
+## Stored commands
+- A stored command waits until its switch's section reads clear and no part of a car is over the switch, both at the same moment. So by rule 1 it waits for an overhang too, and if the section is occupied again by then, it goes on waiting.
+- It's carried out as soon as that's so: in the call that stores it, or at the end of a millisecond, after the trains have moved. From then on it's an ordinary throw, with the throw time that the switch has by then. Storing has no report of its own.
+- `stored_setting` gives a switch's stored setting, or none. `switch_setting` and `switch_contacts` take no notice of a command that's waiting.
+- A switch has one stored command at most. Storing the setting that it has, or is heading for, cancels any stored command and stores nothing. Storing the same command twice is harmless. An ordinary command that succeeds cancels the stored one, and one that's refused leaves it.
+- A jam makes no difference to storing, waiting or cancelling. A switch that's jammed when the command is carried out ignores and forgets it.
+- Both calls refuse a piece that isn't a switch. Storing is refused as `no_section` for a switch that's in no section, even for the setting that it has, and its stored setting reads none.
 
 ## Other rules
 - A train is a row of cars that touch and move together, coupled or not. Occupancy, derailing and rerailing apply to the whole row.
