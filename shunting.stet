@@ -8,6 +8,7 @@ import ./src/motion
 import ./src/physics { Physics }
 import ./src/problem { Problem }
 import ./src/ramps
+import ./src/signal_box { SignalBox }
 import ./src/signals { Signals, is_in_use, standing_still_changes_nothing }
 import ./src/spacing { adding_keeps_apart, are_apart, one_if }
 import ./src/stock { Car, Vehicle }
@@ -22,6 +23,7 @@ pub type Railway {
   track: Track,
   physics: Physics,
   signals: Signals,
+  signal_box: SignalBox,
   trains: List<Train> = [],
   journal: Journal = Journal.new(),
   // Every event that `advance` has returned.
@@ -108,7 +110,7 @@ export fn Railway.new(pieces: [Piece], joins: [Join], physics: Physics) -> Railw
 
   if not physics.is_valid() { fail :bad_physics }
   track = Track.new(pieces, joins)
-  Railway { signals: Signals.new(track), track, physics }
+  Railway { signals: Signals.new(track), signal_box: SignalBox.new(track), track, physics }
 }
 
 // Puts a row of coupled cars on the track, at rest. The row begins at `start`, and runs the way
@@ -208,6 +210,7 @@ export fn Railway.advance(edit self, milliseconds: Int) -> List<Event> fails Pro
     @track.move_blades(edit @journal)
     motion.tick(@track, @physics, edit @trains, edit @journal)
     @signals.update(@trains, edit @journal)
+    @signal_box.release(@signals, @trains, edit @track, edit @journal)
   }
 
   @given = proof_only(@given + @journal.events)
@@ -245,6 +248,8 @@ export fn Railway.set_throttle(edit self, number: Int, throttle: Int) fails Prob
 //
 // With no throw time it moves at once. Otherwise it's between settings, and has no route, until its
 // arrival is reported. The opposite command turns its blades back from where they are.
+//
+// A command that succeeds cancels any that's stored for the switch.
 export fn Railway.set_switch(edit self, piece: Int, setting: Setting) fails Problem {
   // No switch moves under a car.
   claim every train in @trains {
@@ -283,9 +288,31 @@ export fn Railway.set_switch(edit self, piece: Int, setting: Setting) fails Prob
 
   claim identical(@trains, old @trains)
 
-  if @track.switch_at(piece).setting == setting { return }
-  if @is_covered(piece) { fail :switch_locked(piece) }
-  @track.set_switch(piece, setting, edit @journal)
+  is_change = @track.switch_at(piece).setting != setting
+  if is_change and @is_covered(piece) { fail :switch_locked(piece) }
+  @signal_box.forget(@track, piece)
+  if is_change { @track.set_switch(piece, setting, edit @journal) }
+}
+
+// Stores a command for a switch, which has to be in a section. It's carried out like `set_switch`
+// as soon as that section reads clear and no part of a car is over the switch. That's either at
+// once, or at the end of a millisecond, after the trains have moved.
+//
+// Storing the setting that the switch has, or is heading for, just cancels any stored command.
+export fn Railway.store_switch(edit self, piece: Int, setting: Setting) fails Problem {
+  is_change = @track.switch_at(piece).setting != setting
+  section = @track.pieces[piece].section else fail :no_section(piece)
+  if is_change and (@signals.is_occupied(section) or @is_covered(piece)) {
+    @signal_box.store(section, piece, setting)
+  } else {
+    @set_switch(piece, setting)
+  }
+}
+
+// Returns the setting that's stored for a switch, or none if no command is waiting.
+export fn Railway.stored_setting(self, piece: Int) -> Setting? fails Problem {
+  _ = @track.switch_at(piece)
+  @signal_box.stored[piece]
 }
 
 // Returns the setting that a switch has, or is heading for.

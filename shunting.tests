@@ -902,3 +902,141 @@ test "only a switch can be jammed or freed" {
   var railway = junction()
   expect railway.set_jammed(each(-1, 0, 4), each(true, false)) fails :not_a_switch(_)
 }
+
+// Stored commands
+
+// Piece 0 leads to a switch (2), which takes 2 s to move. Section 1 has the switch and 100 mm of
+// track at each of its ends: 1 at the toe, 3 on the way to piece 5, and 4 on the way to piece 6.
+fn guarded_junction(switch_section: Int? = 1) -> Railway {
+  pieces = [
+    plain(1000, 0),
+    plain(100, 1),
+    points(200, 200, switch_section),
+    plain(100, 1),
+    plain(100, 1),
+    plain(1000, 2),
+    plain(1000, 3),
+  ]
+  straight = [join(0, :b, 1, :a), join(1, :b, 2, :a), join(2, :b, 3, :a), join(3, :b, 5, :a)]
+  diverging = [join(2, :c, 4, :a), join(4, :b, 6, :a)]
+  var railway = Railway.new(pieces, straight[..] + diverging, Physics.h0())
+  railway.set_throw_time(2, 2000)
+  railway
+}
+
+// Returns that layout at 8,000 ms, with the engine in section 1 and diverging just stored.
+fn waiting_junction() -> Railway {
+  var railway = guarded_junction()
+  railway.approach(0)
+  expect railway.until(8000) == [entry(0, 0), entry(6992, 1), clearing(7408, 0)]
+  railway.store_switch(2, :diverging)
+  railway
+}
+
+fn Railway.all_readings(self, piece: Int = 2) -> (Setting?, Setting, Contacts) {
+  (@stored_setting(piece), @switch_setting(piece), @switch_contacts(piece))
+}
+
+test "a command that's stored while the section is clear is carried out at once" {
+  var railway = guarded_junction()
+  expect railway.until(500) == []
+  railway.store_switch(2, :diverging)
+  expect railway.all_readings() == (none, :diverging, :between)
+  expect railway.until(15_000) == [arrival(2500, :diverging, 2)]
+}
+
+test "a stored command waits for its section to clear, however often it's repeated" {
+  var railway = waiting_junction()
+  expect railway.until(9000) == []
+  railway.store_switch(2, :diverging)
+
+  if each(true, false) {
+    expect railway.until(15_000)
+      == [entry(10_325, 2), clearing(10_742, 1), arrival(12_742, :diverging, 2)]
+    return
+  }
+
+  expect railway.until(10_741) == [entry(10_325, 2)]
+  expect railway.all_readings() == (:diverging, :straight, :straight)
+  expect railway.until(10_742) == [clearing(10_742, 1)]
+  expect railway.all_readings() == (none, :diverging, :between)
+  expect railway.until(15_000) == [arrival(12_742, :diverging, 2)]
+}
+
+test "a stored command doesn't throw a switch in front of a train that's in its section" {
+  var railway = guarded_junction()
+  railway.set_throw_time(2, 0)
+  railway.approach(0)
+  expect railway.run(7100) == [] and not railway.is_covered(2)
+  railway.store_switch(2, :diverging)
+  expect railway.until(10_741) == [clearing(7408, 0), entry(10_325, 2)]
+  expect railway.all_readings() == (:diverging, :straight, :straight)
+  expect railway.until(10_742) == [clearing(10_742, 1)]
+  expect railway.all_readings() == (none, :diverging, :diverging)
+  expect railway.until(15_000) == []
+}
+
+test "storing or commanding the setting that a switch has cancels its stored command" {
+  var railway = waiting_junction()
+  expect railway.until(9000) == []
+  if each(true, false) {
+    railway.store_switch(2, :straight)
+  } else {
+    railway.set_switch(2, :straight)
+  }
+
+  expect railway.stored_setting(2) is none
+  expect railway.run(6000) == [] and railway.all_readings() == (none, :straight, :straight)
+}
+
+test "an ordinary command cancels the stored one, unless it's refused" {
+  var railway = waiting_junction()
+  expect railway.until(9000) == []
+  expect railway.set_switch(2, :diverging) fails :switch_locked(2)
+  expect railway.stored_setting(2) == :diverging
+
+  expect railway.until(10_300) == []
+  railway.set_switch(2, :diverging)
+  expect railway.stored_setting(2) is none
+  expect railway.until(15_000)
+    == [entry(10_325, 2), clearing(10_742, 1), arrival(12_300, :diverging, 2)]
+}
+
+test "a stored command waits for every car in the section" {
+  var railway = guarded_junction()
+  railway.approach(0)
+  railway.place(at(4, :a, 20), [van(1)])
+  expect railway.run(8000) == []
+  railway.store_switch(2, :diverging)
+  expect railway.run(7000) == [] and railway.all_readings() == (:diverging, :straight, :straight)
+}
+
+test "a stored command is only lost to a jam that lasts until it's carried out" {
+  var railway = guarded_junction()
+  railway.approach(0)
+  expect railway.run(7900) == []
+  railway.set_jammed(2, true)
+  expect railway.until(8000) == []
+  railway.store_switch(2, :diverging)
+  expect railway.until(10_000) == [] and railway.stored_setting(2) == :diverging
+
+  if each(true, false) {
+    railway.set_jammed(2, false)
+    expect railway.until(15_000)
+      == [entry(10_325, 2), clearing(10_742, 1), arrival(12_742, :diverging, 2)]
+    return
+  }
+
+  expect railway.run(1000) == []
+  railway.set_jammed(2, false)
+  expect railway.until(15_000) == [] and railway.all_readings() == (none, :straight, :straight)
+}
+
+test "a command can only be stored for a switch that's in a section" {
+  var railway = guarded_junction(switch_section: none)
+  (piece, setting) = (each(-1, 0, 7), each(Setting.all))
+  expect railway.store_switch(piece, setting) fails :not_a_switch(_)
+  expect railway.stored_setting(piece) fails :not_a_switch(_)
+  expect railway.store_switch(2, setting) fails :no_section(2)
+  expect railway.until(15_000) == [] and railway.all_readings() == (none, :straight, :straight)
+}

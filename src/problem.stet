@@ -28,6 +28,8 @@ pub type Problem =
   | bad_throw_time(Int)
   // This switch is between settings, so its throw time can't be set.
   | switch_between(Int)
+  // This switch is in no section, so a command can't be stored for it.
+  | no_section(Int)
 
 // Describes the problem in English.
 export fn Problem.message(self) -> Text {
@@ -50,5 +52,6 @@ export fn Problem.message(self) -> Text {
     :negative_time => "time can't run backward"
     :bad_throw_time(piece) => "switch {piece} can't take that throw time"
     :switch_between(piece) => "switch {piece} is between settings"
+    :no_section(piece) => "switch {piece} isn't in a section"
   }
 }

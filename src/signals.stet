@@ -60,6 +60,11 @@ pub fn Signals.new(track: Track) -> Signals {
   }
 }
 
+pub fn Signals.is_occupied(self, section: Int) -> Bool {
+  index = @sections.partition_point(other => other < section)
+  @sections.get(index) == section and @reported[index]
+}
+
 pub fn Signals.update(edit self, trains: [Train], edit journal: Journal) {
   claim every section: Int { @shows(section) == is_in_use(@pieces, trains, section) }
 
