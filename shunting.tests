@@ -1040,3 +1040,88 @@ test "a command can only be stored for a switch that's in a section" {
   expect railway.store_switch(2, setting) fails :no_section(2)
   expect railway.until(15_000) == [] and railway.all_readings() == (none, :straight, :straight)
 }
+
+test "a stored command also waits for an overhang, even if the switch is jammed" {
+  is_jammed = each(true, false)
+  var railway = junction()
+  railway.set_jammed(1, is_jammed)
+  railway.approach(0)
+
+  // The engine's front is over the switch from 6,700 ms, and its rear until 9,367.
+  expect railway.run(each(6700, 8000, 9100)) == []
+  railway.store_switch(1, :diverging)
+  expect railway.run(9366 - railway.journal.now) == []
+  expect not railway.is_occupied(1) and railway.is_covered(1)
+  expect railway.all_readings(1) == (:diverging, :straight, :straight)
+
+  railway.set_jammed(1, false)
+  expect railway.until(15_000) == [arrival(11_367, :diverging)]
+}
+
+test "it goes on waiting if the section is occupied again before the overhang has gone" {
+  var railway = build(line([plain(1000, 0), points(200, 200, 1), plain(1000, 2), plain(500, 1)]))
+  railway.approach(0)
+  expect railway.run(8000) == []
+  railway.store_switch(1, :diverging)
+  expect railway.until(9100) == [entry(8658, 2), clearing(9075, 1)]
+
+  railway.place(at(3, :a, 300), [van(1)])
+  expect railway.until(12_000) == [entry(9100, 1)] and not railway.is_covered(1)
+  expect railway.all_readings(1) == (:diverging, :straight, :straight)
+}
+
+// A loco is about to leave section 1, in which switches 2 and 3 take 100 ms to move. The section
+// clears at 205 ms.
+fn section_about_to_clear() -> Railway {
+  pieces = [plain(100, 1), plain(9000, 0), points(200, 200, 1), points(200, 200, 1)]
+  var railway = build(Layout { pieces, joins: [join(0, :b, 1, :a)] })
+  for piece in [2, 3] { railway.set_throw_time(piece, 100) }
+  railway.place(at(0, :a, 88), [loco(1, 1)])
+  expect railway.run(0) == []
+  railway
+}
+
+test "switches that are released together take the throw time that they have by then" {
+  var railway = section_about_to_clear()
+  for piece in [3, 2] {
+    railway.store_switch(piece, :diverging)
+    railway.set_throw_time(piece, 50)
+  }
+
+  expect railway.until(999)
+    == [clearing(205, 1), arrival(255, :diverging, 2), arrival(255, :diverging, 3)]
+}
+
+test "a stored command turns back blades that are still moving" {
+  var railway = section_about_to_clear()
+  expect railway.until(175) == []
+  railway.set_switch(2, :diverging)
+  railway.store_switch(2, :straight)
+  expect railway.all_readings() == (:straight, :diverging, :between)
+  expect railway.until(999) == [clearing(205, 1), arrival(235, :straight, 2)]
+}
+
+test "blades that arrive as the section clears are reported before they're sent back" {
+  var railway = section_about_to_clear()
+  expect railway.until(105) == []
+  railway.set_switch(2, :diverging)
+  railway.store_switch(2, :straight)
+  expect railway.until(999)
+    == [arrival(205, :diverging, 2), clearing(205, 1), arrival(305, :straight, 2)]
+}
+
+test "a command that's carried out at once can bring an arrival at once" {
+  var railway = junction()
+  for setting in [Setting.diverging, :straight] { railway.store_switch(1, setting) }
+  expect railway.until(9000) == [arrival(0, :straight)]
+}
+
+test "a command that a jammed switch ignores still cancels the stored one" {
+  var railway = section_about_to_clear()
+  railway.store_switch(2, :diverging)
+  railway.set_jammed(2, true)
+  railway.set_switch(2, each(Setting.all))
+  expect railway.all_readings() == (none, :straight, :straight)
+  railway.set_jammed(2, false)
+  expect railway.until(999) == [clearing(205, 1)]
+}
