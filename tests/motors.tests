@@ -9,6 +9,7 @@ pub data Blades {
   // From 0 at straight to the throw time at diverging.
   position: Int = 0,
   is_jammed: Bool = false,
+  stored: Setting? = none,
 }
 
 fn Blades.goal(self) -> Int {
@@ -32,10 +33,15 @@ pub fn Blades.set_throw_time(edit self, throw_time: Int) {
 
 // Takes a command that was accepted, and says whether an arrival is due at once.
 pub fn Blades.command(edit self, setting: Setting) -> Bool {
+  @stored = none
   if @is_jammed { return false }
   was_between = @contacts() is :between
   @heading = setting
   was_between and @position == @goal()
+}
+
+pub fn Blades.store(edit self, setting: Setting) {
+  @stored = if setting == @heading { none } else { setting }
 }
 
 // Lets a millisecond pass, and says whether an arrival is due in it.

@@ -3,7 +3,7 @@
 import random
 import /shunting { Railway }
 import /src/events { Arrival, Cause, Event, Report }
-import /src/layouts { Layout, buffer_stop, crossing, plain, points, ramp }
+import /src/layouts { Layout, buffer_stop, circle, crossing, plain, points, ramp }
 import /src/physics { Physics }
 import /src/stock { Car, Motor, Vehicle }
 import /src/switches { Setting }
@@ -42,6 +42,14 @@ fn random_layout(edit rng: random.Rng) -> Layout {
   Layout { pieces, joins }
 }
 
+// On a tangle, trains soon get stuck, and sections seldom clear. Here they keep running round, and
+// each section also has two switches that are off the line.
+fn ring_layout() -> Layout {
+  ring = circle(List.filled_by(2 * section_count, piece => plain(60, piece % section_count)))
+  switches = List.filled_by(2 * section_count, piece => points(20, 30, piece % section_count))
+  Layout { ..ring, pieces: ring.pieces + switches }
+}
+
 fn random_vehicle(edit rng: random.Rng, number: Int) -> Vehicle {
   length = (30 + 10 * rng.below(4)) * mm
   axles: List<Int> = [(5 + 5 * rng.below(2)) * mm, length / 2, length - 10 * mm]
@@ -71,6 +79,10 @@ type Session {
   occupied: Set<Int> = Set(),
   coupled: Set<(Int, Int)> = Set(),
   reports: List<Report> = [],
+  // How many stored commands were carried out as time passed, and whether any had to wait for an
+  // overhang.
+  releases: Int = 0,
+  has_waited_for_overhang: Bool = false,
 }
 
 fn unordered(car: Int, other: Int) -> (Int, Int) { (min(car, other), max(car, other)) }
@@ -128,7 +140,7 @@ fn Session.command(edit self, piece: Int, setting: Setting) {
     if @blades[piece].command(setting) { @expect_arrival(piece) }
   }
 
-  @check_switches()
+  @check_switches(@railway)
 }
 
 fn Session.work_motor(edit self, edit rng: random.Rng) {
@@ -157,17 +169,48 @@ fn Session.work_motor(edit self, edit rng: random.Rng) {
   }
 }
 
+fn Session.store(edit self, edit rng: random.Rng) {
+  piece = rng.below(@layout.pieces.size)
+  if @layout.pieces[piece].shape is not :points(_) { return }
+  other: Setting = if @blades[piece].heading is :diverging { :straight } else { :diverging }
+  setting = if rng.below(8) == 0 { @blades[piece].heading } else { other }
+  @railway.store_switch(piece, setting)
+  @twin.store_switch(piece, setting)
+  @blades[piece].store(setting)
+  @carry_out(@find_ready())
+  @check_switches(@railway)
+}
+
+// Returns the switches whose stored commands are due, going by the twin's readings.
+fn Session.find_ready(edit self) -> List<Int> {
+  var ready = List<Int>()
+  for piece in 0..@blades.size {
+    if @blades[piece].stored is none or @twin.is_occupied(piece % section_count) { continue }
+    if @twin.is_covered(piece) { @has_waited_for_overhang = true } else { ready.push(piece) }
+  }
+
+  ready
+}
+
+fn Session.carry_out(edit self, pieces: [Int]) {
+  for piece in pieces {
+    setting = @blades[piece].stored else panic("only a stored command can be due")
+    if @blades[piece].command(setting) { @expect_arrival(piece) }
+  }
+}
+
 fn Session.expect_arrival(edit self, piece: Int) {
   arrival = Arrival { piece, setting: @blades[piece].heading }
   @arrivals_due.push(Event { time: @now, report: :switch_arrived(arrival) })
 }
 
-fn Session.check_switches(self) {
+fn Session.check_switches(self, railway: Railway) {
   for piece, blades in @blades {
     if @layout.pieces[piece].shape is not :points(_) { continue }
-    expect @railway.switch_setting(piece) == blades.heading
-    expect @railway.switch_contacts(piece) == blades.contacts()
-    if blades.contacts() is :between { expect not @railway.is_covered(piece) }
+    expect railway.switch_setting(piece) == blades.heading
+    expect railway.switch_contacts(piece) == blades.contacts()
+    expect railway.stored_setting(piece) == blades.stored
+    if blades.contacts() is :between { expect not railway.is_covered(piece) }
   }
 }
 
@@ -191,38 +234,54 @@ fn Session.wait(edit self, milliseconds: Int) {
   before = @cars.map(car => @railway.whereabouts(car.number))
   events = @railway.advance(milliseconds)
 
-  var twin_events = @twin.advance(0)
+  var twin_events = @twin.advance(0), last_seen = before, last_seen_at = @now
   for _ in 0..milliseconds {
     latest = @twin.advance(1)
     @check_millisecond(latest)
     twin_events.extend(latest)
+
+    ready = @find_ready()
+    if ready.is_empty() { continue }
+
+    // These commands close routes, so the travel over those has to be checked first.
+    @check_travel(last_seen, @now - last_seen_at)
+    (last_seen, last_seen_at) = (@cars.map(car => @twin.whereabouts(car.number)), @now)
+    @carry_out(ready)
+    @releases += ready.size
+    @check_switches(@twin)
   }
 
   expect twin_events == events
   expect events.filter(event => event.report is :switch_arrived(_)) == @arrivals_due.take()
-  @check_switches()
-
-  // Time only ever opens routes, so this has all those that the cars have run over.
-  survey = Survey(@layout, @railway)
+  @check_switches(@railway)
+  @check_travel(last_seen, @now - last_seen_at)
   for event in events { @follow(event.report) }
 
   for car in @cars {
     was = before[car.number]
     now = @railway.whereabouts(car.number)
     expect @twin.whereabouts(car.number) == now
-
-    // It has neither jumped nor turned round.
-    reach = top_speed * milliseconds
-    expect survey.walk(was.rear, 0, reach).any(span => span.holds(now.rear))
-      or survey.walk(now.rear, 0, reach).any(span => span.holds(was.rear))
     if was.is_derailed { expect now == was }
     if now.is_derailed and not was.is_derailed {
       expect events.any(event => event.report is :derailed(_))
     }
   }
 
+  survey = Survey(@layout, @railway)
   @check_cars(survey)
   @check_sections(survey)
+}
+
+// Checks that none of the twin's cars has jumped or turned round. Until a command is carried out,
+// time only ever opens routes, so the plain blades have all those that the cars have run over.
+fn Session.check_travel(self, before: [Whereabouts], milliseconds: Int) {
+  survey = Survey { layout: @layout, contacts: @blades.map(blades => some(blades.contacts())) }
+  reach = top_speed * milliseconds
+  for number, was in before {
+    now = @twin.whereabouts(number)
+    expect survey.walk(was.rear, 0, reach).any(span => span.holds(now.rear))
+      or survey.walk(now.rear, 0, reach).any(span => span.holds(was.rear))
+  }
 }
 
 fn Session.follow(edit self, report: Report) {
@@ -316,22 +375,34 @@ fn Session.sections_under(self, survey: Survey, car: Car, neighbors: [Int?]) -> 
   spans.filter_map(span => @layout.pieces[span.piece].section)
 }
 
-// Returns all that was reported. Without motors, every switch is left to move at once.
-fn run_session(seed: u32, has_motors: Bool) -> List<Report> {
+// Without motors, every switch is left to move at once.
+fn run_session(seed: u32, has_motors: Bool, stores_commands: Bool = false) -> Session {
   var rng = random.new(seed)
-  layout = random_layout(edit rng)
+  layout = if stores_commands and rng.below(3) == 0 {
+    ring_layout()
+  } else {
+    random_layout(edit rng)
+  }
+
   railway = Railway.new(layout.pieces, layout.joins, Physics.h0())
   blades = List.filled(layout.pieces.size, Blades {})
   var session = Session { layout, railway, twin: railway, blades }
   for step in 0..400 {
     if step % 10 == 0 and session.cars.size < 6 { session.place(edit rng) }
     if rng.below(3) == 0 { session.drive(edit rng) }
-    if rng.below(2) == 0 { session.work_track(edit rng) }
-    if has_motors { session.work_motor(edit rng) }
+
+    // Ordinary commands cancel stored ones, so they mustn't come too often.
+    if stores_commands and rng.below(4) > 0 {
+      session.store(edit rng)
+    } else {
+      if rng.below(2) == 0 { session.work_track(edit rng) }
+      if has_motors { session.work_motor(edit rng) }
+    }
+
     session.wait(rng.below(longest_wait + 1))
   }
 
-  session.reports
+  session
 }
 
 test "the rules hold through a random session" (seed: u32) {
@@ -344,11 +415,23 @@ test "the rules hold through a random session with switch motors" (seed: u32) {
   expect run_session(seed, has_motors: true) succeeds
 }
 
+test "the rules hold through a random session with stored commands" (seed: u32) {
+  set_time_limit(120s)
+  expect run_session(seed, has_motors: seed % 4 > 0, stores_commands: true) succeeds
+}
+
+test "random sessions keep stored commands waiting, and carry them out later" {
+  set_time_limit(120s)
+  sessions = List.filled_by(60, i => run_session(u32(i), has_motors: true, stores_commands: true))
+  expect sessions.sum(session => session.releases) >= 60
+  expect sessions.any(session => session.has_waited_for_overhang)
+}
+
 test "random sessions reach every kind of report" {
   set_time_limit(120s)
   var reports = List<Report>()
   for seed in 0..160 {
-    reports.extend(run_session(u32(seed), has_motors: seed >= 120))
+    reports.extend(run_session(u32(seed), has_motors: seed >= 120).reports)
   }
 
   expect reports.any(report => report is :cleared(_))
