@@ -63,6 +63,8 @@ static void wild_numbers_are_refused_without_a_crash(int64_t wild) {
   EXPECT_REFUSED(shunting_Railway_set_throw_time(&railway, wild, 0), not_a_switch);
   EXPECT_REFUSED(shunting_Railway_set_throw_time(&railway, 1, wild), bad_throw_time);
   EXPECT_REFUSED(shunting_Railway_set_jammed(&railway, wild, true), not_a_switch);
+  EXPECT_REFUSED(shunting_Railway_store_switch(&railway, wild, shunting_Setting_diverging), not_a_switch);
+  EXPECT_REFUSED(shunting_Railway_stored_setting(&railway, wild), not_a_switch);
   EXPECT_REFUSED(shunting_Railway_set_ramp(&railway, wild, true), not_a_ramp);
   EXPECT_REFUSED(shunting_Railway_is_occupied(&railway, wild), no_such_section);
   EXPECT_REFUSED(shunting_Railway_rerail(&railway, wild), no_such_car);
@@ -164,9 +166,46 @@ static void switches_that_stand_still_cost_no_time(void) {
   shunting_drop_Railway(&railway);
 }
 
+// 100,000 switches wait for an engine to leave their section, and one more for a van's overhang.
+static void stored_commands_that_wait_cost_no_time(void) {
+  enum { WAITING = 100000, YARD = WAITING, EXIT, SIDING, LOCKED, PIECES };
+  static shunting_Piece pieces[PIECES];
+  for (int i = 0; i < WAITING; i++) pieces[i] = FORK(points, 200, 200, 0);
+  pieces[YARD] = PIECE(plain, 200, 0);
+  pieces[EXIT] = PIECE(plain, 1000, 1);
+  pieces[SIDING] = PIECE(plain, 200, 2);
+  pieces[LOCKED] = FORK(points, 200, 200, 3);
+  shunting_Join joins[] = {JOIN(YARD, b, EXIT, a), JOIN(SIDING, b, LOCKED, a)};
+  shunting_Railway railway = MUST(build(pieces, PIECES, joins, COUNT(joins))).ok;
+  shunting_Vehicle cars[] = {engine(1), van(2)};
+  MUST(place(&railway, YARD, 0, &cars[0], 1));
+  MUST(place(&railway, SIDING, MM(90), &cars[1], 1));
+  for (int i = 0; i < WAITING; i++) MUST(shunting_Railway_store_switch(&railway, i, shunting_Setting_diverging));
+  MUST(shunting_Railway_store_switch(&railway, LOCKED, shunting_Setting_diverging));
+
+  // This takes a fraction of a second. A look at each stored command in each step would take many.
+  clock_t start = clock();
+  shunting_EventList events = MUST(shunting_Railway_advance(&railway, 200000)).ok;
+  EXPECT(clock() - start < 2 * CLOCKS_PER_SEC);
+  shunting_drop_EventList(&events);
+
+  MUST(shunting_Railway_set_throttle(&railway, 1, 40));
+  events = MUST(shunting_Railway_advance(&railway, 3000)).ok;
+  for (int i = 0; i < WAITING; i++) {
+    EXPECT(!MUST(shunting_Railway_stored_setting(&railway, i)).ok.is_some);
+    EXPECT(MUST(shunting_Railway_switch_contacts(&railway, i)).ok == shunting_Contacts_diverging);
+  }
+
+  shunting_SettingOrNone stored = MUST(shunting_Railway_stored_setting(&railway, LOCKED)).ok;
+  EXPECT(stored.is_some && stored.value == shunting_Setting_diverging);
+  shunting_drop_EventList(&events);
+  shunting_drop_Railway(&railway);
+}
+
 // A caller may have stored these numbers, so new cases have to go after the first ones.
 _Static_assert(shunting_Report_derailed == 5 && shunting_Cause_sideswipe == 3 && shunting_Problem_negative_time == 15,
                "the cases keep their numbers");
+_Static_assert(shunting_Problem_switch_between == 17, "the cases that came with motors keep theirs");
 
 int main(void) {
   a_refusal_has_a_message();
@@ -175,4 +214,5 @@ int main(void) {
   the_railway_keeps_its_own_copy_of_what_it_was_given();
   a_large_layout_runs();
   switches_that_stand_still_cost_no_time();
+  stored_commands_that_wait_cost_no_time();
 }
