@@ -302,7 +302,7 @@ export fn Railway.set_switch(edit self, piece: Int, setting: Setting) fails Prob
 export fn Railway.store_switch(edit self, piece: Int, setting: Setting) fails Problem {
   is_change = @track.switch_at(piece).setting != setting
   section = @track.pieces[piece].section else fail :no_section(piece)
-  if is_change and (@signals.is_occupied(section) or @is_covered(piece)) {
+  if is_change and (@signals.is_occupied_at(piece) or @is_covered(piece)) {
     @signal_box.store(section, piece, setting)
   } else {
     @set_switch(piece, setting)

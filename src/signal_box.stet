@@ -48,8 +48,11 @@ pub fn SignalBox.release(
 
 fn SignalBox.find_ready(self, signals: Signals, trains: [Train]) -> Set<Int> {
   var ready = Set<Int>()
-  for section, pieces in @waiting {
-    if not signals.is_occupied(section) { ready.add_all(pieces) }
+  for _, pieces in @waiting {
+    for piece in pieces {
+      if signals.is_occupied_at(piece) { break }  // The rest are in the same section.
+      ready.add(piece)
+    }
   }
 
   if ready.is_empty() { return ready }

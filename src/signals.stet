@@ -60,9 +60,9 @@ pub fn Signals.new(track: Track) -> Signals {
   }
 }
 
-pub fn Signals.is_occupied(self, section: Int) -> Bool {
-  index = @sections.partition_point(other => other < section)
-  @sections.get(index) == section and @reported[index]
+// Says whether a piece is in a section that was last reported as occupied.
+pub fn Signals.is_occupied_at(self, piece: Int) -> Bool {
+  @section_of[piece] is some(index) and @reported[index]
 }
 
 pub fn Signals.update(edit self, trains: [Train], edit journal: Journal) {
