@@ -8,11 +8,11 @@ import ./src/motion
 import ./src/physics { Physics }
 import ./src/problem { Problem }
 import ./src/ramps
-import ./src/signal_box { SignalBox }
+import ./src/signal_box { SignalBox, has_run, is_due_with, must_wait }
 import ./src/signals { Signals, is_in_use, standing_still_changes_nothing }
 import ./src/spacing { adding_keeps_apart, are_apart, one_if }
 import ./src/stock { Car, Vehicle }
-import ./src/switches { Contacts, Setting, is_due }
+import ./src/switches { Contacts, Setting }
 import ./src/track { Join, Piece, Track }
 import ./src/train { Position, Train, Whereabouts, are_on_rails, copies, wrecks }
 import ./src/travel { is_within_reach }
@@ -39,22 +39,36 @@ pub type Railway {
 
   claim every method except [advance] { @given == old @given }
   claim @physics.is_valid()
-  // A switch only heads for another setting when it's told to.
-  claim every method except [set_switch] {
+
+  // A command is only ever stored while it has something to wait for.
+  claim @signal_box.suits(@track)
+  claim every piece, stored in @signal_box.stored {
+    stored is none or must_wait(@track.pieces, @trains, piece)
+  }
+
+  // It stays stored until it's carried out or cancelled.
+  claim every method except [set_switch, store_switch, advance] {
+    @signal_box.stored == old @signal_box.stored
+  }
+
+  // A switch only heads for another setting when it's told to, at once or by a stored command.
+  claim every method except [set_switch, store_switch, advance] {
     every piece, switch in @track.switches {
       switch.setting == (old @track.switches)[piece].setting
     }
   }
 
   // Otherwise its blades only move as time passes.
-  claim every method except [set_switch, advance] {
+  claim every method except [set_switch, store_switch, advance] {
     every piece, switch in @track.switches {
       switch.time_left == (old @track.switches)[piece].time_left
     }
   }
 
   // No other call moves the clock or reports an arrival, or loses one that's yet to be returned.
-  claim every method except [set_switch, advance] { @journal.has_same_arrivals(old @journal) }
+  claim every method except [set_switch, store_switch, advance] {
+    @journal.has_same_arrivals(old @journal)
+  }
 
   // Only the caller gives a switch a throw time, or jams it or frees it.
   claim every method except [set_throw_time] {
@@ -106,6 +120,7 @@ export fn Railway.new(pieces: [Piece], joins: [Join], physics: Physics) -> Railw
   claim if succeeds {
     result.journal.events == []
       and every switch in result.track.switches { switch.throw_time == 0 and not switch.is_jammed }
+      and every stored in result.signal_box.stored { stored is none }
   }
 
   if not physics.is_valid() { fail :bad_physics }
@@ -147,7 +162,12 @@ export fn Railway.advance(edit self, milliseconds: Int) -> List<Event> fails Pro
   }
 
   // No car jumps or turns round. In a longer time it may go anywhere, and round a reversing loop.
-  claim if milliseconds == 1 { is_within_reach(@track, @trains, old @trains) }
+  // The routes are those that were set as the trains moved, before any stored command closed one.
+  claim if milliseconds == 1 {
+    any rails: Track {
+      rails.follows(old @track, 1) and is_within_reach(rails, @trains, old @trains)
+    }
+  }
 
   // With every ramp lowered, none part.
   claim if succeeds and not @track.raised.has(true) {
@@ -162,9 +182,29 @@ export fn Railway.advance(edit self, milliseconds: Int) -> List<Event> fails Pro
     derailments(result) - derailments(old @journal.events) == wrecks(@trains) - wrecks(old @trains)
   }
 
-  // Blades move at an even pace until they arrive, unless they're jammed.
+  // Blades move at an even pace until they arrive, unless they're jammed. A stored command either
+  // stays as it is, or is carried out once, at the end of one of these milliseconds.
   claim every piece, switch in @track.switches {
-    switch.follows((old @track.switches)[piece], max(milliseconds, 0))
+    release = @signal_box.release_since(old @signal_box, old @journal.now, piece)
+    has_run(switch, (old @track.switches)[piece], release, max(milliseconds, 0))
+      and @signal_box.stored[piece]
+        == if release is none { (old @signal_box.stored)[piece] } else { none }
+  }
+
+  // That never happens in a millisecond that ends with its section occupied, or a car over it.
+  claim if milliseconds == 1 {
+    every piece, switch in @track.switches {
+      if must_wait(@track.pieces, @trains, piece) {
+        switch.follows((old @track.switches)[piece], 1)
+          and @signal_box.stored[piece] == (old @signal_box.stored)[piece]
+      }
+    }
+  }
+
+  // Whatever is carried out, blades that take time never jump.
+  claim every piece, switch in @track.switches {
+    moved = switch.blades() - (old @track.switches)[piece].blades()
+    max(moved, -moved) <= max(milliseconds, 0)
   }
 
   // Each arrival is reported once, in its own millisecond, and no other is.
@@ -172,11 +212,13 @@ export fn Railway.advance(edit self, milliseconds: Int) -> List<Event> fails Pro
     @journal.now == old @journal.now + milliseconds
       and @journal.events == []
       and every arrival: Arrival {
+        release = @signal_box.release_since(old @signal_box, old @journal.now, arrival.piece)
         every time: Int {
           wait = time - old @journal.now
           times_arrived(result, arrival, time)
-            == times_arrived(old @journal.events, arrival, time)
-              + one_if(wait <= milliseconds and is_due(old @track.switches, arrival, wait))
+            == times_arrived(old @journal.events, arrival, time) + one_if(
+              wait <= milliseconds and is_due_with(old @track.switches, release, arrival, wait)
+            )
         }
       }
   }
@@ -193,22 +235,43 @@ export fn Railway.advance(edit self, milliseconds: Int) -> List<Event> fails Pro
   if milliseconds < 0 { fail :negative_time }
   for passed in 0..milliseconds {
     invariant every piece, switch in @track.switches {
-      switch.follows((old @track.switches)[piece], passed)
+      release = @signal_box.release_since(old @signal_box, old @journal.now, piece)
+      has_run(switch, (old @track.switches)[piece], release, passed)
+        and @signal_box.stored[piece]
+          == if release is none { (old @signal_box.stored)[piece] } else { none }
+    }
+
+    invariant if passed == 0 { identical(self, old self) }
+    invariant if passed == 1 {
+      any rails: Track {
+        rails.follows(old @track, 1) and is_within_reach(rails, @trains, old @trains)
+      }
+    }
+
+    invariant if passed == 1 {
+      every piece, stored in @signal_box.stored {
+        if must_wait(@track.pieces, @trains, piece) { stored == (old @signal_box.stored)[piece] }
+      }
     }
 
     invariant @journal.now == old @journal.now + passed
     invariant every arrival: Arrival {
+      release = @signal_box.release_since(old @signal_box, old @journal.now, arrival.piece)
       every time: Int {
         wait = time - old @journal.now
         times_arrived(@journal.events, arrival, time)
           == times_arrived(old @journal.events, arrival, time)
-            + one_if(wait <= passed and is_due(old @track.switches, arrival, wait))
+            + one_if(wait <= passed and is_due_with(old @track.switches, release, arrival, wait))
       }
     }
 
     @journal.tick()
     @track.move_blades(edit @journal)
     motion.tick(@track, @physics, edit @trains, edit @journal)
+    prove if passed == 0 {
+      @track.follows(old @track, 1) and is_within_reach(@track, @trains, old @trains)
+    }
+
     @signals.update(@trains, edit @journal)
     @signal_box.release(@signals, @trains, edit @track, edit @journal)
   }
@@ -286,6 +349,15 @@ export fn Railway.set_switch(edit self, piece: Int, setting: Setting) fails Prob
     @journal.events == old @journal.events
   }
 
+  // It cancels that switch's stored command, even if it's jammed, unless it's refused.
+  claim every other, stored in @signal_box.stored {
+    if succeeds and other == piece {
+      stored is none
+    } else {
+      stored == (old @signal_box.stored)[other]
+    }
+  }
+
   claim identical(@trains, old @trains)
 
   is_change = @track.switch_at(piece).setting != setting
@@ -300,6 +372,46 @@ export fn Railway.set_switch(edit self, piece: Int, setting: Setting) fails Prob
 //
 // Storing the setting that the switch has, or is heading for, just cancels any stored command.
 export fn Railway.store_switch(edit self, piece: Int, setting: Setting) fails Problem {
+  claim succeeds == (@track.is_switch(piece) and @track.pieces[piece].section is not none)
+  claim if fails { identical(self, old self) }
+
+  // It's either stored or carried out, and other switches are left alone.
+  claim if succeeds {
+    every other, switch in @track.switches {
+      was = (old @track.switches)[other]
+      stored = @signal_box.stored[other]
+      if other != piece {
+        switch == was and stored == (old @signal_box.stored)[other]
+      } else if setting != was.setting and must_wait(@track.pieces, @trains, piece) {
+        switch == was and stored == setting
+      } else {
+        switch == was.commanded(setting, 0) and stored is none
+      }
+    }
+  }
+
+  // No switch moves under a car, or while its section reads occupied, and no blades jump.
+  claim every other, switch in @track.switches {
+    if must_wait(@track.pieces, @trains, other) { switch == (old @track.switches)[other] }
+  }
+
+  claim every other, switch in @track.switches {
+    switch.blades() == (old @track.switches)[other].blades()
+  }
+
+  // Like `set_switch`, it reports an arrival just when it turns back blades that haven't moved yet.
+  claim @journal.now == old @journal.now
+  claim if succeeds
+      and (old @track.switches)[piece].time_left > 0
+      and @track.switches[piece].time_left == 0 {
+    report: Report = :switch_arrived(Arrival { piece, setting })
+    @journal.events == old @journal.events + [Event { time: @journal.now, report }]
+  } else {
+    @journal.events == old @journal.events
+  }
+
+  claim identical(@trains, old @trains)
+
   is_change = @track.switch_at(piece).setting != setting
   section = @track.pieces[piece].section else fail :no_section(piece)
   if is_change and (@signals.is_occupied_at(piece) or @is_covered(piece)) {
@@ -311,6 +423,9 @@ export fn Railway.store_switch(edit self, piece: Int, setting: Setting) fails Pr
 
 // Returns the setting that's stored for a switch, or none if no command is waiting.
 export fn Railway.stored_setting(self, piece: Int) -> Setting? fails Problem {
+  claim succeeds == @track.is_switch(piece)
+  claim if succeeds { result == @signal_box.stored[piece] }
+
   _ = @track.switch_at(piece)
   @signal_box.stored[piece]
 }

@@ -43,6 +43,11 @@ pub spec fn Signals.shows(self, section: Int) -> Bool {
   any index, number in @sections { number == section and @reported[index] }
 }
 
+// Says whether each section was last reported as it is now.
+pub spec fn Signals.is_true_of(self, pieces: [Piece], trains: [Train]) -> Bool {
+  @pieces == pieces and every section: Int { @shows(section) == is_in_use(pieces, trains, section) }
+}
+
 pub fn Signals.new(track: Track) -> Signals {
   claim result.pieces == track.pieces and every section: Int { not result.shows(section) }
 
@@ -62,6 +67,8 @@ pub fn Signals.new(track: Track) -> Signals {
 
 // Says whether a piece is in a section that was last reported as occupied.
 pub fn Signals.is_occupied_at(self, piece: Int) -> Bool {
+  claim result == (@pieces[piece].section is some(section) and @shows(section))
+
   @section_of[piece] is some(index) and @reported[index]
 }
 

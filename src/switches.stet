@@ -35,12 +35,22 @@ pub spec fn Switch.follows(self, was: Switch, milliseconds: Int) -> Bool {
       == if was.is_jammed { was.time_left } else { max(was.time_left - milliseconds, 0) }
 }
 
+// Returns the switch as it would be if it took a command after some time.
+pub spec fn Switch.commanded(self, setting: Setting, after: Int) -> Switch {
+  if @is_jammed { return self }
+  time_left = max(@time_left - max(after, 0), 0)
+  if setting == @setting { return Switch { ..self, time_left } }
+  Switch { ..self, setting, time_left: @throw_time - time_left }
+}
+
 // Says whether an arrival would come in exactly this many milliseconds, with no more commands.
 pub spec fn is_due(switches: [Switch], arrival: Arrival, milliseconds: Int) -> Bool {
   switch = switches.get(arrival.piece) else return false
-  not switch.is_jammed
-    and switch.setting == arrival.setting
-    and 0 < switch.time_left == milliseconds
+  switch.is_due(arrival.setting, milliseconds)
+}
+
+pub spec fn Switch.is_due(self, setting: Setting, milliseconds: Int) -> Bool {
+  not @is_jammed and @setting == setting and 0 < @time_left == milliseconds
 }
 
 pub fn Switch.new() -> Switch { Switch {} }

@@ -128,6 +128,13 @@ pub spec fn Track.has_path(self, path: [Leg]) -> Bool {
     and every i in 1..path.size { @leads(path[i - 1], path[i]) }
 }
 
+// Says whether the track is as `was` would be, after some time with no commands.
+pub spec fn Track.follows(self, was: Track, milliseconds: Int) -> Bool {
+  @pieces == was.pieces
+    and @links == was.links
+    and every piece, switch in @switches { switch.follows(was.switches[piece], milliseconds) }
+}
+
 // Every switch starts out straight, and every ramp lowered.
 pub fn Track.new(pieces: [Piece], joins: [Join]) -> Track {
   claim if succeeds { result.is_built_from(pieces, joins) }
