@@ -1125,3 +1125,84 @@ test "a command that a jammed switch ignores still cancels the stored one" {
   railway.set_jammed(2, false)
   expect railway.until(999) == [clearing(205, 1)]
 }
+
+// Sections between cars that touch
+
+// The sample engine, with its throttle set. Step 40 is 120 mm/s.
+fn running(number: Int, throttle: Int = 40) -> Vehicle {
+  Vehicle { ..engine(number, 300), throttle }
+}
+
+fn at_time(time: Int, reports: [Report]) -> List<Event> {
+  reports.map(report => Event { time, report })
+}
+
+test "a short section reads occupied under a crash, and holds its stored command" {
+  pieces = [plain(1000, 0), plain(40, 1), plain(1000, 2), points(200, 200, 1)]
+  var railway = build(Layout { pieces, joins: [join(0, :b, 1, :a), join(1, :b, 2, :b)] })
+  railway.place(at(0, :a, 500), [running(1, 70)])
+  railway.place(at(2, :a, 500), [running(2, 70)])
+  expect railway.until(2254) == [entry(0, 0), entry(0, 2)]
+  crash = [impact(1, 2, 420), derailed(1, 1, :impact), derailed(2, 1, :impact), :occupied(1)]
+  expect railway.until(3000) == at_time(2255, crash)
+
+  railway.store_switch(3, :diverging)
+  expect railway.until(4000) == [] and railway.is_occupied(1)
+  expect railway.all_readings(3) == (:diverging, :straight, :straight)
+
+  railway.rerail(1)
+  railway.set_throttle(1, -10)
+  expect railway.until(4001) == [clearing(4001, 1)]
+  expect railway.all_readings(3) == (none, :diverging, :diverging)
+}
+
+test "it stays occupied between uncoupled cars, if another car keeps them from drawing apart" {
+  var railway = build(line([plain(200, 0), ramp(40, 1), buffer_stop(222, 2)]))
+  railway.place(at(0, :a, 98), [van(1), running(2, 0)])
+  railway.place(at(2, :a, 100), [van(3)])
+  for is_raised in [true, false] { railway.set_ramp(1, is_raised) }
+  railway.set_throttle(2, 10)
+  expect railway.until(0) == at_time(0, [:occupied(0), :occupied(1), :occupied(2), uncoupled(1, 2)])
+  expect railway.until(1000) == at_time(1, [coupled(2, 3)]) and railway.is_occupied(1)
+}
+
+test "it stays occupied between uncoupled cars, if one derails without the other" {
+  var railway = build(line([plain(500, 0), ramp(40, 1), plain(100, 2)]))
+  railway.place(at(0, :a, 100), [van(1), running(2)])
+  expect railway.until(2682) == [entry(0, 0), entry(1808, 1), entry(2142, 2)]
+  expect railway.until(5000) == at_time(2683, [derailed(2, 2, :open_end)])
+
+  for is_raised in [true, false] { railway.set_ramp(1, is_raised) }
+  railway.rerail(2)
+  expect railway.run(0) == [uncoupled(1, 2)]
+  expect railway.until(6000) == at_time(5001, [derailed(2, 2, :open_end)])
+  expect railway.is_occupied(1) and not railway.whereabouts(1).is_derailed
+}
+
+fn short_section() -> Railway { build(line([plain(1000, 0), plain(40, 1), plain(1000, 2)])) }
+
+test "engines that run nose to tail are one row for a section, but derail separately" {
+  var railway = short_section()
+  railway.place(at(0, :a, 220), [running(1)])
+  railway.place(at(0, :a, 100), [running(2)])
+  expect railway.until(14_000)
+    == [entry(0, 0), entry(5992, 1), entry(6325, 2), clearing(7408, 0), clearing(7742, 1)]
+  expect railway.until(16_000) == at_time(14_367, [derailed(1, 2, :open_end), impact(2, 1, 120)])
+  expect not railway.whereabouts(2).is_derailed
+}
+
+test "cars are one row as soon as they're placed touching, and the least gap ends it" {
+  gap = each(0, 1)
+  var railway = short_section()
+  railway.place(at(0, :a, 898), [van(1)])
+  railway.place(Position { piece: 1, from: :a, distance: 20 * mm + gap }, [van(2)])
+  expect railway.is_occupied(1) == (gap == 0)
+  expect railway.until(1000).has(entry(0, 1)) == (gap == 0)
+}
+
+test "a row that fills a circle occupies the section where its two ends touch" {
+  gap = each(0, 1)
+  var railway = build(circle([plain(195, 0), Piece { shape: :plain(5 * mm + gap), section: 1 }]))
+  railway.place(at(1, :a, each(0, 2, 5)), [wagon(1), wagon(2)])
+  expect railway.is_occupied(1) == (gap == 0)
+}
