@@ -1,5 +1,5 @@
 // Watches random yards a millisecond at a time, and judges each coupling, parting, push, impact and
-// derailment from where the cars were before and after.
+// derailment from where the cars were before and after. Sections go by where they are now.
 //
 // A joint is the place between two neighbors. Joint i is to the left of car i, so the first and the
 // last are between a car and an end of the track.
@@ -7,7 +7,7 @@
 import random
 import /src/events { Cause, Impact, Report }
 import /src/stock { Vehicle }
-import ./yard { Sighting, Yard }
+import ./yard { Sighting, Yard, overhang }
 
 type Joint =
   | coupled
@@ -27,6 +27,8 @@ type Watch {
   settled: Set<Int> = Set(),
   // Each joint's closing speed, when it last had a gap.
   approaches: Map<Int, Int> = Map(),
+  // What the reports so far say is occupied.
+  occupied: Set<Int> = Set(),
   // All that has been reported.
   reports: List<Report> = [],
 }
@@ -67,6 +69,7 @@ fn Watch.step(edit self, milliseconds: Int) {
   joints_before = @joints
 
   @check_order()
+  @check_sections(reports)
   @check_uncoupling(reports)
   for report in reports {
     if report is :coupled(pair) { @check_coupling(joint_between(pair.car, pair.other)) }
@@ -87,6 +90,26 @@ fn Watch.step(edit self, milliseconds: Int) {
 fn Watch.check_order(self) {
   for joint in 0..@joints.size { expect @gap(@after, joint) >= 0 }
   for index, car in @after { expect car.right - car.left == @yard.cars[index].car.length }
+}
+
+// Just those sections read occupied that are between the outer axles of a row with no gap in it.
+fn Watch.check_sections(edit self, reports: [Report]) {
+  for report in reports {
+    if report is :occupied(section) { @occupied.add(section) }
+    if report is :cleared(section) { _ = @occupied.swap_remove(section) }
+  }
+
+  var expected = List<Int>(), first = 0
+  for end in 1..@joints.size {
+    if end < @after.size and @gap(@after, end) == 0 { continue }
+    expected.extend(@yard.sections(@after[first].left + overhang, @after[end - 1].right - overhang))
+    first = end
+  }
+
+  expect @occupied == Set.of(expected)
+  for section in @yard.sections(0, @yard.length()) {
+    expect @yard.is_occupied(section) == expected.has(section)
+  }
 }
 
 // Just those couplings open that have been over a raised ramp.

@@ -318,7 +318,7 @@ fn Session.touching(self, survey: Survey, bodies: [List<Span>], car: Car) -> Lis
   place = @railway.whereabouts(car.number)
   [place.front, survey.turn(place.rear)].map(end => {
     beyond = survey.walk(end, 0, 1)
-    bodies.find_where(body => body.any(span => beyond.any(next => span.fouls(next))))
+    bodies.find_where(body => body.any(span => beyond.any(next => span.overlaps(next))))
   })
 }
 
@@ -355,13 +355,8 @@ fn Session.check_cars(self, survey: Survey) {
 
 fn Session.check_sections(self, survey: Survey) {
   bodies = @cars.map(car => @body(survey, car))
-
-  // A caller can't tell whether uncoupled cars that touch count as one train, so a section that
-  // lies wholly between the axles of two such cars may read either way.
-  certain = Set.of(@cars.flat_map(car => @sections_under(survey, car, @neighbors(car))))
-  possible =
-    Set.of(@cars.flat_map(car => @sections_under(survey, car, @touching(survey, bodies, car))))
-  expect @occupied.has_all(certain) and possible.has_all(@occupied)
+  expect @occupied
+    == Set.of(@cars.flat_map(car => @sections_under(survey, car, @touching(survey, bodies, car))))
   for section in 0..min(section_count, @layout.pieces.size) {
     expect @railway.is_occupied(section) == @occupied.has(section)
   }

@@ -82,13 +82,15 @@ pub fn Span.holds(self, position: Position) -> Bool {
   position.piece == @piece and position.from == @from and @start <= position.distance <= @end
 }
 
+// Says whether two spans have some of the same rail.
+pub fn Span.overlaps(self, other: Span) -> Bool {
+  if @piece != other.piece { return false }
+  if @from == other.from { return max(@start, other.start) < min(@end, other.end) }
+  @from == other.to and max(@start, @length - other.end) < min(@end, @length - other.start)
+}
+
 // Says whether two cars on these spans would be in each other's way.
 pub fn Span.fouls(self, other: Span) -> Bool {
   if @piece != other.piece or @start == @end or other.start == other.end { return false }
-  if @from == other.from { return max(@start, other.start) < min(@end, other.end) }
-  if @from == other.to {
-    return max(@start, @length - other.end) < min(@end, @length - other.start)
-  }
-
-  true
+  @overlaps(other) or (@from != other.from and @from != other.to)
 }

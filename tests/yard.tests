@@ -10,10 +10,13 @@ import /src/track { Join, Piece, PieceEnd, Shape }
 import /src/train { Position }
 import /src/units { mm, mm_per_s }
 
+// How far each end of a car is from its nearest axle.
+pub const overhang = 5 * mm
+
 // What a caller can see of a car. A positive speed is to the right.
 pub data Sighting { left: Int, right: Int, speed: Int, is_derailed: Bool }
 
-// A piece, from `left` to `right`.
+// A piece, from `left` to `right`. It's in the section of its own number.
 data Plot { left: Int, right: Int, is_ramp: Bool, is_raised: Bool = false }
 
 pub type Yard {
@@ -43,7 +46,7 @@ fn random_vehicle(edit rng: random.Rng, number: Int, top_acceleration: Int) -> V
     none
   }
 
-  axles: List<Int> = [5 * mm, 25 * mm]
+  axles: List<Int> = [overhang, 30 * mm - overhang]
   car = Car { number, length: 30 * mm, axles, mass: 20 + rng.below(300), motor }
   Vehicle { car, is_turned: rng.below(2) == 0 }
 }
@@ -90,7 +93,7 @@ fn build(plots: [Plot], has_left_stop: Bool, has_right_stop: Bool, physics: Phys
       :plain(length)
     }
 
-    Piece { shape }
+    Piece { shape, section: index }
   })
 
   joins = List.filled_by(plots.size - 1, piece => Join {
@@ -142,6 +145,14 @@ pub fn Yard.has_raised_ramp(self, one: Int, other: Int) -> Bool {
     plot => plot.is_raised and plot.left <= max(one, other) and min(one, other) <= plot.right
   )
 }
+
+// Returns the sections that are anywhere from `left` to `right`.
+pub fn Yard.sections(self, left: Int, right: Int) -> List<Int> {
+  first = @plots.partition_point(plot => plot.right < left)
+  List.filled_by(@plots.partition_point(plot => plot.left <= right) - first, i => first + i)
+}
+
+pub fn Yard.is_occupied(self, section: Int) -> Bool { @railway.is_occupied(section) }
 
 pub fn Yard.give_command(edit self, edit rng: random.Rng) {
   match rng.below(4) {
