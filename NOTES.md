@@ -5,7 +5,7 @@ None.
 
 ## Rules that must always hold
 1. A switch never moves while any part of a car is over it.
-2. A section reads occupied from when a train's first axle enters it until its last axle has left.
+2. A section reads occupied from when a row's first axle enters it until its last axle has left. That depends only on where the cars stand, and not on how they got there.
 3. No car is lost or doubled, and coupling, splitting and reversing never change the cars' order or turn one round.
 4. Cars never overlap or pass through each other.
 5. Cars couple only when they meet gently, and part only at a raised ramp.
@@ -37,9 +37,10 @@ None.
 - Both calls refuse a piece that isn't a switch. Storing is refused as `no_section` for a switch that's in no section, even for the setting that it has, and its stored setting reads none.
 
 ## Other rules
-- A train is a row of cars that touch and move together, coupled or not. Occupancy, derailing and rerailing apply to the whole row.
+- For occupancy, cars that touch are one row from the moment they do, whether or not they're coupled, derailed or moving. Any gap, however small, ends the row.
+- A train is cars that were placed together or have met, and still touch and move together, coupled or not. Derailing and rerailing apply to the whole train. Cars that were placed separately are separate trains until they've met, even if they touch.
 - An axle that's exactly on a joint in the rails occupies the sections on both sides. A car's overhang occupies nothing, but it does lock a switch, so a switch can be locked while its section reads free.
-- A short section reads occupied while it lies between two axles of a train. That includes where two trains have met over it, though no axle has entered it, and it clears when they draw apart.
+- A short section reads occupied while it lies between two axles of a row, even if no axle has entered it. A row that fills a circle, so that its own ends touch, occupies all of it.
 - Within a millisecond, sections that become occupied are reported before those that clear.
 - Ramps move at once.
 - A locomotive's speed doesn't depend on its load, and its acceleration applies to braking too. Several in one train head for the mean of their throttles' speeds, at the lowest of their accelerations. Cars with no locomotive roll to a stop. There are no gradients, and curves have no speed limit.

@@ -9,7 +9,7 @@ import ./src/physics { Physics }
 import ./src/problem { Problem }
 import ./src/ramps
 import ./src/signal_box { SignalBox, has_run, is_due_with, must_wait }
-import ./src/signals { Signals, is_in_use, standing_still_changes_nothing }
+import ./src/signals { Signals, adding_clears_nothing, is_in_use, standing_still_changes_nothing }
 import ./src/spacing { adding_keeps_apart, are_apart, one_if }
 import ./src/stock { Car, Vehicle }
 import ./src/switches { Contacts, Setting }
@@ -32,7 +32,7 @@ pub type Railway {
   // The events so far, including those that are yet to be returned, add up to each section's state.
   claim @signals.pieces == @track.pieces
   claim every section: Int {
-    is_occupied = is_in_use(@track.pieces, @trains, section)
+    is_occupied = is_in_use(@track.plan(), @trains, section)
     @signals.shows(section) == is_occupied
       and balance(@given, section) + balance(@journal.events, section) == one_if(is_occupied)
   }
@@ -43,7 +43,7 @@ pub type Railway {
   // A command is only ever stored while it has something to wait for.
   claim @signal_box.suits(@track)
   claim every piece, stored in @signal_box.stored {
-    stored is none or must_wait(@track.pieces, @trains, piece)
+    stored is none or must_wait(@track.plan(), @trains, piece)
   }
 
   // It stays stored until it's carried out or cancelled.
@@ -146,8 +146,9 @@ export fn Railway.place(edit self, start: Position, cars: [Vehicle]) fails Probl
   if @trains.any(other => other.overlaps(train)) { fail :no_room }
   ramps.uncouple(@track, edit train, 0, edit @journal)
   proof adding_keeps_apart(@trains, train)
+  proof adding_clears_nothing(@track.plan(), @trains, train)
   @trains.push(train)
-  @signals.update(@trains, edit @journal)
+  @signals.update(@track, @trains, edit @journal)
 }
 
 // Lets time pass, and returns what has been reported since the last call, oldest first.
@@ -194,7 +195,7 @@ export fn Railway.advance(edit self, milliseconds: Int) -> List<Event> fails Pro
   // That never happens in a millisecond that ends with its section occupied, or a car over it.
   claim if milliseconds == 1 {
     every piece, switch in @track.switches {
-      if must_wait(@track.pieces, @trains, piece) {
+      if must_wait(@track.plan(), @trains, piece) {
         switch.follows((old @track.switches)[piece], 1)
           and @signal_box.stored[piece] == (old @signal_box.stored)[piece]
       }
@@ -228,7 +229,7 @@ export fn Railway.advance(edit self, milliseconds: Int) -> List<Event> fails Pro
   // A caller that follows the events knows just which sections are occupied.
   claim if succeeds {
     @given == old @given + result and every section: Int {
-      balance(@given, section) == one_if(is_in_use(@track.pieces, @trains, section))
+      balance(@given, section) == one_if(is_in_use(@track.plan(), @trains, section))
     }
   }
 
@@ -250,7 +251,7 @@ export fn Railway.advance(edit self, milliseconds: Int) -> List<Event> fails Pro
 
     invariant if passed == 1 {
       every piece, stored in @signal_box.stored {
-        if must_wait(@track.pieces, @trains, piece) { stored == (old @signal_box.stored)[piece] }
+        if must_wait(@track.plan(), @trains, piece) { stored == (old @signal_box.stored)[piece] }
       }
     }
 
@@ -272,7 +273,7 @@ export fn Railway.advance(edit self, milliseconds: Int) -> List<Event> fails Pro
       @track.follows(old @track, 1) and is_within_reach(@track, @trains, old @trains)
     }
 
-    @signals.update(@trains, edit @journal)
+    @signals.update(@track, @trains, edit @journal)
     @signal_box.release(@signals, @trains, edit @track, edit @journal)
   }
 
@@ -283,7 +284,7 @@ export fn Railway.advance(edit self, milliseconds: Int) -> List<Event> fails Pro
 // Puts a car's train back on the rails where it stopped. Its throttles stay as they're set.
 export fn Railway.rerail(edit self, number: Int) fails Problem {
   @trains[@find(number).0].rerail()
-  proof standing_still_changes_nothing(@track.pieces, @trains, old @trains)
+  proof standing_still_changes_nothing(@track.plan(), @trains, old @trains)
 }
 
 // Returns where a car's ends and axles are, and how fast it's going.
@@ -303,7 +304,7 @@ export fn Railway.coupled_cars(self, number: Int) -> List<Int> fails Problem {
 export fn Railway.set_throttle(edit self, number: Int, throttle: Int) fails Problem {
   (train, index) = @find(number)
   @trains[train].set_throttle(index, throttle)
-  proof standing_still_changes_nothing(@track.pieces, @trains, old @trains)
+  proof standing_still_changes_nothing(@track.plan(), @trains, old @trains)
 }
 
 // Throws a switch. That's refused while any part of a car is over it, even if no axle is. Asking
@@ -382,7 +383,7 @@ export fn Railway.store_switch(edit self, piece: Int, setting: Setting) fails Pr
       stored = @signal_box.stored[other]
       if other != piece {
         switch == was and stored == (old @signal_box.stored)[other]
-      } else if setting != was.setting and must_wait(@track.pieces, @trains, piece) {
+      } else if setting != was.setting and must_wait(@track.plan(), @trains, piece) {
         switch == was and stored == setting
       } else {
         switch == was.commanded(setting, 0) and stored is none
@@ -392,7 +393,7 @@ export fn Railway.store_switch(edit self, piece: Int, setting: Setting) fails Pr
 
   // No switch moves under a car, or while its section reads occupied, and no blades jump.
   claim every other, switch in @track.switches {
-    if must_wait(@track.pieces, @trains, other) { switch == (old @track.switches)[other] }
+    if must_wait(@track.plan(), @trains, other) { switch == (old @track.switches)[other] }
   }
 
   claim every other, switch in @track.switches {
@@ -494,7 +495,7 @@ export fn Railway.set_ramp(edit self, piece: Int, is_raised: Bool) fails Problem
 
   @track.set_ramp(piece, is_raised)
   for edit train in @trains { ramps.uncouple(@track, edit train, 0, edit @journal) }
-  proof standing_still_changes_nothing(@track.pieces, @trains, old @trains)
+  proof standing_still_changes_nothing(@track.plan(), @trains, old @trains)
 }
 
 // Says whether any part of a car is over a piece. A switch is locked for as long as that's so.
@@ -506,13 +507,15 @@ export fn Railway.is_covered(self, piece: Int) -> Bool {
   @trains.any(train => train.covers(piece))
 }
 
-// Says whether a train's first axle has entered the section, and its last axle hasn't yet left.
+// Says whether a row's first axle has entered the section, and its last axle hasn't yet left. Cars
+// that touch are one row, whether or not they're coupled, derailed or moving.
 export fn Railway.is_occupied(self, section: Int) -> Bool fails Problem {
   claim succeeds == @track.pieces.any(piece => piece.section == section)
-  claim if succeeds { result == is_in_use(@track.pieces, @trains, section) }
+  claim if succeeds { result == is_in_use(@track.plan(), @trains, section) }
 
-  if not @track.pieces.any(piece => piece.section == section) { fail :no_such_section(section) }
-  @trains.any(train => train.wheel_path().any(leg => @track.pieces[leg.piece].section == section))
+  piece =
+    @track.pieces.find_where(each => each.section == section) else fail :no_such_section(section)
+  @signals.is_occupied_at(piece)
 }
 
 // Returns the index of the car's train, and of the car in that train.

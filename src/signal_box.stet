@@ -3,12 +3,12 @@
 import ./events { Arrival, Journal }
 import ./signals { Signals, is_in_use }
 import ./switches { Setting, Switch, is_due }
-import ./track { Piece, Track }
+import ./track { Piece, Plan, Track }
 import ./train { Train, are_on_rails }
 
 // Says whether a piece's section reads occupied, or any part of a car is over the piece.
-pub spec fn must_wait(pieces: [Piece], trains: [Train], piece: Int) -> Bool {
-  (pieces.get(piece)?.section is some(section) and is_in_use(pieces, trains, section))
+pub spec fn must_wait(plan: Plan, trains: [Train], piece: Int) -> Bool {
+  (plan.pieces.get(piece)?.section is some(section) and is_in_use(plan, trains, section))
     or is_under(trains, piece)
 }
 
@@ -130,7 +130,7 @@ pub fn SignalBox.release(
   edit journal: Journal,
 ) {
   proved require @suits(track) and are_on_rails(track, trains)
-  proved require signals.is_true_of(track.pieces, trains)
+  proved require signals.is_true_of(track.plan(), trains)
 
   // Blades have just moved if they could, so none can be turned back before they have.
   proved require every switch in track.switches {
@@ -141,7 +141,7 @@ pub fn SignalBox.release(
   claim @suits(track) and are_on_rails(track, trains) and identical(journal, old journal)
   claim every piece, switch in track.switches {
     was = (old track.switches)[piece]
-    if (old @stored)[piece] is some(setting) and not must_wait(@pieces, trains, piece) {
+    if (old @stored)[piece] is some(setting) and not must_wait(track.plan(), trains, piece) {
       switch == was.commanded(setting, 0)
         and @stored[piece] is none
         and @released_at[piece] == journal.now
@@ -152,7 +152,7 @@ pub fn SignalBox.release(
     }
   }
 
-  ready = @find_ready(signals, trains)
+  ready = @find_ready(track, signals, trains)
   for piece in ready {
     invariant @suits(track) and are_on_rails(track, trains) and identical(journal, old journal)
     invariant every other, switch in track.switches {
@@ -175,10 +175,10 @@ pub fn SignalBox.release(
   }
 }
 
-fn SignalBox.find_ready(self, signals: Signals, trains: [Train]) -> Set<Int> {
-  proved require signals.is_true_of(@pieces, trains)
+fn SignalBox.find_ready(self, track: Track, signals: Signals, trains: [Train]) -> Set<Int> {
+  proved require @pieces == track.pieces and signals.is_true_of(track.plan(), trains)
   claim every piece: Int {
-    result.has(piece) == (@has(piece) and not must_wait(@pieces, trains, piece))
+    result.has(piece) == (@has(piece) and not must_wait(track.plan(), trains, piece))
   }
 
   var ready = Set<Int>()

@@ -1,17 +1,20 @@
 // Reports each change in a section's occupancy, as a layout's feedback modules would.
 
 import ./events { Journal, Report, derailments, times_reported }
+import ./rows { Tips, is_between_axles, rows_are_alike }
 import ./spacing { one_if }
-import ./track { Piece, Track }
-import ./train { Train, passes_alike }
+import ./track { Leg, Piece, Plan, Track }
+import ./train { Train }
 
-// Says whether, on some piece of a section, an axle of a train has arrived and its last hasn't
-// left.
-pub spec fn is_in_use(pieces: [Piece], trains: [Train], section: Int) -> Bool {
-  any train in trains {
-    any index, leg in train.path {
-      pieces.get(leg.piece)?.section == section and train.is_passing(index)
-    }
+// Says whether some piece of a section is between two axles of a row of cars that touch.
+pub spec fn is_in_use(plan: Plan, trains: [Train], section: Int) -> Bool {
+  any train in trains { occupies(plan, trains, train, section) }
+}
+
+// Says whether that's so under one of the trains.
+spec fn occupies(plan: Plan, trains: [Train], train: Train, section: Int) -> Bool {
+  any index, leg in train.path {
+    plan.pieces.get(leg.piece)?.section == section and is_between_axles(plan, trains, train, index)
   }
 }
 
@@ -44,8 +47,9 @@ pub spec fn Signals.shows(self, section: Int) -> Bool {
 }
 
 // Says whether each section was last reported as it is now.
-pub spec fn Signals.is_true_of(self, pieces: [Piece], trains: [Train]) -> Bool {
-  @pieces == pieces and every section: Int { @shows(section) == is_in_use(pieces, trains, section) }
+pub spec fn Signals.is_true_of(self, plan: Plan, trains: [Train]) -> Bool {
+  @pieces == plan.pieces
+    and every section: Int { @shows(section) == is_in_use(plan, trains, section) }
 }
 
 pub fn Signals.new(track: Track) -> Signals {
@@ -72,8 +76,9 @@ pub fn Signals.is_occupied_at(self, piece: Int) -> Bool {
   @section_of[piece] is some(index) and @reported[index]
 }
 
-pub fn Signals.update(edit self, trains: [Train], edit journal: Journal) {
-  claim every section: Int { @shows(section) == is_in_use(@pieces, trains, section) }
+pub fn Signals.update(edit self, track: Track, trains: [Train], edit journal: Journal) {
+  proved require @pieces == track.pieces
+  claim every section: Int { @shows(section) == is_in_use(track.plan(), trains, section) }
 
   claim derailments(journal.events) == derailments(old journal.events)
   claim journal.has_same_arrivals(old journal)
@@ -90,24 +95,7 @@ pub fn Signals.update(edit self, trains: [Train], edit journal: Journal) {
       == times_reported(old journal.events, report) + one_if(is_due)
   }
 
-  var occupied = List.filled(@sections.size, false)
-  for done, train in trains {
-    invariant every index, section in @sections {
-      occupied[index] == is_in_use(@pieces, trains[..done], section)
-    }
-
-    wheels = train.wheel_path()
-    for at, leg in wheels {
-      invariant every index, section in @sections {
-        occupied[index]
-          == (is_in_use(@pieces, trains[..done], section)
-            or any each in wheels[..at] { @pieces.get(each.piece)?.section == section })
-      }
-
-      if @section_of[leg.piece] is some(index) { occupied[index] = true }
-    }
-  }
-
+  occupied = @find_occupied(track, trains)
   if occupied == @reported { return }
 
   // Entries come first, so that a control program never sees a train vanish between two sections.
@@ -136,15 +124,68 @@ pub fn Signals.update(edit self, trains: [Train], edit journal: Journal) {
   @reported = occupied
 }
 
-pub proof fn standing_still_changes_nothing(pieces: [Piece], trains: [Train], before: [Train]) {
+// Returns whether each section is occupied.
+fn Signals.find_occupied(self, track: Track, trains: [Train]) -> List<Bool> {
+  proved require @pieces == track.pieces
+  claim result.size == @sections.size
+  claim every index, section in @sections {
+    result[index] == is_in_use(track.plan(), trains, section)
+  }
+
+  var occupied = List.filled(@sections.size, false), tips: Tips? = none
+  for done, train in trains {
+    invariant if tips is some(all) { all.are_of(trains) }
+    invariant occupied.size == @sections.size
+    invariant every index, section in @sections {
+      occupied[index]
+        == any each in trains[..done] { occupies(track.plan(), trains, each, section) }
+    }
+
+    @mark(edit occupied, train.wheel_path())
+
+    // Finding what it touches takes time, and only matters if it overhangs a section that's clear.
+    if not train.path.any(leg => @section_of[leg.piece] is some(index) and not occupied[index]) {
+      continue
+    }
+
+    if tips is none { tips = Tips.new(trains) }
+    if tips is some(all) { @mark(edit occupied, all.wheel_path(track, train)) }
+  }
+
+  occupied
+}
+
+fn Signals.mark(self, edit occupied: List<Bool>, legs: [Leg]) {
+  proved require occupied.size == @sections.size
+  claim occupied.size == @sections.size
+  claim every index, section in @sections {
+    occupied[index]
+      == ((old occupied)[index] or any leg in legs { @pieces.get(leg.piece)?.section == section })
+  }
+
+  for leg in legs {
+    if @section_of[leg.piece] is some(index) { occupied[index] = true }
+  }
+}
+
+pub proof fn standing_still_changes_nothing(plan: Plan, trains: [Train], before: [Train]) {
   require trains.size == before.size and every i, train in trains { train.stands_like(before[i]) }
   claim every section: Int {
-    is_in_use(pieces, trains, section) == is_in_use(pieces, before, section)
+    is_in_use(plan, trains, section) == is_in_use(plan, before, section)
   }
 
   prove every i, train in trains {
-    every index: Int { train.is_passing(index) == before[i].is_passing(index) }
+    every index: Int {
+      is_between_axles(plan, trains, train, index)
+        == is_between_axles(plan, before, before[i], index)
+    }
   } by {
-    passes_alike(train, before[i])
+    rows_are_alike(plan, trains, before, i)
+  }
+}
+
+pub proof fn adding_clears_nothing(plan: Plan, trains: [Train], added: Train) {
+  claim every section: Int {
+    if is_in_use(plan, trains, section) { is_in_use(plan, trains + [added], section) }
   }
 }

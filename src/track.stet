@@ -89,17 +89,22 @@ spec fn are_paired(pieces: [Piece], links: [[PieceEnd?; 4]]) -> Bool {
   }
 }
 
+// The part of a track that never changes.
+pub spec data Plan { pieces: List<Piece>, links: List<[PieceEnd?; 4]> }
+
+pub spec fn Track.plan(self) -> Plan { Plan { pieces: @pieces, links: @links } }
+
+pub spec fn Plan.are_joined(self, end: PieceEnd, other: PieceEnd) -> Bool {
+  link_at(@links, end) == other
+}
+
 pub spec fn Track.is_switch(self, piece: Int) -> Bool {
   @pieces.get(piece)?.shape is some(:points(_))
 }
 
-spec fn Track.are_joined(self, end: PieceEnd, other: PieceEnd) -> Bool {
-  link_at(@links, end) == other
-}
-
 // Says whether `next` begins where `leg` ends.
 pub spec fn Track.leads(self, leg: Leg, next: Leg) -> Bool {
-  @are_joined(
+  @plan().are_joined(
     PieceEnd { piece: leg.piece, end: leg.to },
     PieceEnd { piece: next.piece, end: next.from },
   )
@@ -167,7 +172,9 @@ pub fn Track.new(pieces: [Piece], joins: [Join]) -> Track {
 // Says whether the track has these pieces, and just these joins.
 pub spec fn Track.is_built_from(self, pieces: [Piece], joins: [Join]) -> Bool {
   @pieces == pieces and every end: PieceEnd {
-    every other: PieceEnd { @are_joined(end, other) == has_join(joins, end, other) }
+    every other: PieceEnd {
+      @plan().are_joined(end, other) == has_join(joins, end, other)
+    }
   }
 }
 
@@ -228,6 +235,8 @@ pub fn Track.leg_from(self, start: PieceEnd) -> Leg? {
   leg = Leg { piece: start.piece, from: route.0, to: route.1, length: route.2 }
   if start.end == leg.from { leg } else if start.end == leg.to { leg.turned() } else { none }
 }
+
+pub fn Track.joined_to(self, end: PieceEnd) -> PieceEnd? { @links[end.piece][Int(end.end)] }
 
 pub fn Track.after(self, leg: Leg) -> Onward {
   claim every next: Leg {

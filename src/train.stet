@@ -506,8 +506,14 @@ spec fn Train.point_at(self, index: Int, behind_front: Int) -> Int {
   start + if vehicle.is_turned { behind_front } else { vehicle.car.length - behind_front }
 }
 
-// Says whether some axle has reached the leg at `index`, and some axle has yet to leave it.
-pub spec fn Train.is_passing(self, index: Int) -> Bool {
+// Says whether some axle has reached the leg at `index`, and some axle has yet to leave it. Those
+// may belong to a car that touches the train's tail or its head.
+pub spec fn Train.is_passing(
+  self,
+  index: Int,
+  is_tail_touched: Bool,
+  is_head_touched: Bool,
+) -> Bool {
   if not 0 <= index < @path.size { return false }
   has_reached = any i, vehicle in @cars {
     any axle in vehicle.car.axles { @point_at(i, axle) >= path_length(@path[..index]) }
@@ -517,24 +523,33 @@ pub spec fn Train.is_passing(self, index: Int) -> Bool {
     every axle in vehicle.car.axles { @point_at(i, axle) > path_length(@path[..index + 1]) }
   }
 
-  has_reached and not has_left
+  (has_reached or is_head_touched) and (not has_left or is_tail_touched)
 }
 
-// Returns the legs from the last axle to the first. A wheel on a joint in the rails touches both.
-pub fn Train.wheel_path(self) -> [Leg] {
+// Returns the legs from the last axle to the first, and on to each end that another car touches. A
+// wheel on a joint in the rails touches both.
+pub fn Train.wheel_path(
+  self,
+  is_tail_touched: Bool = false,
+  is_head_touched: Bool = false,
+) -> [Leg] {
   claim every index, leg in @path {
-    if @is_passing(index) { result.has(leg) }
+    if @is_passing(index, is_tail_touched, is_head_touched) { result.has(leg) }
   }
 
   claim every leg in result {
-    any index in 0..@path.size { @path[index] == leg and @is_passing(index) }
+    any index in 0..@path.size {
+      @path[index] == leg and @is_passing(index, is_tail_touched, is_head_touched)
+    }
   }
 
   (last_axle, first_axle) = @axle_range()
-  (from, _) = @locate(last_axle, :tailward)
-  (to, _) = @locate(first_axle, :headward)
+  from = if is_tail_touched { 0 } else { @locate(last_axle, :tailward).0 }
+  to = if is_head_touched { @path.size - 1 } else { @locate(first_axle, :headward).0 }
 
-  prove every index in 0..@path.size { @is_passing(index) == (from <= index <= to) } by {
+  prove every index in 0..@path.size {
+    @is_passing(index, is_tail_touched, is_head_touched) == (from <= index <= to)
+  } by {
     path_grows(@path, index + 1, from)
     path_grows(@path, from + 1, index + 1)
     path_grows(@path, to + 1, index)
@@ -639,9 +654,17 @@ proof fn stretches_settle_it(train: Train, other: Train) {
   }
 }
 
-pub proof fn passes_alike(train: Train, other: Train) {
+pub proof fn passes_alike(
+  train: Train,
+  other: Train,
+  is_tail_touched: Bool,
+  is_head_touched: Bool,
+) {
   require train.stands_like(other)
-  claim every index: Int { train.is_passing(index) == other.is_passing(index) }
+  claim every index: Int {
+    train.is_passing(index, is_tail_touched, is_head_touched)
+      == other.is_passing(index, is_tail_touched, is_head_touched)
+  }
 
   prove every i in 0..train.cars.size {
     every axle: Int { train.point_at(i, axle) == other.point_at(i, axle) }
