@@ -1206,3 +1206,77 @@ test "a row that fills a circle occupies the section where its two ends touch" {
   railway.place(at(1, :a, each(0, 2, 5)), [wagon(1), wagon(2)])
   expect railway.is_occupied(1) == (gap == 0)
 }
+
+// Queues
+
+// Places three cars one at a time, and runs the test once for each order of doing so.
+fn Railway.place_in_each_order(edit self, cars: [(Position, Vehicle)]) {
+  for index in each([0, 1, 2], [0, 2, 1], [1, 0, 2], [1, 2, 0], [2, 0, 1], [2, 1, 0]) {
+    @place(cars[index].0, [cars[index].1])
+  }
+}
+
+test "three engines that run nose to tail into a buffer stop each hit hard" {
+  var railway = build(line([buffer_stop(1000)]))
+  last = Position { piece: 0, from: :a, distance: each(100 * mm, 99_950_000) }
+  railway.place_in_each_order([
+    (at(0, :a, 340), running(1)),
+    (at(0, :a, 220), running(2)),
+    (last, running(3)),
+  ])
+  expect railway.until(6000)
+    == at_time(4700, [impact(1, none, 120), impact(2, 1, 120), impact(3, 2, 120)])
+}
+
+test "so do two that run into a van at a buffer stop" {
+  var railway = build(line([buffer_stop(1000)]))
+  railway.place_in_each_order([
+    (at(0, :a, 878), van(1)),
+    (at(0, :a, 220), running(2)),
+    (at(0, :a, 100), running(3)),
+  ])
+  expect railway.until(6000) == at_time(4683, [impact(2, 1, 120), impact(3, 2, 120)])
+}
+
+test "a van can't give way through another either, but still passes the blow on to it" {
+  var railway = build(line([buffer_stop(1000)]))
+  railway.place(each(at(0, :a, 878), at(0, :b, 0)), [van(4)])
+  railway.place_in_each_order([
+    (at(0, :a, 756), van(1)),
+    (at(0, :a, 220), running(2)),
+    (at(0, :a, 100), running(3)),
+  ])
+  expect railway.until(3667) == at_time(3667, [impact(2, 1, 120), impact(3, 2, 120)])
+  expect railway.until(6000)
+    == at_time(3668, [:hard_impact(Impact { car: 1, other: 4, speed: 104_395 })])
+}
+
+test "a long queue can't give way at a wreck, unless there's the least gap in it" {
+  gap = each(0, 1)
+  var railway = build(line([plain(3000)]))
+  railway.place(at(0, :a, 0), [running(9, -40)])
+  expect railway.run(1) == [derailed(9, 0, :open_end)]
+
+  // Ten vans reach to 1,340 mm, and the engines come from the other end.
+  for i in 0..10 {
+    distance = (120 + 122 * i) * mm + if i < 5 { 0 } else { gap }
+    railway.place(Position { piece: 0, from: :a, distance }, [van(10 + i)])
+  }
+
+  railway.place(at(0, :b, 1120), [running(1)])
+  railway.place(at(0, :b, 1000), [running(2)])
+  expect railway.until(3701)
+    == at_time(3701, [impact(1, 19, 120), if gap == 0 { impact(2, 1, 120) } else { coupled(2, 1) }])
+}
+
+test "a car that only reaches a buffer stop in the millisecond that it's caught can't give way" {
+  var railway = build(line([buffer_stop(500)]))
+
+  // In 1,000 ms the one goes exactly 50 mm. The other is then a nanometer short of its 100.
+  railway.place(at(0, :a, 350), [sharp_loco(1, 5)])
+  railway.place(Position { piece: 0, from: :a, distance: 200 * mm + 1 }, [sharp_loco(2, 10)])
+  expect railway.until(1000) == at_time(1000, [impact(2, 1, 100)])
+
+  // It was never at rest there, so it has yet to hit the buffer stop itself.
+  expect railway.until(2000) == at_time(1001, [impact(1, none, 75)])
+}
