@@ -82,6 +82,7 @@ fn Watch.step(edit self, milliseconds: Int) {
   @check_derailments(reports)
   if milliseconds > 0 {
     @check_pushing(joints_before)
+    @check_queues(reports, joints_before)
     @check_impacts(reports, joints_before)
   }
 }
@@ -209,13 +210,49 @@ fn Watch.has_fixture(self, joint: Int) -> Bool {
   [joint - 1, joint].any(car => @before.get(car)?.is_derailed != false)
 }
 
+// Says whether a car is against a buffer stop or a wreck, directly or through cars that touch.
+// That's to its right if `way` is 1, and to its left if it's -1.
+fn Watch.is_blocked(self, car: Int, way: Int) -> Bool {
+  joint = max(car, car + way)
+  if @gap(@after, joint) > 0 or @is_open_end(joint) { return false }
+  @before.get(car + way)?.is_derailed != false or @is_blocked(car + way, way)
+}
+
+// Nothing couples by running fast into a car that can't give way, and that's one hard impact.
+fn Watch.check_queues(self, reports: [Report], joints_before: [Joint]) {
+  for joint in 1..@after.size {
+    if joints_before[joint] is :coupled | :spent or @gap(@after, joint) > 0 { continue }
+    for (car, way) in [(joint - 1, 1), (joint, -1)] {
+      least = way * @before[car].speed - @leeway()
+      if least <= @yard.physics.coupling_speed or not @is_blocked(car + way, way) { continue }
+      expect @joints[joint] is not :coupled
+
+      // A car that went its whole distance has only come into touch, and meets the other later.
+      was_stopped = way * (@after[car].left - @before[car].left) < least
+      if was_stopped and joints_before[joint] is :ready and not @is_race(joint) {
+        expect @impact_speeds(reports, joint) is [speed] and speed >= least
+      }
+    }
+  }
+}
+
+fn Watch.impact_speeds(self, reports: [Report], joint: Int) -> List<Int> {
+  reports.filter_map(report => {
+    if report is :hard_impact(impact) and @joint_of(impact) == joint {
+      some(impact.speed)
+    } else {
+      none
+    }
+  })
+}
+
+// If a car derails just as a blow reaches the one that rests on it, it matters which came first.
+fn Watch.is_race(self, joint: Int) -> Bool {
+  @settled.has(joint) and [joint - 1, joint].any(car => @after.get(car)?.is_derailed == true)
+}
+
 // Each hard impact is reported once, in the millisecond that it happens, and nothing else is.
 fn Watch.check_impacts(edit self, reports: [Report], joints_before: [Joint]) {
-  impacts = reports.filter_map(report => {
-    :hard_impact(impact) = report else return none
-    impact
-  })
-
   for joint in 0..@joints.size {
     closing = closing_speed(@before, joint)
     if @gap(@before, joint) > 0 {
@@ -224,7 +261,7 @@ fn Watch.check_impacts(edit self, reports: [Report], joints_before: [Joint]) {
       @settled.add(joint)
     }
 
-    speeds = impacts.filter(impact => @joint_of(impact) == joint).map(impact => impact.speed)
+    speeds = @impact_speeds(reports, joint)
 
     // A car can come gently to rest against a fixture, and be struck, all in one millisecond.
     least = if @has_fixture(joint) { min(closing, @approaches.get(joint) else 0) } else { closing }
@@ -234,11 +271,7 @@ fn Watch.check_impacts(edit self, reports: [Report], joints_before: [Joint]) {
     is_pushing = joints_before[joint] is :spent
       and not @after[joint - 1..joint + 1].any(car => car.is_derailed)
 
-    // If a car derails just as a blow reaches the one that rests on it, it matters which came
-    // first.
-    is_race =
-      @settled.has(joint) and [joint - 1, joint].any(car => @after.get(car)?.is_derailed == true)
-    can_meet = (joints_before[joint] is :ready and not is_race) or @has_fixture(joint)
+    can_meet = (joints_before[joint] is :ready and not @is_race(joint)) or @has_fixture(joint)
     is_hard = least - @leeway() > max(@yard.physics.coupling_speed, @gap(@before, joint))
     if is_pressing or is_pushing or @is_open_end(joint) or @gap(@after, joint) > 0 {
       expect speeds == []
