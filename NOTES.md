@@ -17,6 +17,7 @@ None.
 11. A stored command is never carried out while its switch's section reads occupied.
 12. A stored command stays stored until it's carried out or cancelled, and is carried out only once.
 13. A caller that stores nothing needs no change for stored commands, and gets the same answers as without them.
+14. Nothing couples by running faster than the coupling speed into a car that can't give way, and each such meeting is reported as a hard impact, once.
 
 ## Switches
 - A switch's throw time is from 0 to 60,000 ms, and can't be set while it's between settings. At 0, the default, the switch moves at once and sends no report.
@@ -46,8 +47,9 @@ None.
 - A locomotive's speed doesn't depend on its load, and its acceleration applies to braking too. Several in one train head for the mean of their throttles' speeds, at the lowest of their accelerations. Cars with no locomotive roll to a stop. There are no gradients, and curves have no speed limit.
 - The caller chooses the speeds for coupling and derailing, and the library offers values that suit H0. What counts in an impact is the closing speed, and a speed exactly at a limit gets the milder outcome.
 - Trains that are held up nose to tail hit in order from the front. A car that's at rest against a buffer stop or a derailed train can't hit it, however hard it's driven or struck.
+- A car can't give way if it's against a buffer stop or a derailed train, directly or through any number of cars that touch. In judging what meets it from the other side, it never counts as moving toward that obstacle, even if it was struck or only arrived in the same millisecond. It keeps its speed for passing the blow on.
 - A blow that's passed on is a second impact wherever it makes two trains meet, as when a car is knocked into another that it was placed touching. It isn't for a car that's at rest against a buffer stop or a derailed train, nor between cars that were parted or hit hard and haven't drawn apart since.
-- Trains that meet without derailing go on together, at the speed that keeps their momentum, and lose what's left of that millisecond's travel. After a hard impact they aren't coupled.
+- Trains that meet without derailing go on together, at the speed that keeps their momentum, and lose what's left of that millisecond's travel. After a hard impact they aren't coupled. A train never gains speed from one that it runs into, even if that has a blow to pass on. If it couples to it, they both take its own speed.
 - Uncoupled cars can be pushed but not pulled, and only couple after they've drawn apart, by however little, and met again. That holds after a hard impact too, even if they derailed and were rerailed. Cars that were placed touching couple at the first gentle push, and so does one that came gently up to a derailed train, once that's rerailed.
 - Until they've drawn apart, cars that were parted or hit hard can't hit each other either, unless the one in front derails and stops dead.
 - Cars don't couple over a raised ramp, and a row that's placed over one is uncoupled there.

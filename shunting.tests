@@ -1280,3 +1280,16 @@ test "a car that only reaches a buffer stop in the millisecond that it's caught 
   // It was never at rest there, so it has yet to hit the buffer stop itself.
   expect railway.until(2000) == at_time(1001, [impact(1, none, 75)])
 }
+
+test "a slower train meets one that has just struck a queue, and isn't pulled by it" {
+  (throttle, meeting, blow) = each((10, impact(2, 1, 100), 200), (5, coupled(2, 1), 125))
+  var railway = build(line([buffer_stop(400)]))
+  for i, car in [sharp_loco(2, throttle), sharp_loco(1, 20), wagon(3), wagon(4)] {
+    railway.place(at(0, :a, 100 * i), [car])
+  }
+
+  // The first impact leaves 1 and 3 with 150 mm/s.
+  expect railway.run(1) == [impact(1, 3, 200), meeting]
+  expect railway.whereabouts(2).speed == throttle * 10 * mm_per_s
+  expect railway.until(1000) == at_time(2, [impact(3, 4, blow)])
+}

@@ -65,6 +65,26 @@ pub fn Ahead.is_fixture(self, trains: [Train]) -> Bool {
   }
 }
 
+// Says whether a train's head is against something that can't be pushed, directly or through trains
+// that touch. Those may fill a circle, so it looks past no more of them than there are.
+pub fn is_blocked(track: Track, trains: [Train], index: Int) -> Bool {
+  proved require are_on_rails(track, trains) and 0 <= index < trains.size
+  claim never panics
+
+  var next = look_ahead(track, trains, index)
+  for _ in 0..trains.size {
+    if next.is_fixture(trains) { return true }
+    :train(contact) = next else break
+    next = if contact.is_head_on {
+      look_behind(track, trains, contact.index)
+    } else {
+      look_ahead(track, trains, contact.index)
+    }
+  }
+
+  false
+}
+
 // Looks out from an end of a train, which faces along `last` and has `gap` of that leg before it.
 // It doesn't see the ends of the train at `own_index`.
 fn look_past(track: Track, last: Leg, gap: Int, trains: [Train], own_index: Int?) -> Ahead {

@@ -5,7 +5,7 @@ import ./events {
   Cause, Derailment, Impact, Journal, Pair, Report, derailments, have_same_signals, times_reported,
 }
 import ./lookout {
-  Contact, is_contact, is_head_touching, is_tail_touching, look_ahead, look_behind,
+  Contact, is_blocked, is_contact, is_head_touching, is_tail_touching, look_ahead, look_behind,
 }
 import ./physics { Physics, are_open }
 import ./ramps
@@ -347,7 +347,8 @@ fn hit_tail(
 
   spec behind = (old trains)[index]
   spec ahead = (old trains)[ahead_index]
-  spec closing = behind.speed - ahead.speed
+  spec can_give_way = not is_blocked(track, old trains, ahead_index)
+  spec closing = behind.speed - if can_give_way { ahead.speed } else { min(ahead.speed, 0) }
   spec is_new = not (behind.is_head_disarmed or ahead.is_tail_disarmed)
 
   // Each hard impact is reported once, and nothing else is. A wreck stands like a buffer stop.
@@ -372,21 +373,33 @@ fn hit_tail(
       <= one_if(may_couple)
   }
 
+  // Nothing couples by running fast into a car that can't give way, whatever speed that car has.
+  claim if not can_give_way and behind.speed > physics.coupling_speed {
+    every pair: Pair { added(journal, old journal, :coupled(pair)) == 0 }
+  }
+
   if trains[ahead_index].is_derailed {
     other = trains[ahead_index].tail_car()
     hit_fixture(physics, edit trains[index], other, edit journal)
     return
   }
 
+  // Cars that haven't drawn apart are still one train, in which one can only push the other.
+  is_push = trains[index].is_head_disarmed or trains[ahead_index].is_tail_disarmed
+
+  // A train that has just been struck, or has just arrived, may have a speed but nowhere to go. It
+  // keeps that speed to pass the blow on, but whatever meets it finds it standing.
+  var speed = trains[index].speed - trains[ahead_index].speed
+  if not is_push and trains[ahead_index].speed > 0 and is_blocked(track, trains, ahead_index) {
+    speed = trains[index].speed
+  }
+
   // The other train is the faster, and has only lost the rest of this millisecond's travel.
-  speed = trains[index].speed - trains[ahead_index].speed
   if speed < 0 {
     trains[index].wait()
     return
   }
 
-  // Cars that haven't drawn apart are still one row, in which one can only push the other.
-  is_push = trains[index].is_head_disarmed or trains[ahead_index].is_tail_disarmed
   if is_push or physics.severity(speed) is :gentle {
     merge(track, edit trains, index, ahead_index, edit journal)
   } else {
@@ -425,6 +438,8 @@ fn hit_hard(
   trains[index].disarm_head()
   if physics.severity(speed) is :derailing {
     crash(track, edit trains, index, ahead_index, edit journal)
+  } else if trains[index].speed < trains[ahead_index].speed {
+    trains[index].wait()  // They aren't coupled, so the blocked train's speed can't pull this one.
   } else {
     merge(track, edit trains, index, ahead_index, edit journal)
   }

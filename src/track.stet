@@ -236,7 +236,12 @@ pub fn Track.leg_from(self, start: PieceEnd) -> Leg? {
   if start.end == leg.from { leg } else if start.end == leg.to { leg.turned() } else { none }
 }
 
-pub fn Track.joined_to(self, end: PieceEnd) -> PieceEnd? { @links[end.piece][Int(end.end)] }
+pub fn Track.joined_to(self, end: PieceEnd) -> PieceEnd? {
+  claim result == link_at(@links, end)
+  claim if result is some(other) { 0 <= other.piece < @pieces.size }
+
+  @links[end.piece][Int(end.end)]
+}
 
 pub fn Track.after(self, leg: Leg) -> Onward {
   claim every next: Leg {
@@ -244,7 +249,7 @@ pub fn Track.after(self, leg: Leg) -> Onward {
   }
 
   if @pieces[leg.piece].shape is :buffer_stop(_) and leg.to is :b { return :buffer_stop }
-  start = @links[leg.piece][Int(leg.to)] else return :open_end
+  start = @joined_to(PieceEnd { piece: leg.piece, end: leg.to }) else return :open_end
   if @leg_from(start) is some(next) { return :leg(next) }
   if @switches[start.piece].is_between() { return :switch_between(start.piece) }
   :switch_against(start.piece)

@@ -346,7 +346,7 @@ pub fn Train.advance(edit self, leg: Leg, distance: Int) {
 }
 
 // Adds a train whose tail is touching this one's head, without coupling to it. The two go on at
-// the speed that keeps their momentum.
+// the speed that keeps their momentum, except that the one ahead can't pull this one.
 pub fn Train.join(edit self, take ahead: Train) {
   require if @head_gap == 0 {
     ahead.tail_gap == 0
@@ -381,7 +381,7 @@ pub fn Train.join(edit self, take ahead: Train) {
 
   mass = total_mass(@cars)
   mass_ahead = total_mass(ahead.cars)
-  @speed = (mass * @speed + mass_ahead * ahead.speed) / (mass + mass_ahead)
+  @speed = min(@speed, (mass * @speed + mass_ahead * ahead.speed) / (mass + mass_ahead))
   @to_go = 0
   @has_rolled = @has_rolled and ahead.has_rolled
 
