@@ -1293,3 +1293,21 @@ test "a slower train meets one that has just struck a queue, and isn't pulled by
   expect railway.whereabouts(2).speed == throttle * 10 * mm_per_s
   expect railway.until(1000) == at_time(2, [impact(3, 4, blow)])
 }
+
+test "a van can't give way if the engine ahead of it derails in the same millisecond" {
+  var railway = build(line([plain(1000)]))
+  is_placed_first = each(true, false)
+  if is_placed_first { railway.place(at(0, :a, 880), [running(4, 0)]) }
+  railway.place(at(0, :a, 758), [van(1)])
+  railway.place(at(0, :a, 220), [running(2)])
+  railway.place(at(0, :a, 100), [running(3)])
+  if not is_placed_first { railway.place(at(0, :a, 880), [running(4, 0)]) }
+
+  expect railway.until(3682) == []
+  railway.set_throttle(4, 1)
+  reports = railway.run(1000)
+  expect reports.size == 3
+  expect [derailed(4, 0, :open_end), impact(2, 1, 120), impact(3, 2, 120)].all(
+    report => reports.has(report)
+  )
+}
