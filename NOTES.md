@@ -48,6 +48,7 @@ None.
 - The caller chooses the speeds for coupling and derailing, and the library offers values that suit H0. What counts in an impact is the closing speed, and a speed exactly at a limit gets the milder outcome.
 - Trains that are held up nose to tail hit in order from the front. A car that's at rest against a buffer stop or a derailed train can't hit it, however hard it's driven or struck.
 - A car can't give way if it's against a buffer stop or a derailed train, directly or through any number of cars that touch. In judging what meets it from the other side, it never counts as moving toward that obstacle, even if it was struck or only arrived in the same millisecond. It keeps its speed for passing the blow on.
+- A train that runs off the rails or into another's side holds its queue for the whole of that millisecond. One that's derailed by an impact, or by being run into on a crossing, holds it from that report on.
 - A blow that's passed on is a second impact wherever it makes two trains meet, as when a car is knocked into another that it was placed touching. It isn't for a car that's at rest against a buffer stop or a derailed train, nor between cars that were parted or hit hard and haven't drawn apart since.
 - Trains that meet without derailing go on together, at the speed that keeps their momentum, and lose what's left of that millisecond's travel. After a hard impact they aren't coupled. A train never gains speed from one that it runs into, even if that has a blow to pass on. If it couples to it, they both take its own speed.
 - Uncoupled cars can be pushed but not pulled, and only couple after they've drawn apart, by however little, and met again. That holds after a hard impact too, even if they derailed and were rerailed. Cars that were placed touching couple at the first gentle push, and so does one that came gently up to a derailed train, once that's rerailed.

@@ -75,10 +75,13 @@ pub fn is_blocked(track: Track, trains: [Train], index: Int) -> Bool {
   for _ in 0..trains.size {
     if next.is_fixture(trains) { return true }
     :train(contact) = next else break
-    next = if contact.is_head_on {
-      look_behind(track, trains, contact.index)
+    if contact.is_head_on {
+      next = look_behind(track, trains, contact.index)
     } else {
-      look_ahead(track, trains, contact.index)
+      next = look_ahead(track, trains, contact.index)
+
+      // That train derails in this millisecond, and just hasn't had its turn yet.
+      if trains[contact.index].to_go > 0 and next is :hazard(_, _) | :flank(_, _) { return true }
     }
   }
 

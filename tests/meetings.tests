@@ -212,10 +212,16 @@ fn Watch.has_fixture(self, joint: Int) -> Bool {
 
 // Says whether a car is against a buffer stop or a wreck, directly or through cars that touch.
 // That's to its right if `way` is 1, and to its left if it's -1.
-fn Watch.is_blocked(self, car: Int, way: Int) -> Bool {
+fn Watch.is_blocked(self, reports: [Report], car: Int, way: Int) -> Bool {
   joint = max(car, car + way)
-  if @gap(@after, joint) > 0 or @is_open_end(joint) { return false }
-  @before.get(car + way)?.is_derailed != false or @is_blocked(car + way, way)
+  if @gap(@after, joint) > 0 { return false }
+  if @is_open_end(joint) {
+    return reports.any(
+      report => report is :derailed(wreck) and wreck.car == car and wreck.cause is :open_end
+    )
+  }
+
+  @before.get(car + way)?.is_derailed != false or @is_blocked(reports, car + way, way)
 }
 
 // Nothing couples by running fast into a car that can't give way, and that's one hard impact.
@@ -224,7 +230,10 @@ fn Watch.check_queues(self, reports: [Report], joints_before: [Joint]) {
     if joints_before[joint] is :coupled | :spent or @gap(@after, joint) > 0 { continue }
     for (car, way) in [(joint - 1, 1), (joint, -1)] {
       least = way * @before[car].speed - @leeway()
-      if least <= @yard.physics.coupling_speed or not @is_blocked(car + way, way) { continue }
+      if least <= @yard.physics.coupling_speed or not @is_blocked(reports, car + way, way) {
+        continue
+      }
+
       expect @joints[joint] is not :coupled
 
       // A car that went its whole distance has only come into touch, and meets the other later.
