@@ -1,6 +1,6 @@
 import ./src/events { Arrival, Cause, Derailment, Impact, Pair, Report }
 import ./src/layouts {
-  Layout, at, buffer_stop, circle, figure_of_eight, join, line, loco, plain, points, ramp,
+  Layout, at, buffer_stop, circle, crossing, figure_of_eight, join, line, loco, plain, points, ramp,
   reversing_loop, turned, wagon,
 }
 import ./src/stock { Car, Motor, min_wheelbase }
@@ -1310,4 +1310,40 @@ test "a van can't give way if the engine ahead of it derails in the same millise
   expect [derailed(4, 0, :open_end), impact(2, 1, 120), impact(3, 2, 120)].all(
     report => reports.has(report)
   )
+}
+
+// Sideswipes
+
+// Pieces 1 and 2 are on one route of a crossing (0), and pieces 3 and 4 are on the other.
+fn diamond() -> Railway {
+  joins = [join(1, :b, 0, :a), join(0, :b, 2, :a), join(3, :b, 0, :c), join(0, :d, 4, :a)]
+  build(Layout { pieces: [crossing(200)] + List.filled(4, plain(1000)), joins })
+}
+
+fn sideswipes(cars: [Int]) -> List<Report> { cars.map(car => derailed(car, 0, :sideswipe)) }
+
+test "a sideswipe derails each train on the crossing, but not one that only reaches its edge" {
+  start = each(879, 878)
+  var railway = diamond()
+  railway.place_in_each_order([
+    (at(1, :a, start), van(1)),
+    (at(0, :a, 40), running(2, 0)),
+    (at(3, :a, 100), running(3)),
+  ])
+  named: List<Int> = if start == 879 { [3, 1, 2] } else { [3, 2] }
+  expect railway.until(8000) == at_time(6700, sideswipes(named))
+  for car in 1..=3 {
+    expect railway.whereabouts(car).is_derailed == named.has(car)
+  }
+
+  // A wreck isn't reported again, and doesn't shield a train that has been rerailed.
+  for car in [2, 3] { railway.rerail(car) }
+  expect railway.until(9000) == at_time(8001, sideswipes([3, 2]))
+}
+
+test "a train that runs into its own side is reported once, and derails another that's there" {
+  var railway = build(figure_of_eight(190))
+  railway.place(at(0, :a, 25), [wagon(2), loco(3, 10)])
+  railway.place(at(2, :a, 100), [wagon(1)])
+  expect railway.run(1000) == sideswipes([3, 1])
 }
