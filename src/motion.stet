@@ -532,6 +532,12 @@ fn hit_flank(
   claim has_given_up(trains, old trains, index)
   claim is_all_reported(trains, journal, old trains, old journal, may_part: false)
 
+  // Every train on the other route ends up derailed, and no bystander does.
+  claim trains.size == old trains.size and every i, was in old trains {
+    trains[i].is_derailed
+      == (was.is_derailed or i == index or any own in was.path { own.crosses(leg) })
+  }
+
   derail(edit trains[index], :sideswipe, leg.piece, edit journal)
 
   edit other = trains[other_index]
