@@ -54,7 +54,8 @@ None.
 - Uncoupled cars can be pushed but not pulled, and only couple after they've drawn apart, by however little, and met again. That holds after a hard impact too, even if they derailed and were rerailed. Cars that were placed touching couple at the first gentle push, and so does one that came gently up to a derailed train, once that's rerailed.
 - Until they've drawn apart, cars that were parted or hit hard can't hit each other either, unless the one in front derails and stops dead.
 - Cars don't couple over a raised ramp, and a row that's placed over one is uncoupled there.
-- A train derails when its leading end, and not its first axle, reaches an open end, a switch that's set against it or between settings, or a crossing whose other route is in use. No switch can be run through. On a crossing both trains derail, at any speed, and no hard impact is reported.
+- A train derails when its leading end, and not its first axle, reaches an open end, a switch that's set against it or between settings, or a crossing whose other route is in use. No switch can be run through.
+- A sideswipe derails at any speed, and no hard impact is reported. The train that ran in is reported first, and only once. Then comes each other train with any part over the other route, unless it's derailed already, in order of the cars that they name, lowest first.
 - A derailed train stops dead where it is. It still occupies sections and locks switches, and other trains hit it as they would a buffer stop. Its throttles keep their settings, so it moves off as soon as it's rerailed.
 - Limits: a piece or a car is at most 100 m long, a car weighs 1 g to 1,000 kg, speeds go up to 5 m/s, and a car's outer axles are at least 5 mm apart, so that it can't cross a section between two steps.
 - It's an accepted limit that separate trains are slow to simulate if they run at exactly the same speed and fill a circle to within a fraction of a micrometer. The answers are right, but with 1 nm to spare a second takes about 25 s.

@@ -25,8 +25,8 @@ pub type Ahead =
   // The train can go this far on this leg, which is the one that its head is on or the next.
   | clear(Leg, Int)
   | train(Contact)
-  // The side of the train at this index, which is on this crossing. It may be this train's own.
-  | flank(Int, Leg)
+  // This leg is on a crossing whose other route is in use, perhaps by this train itself.
+  | flank(Leg)
   | buffer_stop
   // It would leave the rails at this piece.
   | hazard(Cause, Int)
@@ -61,7 +61,7 @@ pub fn Ahead.is_fixture(self, trains: [Train]) -> Bool {
   match self {
     :buffer_stop => true
     :train(contact) => trains[contact.index].is_derailed
-    :clear(_, _) | :flank(_, _) | :hazard(_, _) => false
+    :clear(_, _) | :flank(_) | :hazard(_, _) => false
   }
 }
 
@@ -81,7 +81,7 @@ pub fn is_blocked(track: Track, trains: [Train], index: Int) -> Bool {
       next = look_ahead(track, trains, contact.index)
 
       // That train derails in this millisecond, and just hasn't had its turn yet.
-      if trains[contact.index].to_go > 0 and next is :hazard(_, _) | :flank(_, _) { return true }
+      if trains[contact.index].to_go > 0 and next is :hazard(_, _) | :flank(_) { return true }
     }
   }
 
@@ -107,7 +107,8 @@ fn look_past(track: Track, last: Leg, gap: Int, trains: [Train], own_index: Int?
 // The whole of a crossing counts as shared, so it can be used by only one of its routes at a time.
 fn find_flank(track: Track, trains: [Train], leg: Leg) -> Ahead? {
   if track.pieces[leg.piece].shape is not :crossing(_) { return none }
-  :flank(try trains.find_where(train => train.path.any(other => other.crosses(leg))), leg)
+  if not trains.any(train => train.path.any(other => other.crosses(leg))) { return none }
+  :flank(leg)
 }
 
 // Finds the nearest train on a leg, at or beyond `start`. Trains don't overlap, so only their ends

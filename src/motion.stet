@@ -293,7 +293,7 @@ fn collide(
   match look_ahead(track, trains, index) {
     :clear(_, _) => panic("a train rolls for as long as its way is clear")
     :train(contact) => hit_train(track, physics, edit trains, index, contact, edit journal)
-    :flank(other, leg) => hit_flank(edit trains, index, other, leg, edit journal)
+    :flank(leg) => hit_flank(edit trains, index, leg, edit journal)
     :buffer_stop => hit_fixture(physics, edit trains[index], none, edit journal)
     :hazard(cause, piece) => derail(edit trains[index], cause, piece, edit journal)
   }
@@ -519,14 +519,8 @@ fn merge(
   }
 }
 
-// Derails a train that's about to enter a crossing by `leg`, and the one that's in its way.
-fn hit_flank(
-  edit trains: List<Train>,
-  index: Int,
-  other_index: Int,
-  leg: Leg,
-  edit journal: Journal,
-) {
+// Derails a train that's about to enter a crossing by `leg`, and each one that's in its way.
+fn hit_flank(edit trains: List<Train>, index: Int, leg: Leg, edit journal: Journal) {
   proved require trains.get(index)?.is_derailed == false
   claim is_unmoved(trains, old trains)
   claim has_given_up(trains, old trains, index)
@@ -539,16 +533,30 @@ fn hit_flank(
   }
 
   derail(edit trains[index], :sideswipe, leg.piece, edit journal)
+  for done, car in derail_across(edit trains, leg) {
+    invariant derailments(journal.events) == derailments(old journal.events) + 1 + done
 
-  edit other = trains[other_index]
-  if other.is_derailed { return }
-  crossed = other.path.find_where(own => own.crosses(leg)) else panic("it's on the crossing")
-  other.derail()
-  journal.add(:derailed(Derailment {
-    car: other.car_over(crossed),
-    piece: leg.piece,
-    cause: :sideswipe,
-  }))
+    journal.add(:derailed(Derailment { car, piece: leg.piece, cause: :sideswipe }))
+  }
+}
+
+// Derails each train that's across `leg` and still on the rails. Returns the car that was hit in
+// each, lowest first.
+fn derail_across(edit trains: List<Train>, leg: Leg) -> List<Int> {
+  claim is_unmoved(trains, old trains)
+  claim wrecks(trains) == wrecks(old trains) + result.size
+
+  var cars = List<Int>()
+  for edit train in trains {
+    invariant wrecks(trains) == wrecks(old trains) + cars.size
+
+    if train.is_derailed { continue }
+    crossed = train.path.find_where(own => own.crosses(leg)) else continue
+    cars.push(train.car_over(crossed))
+    train.derail()
+  }
+
+  cars.sorted()
 }
 
 // Stops a train at something that can't be moved.
