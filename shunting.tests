@@ -1347,3 +1347,22 @@ test "a train that runs into its own side is reported once, and derails another 
   railway.place(at(2, :a, 100), [wagon(1)])
   expect railway.run(1000) == sideswipes([3, 1])
 }
+
+test "a sideswipe names the car across the middle, from whichever end its row was placed" {
+  var railway = diamond()
+  if each(true, false) {
+    railway.place(at(1, :a, 879), [van(1), van(2)])
+  } else {
+    railway.place(at(0, :b, 77), [turned(van(2)), turned(van(1))])
+  }
+
+  railway.place(at(3, :a, 100), [running(3)])
+  expect railway.until(8000) == at_time(6700, sideswipes([3, 2]))
+}
+
+test "it names the lower number if a coupling is exactly over the middle" {
+  var railway = diamond()
+  railway.place(at(1, :a, 978), each([1, 2], [2, 1]).map(number => van(number)))
+  railway.place(at(3, :a, 100), [running(3)])
+  expect railway.until(8000) == at_time(6700, sideswipes([3, 1]))
+}
