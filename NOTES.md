@@ -18,6 +18,7 @@ None.
 12. A stored command stays stored until it's carried out or cancelled, and is carried out only once.
 13. A caller that stores nothing needs no change for stored commands, and gets the same answers as without them.
 14. Nothing couples by running faster than the coupling speed into a car that can't give way, and each such meeting is reported as a hard impact, once.
+15. A sideswipe derails every train on the crossing's other route, and the car that it names in each doesn't depend on how they were placed.
 
 ## Switches
 - A switch's throw time is from 0 to 60,000 ms, and can't be set while it's between settings. At 0, the default, the switch moves at once and sends no report.
@@ -55,7 +56,7 @@ None.
 - Until they've drawn apart, cars that were parted or hit hard can't hit each other either, unless the one in front derails and stops dead.
 - Cars don't couple over a raised ramp, and a row that's placed over one is uncoupled there.
 - A train derails when its leading end, and not its first axle, reaches an open end, a switch that's set against it or between settings, or a crossing whose other route is in use. No switch can be run through.
-- A sideswipe derails at any speed, and no hard impact is reported. The train that ran in is reported first, and only once. Then comes each other train with any part over the other route, unless it's derailed already, in order of the cars that they name, lowest first.
+- A sideswipe derails at any speed, and no hard impact is reported. The train that ran in is reported first, and only once. Then comes each other train with any part over the other route, unless it's derailed already, in order of the cars that they name, lowest first. Each names its car that's over the middle of that route, or else nearest to it, and of two that are equally near, the lower number.
 - A derailed train stops dead where it is. It still occupies sections and locks switches, and other trains hit it as they would a buffer stop. Its throttles keep their settings, so it moves off as soon as it's rerailed.
 - Limits: a piece or a car is at most 100 m long, a car weighs 1 g to 1,000 kg, speeds go up to 5 m/s, and a car's outer axles are at least 5 mm apart, so that it can't cross a section between two steps.
 - It's an accepted limit that separate trains are slow to simulate if they run at exactly the same speed and fill a circle to within a fraction of a micrometer. The answers are right, but with 1 nm to spare a second takes about 25 s.

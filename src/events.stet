@@ -20,7 +20,9 @@ pub type Cause =
   | switch_against
   // It was in an impact faster than derailing_speed.
   | impact
-  // It ran into the side of a train on a crossing, or it's the car that was hit.
+  // It ran into the side of a train on a crossing, or it's the car that was hit. In each train on
+  // the other route, that's the one nearest the middle, or the lower number of two that are as
+  // near.
   | sideswipe
   // It ran onto a switch that was between settings.
   | switch_between

@@ -551,8 +551,8 @@ fn derail_across(edit trains: List<Train>, leg: Leg) -> List<Int> {
     invariant wrecks(trains) == wrecks(old trains) + cars.size
 
     if train.is_derailed { continue }
-    crossed = train.path.find_where(own => own.crosses(leg)) else continue
-    cars.push(train.car_over(crossed))
+    car = train.car_across(leg) else continue
+    cars.push(car)
     train.derail()
   }
 

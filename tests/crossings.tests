@@ -102,7 +102,8 @@ fn check_sideswipe(edit rng: random.Rng) {
 
   railway.place(at(2, :a, 0), [loco(engine, 1)])
 
-  named = [engine] + ring.rows.filter_map(row => ring.car_hit(row)).sorted()
+  var named = ring.rows.filter_map(row => ring.car_hit(row)).sorted()
+  if not named.is_empty() { named.insert(0, engine) }
   expect railway.advance(10).map(event => event.report)
     == named.map(car => Report.derailed(Derailment { car, piece: 0, cause: :sideswipe }))
   for row in ring.rows {
