@@ -126,6 +126,35 @@ static void a_large_layout_runs(void) {
   shunting_drop_Railway(&railway);
 }
 
+// 1,000 vans are placed one at a time, `gap` apart, and each overhangs a short section at both ends.
+static void a_yard_of_loose_vans_runs_faster_than_real_time(int64_t gap) {
+  enum { VANS = 1000, PIECES = 2 * VANS + 1, SECONDS = 5 };
+  static shunting_Piece pieces[PIECES];
+  static shunting_Join joins[PIECES - 1];
+  for (int i = 0; i < PIECES; i++) {
+    pieces[i] = PIECE(plain, i % 2 ? 82 : 40, i);
+    if (i % 2 == 0) pieces[i].shape.plain += gap;
+    if (i > 0) joins[i - 1] = JOIN(i - 1, b, i, a);
+  }
+
+  shunting_Railway railway = MUST(build(pieces, PIECES, joins, COUNT(joins))).ok;
+  for (int i = 0; i < VANS; i++) {
+    shunting_Vehicle car = van(i);
+    MUST(place(&railway, 2 * i, MM(20) + gap, &car, 1));
+  }
+
+  clock_t start = clock();
+  shunting_EventList events = MUST(shunting_Railway_advance(&railway, SECONDS * 1000)).ok;
+  EXPECT(clock() - start < SECONDS * CLOCKS_PER_SEC);
+  for (int i = 0; i < PIECES; i++) {
+    bool is_between_vans = 0 < i && i < PIECES - 1;
+    EXPECT(MUST(shunting_Railway_is_occupied(&railway, i)).ok == (i % 2 || (is_between_vans && gap == 0)));
+  }
+
+  shunting_drop_EventList(&events);
+  shunting_drop_Railway(&railway);
+}
+
 // Of 100,000 switches, 1,000 make the longest throw there is. The rest stand still: they've arrived,
 // or they're jammed between settings, or they were never thrown.
 static void switches_that_stand_still_cost_no_time(void) {
@@ -213,6 +242,8 @@ int main(void) {
   wild_numbers_are_refused_without_a_crash(INT64_MAX);
   the_railway_keeps_its_own_copy_of_what_it_was_given();
   a_large_layout_runs();
+  a_yard_of_loose_vans_runs_faster_than_real_time(0);
+  a_yard_of_loose_vans_runs_faster_than_real_time(1);
   switches_that_stand_still_cost_no_time();
   stored_commands_that_wait_cost_no_time();
 }
