@@ -1,7 +1,7 @@
 # Notes
 
 ## Open questions
-None.
+- What if a slow train couples to a faster one, just as that has struck a queue that can't give way? The two go on at the slow train's speed, so the blow that's passed on is weaker, and may be gentle. The other choice is to put the coupling off until the blow has passed.
 
 ## Rules that must always hold
 1. A switch never moves while any part of a car is over it.
@@ -28,7 +28,7 @@ None.
 - `switch_setting` gives the setting that a switch has or is heading for. `switch_contacts` gives straight, diverging or between.
 - A switch that's between settings has no route. A train that would run onto it, by any end, derails at its edge with a cause of its own, and the blades go on moving. A row that would start on it is refused as `bad_position`, even at its very end, and one that would reach onto it as `no_room`.
 - A switch can be jammed and freed at any time, even under a car. Neither is reported, and doing either twice is harmless. While it's jammed its blades stay where they are, and it answers each command as it otherwise would, but ignores and forgets it. Jammed at a setting, it carries trains on that route and can be given a throw time. Jammed between settings, it finishes its throw once it's freed, in the time that was left.
-- Switches that stand still mustn't slow a layout down, even if they're jammed or have a stored command.
+- Switches that stand still mustn't slow a layout down, even if they're jammed or have a stored command. It's an accepted limit that commands which wait for an overhang cost a little time.
 
 ## Stored commands
 - A stored command waits until its switch's section reads clear and no part of a car is over the switch, both at the same moment. So by rule 1 it waits for an overhang too, and if the section is occupied again by then, it goes on waiting.
@@ -60,3 +60,4 @@ None.
 - A derailed train stops dead where it is. It still occupies sections and locks switches, and other trains hit it as they would a buffer stop. Its throttles keep their settings, so it moves off as soon as it's rerailed.
 - Limits: a piece or a car is at most 100 m long, a car weighs 1 g to 1,000 kg, speeds go up to 5 m/s, and a car's outer axles are at least 5 mm apart, so that it can't cross a section between two steps.
 - It's an accepted limit that separate trains are slow to simulate if they run at exactly the same speed and fill a circle to within a fraction of a micrometer. The answers are right, but with 1 nm to spare a second takes about 25 s.
+- It's also accepted that hundreds of separate engines nose to tail may run slower than real time. A yard of 1,000 loose vans has to run faster than real time.

@@ -1,4 +1,5 @@
 # Reviews
+Bugs 1 to 5 have since been fixed, and NOTES.md has the owner's answers to the questions.
 
 ## 2027-01-07, at b465d9c
 Two small bugs, both seen from C. The cars are `engine` and `van` of hosts/c/shorthand.h, the physics are H0's, and lengths are in mm.
