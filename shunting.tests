@@ -89,6 +89,24 @@ test "a car with impossible measurements is refused" {
   expect railway.place(at(0, :a, 0), [Vehicle { car }]) fails :bad_car(7)
 }
 
+test "a car can be as long, heavy and fast as the limits allow, and no more" {
+  motor = Motor { top_speed: 5000 * mm_per_s, acceleration: 300 }
+  axles: List<Int> = [10 * mm, 15 * mm]
+  largest = Car { number: 1, length: 100_000 * mm, axles, mass: 1_000_000, motor }
+  too_large = each(
+    Car { ..largest, length: largest.length + 1 },
+    Car { ..largest, mass: largest.mass + 1 },
+    Car { ..largest, motor: Motor { ..motor, top_speed: motor.top_speed + 1 } },
+  )
+
+  var railway = build(line([plain(100_000, 0)]))
+  expect railway.place(at(0, :a, 0), [Vehicle { car: too_large }]) fails :bad_car(1)
+  expect railway.until(0) == [] and not railway.is_occupied(0)
+
+  railway.place(at(0, :a, 0), [Vehicle { car: largest }])
+  expect railway.until(0) == [entry(0, 0)]
+}
+
 // Switches and sections
 
 test "a switch is locked by the least overhang, and not by a car that only reaches it" {
@@ -242,6 +260,35 @@ test "a train that's longer than a reversing loop locks the switch against itsel
   expect railway.set_switch(1, :diverging) fails :switch_locked(1)
 }
 
+test "two engines head for the mean of their speeds, at the lower of their accelerations" {
+  var railway = build(line([plain(1000, 0)]))
+  railway.place(at(0, :a, 100), [running(1), Vehicle { ..engine(2, 100), throttle: 20 }])
+  for (time, speed) in [(500, 50_000), (899, 89_900), (900, 90_000), (2000, 90_000)] {
+    _ = railway.until(time)
+    expect [1, 2].map(number => railway.whereabouts(number).speed) == [speed, speed]
+  }
+
+  expect railway.whereabouts(1).rear == Position { piece: 0, from: :a, distance: 239_545_000 }
+}
+
+test "uncoupled cars that move as one train derail together, and are rerailed together" {
+  var railway = build(line([plain(500, 0), ramp(40, 1), plain(460, 2)]))
+  railway.set_ramp(1, true)
+  railway.place(at(0, :a, 400), [running(1), van(2)])
+  railway.set_ramp(1, false)
+  expect railway.run(0) == [uncoupled(1, 2)]
+  expect railway.run(3182) == []
+  expect railway.until(4000) == at_time(3183, [derailed(2, 2, :open_end)])
+  expect [1, 2].all(number => railway.whereabouts(number).is_derailed)
+
+  railway.set_throttle(1, -40)
+  railway.rerail(2)
+  expect railway.run(1000) == []
+  expect not [1, 2].any(number => railway.whereabouts(number).is_derailed)
+  expect railway.whereabouts(1).front == Position { piece: 2, from: :a, distance: 241_940_000 }
+  expect railway.whereabouts(2).front == at(2, :a, 460)
+}
+
 // Signals
 
 test "a section is reported occupied at the first axle, and cleared after the last" {
@@ -275,6 +322,13 @@ test "a section that two trains share is cleared when the second has left" {
   railway.place(at(0, :a, 0), [loco(2, 10)])
   expect railway.advance(6000)
     == [Event { time: 0, report: :occupied(1) }, Event { time: 4950, report: :cleared(1) }]
+}
+
+test "a section that's entered is reported before one that clears in the same millisecond" {
+  var railway = build(line([plain(1000, 0), plain(50, 1), plain(1000, 2)]))
+  railway.place(at(0, :a, 100), [running(1)])
+  expect railway.until(9000)
+    == [entry(0, 0), entry(6992, 1), entry(7408, 2), clearing(7408, 0), clearing(7825, 1)]
 }
 
 // Meeting
@@ -429,6 +483,32 @@ test "a locomotive runs round a reversing loop and picks up its wagons with its 
   railway.set_switch(1, :diverging)
   expect railway.run(18_000) == [coupled(1, 2)]
   expect railway.coupled_cars(1) == [3, 2, 1] and railway.coupled_cars(3) == [1, 2, 3]
+}
+
+test "an engine that came gently up to a wreck couples to it once that's rerailed" {
+  var railway = build(line([plain(1000, 0)]))
+  railway.place(at(0, :a, 880), [running(1, 1)])
+  railway.place(at(0, :a, 660), [running(2, 10)])
+  expect railway.until(5000) == [entry(0, 0)] + at_time(1, [derailed(1, 0, :open_end)])
+  expect railway.whereabouts(2).front == at(0, :a, 880) and railway.whereabouts(2).speed == 0
+
+  railway.set_throttle(1, -10)
+  railway.set_throttle(2, 0)
+  railway.rerail(1)
+  expect railway.until(6000) == at_time(5001, [coupled(1, 2)])
+  expect railway.whereabouts(1).speed == -15 * mm_per_s
+}
+
+test "an engine that hits a wreck derails only if it's faster than the derailing speed" {
+  (derailing_speed, reports) = each((120_000, 1), (119_999, 2))
+  var railway = Railway.new([plain(1000, 0)], [], Physics { ..Physics.h0(), derailing_speed })
+  railway.place(at(0, :a, 880), [running(1, 1)])
+  railway.place(at(0, :a, 100), [running(2)])
+  expect railway.run(1) == [derailed(1, 0, :open_end)]
+
+  possible = [impact(2, 1, 120), derailed(2, 0, :impact)]
+  expect railway.until(9000) == at_time(5700, possible[..reports])
+  expect railway.whereabouts(2).is_derailed == (reports == 2)
 }
 
 // Uncoupling
