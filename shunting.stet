@@ -1,5 +1,6 @@
 // A model railway that a control program in C can drive while the real one is packed away.
 
+import ./src/counting { one_if }
 import ./src/couplers { are_changes_reported }
 import ./src/events {
   Arrival, Event, Journal, Pair, Report, balance, derailments, times_arrived, times_reported,
@@ -10,7 +11,7 @@ import ./src/problem { Problem }
 import ./src/ramps
 import ./src/signal_box { SignalBox, has_run, is_due_with, must_wait }
 import ./src/signals { Signals, adding_clears_nothing, is_in_use, standing_still_changes_nothing }
-import ./src/spacing { adding_keeps_apart, are_apart, one_if }
+import ./src/spacing { adding_keeps_apart, are_apart }
 import ./src/stock { Car, Vehicle }
 import ./src/switches { Contacts, Setting }
 import ./src/track { Join, Piece, Track }

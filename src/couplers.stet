@@ -1,8 +1,8 @@
 // What it means for cars to stay coupled in the same order, and facing the same way. Nothing here
 // is compiled.
 
+import ./counting { one_if }
 import ./events { Event, Pair, times_reported }
-import ./spacing { one_if }
 import ./stock { Vehicle }
 import ./train { Train }
 

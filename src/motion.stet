@@ -1,5 +1,6 @@
 // Moves the trains on by one millisecond.
 
+import ./counting { one_if }
 import ./couplers { Link, are_changes_reported, is_closed }
 import ./events {
   Cause, Derailment, Impact, Journal, Pair, Report, derailments, have_same_signals, times_reported,
@@ -9,7 +10,7 @@ import ./lookout {
 }
 import ./physics { Physics, are_open }
 import ./ramps
-import ./spacing { Spot, all_layers, are_apart, one_if, has_room, moving_keeps_apart }
+import ./spacing { Spot, all_layers, are_apart, has_room, moving_keeps_apart }
 import ./stock { Car }
 import ./track { Leg, Track }
 import ./travel {

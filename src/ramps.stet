@@ -1,8 +1,8 @@
 // Uncoupling ramps. A raised one opens each coupling that's over it, from end to end inclusive.
 
+import ./counting { one_if }
 import ./couplers { Link, holds }
 import ./events { Journal, Pair, derailments, have_same_signals }
-import ./spacing { one_if }
 import ./stock { total_length }
 import ./track { Track }
 import ./train { Train, path_length, row_length }

@@ -1,8 +1,8 @@
 // Reports each change in a section's occupancy, as a layout's feedback modules would.
 
+import ./counting { one_if }
 import ./events { Journal, Report, derailments, times_reported }
 import ./rows { Tips, is_between_axles, rows_are_alike }
-import ./spacing { one_if }
 import ./track { Leg, Piece, Plan, Track }
 import ./train { Train }
 

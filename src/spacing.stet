@@ -1,6 +1,7 @@
 // What it means for cars to keep out of each other's way, and the lemmas that show that they do.
 // Nothing here is compiled.
 
+import ./counting { one_if }
 import ./track { Leg, Track }
 import ./train { Train, are_on_rails }
 
@@ -12,10 +13,6 @@ pub spec fn Spot.turned(self) -> Spot { Spot { leg: @leg.turned(), at: @leg.leng
 
 pub spec fn Spot.is_within(self, leg: Leg, start: Int, end: Int) -> Bool {
   @leg == leg and start <= @at < end
-}
-
-pub spec fn one_if(condition: Bool) -> Int {
-  if condition { 1 } else { 0 }
 }
 
 // Returns how many times a path runs over a spot in the spot's direction, leaving out the gaps at

@@ -1,8 +1,8 @@
 // The track: which pieces there are, how they're joined, and where each leads now.
 
+import ./counting { one_if }
 import ./events { Arrival, Journal, Report, derailments, times_arrived, times_reported }
 import ./problem { Problem }
-import ./spacing { one_if }
 import ./switches { Setting, Switch, ThrowTime, is_due }
 import ./units { Length }
 
