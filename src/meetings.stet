@@ -9,9 +9,35 @@ import ./ramps
 import ./track { Leg, Track }
 import ./train { Train, are_on_rails, wrecks }
 
-// Says whether the train at `index` has given up its travel, and no other has gained any.
+// Says whether the meeting of the train at `index` has been settled, as one of any kind has to be.
+// Cars may be regrouped, but none has moved, and each change has been reported. That train has
+// given up its travel and no other has gained any, so the meetings come to an end.
+spec fn is_settled(
+  track: Track,
+  trains: [Train],
+  journal: Journal,
+  before: [Train],
+  earlier: Journal,
+  index: Int,
+) -> Bool {
+  are_on_rails(track, trains)
+    and is_unmoved(trains, before)
+    and is_all_reported(trains, journal, before, earlier, may_part: false)
+    and has_given_up(trains, before, index)
+}
+
 spec fn has_given_up(trains: [Train], before: [Train], index: Int) -> Bool {
   travel_left(trains) <= travel_left(before) - (before.get(index)?.to_go else 0)
+}
+
+// Says whether there's a train at `index`, which hasn't derailed.
+spec fn can_run(trains: [Train], index: Int) -> Bool { trains.get(index)?.is_derailed == false }
+
+// Says whether a train that can run has its head against the tail of another.
+spec fn is_at_tail(track: Track, trains: [Train], index: Int, ahead_index: Int) -> Bool {
+  are_on_rails(track, trains)
+    and can_run(trains, index)
+    and is_contact(track, trains, index, Contact { index: ahead_index, is_head_on: false })
 }
 
 // Deals with each train that has rolled as far as it can, and still has some way to go.
@@ -51,17 +77,13 @@ fn collide(
   index: Int,
   edit journal: Journal,
 ) {
-  proved require trains.get(index)?.is_derailed == false
-  proved require are_on_rails(track, trains)
-  claim are_on_rails(track, trains)
-  claim is_unmoved(trains, old trains)
-  claim has_given_up(trains, old trains, index)
-  claim is_all_reported(trains, journal, old trains, old journal, may_part: false)
+  proved require are_on_rails(track, trains) and can_run(trains, index)
+  claim is_settled(track, trains, journal, old trains, old journal, index)
 
   match look_ahead(track, trains, index) {
     :clear(_, _) => panic("a train rolls for as long as its way is clear")
     :train(contact) => hit_train(track, physics, edit trains, index, contact, edit journal)
-    :flank(leg) => hit_flank(edit trains, index, leg, edit journal)
+    :flank(leg) => hit_flank(track, edit trains, index, leg, edit journal)
     :buffer_stop => hit_fixture(physics, edit trains[index], none, edit journal)
     :hazard(cause, piece) => derail(edit trains[index], cause, piece, edit journal)
   }
@@ -75,12 +97,9 @@ fn hit_train(
   contact: Contact,
   edit journal: Journal,
 ) {
-  proved require trains.get(index)?.is_derailed == false
-  proved require are_on_rails(track, trains) and is_contact(track, trains, index, contact)
-  claim are_on_rails(track, trains)
-  claim is_unmoved(trains, old trains)
-  claim has_given_up(trains, old trains, index)
-  claim is_all_reported(trains, journal, old trains, old journal, may_part: false)
+  proved require are_on_rails(track, trains) and can_run(trains, index)
+  proved require is_contact(track, trains, index, contact)
+  claim is_settled(track, trains, journal, old trains, old journal, index)
 
   // This makes the other train face the same way as this one, so that its tail is what was hit.
   if contact.is_head_on { reverse_train(track, edit trains, contact.index) }
@@ -105,13 +124,8 @@ fn hit_tail(
   ahead_index: Int,
   edit journal: Journal,
 ) {
-  proved require trains.get(index)?.is_derailed == false
-  proved require are_on_rails(track, trains)
-    and is_contact(track, trains, index, Contact { index: ahead_index, is_head_on: false })
-  claim are_on_rails(track, trains)
-  claim is_unmoved(trains, old trains)
-  claim has_given_up(trains, old trains, index)
-  claim is_all_reported(trains, journal, old trains, old journal, may_part: false)
+  proved require is_at_tail(track, trains, index, ahead_index)
+  claim is_settled(track, trains, journal, old trains, old journal, index)
 
   spec behind = (old trains)[index]
   spec ahead = (old trains)[ahead_index]
@@ -185,14 +199,8 @@ fn hit_hard(
   speed: Int,
   edit journal: Journal,
 ) {
-  proved require trains.get(index)?.is_derailed == false
-    and trains.get(ahead_index)?.is_derailed == false
-  proved require are_on_rails(track, trains)
-    and is_contact(track, trains, index, Contact { index: ahead_index, is_head_on: false })
-  claim are_on_rails(track, trains)
-  claim is_unmoved(trains, old trains)
-  claim has_given_up(trains, old trains, index)
-  claim is_all_reported(trains, journal, old trains, old journal, may_part: false)
+  proved require is_at_tail(track, trains, index, ahead_index) and can_run(trains, ahead_index)
+  claim is_settled(track, trains, journal, old trains, old journal, index)
   claim every report: Report {
     is_this = report is :hard_impact(impact)
       and impact.car == (old trains)[index].head_car()
@@ -221,14 +229,9 @@ fn crash(
   ahead_index: Int,
   edit journal: Journal,
 ) {
-  proved require trains.get(index)?.is_derailed == false
-    and trains.get(ahead_index)?.is_derailed == false
-    and index != ahead_index
+  proved require can_run(trains, index) and can_run(trains, ahead_index) and index != ahead_index
   proved require are_on_rails(track, trains)
-  claim are_on_rails(track, trains)
-  claim is_unmoved(trains, old trains)
-  claim has_given_up(trains, old trains, index)
-  claim is_all_reported(trains, journal, old trains, old journal, may_part: false)
+  claim is_settled(track, trains, journal, old trains, old journal, index)
   claim every report: Report {
     report is :derailed(_) or added(journal, old journal, report) == 0
   }
@@ -239,11 +242,8 @@ fn crash(
 }
 
 fn wreck(track: Track, edit trains: List<Train>, index: Int, edit journal: Journal) {
-  proved require are_on_rails(track, trains) and trains.get(index)?.is_derailed == false
-  claim are_on_rails(track, trains)
-  claim is_unmoved(trains, old trains)
-  claim has_given_up(trains, old trains, index)
-  claim is_all_reported(trains, journal, old trains, old journal, may_part: false)
+  proved require are_on_rails(track, trains) and can_run(trains, index)
+  claim is_settled(track, trains, journal, old trains, old journal, index)
 
   derail(edit trains[index], :impact, trains[index].head_leg().piece, edit journal)
 }
@@ -256,14 +256,11 @@ fn merge(
   ahead_index: Int,
   edit journal: Journal,
 ) {
-  proved require trains.get(index)?.is_derailed == false
-    and trains.get(ahead_index)?.is_derailed == false
-  proved require are_on_rails(track, trains)
-    and is_contact(track, trains, index, Contact { index: ahead_index, is_head_on: false })
-  claim are_on_rails(track, trains)
-  claim is_unmoved(trains, old trains)
-  claim has_given_up(trains, old trains, index)
-  claim is_all_reported(trains, journal, old trains, old journal, may_part: false)
+  proved require is_at_tail(track, trains, index, ahead_index) and can_run(trains, ahead_index)
+  claim is_settled(track, trains, journal, old trains, old journal, index)
+
+  // All that it reports is their coupling, which it always does unless they're disarmed or a ramp
+  // is up.
   claim every report: Report {
     may_couple = report == :coupled(Pair {
       car: (old trains)[index].head_car(),
@@ -288,11 +285,9 @@ fn merge(
 }
 
 // Derails a train that's about to enter a crossing by `leg`, and each one that's in its way.
-fn hit_flank(edit trains: List<Train>, index: Int, leg: Leg, edit journal: Journal) {
-  proved require trains.get(index)?.is_derailed == false
-  claim is_unmoved(trains, old trains)
-  claim has_given_up(trains, old trains, index)
-  claim is_all_reported(trains, journal, old trains, old journal, may_part: false)
+fn hit_flank(track: Track, edit trains: List<Train>, index: Int, leg: Leg, edit journal: Journal) {
+  proved require are_on_rails(track, trains) and can_run(trains, index)
+  claim is_settled(track, trains, journal, old trains, old journal, index)
 
   // Every train on the other route ends up derailed, and no bystander does.
   claim trains.size == old trains.size and every i, was in old trains {
