@@ -4,10 +4,11 @@ import ./changes { added, has_nothing_to_report, is_all_reported, is_unmoved, tr
 import ./counting { one_if }
 import ./events { Cause, Derailment, Impact, Journal, Pair, Report, derailments }
 import ./lookout { Contact, is_blocked, is_contact, look_ahead }
-import ./physics { Physics }
+import ./physics { Physics, Severity, shared_speed }
 import ./ramps
 import ./track { Leg, Track }
 import ./train { Train, are_on_rails, wrecks }
+import ./units { max_speed }
 
 // Says whether the meeting of the train at `index` has been settled, as one of any kind has to be.
 // Cars may be regrouped, but none has moved, and each change has been reported. That train has
@@ -160,64 +161,74 @@ fn hit_tail(
     every pair: Pair { added(journal, old journal, :coupled(pair)) == 0 }
   }
 
+  other = trains[ahead_index].tail_car()
   if trains[ahead_index].is_derailed {
-    other = trains[ahead_index].tail_car()
     hit_fixture(physics, edit trains[index], other, edit journal)
     return
   }
 
-  // Cars that haven't drawn apart are still one train, in which one can only push the other.
-  is_push = trains[index].is_head_disarmed or trains[ahead_index].is_tail_disarmed
-
-  // A train that has just been struck, or has just arrived, may have a speed but nowhere to go. It
-  // keeps that speed to pass the blow on, but whatever meets it finds it standing.
-  var speed = trains[index].speed - trains[ahead_index].speed
-  if not is_push and trains[ahead_index].speed > 0 and is_blocked(track, trains, ahead_index) {
-    speed = trains[index].speed
+  meeting = judge(track, physics, trains, index, ahead_index)
+  if meeting.severity is not :gentle {
+    report_impact(edit trains[index], other, meeting.closing_speed, edit journal)
   }
 
-  // The other train is the faster, and has only lost the rest of this millisecond's travel.
-  if speed < 0 {
-    trains[index].wait()
-    return
-  }
-
-  if is_push or physics.severity(speed) is :gentle {
-    merge(track, edit trains, index, ahead_index, edit journal)
-  } else {
-    hit_hard(track, physics, edit trains, index, ahead_index, speed, edit journal)
+  match meeting.outcome(trains[index], trains[ahead_index]) {
+    :fall_behind => trains[index].wait()
+    :go_on_together(speed) => merge(track, edit trains, index, ahead_index, speed, edit journal)
+    :derail => crash(track, edit trains, index, ahead_index, edit journal)
   }
 }
 
-// Reports that a train has hit the tail of another at `speed`, which is too fast to couple.
-fn hit_hard(
-  track: Track,
-  physics: Physics,
-  edit trains: List<Train>,
-  index: Int,
-  ahead_index: Int,
-  speed: Int,
-  edit journal: Journal,
-) {
-  proved require is_at_tail(track, trains, index, ahead_index) and can_run(trains, ahead_index)
-  claim is_settled(track, trains, journal, old trains, old journal, index)
-  claim every report: Report {
-    is_this = report is :hard_impact(impact)
-      and impact.car == (old trains)[index].head_car()
-      and impact.other == (old trains)[ahead_index].tail_car()
-      and impact.speed == speed
-    report is :derailed(_) or added(journal, old journal, report) == one_if(is_this)
+// How hard a train has run into the tail of another.
+data Meeting { closing_speed: Int, severity: Severity }
+
+fn judge(track: Track, physics: Physics, trains: [Train], index: Int, ahead_index: Int) -> Meeting {
+  proved require is_at_tail(track, trains, index, ahead_index)
+
+  behind = trains[index]
+  ahead = trains[ahead_index]
+  if is_push(behind, ahead) {
+    return Meeting { closing_speed: behind.speed - ahead.speed, severity: :gentle }
   }
 
-  other = trains[ahead_index].tail_car()
-  journal.add(:hard_impact(Impact { car: trains[index].head_car(), other, speed }))
-  trains[index].disarm_head()
-  if physics.severity(speed) is :derailing {
-    crash(track, edit trains, index, ahead_index, edit journal)
-  } else if trains[index].speed < trains[ahead_index].speed {
-    trains[index].wait()  // They aren't coupled, so the blocked train's speed can't pull this one.
+  closing_speed = behind.speed - speed_of_giving_way(track, trains, ahead_index)
+  Meeting { closing_speed, severity: physics.severity(closing_speed) }
+}
+
+// Says whether two trains have yet to draw apart, so that they can neither couple nor hit hard.
+fn is_push(behind: Train, ahead: Train) -> Bool {
+  behind.is_head_disarmed or ahead.is_tail_disarmed
+}
+
+// Returns how fast a train moves away from whatever meets its tail. One that has just been struck,
+// or has just arrived, may have a speed but nowhere to go. It keeps that speed to pass the blow on,
+// but it's found standing.
+fn speed_of_giving_way(track: Track, trains: [Train], index: Int) -> Int {
+  proved require are_on_rails(track, trains) and 0 <= index < trains.size
+
+  speed = trains[index].speed
+  if speed > 0 and is_blocked(track, trains, index) { 0 } else { speed }
+}
+
+type Outcome =
+  // They stay separate, and the train behind loses the rest of this millisecond's travel.
+  | fall_behind
+  // They become one train, with this speed.
+  | go_on_together(Int)
+  | derail
+
+fn Meeting.outcome(self, behind: Train, ahead: Train) -> Outcome {
+  if @severity is :derailing { return :derail }
+  if ahead.speed <= behind.speed {
+    return :go_on_together(shared_speed(behind.cars, behind.speed, ahead.cars, ahead.speed))
+  }
+
+  // The train ahead is the faster, but never pulls the other along. They only close if it can't
+  // give way, and then only join if that's gentle.
+  if @closing_speed >= 0 and @severity is :gentle {
+    :go_on_together(behind.speed)
   } else {
-    merge(track, edit trains, index, ahead_index, edit journal)
+    :fall_behind
   }
 }
 
@@ -248,15 +259,18 @@ fn wreck(track: Track, edit trains: List<Train>, index: Int, edit journal: Journ
   derail(edit trains[index], :impact, trains[index].head_leg().piece, edit journal)
 }
 
-// Makes one train of two, and couples them unless a coupler is disarmed or lifted.
+// Makes one train of two, with the given speed, and couples them unless a coupler is disarmed or
+// lifted.
 fn merge(
   track: Track,
   edit trains: List<Train>,
   index: Int,
   ahead_index: Int,
+  speed: Int,
   edit journal: Journal,
 ) {
   proved require is_at_tail(track, trains, index, ahead_index) and can_run(trains, ahead_index)
+  proved require -max_speed <= speed <= max_speed
   claim is_settled(track, trains, journal, old trains, old journal, index)
 
   // All that it reports is their coupling, which it always does unless they're disarmed or a ramp
@@ -276,9 +290,9 @@ fn merge(
   edit train = trains[if ahead_index < index { index - 1 } else { index }]
   pair = Pair { car: train.head_car(), other: ahead.tail_car() }
   coupling = train.cars.size - 1
-  is_armed = not train.is_head_disarmed and not ahead.is_tail_disarmed
-  train.join(ahead)
-  if is_armed and not ramps.is_lifted(track, train, coupling) {
+  was_push = is_push(train, ahead)
+  train.join(ahead, speed)
+  if not was_push and not ramps.is_lifted(track, train, coupling) {
     train.set_coupling(coupling, true)
     journal.add(:coupled(pair))
   }
@@ -337,15 +351,17 @@ fn hit_fixture(physics: Physics, edit train: Train, other: Int?, edit journal: J
   // A locomotive that keeps pressing against it mustn't be reported again every millisecond.
   speed = if train.has_rolled { train.speed } else { 0 }
   severity = physics.severity(speed)
-  if severity is not :gentle {
-    journal.add(:hard_impact(Impact { car: train.head_car(), other, speed }))
-    train.disarm_head()
-  }
-
+  if severity is not :gentle { report_impact(edit train, other, speed, edit journal) }
   train.stop()
   if severity is :derailing {
     derail(edit train, :impact, train.head_leg().piece, edit journal)
   }
+}
+
+// Reports a hard impact, and disarms the coupler that took it.
+fn report_impact(edit train: Train, other: Int?, speed: Int, edit journal: Journal) {
+  journal.add(:hard_impact(Impact { car: train.head_car(), other, speed }))
+  train.disarm_head()
 }
 
 fn derail(edit train: Train, cause: Cause, piece: Int, edit journal: Journal) {

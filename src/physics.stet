@@ -1,6 +1,6 @@
 // How fast cars go, and what happens when they meet. Nothing here depends on where they are.
 
-import ./stock { Vehicle, full_throttle }
+import ./stock { Vehicle, full_throttle, total_mass }
 import ./units { max_speed, mm_per_s }
 
 // Each of these is from 0 to max_speed.
@@ -84,6 +84,13 @@ pub fn Physics.partings(self, cars: [Vehicle], couplings: [Bool], speed: Int) ->
   }
 
   partings
+}
+
+// Returns the speed that keeps the momentum of two rows, once they move as one.
+pub fn shared_speed(cars: [Vehicle], speed: Int, other_cars: [Vehicle], other_speed: Int) -> Int {
+  mass = total_mass(cars)
+  other_mass = total_mass(other_cars)
+  (mass * speed + other_mass * other_speed) / (mass + other_mass)
 }
 
 pub type Severity = gentle | hard | derailing

@@ -28,6 +28,11 @@ test "a speed that's exactly at a limit gets the milder outcome" {
   expect speeds.map(speed => Physics.h0().severity(speed)) == [:gentle, :hard, :hard, :derailing]
 }
 
+test "rows that meet keep their momentum" {
+  expect shared_speed([loco(1)], 200, [wagon(2)], 0) == 150
+  expect shared_speed([wagon(1), wagon(2)], 100, [loco(3)], -100) == -20
+}
+
 test "uncoupled cars can be pushed, but not pulled" {
   physics = Physics.h0()
   expect physics.partings([loco(1, 5), wagon(2), wagon(3)], [false, false], 0) == []

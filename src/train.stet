@@ -10,7 +10,7 @@ import ./spacing {
   Spot, are_clear_of, can_share, has_moved, heading_over, is_clear_of_itself, layers, leg_over,
   passes, what_leaves_enters,
 }
-import ./stock { Car, Vehicle, total_length, total_mass }
+import ./stock { Car, Vehicle, total_length }
 import ./track { End, Leg, PieceEnd, Track }
 import ./travel {
   advancing_rolls, has_front, has_advanced, parts_make_the_whole, reversing_moves_nothing,
@@ -359,8 +359,9 @@ pub fn Train.advance(edit self, leg: Leg, distance: Int) {
 }
 
 // Adds a train whose tail is touching this one's head, without coupling to it. The two go on at
-// the speed that keeps their momentum, except that the one ahead can't pull this one.
-pub fn Train.join(edit self, take ahead: Train) {
+// the given speed.
+pub fn Train.join(edit self, take ahead: Train, speed: Int) {
+  proved require -max_speed <= speed <= max_speed
   require if @head_gap == 0 {
     ahead.tail_gap == 0
   } else {
@@ -392,9 +393,7 @@ pub fn Train.join(edit self, take ahead: Train) {
     }
   }
 
-  mass = total_mass(@cars)
-  mass_ahead = total_mass(ahead.cars)
-  @speed = min(@speed, (mass * @speed + mass_ahead * ahead.speed) / (mass + mass_ahead))
+  @speed = speed
   @to_go = 0
   @has_rolled = @has_rolled and ahead.has_rolled
 
