@@ -86,7 +86,7 @@ fn collide(
     :train(contact) => hit_train(track, physics, edit trains, index, contact, edit journal)
     :flank(leg) => hit_flank(track, edit trains, index, leg, edit journal)
     :buffer_stop => hit_fixture(physics, edit trains[index], none, edit journal)
-    :hazard(cause, piece) => derail(edit trains[index], cause, piece, edit journal)
+    :hazard(cause, piece) => derail_at_head(edit trains[index], cause, piece, edit journal)
   }
 }
 
@@ -175,7 +175,7 @@ fn hit_tail(
   match meeting.outcome(trains[index], trains[ahead_index]) {
     :fall_behind => trains[index].wait()
     :go_on_together(speed) => merge(track, edit trains, index, ahead_index, speed, edit journal)
-    :derail => crash(track, edit trains, index, ahead_index, edit journal)
+    :derail => derail_both(track, edit trains, index, ahead_index, edit journal)
   }
 }
 
@@ -233,7 +233,7 @@ fn Meeting.outcome(self, behind: Train, ahead: Train) -> Outcome {
 }
 
 // Derails a train, and the one whose tail it has hit.
-fn crash(
+fn derail_both(
   track: Track,
   edit trains: List<Train>,
   index: Int,
@@ -247,16 +247,17 @@ fn crash(
     report is :derailed(_) or added(journal, old journal, report) == 0
   }
 
+  // A report names the car and the piece at a train's head, so that has to be the end that was hit.
   reverse_train(track, edit trains, ahead_index)
-  wreck(track, edit trains, index, edit journal)
-  wreck(track, edit trains, ahead_index, edit journal)
+  derail_by_impact(track, edit trains, index, edit journal)
+  derail_by_impact(track, edit trains, ahead_index, edit journal)
 }
 
-fn wreck(track: Track, edit trains: List<Train>, index: Int, edit journal: Journal) {
+fn derail_by_impact(track: Track, edit trains: List<Train>, index: Int, edit journal: Journal) {
   proved require are_on_rails(track, trains) and can_run(trains, index)
   claim is_settled(track, trains, journal, old trains, old journal, index)
 
-  derail(edit trains[index], :impact, trains[index].head_leg().piece, edit journal)
+  derail_at_head(edit trains[index], :impact, trains[index].head_leg().piece, edit journal)
 }
 
 // Makes one train of two, with the given speed, and couples them unless a coupler is disarmed or
@@ -309,8 +310,8 @@ fn hit_flank(track: Track, edit trains: List<Train>, index: Int, leg: Leg, edit 
       == (was.is_derailed or i == index or any own in was.path { own.crosses(leg) })
   }
 
-  derail(edit trains[index], :sideswipe, leg.piece, edit journal)
-  for done, car in derail_across(edit trains, leg) {
+  derail_at_head(edit trains[index], :sideswipe, leg.piece, edit journal)
+  for done, car in derail_other_route(edit trains, leg) {
     invariant derailments(journal.events) == derailments(old journal.events) + 1 + done
 
     journal.add(:derailed(Derailment { car, piece: leg.piece, cause: :sideswipe }))
@@ -319,7 +320,7 @@ fn hit_flank(track: Track, edit trains: List<Train>, index: Int, leg: Leg, edit 
 
 // Derails each train that's across `leg` and still on the rails. Returns the car that was hit in
 // each, lowest first.
-fn derail_across(edit trains: List<Train>, leg: Leg) -> List<Int> {
+fn derail_other_route(edit trains: List<Train>, leg: Leg) -> List<Int> {
   claim is_unmoved(trains, old trains)
   claim wrecks(trains) == wrecks(old trains) + result.size
 
@@ -354,7 +355,7 @@ fn hit_fixture(physics: Physics, edit train: Train, other: Int?, edit journal: J
   if severity is not :gentle { report_impact(edit train, other, speed, edit journal) }
   train.stop()
   if severity is :derailing {
-    derail(edit train, :impact, train.head_leg().piece, edit journal)
+    derail_at_head(edit train, :impact, train.head_leg().piece, edit journal)
   }
 }
 
@@ -364,7 +365,8 @@ fn report_impact(edit train: Train, other: Int?, speed: Int, edit journal: Journ
   train.disarm_head()
 }
 
-fn derail(edit train: Train, cause: Cause, piece: Int, edit journal: Journal) {
+// Derails a train, and names the car at its head in the report.
+fn derail_at_head(edit train: Train, cause: Cause, piece: Int, edit journal: Journal) {
   train.derail()
   journal.add(:derailed(Derailment { car: train.head_car(), piece, cause }))
 }
