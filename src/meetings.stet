@@ -2,6 +2,7 @@
 
 import ./changes { added, has_nothing_to_report, is_all_reported, is_unmoved, travel_left }
 import ./counting { one_if }
+import ./couplers { Link, is_closed }
 import ./events { Cause, Derailment, Impact, Journal, Pair, Report, derailments }
 import ./lookout { Contact, is_blocked, is_contact, look_ahead }
 import ./physics { Physics, Severity, shared_speed }
@@ -172,6 +173,8 @@ fn hit_tail(
     report_impact(edit trains[index], other, meeting.closing_speed, edit journal)
   }
 
+  prove is_unmoved(trains, old trains) and has_nothing_to_report(trains, old trains)
+  prove is_all_reported(trains, journal, old trains, old journal, may_part: false)
   match meeting.outcome(trains[index], trains[ahead_index]) {
     :fall_behind => trains[index].wait()
     :go_on_together(speed) => merge(track, edit trains, index, ahead_index, speed, edit journal)
@@ -323,6 +326,11 @@ fn hit_flank(track: Track, edit trains: List<Train>, index: Int, leg: Leg, edit 
 fn derail_other_route(edit trains: List<Train>, leg: Leg) -> List<Int> {
   claim is_unmoved(trains, old trains)
   claim wrecks(trains) == wrecks(old trains) + result.size
+  claim travel_left(trains) <= travel_left(old trains)
+  claim every link: Link { is_closed(trains, link) == is_closed(old trains, link) }
+  claim trains.size == old trains.size and every i, was in old trains {
+    trains[i].is_derailed == (was.is_derailed or any own in was.path { own.crosses(leg) })
+  }
 
   var cars = List<Int>()
   for edit train in trains {
