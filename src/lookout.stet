@@ -2,6 +2,7 @@
 
 import ./events { Cause }
 import ./spacing { has_no_end_within, has_room }
+import ./tips { Tip }
 import ./track { Leg, Track }
 import ./train { Train, are_on_rails }
 
@@ -38,22 +39,19 @@ pub fn look_ahead(track: Track, trains: [Train], index: Int) -> Ahead {
 
   claim if result is :train(contact) { is_contact(track, trains, index, contact) }
 
-  look_past(track, trains[index].head_leg(), trains[index].head_gap, trains, index)
+  look_past(track, trains[index].head(), trains, index)
 }
 
 // Finds what would be ahead of a train if it were reversed.
 pub fn look_behind(track: Track, trains: [Train], index: Int) -> Ahead {
-  look_past(track, trains[index].path[0].turned(), trains[index].tail_gap, trains, index)
+  look_past(track, trains[index].tail(), trains, index)
 }
 
-// Says whether a train's head is touching any car, which on a circle may be its own last one.
-pub fn is_head_touching(track: Track, trains: [Train], index: Int) -> Bool {
-  look_past(track, trains[index].head_leg(), trains[index].head_gap, trains, none) is :train(_)
-}
-
-pub fn is_tail_touching(track: Track, trains: [Train], index: Int) -> Bool {
-  look_past(track, trains[index].path[0].turned(), trains[index].tail_gap, trains, none)
-    is :train(_)
+// Says whether a tip is touching any car, which on a circle may be at its own train's other end.
+// It searches the trains as they stand, which suits asking about a few tips while they're moving.
+// `Tips.touches` answers the same question from an index, which has to be built first.
+pub fn finds_car_at(track: Track, trains: [Train], tip: Tip) -> Bool {
+  look_past(track, tip, trains, none) is :train(_)
 }
 
 // Says whether the train is against something that can't be pushed.
@@ -88,17 +86,16 @@ pub fn is_blocked(track: Track, trains: [Train], index: Int) -> Bool {
   false
 }
 
-// Looks out from an end of a train, which faces along `last` and has `gap` of that leg before it.
-// It doesn't see the ends of the train at `own_index`.
-fn look_past(track: Track, last: Leg, gap: Int, trains: [Train], own_index: Int?) -> Ahead {
-  if gap > 0 {
-    return look_along(last, last.length - gap, trains, own_index)
+// Looks out from an end of a train. It doesn't see the ends of the train at `own_index`.
+fn look_past(track: Track, tip: Tip, trains: [Train], own_index: Int?) -> Ahead {
+  if tip.gap > 0 {
+    return look_along(tip.leg, tip.leg.length - tip.gap, trains, own_index)
   }
 
-  match track.after(last) {
+  match track.after(tip.leg) {
     :leg(next) => find_flank(track, trains, next) else look_along(next, 0, trains, own_index)
     :buffer_stop => :buffer_stop
-    :open_end => :hazard(:open_end, last.piece)
+    :open_end => :hazard(:open_end, tip.leg.piece)
     :switch_against(piece) => :hazard(:switch_against, piece)
     :switch_between(piece) => :hazard(:switch_between, piece)
   }

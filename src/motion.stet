@@ -4,7 +4,7 @@ import ./changes { has_nothing_to_report, is_all_reported, is_unmoved, travel_le
 import ./counting { one_if }
 import ./couplers { Link, is_closed }
 import ./events { Journal }
-import ./lookout { is_head_touching, is_tail_touching, look_ahead, look_behind }
+import ./lookout { finds_car_at, look_ahead, look_behind }
 import ./meetings
 import ./physics { Physics, are_open }
 import ./ramps
@@ -190,11 +190,11 @@ fn rearm(track: Track, edit trains: List<Train>) {
   claim has_nothing_to_report(trains, old trains)
 
   for index in 0..trains.size {
-    if trains[index].is_head_disarmed and not is_head_touching(track, trains, index) {
+    if trains[index].is_head_disarmed and not finds_car_at(track, trains, trains[index].head()) {
       trains[index].rearm_head()
     }
 
-    if trains[index].is_tail_disarmed and not is_tail_touching(track, trains, index) {
+    if trains[index].is_tail_disarmed and not finds_car_at(track, trains, trains[index].tail()) {
       trains[index].rearm_tail()
     }
   }

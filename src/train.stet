@@ -11,6 +11,7 @@ import ./spacing {
   passes, what_leaves_enters,
 }
 import ./stock { Car, Vehicle, total_length }
+import ./tips { Tip }
 import ./track { End, Leg, PieceEnd, Track }
 import ./travel {
   advancing_rolls, has_front, has_advanced, parts_make_the_whole, reversing_moves_nothing,
@@ -198,6 +199,10 @@ pub fn Train.overlaps(self, other: Train) -> Bool {
 }
 
 pub fn Train.head_leg(self) -> Leg { @path[@path.size - 1] }
+
+pub fn Train.head(self) -> Tip { Tip { leg: @head_leg(), gap: @head_gap } }
+
+pub fn Train.tail(self) -> Tip { Tip { leg: @path[0].turned(), gap: @tail_gap } }
 
 pub fn Train.tail_car(self) -> Int { @cars[0].car.number }
 
