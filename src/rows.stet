@@ -1,16 +1,14 @@
 // Trains that touch make one row, however they came to. This finds the ends at which they do.
 
 import ./tips { Tip }
-import ./track { Leg, Plan, Track }
+import ./track { Plan, Track }
 import ./train { Position, Train, passes_alike }
 
 // Says whether the leg at `index` of a train's path is between two axles of the row that it's in.
 pub spec fn is_between_axles(plan: Plan, trains: [Train], train: Train, index: Int) -> Bool {
-  train.is_passing(
-    index,
-    train.tail().is_touching(plan, trains),
-    train.head().is_touching(plan, trains),
-  )
+  0 <= index < train.path.size
+    and (train.has_reached(index) or train.head().is_touching(plan, trains))
+    and (not train.has_left(index) or train.tail().is_touching(plan, trains))
 }
 
 // Where all the trains end, so that a train's neighbors can be found without looking at each.
@@ -40,13 +38,8 @@ pub fn Tips.new(trains: [Train]) -> Tips {
 // Says whether a tip is touching any car. It's one lookup, which suits asking about every train,
 // but it only holds until a train moves. `lookout.finds_car_at` answers the same question by a
 // search.
-fn Tips.touches(self, track: Track, tip: Tip) -> Bool {
+pub fn Tips.touches(self, track: Track, tip: Tip) -> Bool {
   tip.outward(track) is some(position) and @positions.has(position)
-}
-
-// Returns the legs of a train's path that are between two axles of the row that it's in.
-pub fn Tips.wheel_path(self, track: Track, train: Train) -> [Leg] {
-  train.wheel_path(@touches(track, train.tail()), @touches(track, train.head()))
 }
 
 pub proof fn rows_are_alike(plan: Plan, trains: [Train], before: [Train], at: Int) {
@@ -57,11 +50,5 @@ pub proof fn rows_are_alike(plan: Plan, trains: [Train], before: [Train], at: In
       == is_between_axles(plan, before, before[at], index)
   }
 
-  train = trains[at]
-  passes_alike(
-    train,
-    before[at],
-    train.tail().is_touching(plan, trains),
-    train.head().is_touching(plan, trains),
-  )
+  passes_alike(trains[at], before[at])
 }

@@ -4,7 +4,7 @@ import ./counting { one_if }
 import ./events { Journal, Report, derailments, times_reported }
 import ./rows { Tips, is_between_axles, rows_are_alike }
 import ./track { Leg, Piece, Plan, Track }
-import ./train { Train }
+import ./train { Train, reaches_before_leaving }
 
 // Says whether some piece of a section is between two axles of a row of cars that touch.
 pub spec fn is_in_use(plan: Plan, trains: [Train], section: Int) -> Bool {
@@ -15,6 +15,15 @@ pub spec fn is_in_use(plan: Plan, trains: [Train], section: Int) -> Bool {
 spec fn occupies(plan: Plan, trains: [Train], train: Train, section: Int) -> Bool {
   any index, leg in train.path {
     plan.pieces.get(leg.piece)?.section == section and is_between_axles(plan, trains, train, index)
+  }
+}
+
+// Says whether some piece of a section is between two of a train's own axles.
+spec fn has_wheels_in(plan: Plan, train: Train, section: Int) -> Bool {
+  any index, leg in train.path {
+    plan.pieces.get(leg.piece)?.section == section
+      and train.has_reached(index)
+      and not train.has_left(index)
   }
 }
 
@@ -132,27 +141,54 @@ fn Signals.find_occupied(self, track: Track, trains: [Train]) -> List<Bool> {
     result[index] == is_in_use(track.plan(), trains, section)
   }
 
-  var occupied = List.filled(@sections.size, false), tips: Tips? = none
+  var occupied = List.filled(@sections.size, false)
   for done, train in trains {
-    invariant if tips is some(all) { all.are_of(trains) }
     invariant occupied.size == @sections.size
     invariant every index, section in @sections {
-      occupied[index]
-        == any each in trains[..done] { occupies(track.plan(), trains, each, section) }
+      occupied[index] == any each in trains[..done] { has_wheels_in(track.plan(), each, section) }
     }
 
     @mark(edit occupied, train.wheel_path())
-
-    // Finding what it touches takes time, and only matters if it overhangs a section that's clear.
-    if not train.path.any(leg => @section_of[leg.piece] is some(index) and not occupied[index]) {
-      continue
-    }
-
-    if tips is none { tips = Tips.new(trains) }
-    if tips is some(all) { @mark(edit occupied, all.wheel_path(track, train)) }
   }
 
+  @mark_overhangs(edit occupied, track, trains)
   occupied
+}
+
+// Adds the sections under each end that touches another car, since its row runs on from there.
+fn Signals.mark_overhangs(self, edit occupied: List<Bool>, track: Track, trains: [Train]) {
+  proved require @pieces == track.pieces and occupied.size == @sections.size
+  proved require every index, section in @sections {
+    occupied[index] == any train in trains { has_wheels_in(track.plan(), train, section) }
+  }
+
+  claim occupied.size == @sections.size
+  claim every index, section in @sections {
+    occupied[index] == is_in_use(track.plan(), trains, section)
+  }
+
+  // Finding what touches takes time, and only matters to a train that overhangs a clear section.
+  first = trains.find_where(train => not @are_marked(occupied, train.path)) else return
+  tips = Tips.new(trains)
+  for at in first..trains.size {
+    invariant occupied.size == @sections.size
+    invariant every index, section in @sections {
+      occupied[index]
+        == ((old occupied)[index]
+          or any each in trains[..at] { occupies(track.plan(), trains, each, section) })
+    }
+
+    train = trains[at]
+    if @are_marked(occupied, train.path) { continue }
+    proof reaches_before_leaving(train)
+    if tips.touches(track, train.tail()) { @mark(edit occupied, train.tail_overhang()) }
+    if tips.touches(track, train.head()) { @mark(edit occupied, train.head_overhang()) }
+  }
+}
+
+// Says whether every section that the legs are in is marked as occupied.
+fn Signals.are_marked(self, occupied: [Bool], legs: [Leg]) -> Bool {
+  not legs.any(leg => @section_of[leg.piece] is some(index) and not occupied[index])
 }
 
 fn Signals.mark(self, edit occupied: List<Bool>, legs: [Leg]) {

@@ -523,79 +523,102 @@ spec fn Train.point_at(self, index: Int, behind_front: Int) -> Int {
   start + if vehicle.is_turned { behind_front } else { vehicle.car.length - behind_front }
 }
 
-// Says whether some axle has reached the leg at `index`, and some axle has yet to leave it. Those
-// may belong to a car that touches the train's tail or its head.
-pub spec fn Train.is_passing(
-  self,
-  index: Int,
-  is_tail_touched: Bool,
-  is_head_touched: Bool,
-) -> Bool {
-  if not 0 <= index < @path.size { return false }
-  has_reached = any i, vehicle in @cars {
+// Says whether some axle has reached the leg at `index`.
+pub spec fn Train.has_reached(self, index: Int) -> Bool {
+  0 <= index < @path.size and any i, vehicle in @cars {
     any axle in vehicle.car.axles { @point_at(i, axle) >= path_length(@path[..index]) }
   }
+}
 
-  has_left = every i, vehicle in @cars {
+// Says whether every axle has left the leg at `index`.
+pub spec fn Train.has_left(self, index: Int) -> Bool {
+  0 <= index < @path.size and every i, vehicle in @cars {
     every axle in vehicle.car.axles { @point_at(i, axle) > path_length(@path[..index + 1]) }
   }
-
-  (has_reached or is_head_touched) and (not has_left or is_tail_touched)
 }
 
-// Returns the legs from the last axle to the first, and on to each end that another car touches. A
-// wheel on a joint in the rails touches both.
-pub fn Train.wheel_path(
-  self,
-  is_tail_touched: Bool = false,
-  is_head_touched: Bool = false,
-) -> [Leg] {
-  claim every index, leg in @path {
-    if @is_passing(index, is_tail_touched, is_head_touched) { result.has(leg) }
+// Returns the legs from the last axle to the first. A wheel on a joint in the rails touches both.
+pub fn Train.wheel_path(self) -> [Leg] {
+  claim every leg: Leg {
+    result.has(leg)
+      == any index, own in @path { own == leg and @has_reached(index) and not @has_left(index) }
   }
 
-  claim every leg in result {
-    any index in 0..@path.size {
-      @path[index] == leg and @is_passing(index, is_tail_touched, is_head_touched)
-    }
-  }
-
-  (last_axle, first_axle) = @axle_range()
-  from = if is_tail_touched { 0 } else { @locate(last_axle, :tailward).0 }
-  to = if is_head_touched { @path.size - 1 } else { @locate(first_axle, :headward).0 }
-
-  prove every index in 0..@path.size {
-    @is_passing(index, is_tail_touched, is_head_touched) == (from <= index <= to)
-  } by {
-    path_grows(@path, index + 1, from)
-    path_grows(@path, from + 1, index + 1)
-    path_grows(@path, to + 1, index)
-  }
-
-  @path[from..to + 1]
+  @path[@last_axle_leg()..@first_axle_leg() + 1]
 }
 
-// Returns how far the two outermost axles are ahead of the tail, with the nearer first.
-fn Train.axle_range(self) -> (Int, Int) {
+// Returns the legs behind those, which only the tail's overhang is over.
+pub fn Train.tail_overhang(self) -> [Leg] {
+  claim every leg: Leg {
+    result.has(leg) == any index, own in @path { own == leg and @has_left(index) }
+  }
+
+  @path[..@last_axle_leg()]
+}
+
+// Returns the legs that only the head's overhang is over.
+pub fn Train.head_overhang(self) -> [Leg] {
+  claim every leg: Leg {
+    result.has(leg) == any index, own in @path { own == leg and not @has_reached(index) }
+  }
+
+  @path[@first_axle_leg() + 1..]
+}
+
+// Returns the index of the leg under the axle that's nearest the tail.
+fn Train.last_axle_leg(self) -> Int {
+  claim 0 <= result < @path.size
+  claim every index in 0..@path.size { @has_left(index) == (index < result) } by {
+    path_grows(@path, index + 1, result)
+    path_grows(@path, result + 1, index + 1)
+  }
+
+  @locate(@last_axle(), :tailward).0
+}
+
+// Returns the index of the leg under the axle that's nearest the head.
+fn Train.first_axle_leg(self) -> Int {
+  claim 0 <= result < @path.size
+  claim every index in 0..@path.size { @has_reached(index) == (index <= result) } by {
+    path_grows(@path, index, result)
+    path_grows(@path, result + 1, index)
+  }
+
+  @locate(@first_axle(), :headward).0
+}
+
+// Returns how far the axle that's nearest the tail is ahead of the tail.
+fn Train.last_axle(self) -> Int {
+  claim any axle in @cars[0].car.axles { result == @point_at(0, axle) - @tail_gap }
   claim every i, vehicle in @cars {
-    every axle in vehicle.car.axles { result.0 <= @point_at(i, axle) - @tail_gap <= result.1 }
+    every axle in vehicle.car.axles { result <= @point_at(i, axle) - @tail_gap }
   }
 
-  claim any axle in @cars[0].car.axles { result.0 == @point_at(0, axle) - @tail_gap }
+  prove every i in 1..@cars.size { @cars[0].car.length <= row_length(@cars[..i]) } by {
+    row_grows(@cars, 1, i)
+  }
+
+  @cars[0].axle_range().0
+}
+
+// Returns how far the axle that's nearest the head is ahead of the tail.
+fn Train.first_axle(self) -> Int {
   claim any axle in @cars[@cars.size - 1].car.axles {
-    result.1 == @point_at(@cars.size - 1, axle) - @tail_gap
+    result == @point_at(@cars.size - 1, axle) - @tail_gap
+  }
+
+  claim every i, vehicle in @cars {
+    every axle in vehicle.car.axles { @point_at(i, axle) - @tail_gap <= result }
   }
 
   last = @cars.size - 1
-  prove every i in 0..@cars.size {
-    (i == 0 or @cars[0].car.length <= row_length(@cars[..i]))
-      and (i == last or row_length(@cars[..i]) + @cars[i].car.length <= row_length(@cars[..last]))
+  prove every i in 0..last {
+    row_length(@cars[..i]) + @cars[i].car.length <= row_length(@cars[..last])
   } by {
-    row_grows(@cars, 1, i)
     row_grows(@cars, i + 1, last)
   }
 
-  (@cars[0].axle_range().0, total_length(@cars[..last]) + @cars[last].axle_range().1)
+  total_length(@cars[..last]) + @cars[last].axle_range().1
 }
 
 // Says whether a position is that of the point `behind_front` on the car at `index`, and faces the
@@ -671,19 +694,22 @@ proof fn stretches_settle_it(train: Train, other: Train) {
   }
 }
 
-pub proof fn passes_alike(
-  train: Train,
-  other: Train,
-  is_tail_touched: Bool,
-  is_head_touched: Bool,
-) {
+pub proof fn passes_alike(train: Train, other: Train) {
   require train.stands_like(other)
   claim every index: Int {
-    train.is_passing(index, is_tail_touched, is_head_touched)
-      == other.is_passing(index, is_tail_touched, is_head_touched)
+    train.has_reached(index) == other.has_reached(index)
+      and train.has_left(index) == other.has_left(index)
   }
 
   prove every i in 0..train.cars.size {
     every axle: Int { train.point_at(i, axle) == other.point_at(i, axle) }
   }
+}
+
+pub proof fn reaches_before_leaving(train: Train) {
+  claim every index: Int {
+    if train.has_left(index) { train.has_reached(index) }
+  }
+
+  prove train.cars[0].car.axles.has(train.cars[0].car.axles[0])
 }
