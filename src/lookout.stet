@@ -1,4 +1,5 @@
-// Finds what's directly ahead of a train.
+// Finds what's directly ahead of a train. Much of a run's time is spent here, and the `look_`
+// functions are inline so that handing a Tip down costs nothing.
 
 import ./events { Cause }
 import ./spacing { has_no_end_within, has_room }
@@ -32,7 +33,7 @@ pub type Ahead =
   // It would leave the rails at this piece.
   | hazard(Cause, Int)
 
-pub fn look_ahead(track: Track, trains: [Train], index: Int) -> Ahead {
+pub inline fn look_ahead(track: Track, trains: [Train], index: Int) -> Ahead {
   claim if result is :clear(leg, room) and are_on_rails(track, trains) {
     has_room(track, trains, index, leg, room)
   }
@@ -43,7 +44,7 @@ pub fn look_ahead(track: Track, trains: [Train], index: Int) -> Ahead {
 }
 
 // Finds what would be ahead of a train if it were reversed.
-pub fn look_behind(track: Track, trains: [Train], index: Int) -> Ahead {
+pub inline fn look_behind(track: Track, trains: [Train], index: Int) -> Ahead {
   look_past(track, trains[index].tail(), trains, index)
 }
 
@@ -87,7 +88,7 @@ pub fn is_blocked(track: Track, trains: [Train], index: Int) -> Bool {
 }
 
 // Looks out from an end of a train. It doesn't see the ends of the train at `own_index`.
-fn look_past(track: Track, tip: Tip, trains: [Train], own_index: Int?) -> Ahead {
+inline fn look_past(track: Track, tip: Tip, trains: [Train], own_index: Int?) -> Ahead {
   if tip.gap > 0 {
     return look_along(tip.leg, tip.leg.length - tip.gap, trains, own_index)
   }
@@ -110,7 +111,7 @@ fn find_flank(track: Track, trains: [Train], leg: Leg) -> Ahead? {
 
 // Finds the nearest train on a leg, at or beyond `start`. Trains don't overlap, so only their ends
 // can be met. A train can't meet its own tail, which on a circle moves off as fast as it follows.
-fn look_along(leg: Leg, start: Int, trains: [Train], own_index: Int?) -> Ahead {
+inline fn look_along(leg: Leg, start: Int, trains: [Train], own_index: Int?) -> Ahead {
   var room = leg.length - start
   for index, other in trains {
     invariant room <= leg.length - start and (room > 0 or start >= leg.length)

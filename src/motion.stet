@@ -74,7 +74,7 @@ fn find_partings(track: Track, physics: Physics, trains: [Train], index: Int) ->
     and (result.is_empty() or not trains[index].is_derailed)
 
   train = trains[index]
-  if train.is_derailed { return [] }
+  if train.is_derailed or not train.couplings.has(false) { return [] }
   partings = physics.partings(train.cars, train.couplings, train.speed)
   if partings.is_empty() { return [] }
 
