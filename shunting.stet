@@ -13,10 +13,12 @@ import ./src/signal_box { SignalBox, has_run, is_due_with, must_wait }
 import ./src/signals { Signals, adding_clears_nothing, is_in_use, standing_still_changes_nothing }
 import ./src/spacing { adding_keeps_apart, are_apart }
 import ./src/stock { Car, Vehicle }
-import ./src/switches { Contacts, Setting }
+import ./src/switches { Contacts, Setting, is_due }
 import ./src/track { Join, Piece, Track }
 import ./src/train { Position, Train, Whereabouts, are_on_rails, copies, wrecks }
 import ./src/travel { is_within_reach }
+
+part src/promises
 
 // A layout and everything on it. Lengths are in nanometers, speeds in micrometers per second,
 // accelerations in millimeters per second squared, and times in milliseconds.
@@ -30,55 +32,56 @@ pub type Railway {
   // Every event that `advance` has returned.
   given: ProofOnly<List<Event>> = proof_only([]),
 }
-  // The events so far, including those that are yet to be returned, add up to each section's state.
   claim @signals.pieces == @track.pieces
+  claim @physics.is_valid()
+
+  // The events so far, including those that are yet to be returned, add up to each section's state.
   claim every section: Int {
     is_occupied = is_in_use(@track.plan(), @trains, section)
     @signals.shows(section) == is_occupied
       and balance(@given, section) + balance(@journal.events, section) == one_if(is_occupied)
   }
 
-  claim every method except [advance] { @given == old @given }
-  claim @physics.is_valid()
+  claim every pub method except [advance] { @given == old @given }
 
-  // A command is only ever stored while it has something to wait for.
+  // A command is only ever stored for a switch's other setting, while it has something to wait for.
   claim @signal_box.suits(@track)
   claim every piece, stored in @signal_box.stored {
     stored is none or must_wait(@track.plan(), @trains, piece)
   }
 
   // It stays stored until it's carried out or cancelled.
-  claim every method except [set_switch, store_switch, advance] {
+  claim every pub method except [set_switch, store_switch, advance] {
     @signal_box.stored == old @signal_box.stored
   }
 
   // A switch only heads for another setting when it's told to, at once or by a stored command.
-  claim every method except [set_switch, store_switch, advance] {
+  claim every pub method except [set_switch, store_switch, advance] {
     every piece, switch in @track.switches {
       switch.setting == (old @track.switches)[piece].setting
     }
   }
 
   // Otherwise its blades only move as time passes.
-  claim every method except [set_switch, store_switch, advance] {
+  claim every pub method except [set_switch, store_switch, advance] {
     every piece, switch in @track.switches {
       switch.time_left == (old @track.switches)[piece].time_left
     }
   }
 
   // No other call moves the clock or reports an arrival, or loses one that's yet to be returned.
-  claim every method except [set_switch, store_switch, advance] {
+  claim every pub method except [set_switch, store_switch, advance] {
     @journal.has_same_arrivals(old @journal)
   }
 
   // Only the caller gives a switch a throw time, or jams it or frees it.
-  claim every method except [set_throw_time] {
+  claim every pub method except [set_throw_time] {
     every piece, switch in @track.switches {
       switch.throw_time == (old @track.switches)[piece].throw_time
     }
   }
 
-  claim every method except [set_jammed] {
+  claim every pub method except [set_jammed] {
     every piece, switch in @track.switches {
       switch.is_jammed == (old @track.switches)[piece].is_jammed
     }
@@ -96,18 +99,18 @@ pub type Railway {
   // Cars never overlap.
   claim are_apart(@trains)
   // No car is ever lost, doubled or altered.
-  claim every method except [place] {
+  claim every pub method except [place] {
     every car: Car { copies(@trains, car) == copies(old @trains, car) }
   }
 
   // Cars only move as time passes.
-  claim every method except [advance] {
+  claim every pub method except [advance] {
     @trains.size >= old @trains.size
       and every i, train in old @trains { @trains[i].stands_like(train) }
   }
 
   // Only time and ramps couple or part the cars that are on the track.
-  claim every method except [advance, set_ramp] {
+  claim every pub method except [advance, set_ramp] {
     @trains.size >= old @trains.size
       and every i, train in old @trains { @trains[i].couplings == train.couplings }
   }
@@ -156,6 +159,10 @@ export fn Railway.place(edit self, start: Position, cars: [Vehicle]) fails Probl
 export fn Railway.advance(edit self, milliseconds: Int) -> List<Event> fails Problem {
   claim succeeds == (milliseconds >= 0)
   claim terminates
+  claim if fails { identical(self, old self) }
+  claim if succeeds {
+    @journal.now == old @journal.now + milliseconds and @journal.events == []
+  }
 
   // The same ends of the same cars stay coupled, unless it's reported that they've coupled or
   // parted.
@@ -164,12 +171,7 @@ export fn Railway.advance(edit self, milliseconds: Int) -> List<Event> fails Pro
   }
 
   // No car jumps or turns round. In a longer time it may go anywhere, and round a reversing loop.
-  // The routes are those that were set as the trains moved, before any stored command closed one.
-  claim if milliseconds == 1 {
-    any rails: Track {
-      rails.follows(old @track, 1) and is_within_reach(rails, @trains, old @trains)
-    }
-  }
+  claim if milliseconds == 1 { @has_rolled_on(old self) }
 
   // With every ramp lowered, none part.
   claim if succeeds and not @track.raised.has(true) {
@@ -184,48 +186,13 @@ export fn Railway.advance(edit self, milliseconds: Int) -> List<Event> fails Pro
     derailments(result) - derailments(old @journal.events) == wrecks(@trains) - wrecks(old @trains)
   }
 
-  // Blades move at an even pace until they arrive, unless they're jammed. A stored command either
-  // stays as it is, or is carried out once, at the end of one of these milliseconds.
-  claim every piece, switch in @track.switches {
-    release = @signal_box.release_since(old @signal_box, old @journal.now, piece)
-    has_run(switch, (old @track.switches)[piece], release, max(milliseconds, 0))
-      and @signal_box.stored[piece]
-        == if release is none { (old @signal_box.stored)[piece] } else { none }
-  }
-
-  // That never happens in a millisecond that ends with its section occupied, or a car over it.
-  claim if milliseconds == 1 {
-    every piece, switch in @track.switches {
-      if must_wait(@track.plan(), @trains, piece) {
-        switch.follows((old @track.switches)[piece], 1)
-          and @signal_box.stored[piece] == (old @signal_box.stored)[piece]
-      }
-    }
-  }
-
-  // Whatever is carried out, blades that take time never jump.
-  claim every piece, switch in @track.switches {
-    moved = switch.blades() - (old @track.switches)[piece].blades()
-    max(moved, -moved) <= max(milliseconds, 0)
-  }
+  // Blades never jump, and a stored command is kept until it has nothing to wait for.
+  claim @have_switches_run(old self, max(milliseconds, 0))
+  claim @are_blades_within(old self, max(milliseconds, 0))
+  claim if milliseconds == 1 { @have_commands_waited(old self) }
 
   // Each arrival is reported once, in its own millisecond, and no other is.
-  claim if succeeds {
-    @journal.now == old @journal.now + milliseconds
-      and @journal.events == []
-      and every arrival: Arrival {
-        release = @signal_box.release_since(old @signal_box, old @journal.now, arrival.piece)
-        every time: Int {
-          wait = time - old @journal.now
-          times_arrived(result, arrival, time)
-            == times_arrived(old @journal.events, arrival, time) + one_if(
-              wait <= milliseconds and is_due_with(old @track.switches, release, arrival, wait)
-            )
-        }
-      }
-  }
-
-  claim if fails { identical(self, old self) }
+  claim if succeeds { @are_arrivals_in(result, old self, milliseconds) }
 
   // A caller that follows the events knows just which sections are occupied.
   claim if succeeds {
@@ -236,50 +203,28 @@ export fn Railway.advance(edit self, milliseconds: Int) -> List<Event> fails Pro
 
   if milliseconds < 0 { fail :negative_time }
   for passed in 0..milliseconds {
-    invariant every piece, switch in @track.switches {
-      release = @signal_box.release_since(old @signal_box, old @journal.now, piece)
-      has_run(switch, (old @track.switches)[piece], release, passed)
-        and @signal_box.stored[piece]
-          == if release is none { (old @signal_box.stored)[piece] } else { none }
-    }
-
-    invariant if passed == 0 { identical(self, old self) }
-    invariant if passed == 1 {
-      any rails: Track {
-        rails.follows(old @track, 1) and is_within_reach(rails, @trains, old @trains)
-      }
-    }
-
-    invariant if passed == 1 {
-      every piece, stored in @signal_box.stored {
-        if must_wait(@track.plan(), @trains, piece) { stored == (old @signal_box.stored)[piece] }
-      }
-    }
-
     invariant @journal.now == old @journal.now + passed
-    invariant every arrival: Arrival {
-      release = @signal_box.release_since(old @signal_box, old @journal.now, arrival.piece)
-      every time: Int {
-        wait = time - old @journal.now
-        times_arrived(@journal.events, arrival, time)
-          == times_arrived(old @journal.events, arrival, time)
-            + one_if(wait <= passed and is_due_with(old @track.switches, release, arrival, wait))
-      }
-    }
+    invariant if passed == 0 { identical(self, old self) }
+    invariant if passed == 1 { @has_rolled_on(old self) and @have_commands_waited(old self) }
+    invariant @have_switches_run(old self, passed)
+    invariant @are_arrivals_in(@journal.events, old self, passed)
 
-    @journal.tick()
-    @track.move_blades(edit @journal)
-    motion.tick(@track, @physics, edit @trains, edit @journal)
-    prove if passed == 0 {
-      @track.follows(old @track, 1) and is_within_reach(@track, @trains, old @trains)
-    }
-
-    @signals.update(@track, @trains, edit @journal)
-    @signal_box.release(@signals, @trains, edit @track, edit @journal)
+    proof due_times_hold(self, old self, passed)
+    @tick()
   }
 
   @given = proof_only(@given + @journal.events)
   @journal.take_events()
+}
+
+// Lets one millisecond pass.
+fn Railway.tick(edit self) {
+  @journal.tick()
+  @track.move_blades(edit @journal)
+  motion.tick(@track, @physics, edit @trains, edit @journal)
+  prove @track.follows(old @track, 1) and is_within_reach(@track, @trains, old @trains)
+  @signals.update(@track, @trains, edit @journal)
+  @signal_box.release(@signals, @trains, edit @track, edit @journal)
 }
 
 // Puts a car's train back on the rails where it stopped. Its throttles stay as they're set.
@@ -336,20 +281,10 @@ export fn Railway.set_switch(edit self, piece: Int, setting: Setting) fails Prob
   }
 
   // Blades that take time never jump, so they turn back from where they are.
-  claim every other, switch in @track.switches {
-    switch.blades() == (old @track.switches)[other].blades()
-  }
+  claim @are_blades_within(old self, 0)
 
   // It reports an arrival just when it turns back blades that haven't moved yet.
-  claim @journal.now == old @journal.now
-  claim if succeeds
-      and (old @track.switches)[piece].time_left > 0
-      and @track.switches[piece].time_left == 0 {
-    report: Report = :switch_arrived(Arrival { piece, setting })
-    @journal.events == old @journal.events + [Event { time: @journal.now, report }]
-  } else {
-    @journal.events == old @journal.events
-  }
+  claim @has_reported_command(old self, piece, setting, succeeds)
 
   // It cancels that switch's stored command, even if it's jammed, unless it's refused.
   claim every other, stored in @signal_box.stored {
@@ -397,20 +332,10 @@ export fn Railway.store_switch(edit self, piece: Int, setting: Setting) fails Pr
     if must_wait(@track.plan(), @trains, other) { switch == (old @track.switches)[other] }
   }
 
-  claim every other, switch in @track.switches {
-    switch.blades() == (old @track.switches)[other].blades()
-  }
+  claim @are_blades_within(old self, 0)
 
   // Like `set_switch`, it reports an arrival just when it turns back blades that haven't moved yet.
-  claim @journal.now == old @journal.now
-  claim if succeeds
-      and (old @track.switches)[piece].time_left > 0
-      and @track.switches[piece].time_left == 0 {
-    report: Report = :switch_arrived(Arrival { piece, setting })
-    @journal.events == old @journal.events + [Event { time: @journal.now, report }]
-  } else {
-    @journal.events == old @journal.events
-  }
+  claim @has_reported_command(old self, piece, setting, succeeds)
 
   claim identical(@trains, old @trains)
 

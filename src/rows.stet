@@ -39,6 +39,10 @@ pub fn Tips.new(trains: [Train]) -> Tips {
 // but it only holds until a train moves. `lookout.finds_car_at` answers the same question by a
 // search.
 pub fn Tips.touches(self, track: Track, tip: Tip) -> Bool {
+  claim every trains: List<Train> {
+    if @are_of(trains) and 0 <= tip.gap { result == tip.is_touching(track.plan(), trains) }
+  }
+
   tip.outward(track) is some(position) and @positions.has(position)
 }
 
