@@ -18,30 +18,7 @@ import ./travel {
 }
 import ./units { max_speed }
 
-// A point on the track, and a direction. It's `distance` into the piece from the end `from`, by the
-// route that's set, and it faces away from that end.
-pub data Position { piece: Int, from: End, distance: Int }
-
-// Where a car is, and what it's doing. Each position faces the way that the car does.
-pub data Whereabouts {
-  front: Position,
-  rear: Position,
-  // In the same order as the Car's.
-  axles: List<Position>,
-  // It's negative if the car is going backward.
-  speed: Int,
-  // Whether it's in a train that has derailed.
-  is_derailed: Bool,
-}
-
-// The part of a leg that a train covers, measured from the start of the leg.
-data Stretch { leg: Leg, start: Int, end: Int }
-
-fn Stretch.overlaps(self, other: Stretch) -> Bool {
-  if @leg == other.leg { return other.start < @end and @start < other.end }
-  if @leg != other.leg.turned() { return @leg.crosses(other.leg) }
-  @leg.length - other.end < @end and @start < @leg.length - other.start
-}
+part train/placing, train/axles, train/positions, train/lemmas
 
 pub type Train {
   pub readonly cars: List<Vehicle>,
@@ -128,73 +105,6 @@ pub spec fn is_mirrored(cars: [Vehicle], before: [Vehicle]) -> Bool {
     cars[i].car == was.car
       and cars[i].throttle == was.throttle
       and cars[i].is_turned != was.is_turned
-  }
-}
-
-// Returns how many times a path runs over a leg, in either direction.
-spec fn uses(path: [Leg], leg: Leg) -> Int {
-  path.count(each => each == leg) + path.count(each => each == leg.turned())
-}
-
-// Lays the cars along the track from `start`, following the switches as they're set.
-pub fn Train.new(track: Track, start: Position, cars: [Vehicle]) -> Train {
-  claim if succeeds { result.cars == cars and not result.couplings.has(false) }
-  claim if succeeds { track.has_path(result.path) and is_clear_of_itself(result) }
-
-  if cars.is_empty() { fail Problem.no_cars }
-  for vehicle in cars {
-    if not vehicle.car.is_valid() { fail Problem.bad_car(vehicle.car.number) }
-    if not vehicle.car.accepts(vehicle.throttle) { fail Problem.bad_throttle(vehicle.car.number) }
-  }
-
-  first =
-    track.leg_from(PieceEnd { piece: start.piece, end: start.from }) else fail Problem.bad_position
-  if not 0 <= start.distance <= first.length { fail Problem.bad_position }
-
-  var path: List<Leg> = [first], tail_gap = start.distance
-  var head_gap = first.length - tail_gap - total_length(cars)
-  while head_gap < 0 {
-    invariant track.has_path(path) and path[0] == first and head_gap <= path[path.size - 1].length
-    invariant head_gap >= 0 or every leg: Leg { uses(path, leg) <= 1 }
-    invariant every spot: Spot {
-      passes(path, tail_gap, head_gap, spot) + passes(path, tail_gap, head_gap, spot.turned()) <= 1
-    }
-
-    :leg(next) = track.after(path[path.size - 1]) else fail Problem.no_room
-
-    // On a circle, the head may come round to the tail's leg, but no farther than the tail.
-    if next == first and -head_gap > tail_gap { fail Problem.no_room }
-    proof what_leaves_enters(track, path, path[path.size - 1], next)
-    proof what_leaves_enters(track, path, next.turned(), path[path.size - 1].turned())
-    prove uses(path, next) == if next == first { 1 } else { 0 }
-    path.push(next)
-    head_gap += next.length
-  }
-
-  if tail_gap == first.length {
-    path.remove(0)
-    tail_gap = 0
-  }
-
-  if path.any(leg => path.any(other => leg.crosses(other))) { fail Problem.no_room }
-
-  Train { cars, couplings: List.filled(cars.size - 1, true), path, tail_gap, head_gap }
-}
-
-fn Train.stretch(self, index: Int) -> Stretch {
-  leg = @path[index]
-  start = if index == 0 { @tail_gap } else { 0 }
-  end = if index == @path.size - 1 { leg.length - @head_gap } else { leg.length }
-  Stretch { leg, start, end }
-}
-
-pub fn Train.overlaps(self, other: Train) -> Bool {
-  claim result or are_clear_of(self, other) by {
-    if not result { stretches_settle_it(self, other) }
-  }
-
-  any i in 0..@path.size {
-    any j in 0..other.path.size { @stretch(i).overlaps(other.stretch(j)) }
   }
 }
 
@@ -514,202 +424,4 @@ fn Train.locate(self, distance: Int, side: Side) -> (Int, Int) {
   }
 
   panic("a train's path is as long as its cars")
-}
-
-// Returns how far a point of the car at `index` is from the start of the path.
-spec fn Train.point_at(self, index: Int, behind_front: Int) -> Int {
-  start = @tail_gap + row_length(@cars.first_items(index))
-  vehicle = @cars.get(index) else return start
-  start + if vehicle.is_turned { behind_front } else { vehicle.car.length - behind_front }
-}
-
-// Says whether some axle has reached the leg at `index`.
-pub spec fn Train.has_reached(self, index: Int) -> Bool {
-  0 <= index < @path.size and any i, vehicle in @cars {
-    any axle in vehicle.car.axles { @point_at(i, axle) >= path_length(@path[..index]) }
-  }
-}
-
-// Says whether every axle has left the leg at `index`.
-pub spec fn Train.has_left(self, index: Int) -> Bool {
-  0 <= index < @path.size and every i, vehicle in @cars {
-    every axle in vehicle.car.axles { @point_at(i, axle) > path_length(@path[..index + 1]) }
-  }
-}
-
-// Returns the legs from the last axle to the first. A wheel on a joint in the rails touches both.
-pub fn Train.wheel_path(self) -> [Leg] {
-  claim every leg: Leg {
-    result.has(leg)
-      == any index, own in @path { own == leg and @has_reached(index) and not @has_left(index) }
-  }
-
-  @path[@last_axle_leg()..@first_axle_leg() + 1]
-}
-
-// Returns the legs behind those, which only the tail's overhang is over.
-pub fn Train.tail_overhang(self) -> [Leg] {
-  claim every leg: Leg {
-    result.has(leg) == any index, own in @path { own == leg and @has_left(index) }
-  }
-
-  @path[..@last_axle_leg()]
-}
-
-// Returns the legs that only the head's overhang is over.
-pub fn Train.head_overhang(self) -> [Leg] {
-  claim every leg: Leg {
-    result.has(leg) == any index, own in @path { own == leg and not @has_reached(index) }
-  }
-
-  @path[@first_axle_leg() + 1..]
-}
-
-// Returns the index of the leg under the axle that's nearest the tail.
-fn Train.last_axle_leg(self) -> Int {
-  claim 0 <= result < @path.size
-  claim every index in 0..@path.size { @has_left(index) == (index < result) } by {
-    path_grows(@path, index + 1, result)
-    path_grows(@path, result + 1, index + 1)
-  }
-
-  @locate(@last_axle(), :tailward).0
-}
-
-// Returns the index of the leg under the axle that's nearest the head.
-fn Train.first_axle_leg(self) -> Int {
-  claim 0 <= result < @path.size
-  claim every index in 0..@path.size { @has_reached(index) == (index <= result) } by {
-    path_grows(@path, index, result)
-    path_grows(@path, result + 1, index)
-  }
-
-  @locate(@first_axle(), :headward).0
-}
-
-// Returns how far the axle that's nearest the tail is ahead of the tail.
-fn Train.last_axle(self) -> Int {
-  claim any axle in @cars[0].car.axles { result == @point_at(0, axle) - @tail_gap }
-  claim every i, vehicle in @cars {
-    every axle in vehicle.car.axles { result <= @point_at(i, axle) - @tail_gap }
-  }
-
-  prove every i in 1..@cars.size { @cars[0].car.length <= row_length(@cars[..i]) } by {
-    row_grows(@cars, 1, i)
-  }
-
-  @cars[0].axle_range().0
-}
-
-// Returns how far the axle that's nearest the head is ahead of the tail.
-fn Train.first_axle(self) -> Int {
-  claim any axle in @cars[@cars.size - 1].car.axles {
-    result == @point_at(@cars.size - 1, axle) - @tail_gap
-  }
-
-  claim every i, vehicle in @cars {
-    every axle in vehicle.car.axles { @point_at(i, axle) - @tail_gap <= result }
-  }
-
-  last = @cars.size - 1
-  prove every i in 0..last {
-    row_length(@cars[..i]) + @cars[i].car.length <= row_length(@cars[..last])
-  } by {
-    row_grows(@cars, i + 1, last)
-  }
-
-  total_length(@cars[..last]) + @cars[last].axle_range().1
-}
-
-// Says whether a position is that of the point `behind_front` on the car at `index`, and faces the
-// way that the car does.
-spec fn Train.is_point(self, position: Position, index: Int, behind_front: Int) -> Bool {
-  vehicle = @cars.get(index) else return false
-  any at, leg in @path {
-    along = if vehicle.is_turned { leg.length - position.distance } else { position.distance }
-    position.piece == leg.piece
-      and position.from == (if vehicle.is_turned { leg.to } else { leg.from })
-      and 0 <= along <= leg.length
-      and path_length(@path[..at]) + along == @point_at(index, behind_front)
-  }
-}
-
-pub fn Train.whereabouts(self, index: Int) -> Whereabouts {
-  claim @is_point(result.front, index, 0) and @is_point(result.rear, index, @cars[index].car.length)
-  claim result.axles.size == @cars[index].car.axles.size
-  claim every i, axle in @cars[index].car.axles { @is_point(result.axles[i], index, axle) }
-  claim @covers(result.front.piece) and @covers(result.rear.piece)
-  claim every axle in result.axles { @covers(axle.piece) }
-
-  vehicle = @cars[index]
-  start = total_length(@cars[..index])
-  Whereabouts {
-    front: @position(vehicle, start, 0),
-    rear: @position(vehicle, start, vehicle.car.length),
-    axles: vehicle.car.axles.map(axle => @position(vehicle, start, axle)),
-    speed: if vehicle.is_turned { -@speed } else { @speed },
-    is_derailed: @is_derailed,
-  }
-}
-
-// Returns the position of a point of a car that begins `start` ahead of the tail. On a joint in the
-// rails, that's on the piece in front of the point, or for the very front, the one under the car.
-fn Train.position(self, vehicle: Vehicle, start: Int, behind_front: Int) -> Position {
-  side: Side = if vehicle.is_turned == (behind_front == 0) { :headward } else { :tailward }
-  (index, distance) = @locate(start + vehicle.along(behind_front), side)
-  leg = @path[index]
-  if vehicle.is_turned {
-    Position { piece: leg.piece, from: leg.to, distance: leg.length - distance }
-  } else {
-    Position { piece: leg.piece, from: leg.from, distance }
-  }
-}
-
-proof fn row_grows(cars: [Vehicle], near: Int, far: Int) {
-  require every vehicle in cars { vehicle.car.length > 0 }
-  claim if 0 <= near <= far <= cars.size { row_length(cars[..near]) <= row_length(cars[..far]) }
-}
-
-proof fn path_grows(path: [Leg], near: Int, far: Int) {
-  claim if 0 <= near <= far <= path.size { path_length(path[..near]) <= path_length(path[..far]) }
-}
-
-proof fn stretches_settle_it(train: Train, other: Train) {
-  require every i in 0..train.path.size {
-    every j in 0..other.path.size { not train.stretch(i).overlaps(other.stretch(j)) }
-  }
-
-  claim are_clear_of(train, other)
-
-  prove every spot: Spot {
-    every theirs: Spot {
-      if layers(train, spot) > 0 and layers(other, theirs) > 0 {
-        spot != theirs and can_share(spot.leg, theirs.leg)
-      }
-    }
-  } by {
-    own = if heading_over(train, spot) > 0 { spot } else { spot.turned() }
-    their = if heading_over(other, theirs) > 0 { theirs } else { theirs.turned() }
-    prove not train.stretch(leg_over(train, own)).overlaps(other.stretch(leg_over(other, their)))
-  }
-}
-
-pub proof fn passes_alike(train: Train, other: Train) {
-  require train.stands_like(other)
-  claim every index: Int {
-    train.has_reached(index) == other.has_reached(index)
-      and train.has_left(index) == other.has_left(index)
-  }
-
-  prove every i in 0..train.cars.size {
-    every axle: Int { train.point_at(i, axle) == other.point_at(i, axle) }
-  }
-}
-
-pub proof fn reaches_before_leaving(train: Train) {
-  claim every index: Int {
-    if train.has_left(index) { train.has_reached(index) }
-  }
-
-  prove train.cars[0].car.axles.has(train.cars[0].car.axles[0])
 }
