@@ -18,7 +18,7 @@ import ./travel {
 }
 import ./units { max_speed }
 
-part train/placing, train/axles, train/positions, train/lemmas
+part train/placing, train/moving, train/joining, train/axles, train/positions, train/lemmas
 
 pub type Train {
   pub readonly cars: List<Vehicle>,
@@ -159,218 +159,6 @@ pub fn Train.set_throttle(edit self, index: Int, throttle: Int) {
   edit vehicle = @cars[index]
   if not vehicle.car.accepts(throttle) { fail Problem.bad_throttle(vehicle.car.number) }
   vehicle.throttle = throttle
-}
-
-// Swaps the head and the tail. Nothing moves on the track.
-pub fn Train.reverse(edit self) {
-  claim every car: Car {
-    every spot: Spot { has_front(self, car, spot) == has_front(old self, car, spot) }
-  }
-
-  claim is_mirrored(@cars, old @cars) and @couplings == (old @couplings).reversed()
-  claim every car: Car { @copies(car) == (old self).copies(car) }
-  claim @path == (old @path).reversed().map(leg => leg.turned())
-  claim @tail_gap == old @head_gap and @head_gap == old @tail_gap
-  claim every link: Link { holds(self, link) == holds(old self, link) }
-  claim every spot: Spot {
-    heading_over(self, spot) == heading_over(old self, spot.turned())
-  }
-
-  claim every track: Track {
-    if track.has_path(old @path) { track.has_path(@path) }
-  }
-
-  @cars.reverse()
-  for edit vehicle in @cars { vehicle.is_turned = not vehicle.is_turned }
-  @couplings.reverse()
-  @path = @path.reversed().map(leg => leg.turned())
-  swap(edit @tail_gap, edit @head_gap)
-  swap(edit @is_tail_disarmed, edit @is_head_disarmed)
-  @speed = -@speed
-  @to_go = 0
-  proof reversing_moves_nothing(old self, self)
-}
-
-// Begins a millisecond at the given speed, with the head as the leading end.
-pub fn Train.set_off(edit self, speed: Int) {
-  proved require -max_speed <= speed <= max_speed
-  claim every car: Car {
-    every spot: Spot { has_front(self, car, spot) == has_front(old self, car, spot) }
-  }
-
-  claim @cars == old @cars or is_mirrored(@cars, old @cars)
-  claim @is_derailed == old @is_derailed
-  claim every spot: Spot { layers(self, spot) == layers(old self, spot) }
-  claim every link: Link { holds(self, link) == holds(old self, link) }
-  claim every car: Car { @copies(car) == (old self).copies(car) }
-  claim every track: Track {
-    if track.has_path(old @path) { track.has_path(@path) }
-  }
-
-  if @is_derailed { return }
-  @speed = speed
-  if @speed < 0 { @reverse() }
-  if @speed == 0 { @has_rolled = false }
-  @to_go = @speed
-}
-
-// Moves the head along `leg`, which is the next one if the head is at the end of its own.
-pub fn Train.advance(edit self, leg: Leg, distance: Int) {
-  require 0 < distance <= if @head_gap == 0 { leg.length } else { @head_gap }
-  proved require distance <= @to_go
-  claim @to_go == old @to_go - distance
-  claim every track: Track {
-    if track.has_path(old @path) and (old @head_gap > 0 or (old self).is_facing(track, leg, 0)) {
-      has_advanced(track, old self, self, distance)
-    }
-  }
-
-  claim if old @head_gap == 0 or leg == (old self).head_leg() {
-    has_moved(old self, self, leg, distance)
-  }
-
-  claim every track: Track {
-    if track.has_path(old @path) and (old @head_gap > 0 or (old self).is_facing(track, leg, 0)) {
-      track.has_path(@path)
-    }
-  }
-
-  if @head_gap == 0 {
-    @path.push(leg)
-    @head_gap = leg.length
-  }
-
-  @head_gap -= distance
-  @tail_gap += distance
-  spec path = @path
-  spec tail_gap = @tail_gap
-  while @tail_gap >= @path[0].length {
-    invariant @path.size <= path.size and path[path.size - @path.size..] == @path
-    invariant path_length(path[..path.size - @path.size]) + @tail_gap == tail_gap
-    invariant every spot: Spot {
-      passes(@path, @tail_gap, @head_gap, spot) <= passes(path, tail_gap, @head_gap, spot)
-    }
-
-    @tail_gap -= @path.remove(0).length
-  }
-
-  @to_go -= distance
-  @has_rolled = true
-
-  prove every track: Track {
-    if track.has_path(old @path) and (old @head_gap > 0 or (old self).is_facing(track, leg, 0)) {
-      has_advanced(track, old self, self, distance)
-    }
-  } by {
-    advancing_rolls(
-      track,
-      old self,
-      self,
-      path[..path.size - @path.size],
-      path[(old @path).size..],
-      distance,
-    )
-  }
-}
-
-// Adds a train whose tail is touching this one's head, without coupling to it. The two go on at
-// the given speed.
-pub fn Train.join(edit self, take ahead: Train, speed: Int) {
-  proved require -max_speed <= speed <= max_speed
-  require if @head_gap == 0 {
-    ahead.tail_gap == 0
-  } else {
-    ahead.path[0] == @head_leg() and ahead.tail_gap + @head_gap == @head_leg().length
-  }
-
-  claim @cars == old @cars + ahead.cars
-  claim @couplings == old @couplings + [false] + ahead.couplings
-  claim every car: Car {
-    every spot: Spot {
-      has_front(self, car, spot) == (has_front(old self, car, spot) or has_front(ahead, car, spot))
-    }
-  }
-
-  claim @is_derailed == old @is_derailed
-  claim ahead.has_rolled or not @has_rolled
-  claim every link: Link {
-    holds(self, link) == (holds(old self, link) or holds(ahead, link))
-  }
-
-  claim every spot: Spot {
-    heading_over(self, spot) == heading_over(old self, spot) + heading_over(ahead, spot)
-  }
-
-  claim every track: Track {
-    is_touching = (old self).is_facing(track, ahead.path[0], ahead.tail_gap)
-    if is_touching and track.has_path(old @path) and track.has_path(ahead.path) {
-      track.has_path(@path)
-    }
-  }
-
-  @speed = speed
-  @to_go = 0
-  @has_rolled = @has_rolled and ahead.has_rolled
-
-  // Unless they meet on a joint in the rails, both paths have the leg where they do.
-  if @head_gap > 0 { @path.pop() }
-  @path.extend(ahead.path)
-  @head_gap = ahead.head_gap
-  @is_head_disarmed = ahead.is_head_disarmed
-  @couplings.push(false)
-  @couplings.extend(ahead.couplings)
-  @cars.extend(ahead.cars)
-  proof parts_make_the_whole(old self, ahead, self)
-}
-
-// Removes the cars from `index` on, and returns them as a train of their own.
-pub fn Train.split_off(edit self, index: Int) -> Train {
-  require 0 < index < @cars.size
-  proved require @couplings.get(index - 1) == false
-  claim every link: Link {
-    (holds(self, link) or holds(result, link)) == holds(old self, link)
-  }
-
-  claim @cars == (old @cars)[..index] and result.cars == (old @cars)[index..]
-  claim @couplings == (old @couplings)[..index - 1]
-    and result.couplings == (old @couplings)[index..]
-  claim every car: Car {
-    every spot: Spot {
-      has_front(old self, car, spot) == (has_front(self, car, spot) or has_front(result, car, spot))
-    }
-  }
-
-  claim @is_derailed == old @is_derailed and result.is_derailed == @is_derailed
-  claim result.has_rolled == old @has_rolled
-  claim every spot: Spot {
-    heading_over(self, spot) + heading_over(result, spot) == heading_over(old self, spot)
-  }
-
-  claim every track: Track {
-    if track.has_path(old @path) { track.has_path(@path) and track.has_path(result.path) }
-  }
-
-  distance = total_length(@cars[..index])
-  (last, end) = @locate(distance, :tailward)
-  (first, start) = @locate(distance, :headward)
-  ahead = Train {
-    cars: @cars.split_off(index),
-    couplings: @couplings.split_off(index),
-    path: copy @path[first..],
-    tail_gap: start,
-    head_gap: @head_gap,
-    speed: @speed,
-    has_rolled: @has_rolled,
-    is_derailed: @is_derailed,
-    is_head_disarmed: @is_head_disarmed,
-  }
-
-  @is_head_disarmed = true
-  @couplings.pop()
-  @path.truncate(last + 1)
-  @head_gap = @path[last].length - end
-  proof parts_make_the_whole(self, ahead, old self)
-  ahead
 }
 
 // Closes or opens the coupling between the car at `index` and the next.
