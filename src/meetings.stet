@@ -2,13 +2,13 @@
 
 import ./changes { added, has_nothing_to_report, is_all_reported, is_unmoved, travel_left }
 import ./counting { one_if }
-import ./couplers { Link, is_closed }
 import ./events { Cause, Derailment, Impact, Journal, Pair, Report, derailments }
 import ./lookout { Contact, is_blocked, is_contact, look_ahead }
 import ./physics { Physics, Severity, shared_speed }
 import ./ramps
+import ./sideswipes { derail_other_route }
 import ./track { Leg, Track }
-import ./train { Train, are_on_rails, wrecks }
+import ./train { Train, are_on_rails }
 import ./units { max_speed }
 
 // Says whether the meeting of the train at `index` has been settled, as one of any kind has to be.
@@ -319,30 +319,6 @@ fn hit_flank(track: Track, edit trains: List<Train>, index: Int, leg: Leg, edit 
 
     journal.add(:derailed(Derailment { car, piece: leg.piece, cause: :sideswipe }))
   }
-}
-
-// Derails each train that's across `leg` and still on the rails. Returns the car that was hit in
-// each, lowest first.
-fn derail_other_route(edit trains: List<Train>, leg: Leg) -> List<Int> {
-  claim is_unmoved(trains, old trains)
-  claim wrecks(trains) == wrecks(old trains) + result.size
-  claim travel_left(trains) <= travel_left(old trains)
-  claim every link: Link { is_closed(trains, link) == is_closed(old trains, link) }
-  claim trains.size == old trains.size and every i, was in old trains {
-    trains[i].is_derailed == (was.is_derailed or any own in was.path { own.crosses(leg) })
-  }
-
-  var cars = List<Int>()
-  for edit train in trains {
-    invariant wrecks(trains) == wrecks(old trains) + cars.size
-
-    if train.is_derailed { continue }
-    car = train.car_across(leg) else continue
-    cars.push(car)
-    train.derail()
-  }
-
-  cars.sorted()
 }
 
 // Stops a train at something that can't be moved.

@@ -118,30 +118,6 @@ pub fn Train.tail_car(self) -> Int { @cars[0].car.number }
 
 pub fn Train.head_car(self) -> Int { @cars[@cars.size - 1].car.number }
 
-// If the train is on the route that crosses `leg`, returns the number of its car that's over the
-// middle of that route, or else nearest to it. Of two that are equally near, it's the lower.
-pub fn Train.car_across(self, leg: Leg) -> Int? {
-  claim (result is not none) == any own in @path { own.crosses(leg) }
-
-  // On a circle, it may be on that route with both its ends.
-  var candidates = List<(Int, Int)>()
-  for at, own in @path {
-    if not own.crosses(leg) { continue }
-
-    // Distances are doubled, since the middle may be halfway through a nanometer.
-    middle = 2 * @path[..at].sum(each => each.length) + own.length
-    var start = 2 * @tail_gap
-    for vehicle in @cars {
-      end = start + 2 * vehicle.car.length
-      distance = if middle < start { start - middle } else { max(middle - end, 0) }
-      candidates.push((distance, vehicle.car.number))
-      start = end
-    }
-  }
-
-  candidates.min().map(((_, number)) => number)
-}
-
 pub fn Train.covers(self, piece: Int) -> Bool {
   claim result == any leg in @path { leg.piece == piece }
 
