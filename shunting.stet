@@ -299,7 +299,7 @@ export fn Railway.set_switch(edit self, piece: Int, setting: Setting) fails Prob
 
   is_change = @track.switch_at(piece).setting != setting
   if is_change and @is_covered(piece) { fail :switch_locked(piece) }
-  @signal_box.forget(@track, piece)
+  if @track.pieces[piece].section is some(section) { @signal_box.forget(section, piece) }
   if is_change { @track.set_switch(piece, setting, edit @journal) }
 }
 

@@ -108,13 +108,12 @@ pub fn SignalBox.store(edit self, section: Int, piece: Int, setting: Setting) {
 }
 
 // Drops a switch's stored command, if it has one.
-pub fn SignalBox.forget(edit self, track: Track, piece: Int) {
-  proved require @pieces == track.pieces
+pub fn SignalBox.forget(edit self, section: Int, piece: Int) {
+  proved require @pieces.get(piece)?.section == section
   claim every other, stored in @stored {
     if other == piece { stored is none } else { stored == (old @stored)[other] }
   }
 
-  section = track.pieces[piece].section else return
   edit pieces = @waiting.get(section) else return
   @stored[piece] = none
   _ = pieces.swap_remove(piece)
@@ -169,7 +168,8 @@ pub fn SignalBox.release(
     }
 
     setting = @stored[piece] else panic("a switch that's waiting has a stored setting")
-    @forget(track, piece)
+    section = track.pieces[piece].section else panic("a switch that's waiting is in a section")
+    @forget(section, piece)
     track.set_switch(piece, setting, edit journal)
     @released_at = proof_only(@released_at[..piece] + [journal.now] + @released_at[piece + 1..])
   }
