@@ -1,7 +1,7 @@
 import ./src/events { Arrival, Cause, Derailment, Impact, Pair, Report }
 import ./src/layouts {
-  Layout, at, buffer_stop, circle, crossing, figure_of_eight, join, line, loco, plain, points, ramp,
-  reversing_loop, turned, wagon,
+  Layout, at, buffer_stop, circle, crossing, engine, figure_of_eight, join, line, loco, plain,
+  points, ramp, reversing_loop, sharp_loco, turned, van, wagon,
 }
 import ./src/stock { Car, Motor, min_wheelbase }
 import ./src/track { End }
@@ -262,7 +262,7 @@ test "a train that's longer than a reversing loop locks the switch against itsel
 
 test "two engines head for the mean of their speeds, at the lower of their accelerations" {
   var railway = build(line([plain(1000, 0)]))
-  railway.place(at(0, :a, 100), [running(1), Vehicle { ..engine(2, 100), throttle: 20 }])
+  railway.place(at(0, :a, 100), [engine(1, 40), engine(2, 20, acceleration: 100)])
   for (time, speed) in [(500, 50_000), (899, 89_900), (900, 90_000), (2000, 90_000)] {
     _ = railway.until(time)
     expect [1, 2].map(number => railway.whereabouts(number).speed) == [speed, speed]
@@ -274,7 +274,7 @@ test "two engines head for the mean of their speeds, at the lower of their accel
 test "uncoupled cars that move as one train derail together, and are rerailed together" {
   var railway = build(line([plain(500, 0), ramp(40, 1), plain(460, 2)]))
   railway.set_ramp(1, true)
-  railway.place(at(0, :a, 400), [running(1), van(2)])
+  railway.place(at(0, :a, 400), [engine(1, 40), van(2)])
   railway.set_ramp(1, false)
   expect railway.run(0) == [uncoupled(1, 2)]
   expect railway.run(3182) == []
@@ -326,7 +326,7 @@ test "a section that two trains share is cleared when the second has left" {
 
 test "a section that's entered is reported before one that clears in the same millisecond" {
   var railway = build(line([plain(1000, 0), plain(50, 1), plain(1000, 2)]))
-  railway.place(at(0, :a, 100), [running(1)])
+  railway.place(at(0, :a, 100), [engine(1, 40)])
   expect railway.until(9000)
     == [entry(0, 0), entry(6992, 1), entry(7408, 2), clearing(7408, 0), clearing(7825, 1)]
 }
@@ -434,15 +434,11 @@ test "nor does a locomotive that's struck just as it starts away from there" {
   expect railway.run(1000) == [impact(2, 1, 201)]
 }
 
-// Its motor starts and reverses at once.
-fn sharp_loco(number: Int, throttle: Int, mass: Int = 300) -> Vehicle {
-  motor = Motor { top_speed: 1260 * mm_per_s, acceleration: max_speed }
-  Vehicle { car: Car { ..loco(number).car, mass, motor }, throttle }
-}
-
 test "nor does one that's then overpowered, and pressed back before it has moved" {
   var railway = build(line([buffer_stop(500)]))
-  railway.place(Position { piece: 0, from: :a, distance: 299_900_000 }, [sharp_loco(1, 20, 50)])
+  railway.place(Position { piece: 0, from: :a, distance: 299_900_000 }, [
+    sharp_loco(1, 20, mass: 50),
+  ])
   railway.place(at(0, :b, 0), [sharp_loco(2, 5)])
   expect railway.run(1000) == [impact(1, 2, 250)]
   expect railway.whereabouts(2).rear == at(0, :b, 0)
@@ -487,8 +483,8 @@ test "a locomotive runs round a reversing loop and picks up its wagons with its 
 
 test "an engine that came gently up to a wreck couples to it once that's rerailed" {
   var railway = build(line([plain(1000, 0)]))
-  railway.place(at(0, :a, 880), [running(1, 1)])
-  railway.place(at(0, :a, 660), [running(2, 10)])
+  railway.place(at(0, :a, 880), [engine(1, 1)])
+  railway.place(at(0, :a, 660), [engine(2, 10)])
   expect railway.until(5000) == [entry(0, 0)] + at_time(1, [derailed(1, 0, :open_end)])
   expect railway.whereabouts(2).front == at(0, :a, 880) and railway.whereabouts(2).speed == 0
 
@@ -502,8 +498,8 @@ test "an engine that came gently up to a wreck couples to it once that's reraile
 test "an engine that hits a wreck derails only if it's faster than the derailing speed" {
   (derailing_speed, reports) = each((120_000, 1), (119_999, 2))
   var railway = Railway.new([plain(1000, 0)], [], Physics { ..Physics.h0(), derailing_speed })
-  railway.place(at(0, :a, 880), [running(1, 1)])
-  railway.place(at(0, :a, 100), [running(2)])
+  railway.place(at(0, :a, 880), [engine(1, 1)])
+  railway.place(at(0, :a, 100), [engine(2, 40)])
   expect railway.run(1) == [derailed(1, 0, :open_end)]
 
   possible = [impact(2, 1, 120), derailed(2, 0, :impact)]
@@ -585,23 +581,12 @@ test "uncoupled locomotives that both press on a buffer stop stay uncoupled, and
   expect railway.whereabouts(2).front == at(2, :a, 90)
 }
 
-// The sample cars of hosts/c/shorthand.h.
-fn engine(number: Int, acceleration: Int) -> Vehicle {
-  motor = Motor { top_speed: 378 * mm_per_s, acceleration }
-  axles: List<Int> = [35 * mm, 56 * mm, 85 * mm]
-  Vehicle { car: Car { number, length: 120 * mm, axles, mass: 180, motor } }
-}
-
-fn van(number: Int) -> Vehicle {
-  Vehicle { car: Car { number, length: 122 * mm, axles: [26 * mm, 96 * mm], mass: 55 } }
-}
-
 test "uncoupled locomotives that both back against a buffer stop stay uncoupled, and at rest" {
   pieces = [buffer_stop(100), ramp(40), plain(1000)]
   physics = Physics { ..Physics.h0(), coupling_speed: each(0, 60 * mm_per_s) }
   var railway = Railway.new(pieces, [join(0, :a, 1, :a), join(1, :b, 2, :a)], physics)
   railway.set_ramp(1, true)
-  railway.place(at(0, :b, 0), [engine(1, 400), engine(2, 300)])
+  railway.place(at(0, :b, 0), [engine(1, acceleration: 400), engine(2)])
   railway.set_ramp(1, false)
   before = [railway.whereabouts(1), railway.whereabouts(2)]
 
@@ -613,7 +598,7 @@ test "uncoupled locomotives that both back against a buffer stop stay uncoupled,
 test "two uncoupled locomotives that leave a buffer stop don't pull an uncoupled van off it" {
   var railway = build(line([plain(600), ramp(40), plain(82), ramp(40), buffer_stop(100)]))
   for piece in [1, 3] { railway.set_ramp(piece, true) }
-  railway.place(at(0, :a, 500), [engine(1, 400), engine(2, 300), van(3)])
+  railway.place(at(0, :a, 500), [engine(1, acceleration: 400), engine(2), van(3)])
   for piece in [1, 3] { railway.set_ramp(piece, false) }
   before = railway.whereabouts(3)
 
@@ -646,7 +631,7 @@ test "a wagon that's let go just as it reaches a buffer stop still hits it" {
 // Places two engines with an open coupling between them. The second picks up speed faster.
 fn Railway.place_uncoupled_engines(edit self, start: Position, ramp: Int) {
   @set_ramp(ramp, true)
-  @place(start, [engine(1, 300), engine(2, 400)])
+  @place(start, [engine(1), engine(2, acceleration: 400)])
   @set_ramp(ramp, false)
   expect @run(0) == [uncoupled(1, 2)]
 }
@@ -654,7 +639,7 @@ fn Railway.place_uncoupled_engines(edit self, start: Position, ramp: Int) {
 test "uncoupled cars stay uncoupled if another train keeps them from drawing apart" {
   var railway = build(line([plain(100), ramp(40), plain(1000)]))
   railway.place_uncoupled_engines(at(0, :a, 0), 1)
-  railway.place(at(2, :a, 100), [engine(3, 300)])
+  railway.place(at(2, :a, 100), [engine(3)])
   for number in [1, 2] { railway.set_throttle(number, 20) }
   expect railway.run(1000) == [coupled(2, 3)]
 }
@@ -708,7 +693,7 @@ fn pairs_hit(reports: [Report]) -> List<(Int, Int?)> {
 
 test "an engine that runs into a line of vans hits the first one once, even if it's braking" {
   var railway = build(line([plain(5000)]))
-  railway.place(at(0, :a, 0), [Vehicle { ..engine(1, 300), throttle: 126 }])
+  railway.place(at(0, :a, 0), [engine(1, 126)])
   for i in 0..4 { railway.place(at(0, :a, 600 + 122 * i), [van(2 + i)]) }
   expect railway.run(1800) == []
 
@@ -775,8 +760,6 @@ fn junction() -> Railway {
 // Lets time pass until the clock reads `time`, and returns the events.
 fn Railway.until(edit self, time: Int) -> List<Event> { @advance(time - @journal.now) }
 
-fn Railway.readings(self) -> (Setting, Contacts) { (@switch_setting(1), @switch_contacts(1)) }
-
 fn arrival(time: Int, setting: Setting, piece: Int = 1) -> Event {
   Event { time, report: :switch_arrived(Arrival { piece, setting }) }
 }
@@ -784,12 +767,12 @@ fn arrival(time: Int, setting: Setting, piece: Int = 1) -> Event {
 test "a switch arrives one throw time after its command, however often that's repeated" {
   var railway = junction()
   railway.set_switch(1, :diverging)
-  expect railway.readings() == (:diverging, :between)
+  expect railway.readings(1) == (none, :diverging, :between)
   expect railway.until(1000) == []
   railway.set_switch(1, :diverging)
-  expect railway.until(1999) == [] and railway.readings() == (:diverging, :between)
+  expect railway.until(1999) == [] and railway.readings(1) == (none, :diverging, :between)
   expect railway.until(2000) == [arrival(2000, :diverging)]
-  expect railway.readings() == (:diverging, :diverging)
+  expect railway.readings(1) == (none, :diverging, :diverging)
 
   expect railway.until(2500) == []
   railway.set_switch(1, :diverging)
@@ -801,7 +784,7 @@ test "blades turn back from where they are, and only the setting that they reach
   railway.set_switch(1, :diverging)
   expect railway.until(500) == []
   railway.set_switch(1, :straight)
-  expect railway.until(700) == [] and railway.readings() == (:straight, :between)
+  expect railway.until(700) == [] and railway.readings(1) == (none, :straight, :between)
 
   if each(true, false) {
     expect railway.until(9000) == [arrival(1000, :straight)]
@@ -816,7 +799,7 @@ test "blades that are turned back before they've moved arrive at once" {
   var railway = junction()
   railway.set_switch(1, :diverging)
   railway.set_switch(1, :straight)
-  expect railway.readings() == (:straight, :straight)
+  expect railway.readings(1) == (none, :straight, :straight)
   expect railway.until(each(0, 9000)) == [arrival(0, :straight)]
 }
 
@@ -853,14 +836,14 @@ test "a throw time needs a switch that's at a setting, and has to be in range" {
 
   railway.set_throw_time(1, 0)
   railway.set_switch(1, :diverging)
-  expect railway.readings() == (:diverging, :diverging) and railway.until(63_000) == []
+  expect railway.readings(1) == (none, :diverging, :diverging) and railway.until(63_000) == []
 }
 
 test "a switch with a throw time is locked by an overhang, and doesn't start to move" {
   var railway = junction()
   railway.place(at(0, :a, 879), [van(1)])
   expect railway.set_switch(1, :diverging) fails :switch_locked(1)
-  expect railway.run(3000) == [] and railway.readings() == (:straight, :straight)
+  expect railway.run(3000) == [] and railway.readings(1) == (none, :straight, :straight)
 }
 
 test "cars can be placed up to a switch that's between settings, but not over it" {
@@ -875,7 +858,7 @@ test "cars can be placed up to a switch that's between settings, but not over it
 // Places the sample engine, running toward the switch. Its front would pass onto it at 6,700 ms.
 fn Railway.approach(edit self, piece: Int) {
   start = at(piece, if piece == 0 { :a } else { :b }, 100)
-  @place(start, [Vehicle { ..engine(60, 300), throttle: 40 }])
+  @place(start, [engine(60, 40)])
 }
 
 fn entry(time: Int, section: Int) -> Event { Event { time, report: :occupied(section) } }
@@ -934,7 +917,7 @@ test "a switch that's jammed at a setting answers commands, forgets them, and ca
   railway.set_jammed(1, true)
   expect railway.until(100) == [entry(0, 0)]
   expect railway.set_switch(1, :diverging) succeeds
-  expect railway.readings() == (:straight, :straight)
+  expect railway.readings(1) == (none, :straight, :straight)
 
   expect railway.until(7400) == [entry(6992, 1)]
   expect railway.set_switch(1, :diverging) fails :switch_locked(1)
@@ -942,7 +925,7 @@ test "a switch that's jammed at a setting answers commands, forgets them, and ca
   expect railway.until(7500) == [clearing(7408, 0)]
   railway.set_jammed(1, false)
   expect railway.until(12_000) == [entry(8658, 2), clearing(9075, 1)]
-  expect railway.readings() == (:straight, :straight)
+  expect railway.readings(1) == (none, :straight, :straight)
 }
 
 test "one that's jammed between settings stays so, and finishes its throw once it's freed" {
@@ -954,7 +937,7 @@ test "one that's jammed between settings stays so, and finishes its throw once i
   expect railway.until(1000) == []
   expect railway.set_switch(1, :straight) succeeds
 
-  expect railway.until(2000) == [] and railway.readings() == (:diverging, :between)
+  expect railway.until(2000) == [] and railway.readings(1) == (none, :diverging, :between)
   expect railway.set_throw_time(1, 1000) fails :switch_between(1)
   expect railway.place(at(0, :a, 879), [van(1)]) fails :no_room
   expect railway.place(at(0, :a, 878), [van(1)]) succeeds
@@ -1013,7 +996,8 @@ fn waiting_junction() -> Railway {
   railway
 }
 
-fn Railway.all_readings(self, piece: Int = 2) -> (Setting?, Setting, Contacts) {
+// Returns a switch's stored setting, the one that it has or is heading for, and its contacts.
+fn Railway.readings(self, piece: Int) -> (Setting?, Setting, Contacts) {
   (@stored_setting(piece), @switch_setting(piece), @switch_contacts(piece))
 }
 
@@ -1021,7 +1005,7 @@ test "a command that's stored while the section is clear is carried out at once"
   var railway = guarded_junction()
   expect railway.until(500) == []
   railway.store_switch(2, :diverging)
-  expect railway.all_readings() == (none, :diverging, :between)
+  expect railway.readings(2) == (none, :diverging, :between)
   expect railway.until(15_000) == [arrival(2500, :diverging, 2)]
 }
 
@@ -1037,9 +1021,9 @@ test "a stored command waits for its section to clear, however often it's repeat
   }
 
   expect railway.until(10_741) == [entry(10_325, 2)]
-  expect railway.all_readings() == (:diverging, :straight, :straight)
+  expect railway.readings(2) == (:diverging, :straight, :straight)
   expect railway.until(10_742) == [clearing(10_742, 1)]
-  expect railway.all_readings() == (none, :diverging, :between)
+  expect railway.readings(2) == (none, :diverging, :between)
   expect railway.until(15_000) == [arrival(12_742, :diverging, 2)]
 }
 
@@ -1050,9 +1034,9 @@ test "a stored command doesn't throw a switch in front of a train that's in its 
   expect railway.run(7100) == [] and not railway.is_covered(2)
   railway.store_switch(2, :diverging)
   expect railway.until(10_741) == [clearing(7408, 0), entry(10_325, 2)]
-  expect railway.all_readings() == (:diverging, :straight, :straight)
+  expect railway.readings(2) == (:diverging, :straight, :straight)
   expect railway.until(10_742) == [clearing(10_742, 1)]
-  expect railway.all_readings() == (none, :diverging, :diverging)
+  expect railway.readings(2) == (none, :diverging, :diverging)
   expect railway.until(15_000) == []
 }
 
@@ -1066,7 +1050,7 @@ test "storing or commanding the setting that a switch has cancels its stored com
   }
 
   expect railway.stored_setting(2) is none
-  expect railway.run(6000) == [] and railway.all_readings() == (none, :straight, :straight)
+  expect railway.run(6000) == [] and railway.readings(2) == (none, :straight, :straight)
 }
 
 test "an ordinary command cancels the stored one, unless it's refused" {
@@ -1088,7 +1072,7 @@ test "a stored command waits for every car in the section" {
   railway.place(at(4, :a, 20), [van(1)])
   expect railway.run(8000) == []
   railway.store_switch(2, :diverging)
-  expect railway.run(7000) == [] and railway.all_readings() == (:diverging, :straight, :straight)
+  expect railway.run(7000) == [] and railway.readings(2) == (:diverging, :straight, :straight)
 }
 
 test "a stored command is only lost to a jam that lasts until it's carried out" {
@@ -1109,7 +1093,7 @@ test "a stored command is only lost to a jam that lasts until it's carried out" 
 
   expect railway.run(1000) == []
   railway.set_jammed(2, false)
-  expect railway.until(15_000) == [] and railway.all_readings() == (none, :straight, :straight)
+  expect railway.until(15_000) == [] and railway.readings(2) == (none, :straight, :straight)
 }
 
 test "a command can only be stored for a switch that's in a section" {
@@ -1118,7 +1102,7 @@ test "a command can only be stored for a switch that's in a section" {
   expect railway.store_switch(piece, setting) fails :not_a_switch(_)
   expect railway.stored_setting(piece) fails :not_a_switch(_)
   expect railway.store_switch(2, setting) fails :no_section(2)
-  expect railway.until(15_000) == [] and railway.all_readings() == (none, :straight, :straight)
+  expect railway.until(15_000) == [] and railway.readings(2) == (none, :straight, :straight)
 }
 
 test "a stored command also waits for an overhang, even if the switch is jammed" {
@@ -1132,7 +1116,7 @@ test "a stored command also waits for an overhang, even if the switch is jammed"
   railway.store_switch(1, :diverging)
   expect railway.run(9366 - railway.journal.now) == []
   expect not railway.is_occupied(1) and railway.is_covered(1)
-  expect railway.all_readings(1) == (:diverging, :straight, :straight)
+  expect railway.readings(1) == (:diverging, :straight, :straight)
 
   railway.set_jammed(1, false)
   expect railway.until(15_000) == [arrival(11_367, :diverging)]
@@ -1147,7 +1131,7 @@ test "it goes on waiting if the section is occupied again before the overhang ha
 
   railway.place(at(3, :a, 300), [van(1)])
   expect railway.until(12_000) == [entry(9100, 1)] and not railway.is_covered(1)
-  expect railway.all_readings(1) == (:diverging, :straight, :straight)
+  expect railway.readings(1) == (:diverging, :straight, :straight)
 }
 
 // A loco is about to leave section 1, in which switches 2 and 3 take 100 ms to move. The section
@@ -1177,7 +1161,7 @@ test "a stored command turns back blades that are still moving" {
   expect railway.until(175) == []
   railway.set_switch(2, :diverging)
   railway.store_switch(2, :straight)
-  expect railway.all_readings() == (:straight, :diverging, :between)
+  expect railway.readings(2) == (:straight, :diverging, :between)
   expect railway.until(999) == [clearing(205, 1), arrival(235, :straight, 2)]
 }
 
@@ -1201,17 +1185,12 @@ test "a command that a jammed switch ignores still cancels the stored one" {
   railway.store_switch(2, :diverging)
   railway.set_jammed(2, true)
   railway.set_switch(2, each(Setting.all))
-  expect railway.all_readings() == (none, :straight, :straight)
+  expect railway.readings(2) == (none, :straight, :straight)
   railway.set_jammed(2, false)
   expect railway.until(999) == [clearing(205, 1)]
 }
 
 // Sections between cars that touch
-
-// The sample engine, with its throttle set. Step 40 is 120 mm/s.
-fn running(number: Int, throttle: Int = 40) -> Vehicle {
-  Vehicle { ..engine(number, 300), throttle }
-}
 
 fn at_time(time: Int, reports: [Report]) -> List<Event> {
   reports.map(report => Event { time, report })
@@ -1220,25 +1199,25 @@ fn at_time(time: Int, reports: [Report]) -> List<Event> {
 test "a short section reads occupied under a crash, and holds its stored command" {
   pieces = [plain(1000, 0), plain(40, 1), plain(1000, 2), points(200, 200, 1)]
   var railway = build(Layout { pieces, joins: [join(0, :b, 1, :a), join(1, :b, 2, :b)] })
-  railway.place(at(0, :a, 500), [running(1, 70)])
-  railway.place(at(2, :a, 500), [running(2, 70)])
+  railway.place(at(0, :a, 500), [engine(1, 70)])
+  railway.place(at(2, :a, 500), [engine(2, 70)])
   expect railway.until(2254) == [entry(0, 0), entry(0, 2)]
   crash = [impact(1, 2, 420), derailed(1, 1, :impact), derailed(2, 1, :impact), :occupied(1)]
   expect railway.until(3000) == at_time(2255, crash)
 
   railway.store_switch(3, :diverging)
   expect railway.until(4000) == [] and railway.is_occupied(1)
-  expect railway.all_readings(3) == (:diverging, :straight, :straight)
+  expect railway.readings(3) == (:diverging, :straight, :straight)
 
   railway.rerail(1)
   railway.set_throttle(1, -10)
   expect railway.until(4001) == [clearing(4001, 1)]
-  expect railway.all_readings(3) == (none, :diverging, :diverging)
+  expect railway.readings(3) == (none, :diverging, :diverging)
 }
 
 test "it stays occupied between uncoupled cars, if another car keeps them from drawing apart" {
   var railway = build(line([plain(200, 0), ramp(40, 1), buffer_stop(222, 2)]))
-  railway.place(at(0, :a, 98), [van(1), running(2, 0)])
+  railway.place(at(0, :a, 98), [van(1), engine(2)])
   railway.place(at(2, :a, 100), [van(3)])
   for is_raised in [true, false] { railway.set_ramp(1, is_raised) }
   railway.set_throttle(2, 10)
@@ -1248,7 +1227,7 @@ test "it stays occupied between uncoupled cars, if another car keeps them from d
 
 test "it stays occupied between uncoupled cars, if one derails without the other" {
   var railway = build(line([plain(500, 0), ramp(40, 1), plain(100, 2)]))
-  railway.place(at(0, :a, 100), [van(1), running(2)])
+  railway.place(at(0, :a, 100), [van(1), engine(2, 40)])
   expect railway.until(2682) == [entry(0, 0), entry(1808, 1), entry(2142, 2)]
   expect railway.until(5000) == at_time(2683, [derailed(2, 2, :open_end)])
 
@@ -1263,8 +1242,8 @@ fn short_section() -> Railway { build(line([plain(1000, 0), plain(40, 1), plain(
 
 test "engines that run nose to tail are one row for a section, but derail separately" {
   var railway = short_section()
-  railway.place(at(0, :a, 220), [running(1)])
-  railway.place(at(0, :a, 100), [running(2)])
+  railway.place(at(0, :a, 220), [engine(1, 40)])
+  railway.place(at(0, :a, 100), [engine(2, 40)])
   expect railway.until(14_000)
     == [entry(0, 0), entry(5992, 1), entry(6325, 2), clearing(7408, 0), clearing(7742, 1)]
   expect railway.until(16_000) == at_time(14_367, [derailed(1, 2, :open_end), impact(2, 1, 120)])
@@ -1300,9 +1279,9 @@ test "three engines that run nose to tail into a buffer stop each hit hard" {
   var railway = build(line([buffer_stop(1000)]))
   last = Position { piece: 0, from: :a, distance: each(100 * mm, 99_950_000) }
   railway.place_in_each_order([
-    (at(0, :a, 340), running(1)),
-    (at(0, :a, 220), running(2)),
-    (last, running(3)),
+    (at(0, :a, 340), engine(1, 40)),
+    (at(0, :a, 220), engine(2, 40)),
+    (last, engine(3, 40)),
   ])
   expect railway.until(6000)
     == at_time(4700, [impact(1, none, 120), impact(2, 1, 120), impact(3, 2, 120)])
@@ -1312,8 +1291,8 @@ test "so do two that run into a van at a buffer stop" {
   var railway = build(line([buffer_stop(1000)]))
   railway.place_in_each_order([
     (at(0, :a, 878), van(1)),
-    (at(0, :a, 220), running(2)),
-    (at(0, :a, 100), running(3)),
+    (at(0, :a, 220), engine(2, 40)),
+    (at(0, :a, 100), engine(3, 40)),
   ])
   expect railway.until(6000) == at_time(4683, [impact(2, 1, 120), impact(3, 2, 120)])
 }
@@ -1323,8 +1302,8 @@ test "a van can't give way through another either, but still passes the blow on 
   railway.place(each(at(0, :a, 878), at(0, :b, 0)), [van(4)])
   railway.place_in_each_order([
     (at(0, :a, 756), van(1)),
-    (at(0, :a, 220), running(2)),
-    (at(0, :a, 100), running(3)),
+    (at(0, :a, 220), engine(2, 40)),
+    (at(0, :a, 100), engine(3, 40)),
   ])
   expect railway.until(3667) == at_time(3667, [impact(2, 1, 120), impact(3, 2, 120)])
   expect railway.until(6000)
@@ -1334,7 +1313,7 @@ test "a van can't give way through another either, but still passes the blow on 
 test "a long queue can't give way at a wreck, unless there's the least gap in it" {
   gap = each(0, 1)
   var railway = build(line([plain(3000)]))
-  railway.place(at(0, :a, 0), [running(9, -40)])
+  railway.place(at(0, :a, 0), [engine(9, -40)])
   expect railway.run(1) == [derailed(9, 0, :open_end)]
 
   // Ten vans reach to 1,340 mm, and the engines come from the other end.
@@ -1343,8 +1322,8 @@ test "a long queue can't give way at a wreck, unless there's the least gap in it
     railway.place(Position { piece: 0, from: :a, distance }, [van(10 + i)])
   }
 
-  railway.place(at(0, :b, 1120), [running(1)])
-  railway.place(at(0, :b, 1000), [running(2)])
+  railway.place(at(0, :b, 1120), [engine(1, 40)])
+  railway.place(at(0, :b, 1000), [engine(2, 40)])
   expect railway.until(3701)
     == at_time(3701, [impact(1, 19, 120), if gap == 0 { impact(2, 1, 120) } else { coupled(2, 1) }])
 }
@@ -1377,11 +1356,11 @@ test "a slower train meets one that has just struck a queue, and isn't pulled by
 test "a van can't give way if the engine ahead of it derails in the same millisecond" {
   var railway = build(line([plain(1000)]))
   is_placed_first = each(true, false)
-  if is_placed_first { railway.place(at(0, :a, 880), [running(4, 0)]) }
+  if is_placed_first { railway.place(at(0, :a, 880), [engine(4)]) }
   railway.place(at(0, :a, 758), [van(1)])
-  railway.place(at(0, :a, 220), [running(2)])
-  railway.place(at(0, :a, 100), [running(3)])
-  if not is_placed_first { railway.place(at(0, :a, 880), [running(4, 0)]) }
+  railway.place(at(0, :a, 220), [engine(2, 40)])
+  railway.place(at(0, :a, 100), [engine(3, 40)])
+  if not is_placed_first { railway.place(at(0, :a, 880), [engine(4)]) }
 
   expect railway.until(3682) == []
   railway.set_throttle(4, 1)
@@ -1407,8 +1386,8 @@ test "a sideswipe derails each train on the crossing, but not one that only reac
   var railway = diamond()
   railway.place_in_each_order([
     (at(1, :a, start), van(1)),
-    (at(0, :a, 40), running(2, 0)),
-    (at(3, :a, 100), running(3)),
+    (at(0, :a, 40), engine(2)),
+    (at(3, :a, 100), engine(3, 40)),
   ])
   named: List<Int> = if start == 879 { [3, 1, 2] } else { [3, 2] }
   expect railway.until(8000) == at_time(6700, sideswipes(named))
@@ -1436,13 +1415,13 @@ test "a sideswipe names the car across the middle, from whichever end its row wa
     railway.place(at(0, :b, 77), [turned(van(2)), turned(van(1))])
   }
 
-  railway.place(at(3, :a, 100), [running(3)])
+  railway.place(at(3, :a, 100), [engine(3, 40)])
   expect railway.until(8000) == at_time(6700, sideswipes([3, 2]))
 }
 
 test "it names the lower number if a coupling is exactly over the middle" {
   var railway = diamond()
   railway.place(at(1, :a, 978), each([1, 2], [2, 1]).map(number => van(number)))
-  railway.place(at(3, :a, 100), [running(3)])
+  railway.place(at(3, :a, 100), [engine(3, 40)])
   expect railway.until(8000) == at_time(6700, sideswipes([3, 1]))
 }

@@ -3,7 +3,7 @@
 import ./stock { Car, Motor, Vehicle }
 import ./train { Position }
 import ./track { End, Join, Piece, PieceEnd, Routes }
-import ./units { mm, mm_per_s }
+import ./units { max_speed, mm, mm_per_s }
 
 pub data Layout { pieces: List<Piece>, joins: List<Join> }
 
@@ -66,6 +66,24 @@ pub fn wagon(number: Int) -> Vehicle {
 pub fn loco(number: Int, throttle: Int = 0) -> Vehicle {
   motor = Motor { top_speed: 1260 * mm_per_s, acceleration: 1000 }
   Vehicle { car: Car { ..wagon(number).car, mass: 300, motor }, throttle }
+}
+
+// It's a loco whose motor starts and reverses at once.
+pub fn sharp_loco(number: Int, throttle: Int, mass: Int = 300) -> Vehicle {
+  motor = Motor { top_speed: 1260 * mm_per_s, acceleration: max_speed }
+  Vehicle { car: Car { ..loco(number).car, mass, motor }, throttle }
+}
+
+// The sample engine of hosts/c/shorthand.h. Each step of its throttle is 3 mm/s.
+pub fn engine(number: Int, throttle: Int = 0, acceleration: Int = 300) -> Vehicle {
+  motor = Motor { top_speed: 378 * mm_per_s, acceleration }
+  axles: List<Int> = [35 * mm, 56 * mm, 85 * mm]
+  Vehicle { car: Car { number, length: 120 * mm, axles, mass: 180, motor }, throttle }
+}
+
+// The sample van of hosts/c/shorthand.h.
+pub fn van(number: Int) -> Vehicle {
+  Vehicle { car: Car { number, length: 122 * mm, axles: [26 * mm, 96 * mm], mass: 55 } }
 }
 
 pub fn turned(vehicle: Vehicle) -> Vehicle { Vehicle { ..vehicle, is_turned: true } }
