@@ -207,7 +207,7 @@ test "pressing against a buffer stop is no impact, however strong the motor" {
   expect railway.run(100) == []
 }
 
-test "nor is it an impact if the locomotive had braked to a stop exactly there" {
+test "pressing against a buffer stop is no impact after braking to a stop exactly there" {
   var railway = Railway.new([buffer_stop(101)], [], Physics { ..Physics.h0(), coupling_speed: 0 })
   railway.place(at(0, :a, 0), [loco(1, 1)])
   expect railway.run(100) == []
@@ -382,7 +382,7 @@ test "after a hard impact the cars are pushed along uncoupled, and roll on when 
   expect railway.whereabouts(2).rear.distance - railway.whereabouts(1).front.distance == 180 * mm
 }
 
-test "it's the closing speed that counts" {
+test "the closing speed decides whether two moving trains couple or hit hard" {
   var railway = build(line([plain(9000)]))
   railway.place(at(0, :a, 0), [loco(1, 105)])
   railway.place(at(0, :a, 200), [loco(2, 100)])
@@ -414,7 +414,7 @@ test "a wagon that stands against a buffer stop doesn't hit it when it's hit its
   expect railway.run(3000) == [impact(1, 2, 200)]
 }
 
-test "nor does one that came gently to rest there earlier in the same millisecond" {
+test "a car that comes gently to a buffer stop doesn't hit it if struck in that millisecond" {
   var railway = build(line([buffer_stop(500)]))
 
   // In 250 ms the one goes 2.455 mm, and the other 30.1 mm. Each is stopped just short of that.
@@ -423,7 +423,7 @@ test "nor does one that came gently to rest there earlier in the same millisecon
   expect railway.advance(1000) == [Event { time: 250, report: impact(1, 2, 200) }]
 }
 
-test "nor does a locomotive that's struck just as it starts away from there" {
+test "a locomotive doesn't hit a buffer stop if it's struck just as it starts away from it" {
   var railway = build(line([buffer_stop(500)]))
   railway.place(at(0, :b, 0), [loco(2)])
 
@@ -434,7 +434,7 @@ test "nor does a locomotive that's struck just as it starts away from there" {
   expect railway.run(1000) == [impact(2, 1, 201)]
 }
 
-test "nor does one that's then overpowered, and pressed back before it has moved" {
+test "a locomotive doesn't hit a buffer stop if it's pressed back before it has left it" {
   var railway = build(line([buffer_stop(500)]))
   railway.place(Position { piece: 0, from: :a, distance: 299_900_000 }, [
     sharp_loco(1, 20, mass: 50),
@@ -874,7 +874,7 @@ test "a switch that arrives in the millisecond that a train reaches it is just i
     == [arrival(6700, :diverging), entry(6992, 1), clearing(7408, 0), entry(8658, 3)]
 }
 
-test "one that's a millisecond later derails the train at its edge, and still arrives" {
+test "a switch that's a millisecond too late derails the train at its edge, and still arrives" {
   var railway = junction()
   railway.approach(0)
   expect railway.until(4701) == [entry(0, 0)]
@@ -928,7 +928,7 @@ test "a switch that's jammed at a setting answers commands, forgets them, and ca
   expect railway.readings(1) == (none, :straight, :straight)
 }
 
-test "one that's jammed between settings stays so, and finishes its throw once it's freed" {
+test "a switch that's jammed between settings stays so, and finishes its throw once it's freed" {
   times = each(1, 2)
   var railway = junction()
   railway.set_switch(1, :diverging)
@@ -947,7 +947,7 @@ test "one that's jammed between settings stays so, and finishes its throw once i
   expect railway.until(9000) == [arrival(4500, :diverging)]
 }
 
-test "one that's jammed before its blades have moved can't be turned back, and derails trains" {
+test "a switch that's jammed before its blades have moved can't be turned back, and derails trains" {
   var railway = junction()
   railway.approach(0)
   railway.set_switch(1, :diverging)
@@ -1122,7 +1122,7 @@ test "a stored command also waits for an overhang, even if the switch is jammed"
   expect railway.until(15_000) == [arrival(11_367, :diverging)]
 }
 
-test "it goes on waiting if the section is occupied again before the overhang has gone" {
+test "a stored command waits on if its section is occupied again before an overhang has gone" {
   var railway = build(line([plain(1000, 0), points(200, 200, 1), plain(1000, 2), plain(500, 1)]))
   railway.approach(0)
   expect railway.run(8000) == []
@@ -1215,7 +1215,7 @@ test "a short section reads occupied under a crash, and holds its stored command
   expect railway.readings(3) == (none, :diverging, :diverging)
 }
 
-test "it stays occupied between uncoupled cars, if another car keeps them from drawing apart" {
+test "a section stays occupied between uncoupled cars that another keeps from drawing apart" {
   var railway = build(line([plain(200, 0), ramp(40, 1), buffer_stop(222, 2)]))
   railway.place(at(0, :a, 98), [van(1), engine(2)])
   railway.place(at(2, :a, 100), [van(3)])
@@ -1225,7 +1225,7 @@ test "it stays occupied between uncoupled cars, if another car keeps them from d
   expect railway.until(1000) == at_time(1, [coupled(2, 3)]) and railway.is_occupied(1)
 }
 
-test "it stays occupied between uncoupled cars, if one derails without the other" {
+test "a section stays occupied between uncoupled cars, if one derails without the other" {
   var railway = build(line([plain(500, 0), ramp(40, 1), plain(100, 2)]))
   railway.place(at(0, :a, 100), [van(1), engine(2, 40)])
   expect railway.until(2682) == [entry(0, 0), entry(1808, 1), entry(2142, 2)]
@@ -1287,7 +1287,7 @@ test "three engines that run nose to tail into a buffer stop each hit hard" {
     == at_time(4700, [impact(1, none, 120), impact(2, 1, 120), impact(3, 2, 120)])
 }
 
-test "so do two that run into a van at a buffer stop" {
+test "two engines that run nose to tail into a van at a buffer stop each hit hard" {
   var railway = build(line([buffer_stop(1000)]))
   railway.place_in_each_order([
     (at(0, :a, 878), van(1)),
@@ -1297,7 +1297,7 @@ test "so do two that run into a van at a buffer stop" {
   expect railway.until(6000) == at_time(4683, [impact(2, 1, 120), impact(3, 2, 120)])
 }
 
-test "a van can't give way through another either, but still passes the blow on to it" {
+test "a van can't give way through another that's at a buffer stop, but passes the blow on" {
   var railway = build(line([buffer_stop(1000)]))
   railway.place(each(at(0, :a, 878), at(0, :b, 0)), [van(4)])
   railway.place_in_each_order([
@@ -1419,7 +1419,7 @@ test "a sideswipe names the car across the middle, from whichever end its row wa
   expect railway.until(8000) == at_time(6700, sideswipes([3, 2]))
 }
 
-test "it names the lower number if a coupling is exactly over the middle" {
+test "a sideswipe names the lower number if a coupling is exactly over the middle" {
   var railway = diamond()
   railway.place(at(1, :a, 978), each([1, 2], [2, 1]).map(number => van(number)))
   railway.place(at(3, :a, 100), [engine(3, 40)])
