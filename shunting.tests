@@ -7,13 +7,79 @@ import ./src/stock { Car, Motor, min_wheelbase }
 import ./src/track { End }
 import ./src/units { max_speed, mm, mm_per_s }
 
-fn build(layout: Layout) -> Railway { Railway.new(layout.pieces, layout.joins, Physics.h0()) }
+// Setting up
+
+pub fn build(layout: Layout) -> Railway { Railway.new(layout.pieces, layout.joins, Physics.h0()) }
+
+// Piece 0 leads to the toe of a switch (1), which takes 2 s to move. Its straight route leads on to
+// piece 2, and its diverging one to piece 3.
+pub fn junction() -> Railway {
+  pieces = [plain(1000, 0), points(200, 200, 1), plain(1000, 2), plain(1000, 3)]
+  joins = [join(0, :b, 1, :a), join(1, :b, 2, :a), join(1, :c, 3, :a)]
+  var railway = Railway.new(pieces, joins, Physics.h0())
+  railway.set_throw_time(1, 2000)
+  railway
+}
+
+// Places the sample engine, running toward that switch. Its front would pass onto it at 6,700 ms.
+pub fn approach(edit railway: Railway, piece: Int) {
+  start = at(piece, if piece == 0 { :a } else { :b }, 100)
+  railway.place(start, [engine(60, 40)])
+}
+
+// Places three cars one at a time, and runs the test once for each order of doing so.
+pub fn place_in_each_order(edit railway: Railway, cars: [(Position, Vehicle)]) {
+  for index in each([0, 1, 2], [0, 2, 1], [1, 0, 2], [1, 2, 0], [2, 0, 1], [2, 1, 0]) {
+    railway.place(cars[index].0, [cars[index].1])
+  }
+}
+
+// Running and reading
+
+pub fn now(railway: Railway) -> Int { railway.journal.now }
 
 // Lets time pass, and returns the reports that aren't about sections.
-fn Railway.run(edit self, milliseconds: Int) -> List<Report> {
-  @advance(milliseconds)
+pub fn run(edit railway: Railway, milliseconds: Int) -> List<Report> {
+  railway.advance(milliseconds)
     .map(event => event.report)
     .filter(report => report is not :occupied(_) | :cleared(_))
+}
+
+// Lets time pass until the clock reads `time`, and returns the events.
+pub fn run_until(edit railway: Railway, time: Int) -> List<Event> {
+  railway.advance(time - now(railway))
+}
+
+// Returns a switch's stored setting, the one that it has or is heading for, and its contacts.
+pub fn readings(railway: Railway, piece: Int) -> (Setting?, Setting, Contacts) {
+  (railway.stored_setting(piece), railway.switch_setting(piece), railway.switch_contacts(piece))
+}
+
+// Reports and events to expect
+
+pub fn coupled(car: Int, other: Int) -> Report { :coupled(Pair { car, other }) }
+
+pub fn uncoupled(car: Int, other: Int) -> Report { :uncoupled(Pair { car, other }) }
+
+// The speed is in mm/s.
+pub fn impact(car: Int, other: Int?, speed: Int) -> Report {
+  :hard_impact(Impact { car, other, speed: speed * mm_per_s })
+}
+
+pub fn derailed(car: Int, piece: Int, cause: Cause) -> Report {
+  :derailed(Derailment { car, piece, cause })
+}
+
+pub fn at_time(time: Int, reports: [Report]) -> List<Event> {
+  reports.map(report => Event { time, report })
+}
+
+pub fn entry(time: Int, section: Int) -> Event { Event { time, report: :occupied(section) } }
+
+pub fn clearing(time: Int, section: Int) -> Event { Event { time, report: :cleared(section) } }
+
+pub fn arrival(time: Int, setting: Setting, piece: Int = 1) -> Event {
+  Event { time, report: :switch_arrived(Arrival { piece, setting }) }
 }
 
 // Placing cars
@@ -101,10 +167,10 @@ test "a car can be as long, heavy and fast as the limits allow, and no more" {
 
   var railway = build(line([plain(100_000, 0)]))
   expect railway.place(at(0, :a, 0), [Vehicle { car: too_large }]) fails :bad_car(1)
-  expect railway.until(0) == [] and not railway.is_occupied(0)
+  expect run_until(edit railway, 0) == [] and not railway.is_occupied(0)
 
   railway.place(at(0, :a, 0), [Vehicle { car: largest }])
-  expect railway.until(0) == [entry(0, 0)]
+  expect run_until(edit railway, 0) == [entry(0, 0)]
 }
 
 // Switches and sections
@@ -165,7 +231,7 @@ test "physics that make no sense are refused" {
 test "a train gathers speed, and every axle follows" {
   var railway = build(line([plain(250), plain(1), plain(1000)]))
   railway.place(at(0, :a, 0), [turned(wagon(2)), loco(1, 10)])
-  expect railway.run(1100) == []
+  expect run(edit railway, 1100) == []
 
   // That's 5.05 mm while it speeds up for 100 ms, and 100 mm in the second after.
   expect railway.whereabouts(1).front == Position { piece: 2, from: :a, distance: 54_050_000 }
@@ -181,7 +247,7 @@ test "a train that backs up as far as it went is exactly where it was" {
   before = [railway.whereabouts(1), railway.whereabouts(2)]
   for throttle in [37, 0, -37, 0] {
     railway.set_throttle(1, throttle)
-    expect railway.run(2000) == []
+    expect run(edit railway, 2000) == []
   }
 
   expect [railway.whereabouts(1), railway.whereabouts(2)] == before
@@ -197,54 +263,55 @@ test "a buffer stop holds a train, and reports it once if it came too fast" {
     :derailed(Derailment { car: 1, piece: 0, cause: :impact }),
   ]
 
-  expect railway.run(5000) == possible[..reports]
+  expect run(edit railway, 5000) == possible[..reports]
   expect railway.whereabouts(1).front == at(0, :a, 300) and railway.whereabouts(1).speed == 0
 }
 
 test "pressing against a buffer stop is no impact, however strong the motor" {
   var railway = Railway.new([buffer_stop(100)], [], Physics { ..Physics.h0(), coupling_speed: 0 })
   railway.place(at(0, :a, 0), [loco(1, 126)])
-  expect railway.run(100) == []
+  expect run(edit railway, 100) == []
 }
 
 test "pressing against a buffer stop is no impact after braking to a stop exactly there" {
   var railway = Railway.new([buffer_stop(101)], [], Physics { ..Physics.h0(), coupling_speed: 0 })
   railway.place(at(0, :a, 0), [loco(1, 1)])
-  expect railway.run(100) == []
+  expect run(edit railway, 100) == []
   railway.set_throttle(1, 0)
-  expect railway.run(100) == [] and railway.whereabouts(1).front == at(0, :a, 101)
+  expect run(edit railway, 100) == [] and railway.whereabouts(1).front == at(0, :a, 101)
 
   railway.set_throttle(1, 126)
-  expect railway.run(100) == []
+  expect run(edit railway, 100) == []
 }
 
 test "the leading car derails at an open end, and the train stays until it's rerailed" {
   var railway = build(line([plain(500)]))
   railway.place(at(0, :a, 50), [wagon(2), loco(1, -5)])
-  expect railway.run(2000) == [:derailed(Derailment { car: 2, piece: 0, cause: :open_end })]
+  expect run(edit railway, 2000) == [:derailed(Derailment { car: 2, piece: 0, cause: :open_end })]
 
   railway.set_throttle(1, 5)
-  expect railway.run(1000) == []
+  expect run(edit railway, 1000) == []
   expect railway.whereabouts(2).rear == at(0, :a, 0) and railway.whereabouts(1).is_derailed
 
   railway.rerail(1)
-  expect railway.run(1000) == [] and railway.whereabouts(2).speed == 50 * mm_per_s
+  expect run(edit railway, 1000) == [] and railway.whereabouts(2).speed == 50 * mm_per_s
 }
 
 test "a train comes out of a reversing loop the other way round, if the switch is thrown for it" {
   var railway = build(reversing_loop(900))
   railway.place(at(0, :b, 700), [turned(wagon(3)), wagon(2), loco(1, 20)])
-  expect railway.run(2000) == []
+  expect run(edit railway, 2000) == []
   expect railway.set_switch(1, :diverging) fails :switch_locked(1)
-  expect railway.run(1000) == []
+  expect run(edit railway, 1000) == []
 
   if each(true, false) {
-    expect railway.run(5000) == [:derailed(Derailment { car: 1, piece: 1, cause: :switch_against })]
+    expect run(edit railway, 5000)
+      == [:derailed(Derailment { car: 1, piece: 1, cause: :switch_against })]
     return
   }
 
   railway.set_switch(1, :diverging)
-  expect railway.run(5100) == []
+  expect run(edit railway, 5100) == []
   fronts = [1, 2, 3].map(number => railway.whereabouts(number).front)
   expect fronts == [
     Position { piece: 0, from: :a, distance: 490_100_000 },
@@ -256,7 +323,8 @@ test "a train comes out of a reversing loop the other way round, if the switch i
 test "a train that's longer than a reversing loop locks the switch against itself" {
   var railway = build(reversing_loop(250))
   railway.place(at(0, :b, 700), [wagon(3), wagon(2), loco(1, 20)])
-  expect railway.run(5000) == [:derailed(Derailment { car: 1, piece: 1, cause: :switch_against })]
+  expect run(edit railway, 5000)
+    == [:derailed(Derailment { car: 1, piece: 1, cause: :switch_against })]
   expect railway.set_switch(1, :diverging) fails :switch_locked(1)
 }
 
@@ -264,7 +332,7 @@ test "two engines head for the mean of their speeds, at the lower of their accel
   var railway = build(line([plain(1000, 0)]))
   railway.place(at(0, :a, 100), [engine(1, 40), engine(2, 20, acceleration: 100)])
   for (time, speed) in [(500, 50_000), (899, 89_900), (900, 90_000), (2000, 90_000)] {
-    _ = railway.until(time)
+    _ = run_until(edit railway, time)
     expect [1, 2].map(number => railway.whereabouts(number).speed) == [speed, speed]
   }
 
@@ -276,14 +344,14 @@ test "uncoupled cars that move as one train derail together, and are rerailed to
   railway.set_ramp(1, true)
   railway.place(at(0, :a, 400), [engine(1, 40), van(2)])
   railway.set_ramp(1, false)
-  expect railway.run(0) == [uncoupled(1, 2)]
-  expect railway.run(3182) == []
-  expect railway.until(4000) == at_time(3183, [derailed(2, 2, :open_end)])
+  expect run(edit railway, 0) == [uncoupled(1, 2)]
+  expect run(edit railway, 3182) == []
+  expect run_until(edit railway, 4000) == at_time(3183, [derailed(2, 2, :open_end)])
   expect [1, 2].all(number => railway.whereabouts(number).is_derailed)
 
   railway.set_throttle(1, -40)
   railway.rerail(2)
-  expect railway.run(1000) == []
+  expect run(edit railway, 1000) == []
   expect not [1, 2].any(number => railway.whereabouts(number).is_derailed)
   expect railway.whereabouts(1).front == Position { piece: 2, from: :a, distance: 241_940_000 }
   expect railway.whereabouts(2).front == at(2, :a, 460)
@@ -327,21 +395,11 @@ test "a section that two trains share is cleared when the second has left" {
 test "a section that's entered is reported before one that clears in the same millisecond" {
   var railway = build(line([plain(1000, 0), plain(50, 1), plain(1000, 2)]))
   railway.place(at(0, :a, 100), [engine(1, 40)])
-  expect railway.until(9000)
+  expect run_until(edit railway, 9000)
     == [entry(0, 0), entry(6992, 1), entry(7408, 2), clearing(7408, 0), clearing(7825, 1)]
 }
 
 // Meeting
-
-fn impact(car: Int, other: Int?, speed: Int) -> Report {
-  :hard_impact(Impact { car, other, speed: speed * mm_per_s })
-}
-
-fn coupled(car: Int, other: Int) -> Report { :coupled(Pair { car, other }) }
-
-fn derailed(car: Int, piece: Int, cause: Cause) -> Report {
-  :derailed(Derailment { car, piece, cause })
-}
 
 test "cars that meet gently couple, whichever way they were placed, and can then be pulled" {
   // They meet just before a joint in the rails, on it, and just after it.
@@ -357,9 +415,9 @@ test "cars that meet gently couple, whichever way they were placed, and can then
     railway.place(at(1, :b, 1100 - meeting), [turned(wagon(4)), turned(wagon(3))])
   }
 
-  expect railway.run(2000) == [coupled(2, 3)]
+  expect run(edit railway, 2000) == [coupled(2, 3)]
   railway.set_throttle(2, -6)
-  expect railway.run(1000) == []
+  expect run(edit railway, 1000) == []
   expect railway.coupled_cars(each(1, 4)) == [4, 3, 2, 1]
   expect railway.whereabouts(4).speed == -60 * mm_per_s
   expect railway.whereabouts(3).rear == railway.whereabouts(2).front
@@ -369,16 +427,16 @@ test "after a hard impact the cars are pushed along uncoupled, and roll on when 
   var railway = build(line([plain(2000)]))
   railway.place(at(0, :a, 0), [loco(1, 20)])
   railway.place(at(0, :a, 200), [wagon(2)])
-  expect railway.run(600) == [impact(1, 2, 200)]
+  expect run(edit railway, 600) == [impact(1, 2, 200)]
   expect railway.whereabouts(2).speed == 150 * mm_per_s
 
-  expect railway.run(1000) == []
+  expect run(edit railway, 1000) == []
   expect railway.whereabouts(2).rear == railway.whereabouts(1).front
   expect railway.coupled_cars(1) == [1] and railway.coupled_cars(2) == [2]
 
   // From 200 mm/s, the locomotive stops in 19.9 mm and the wagon in 199.9.
   railway.set_throttle(1, 0)
-  expect railway.run(3000) == []
+  expect run(edit railway, 3000) == []
   expect railway.whereabouts(2).rear.distance - railway.whereabouts(1).front.distance == 180 * mm
 }
 
@@ -386,32 +444,32 @@ test "the closing speed decides whether two moving trains couple or hit hard" {
   var railway = build(line([plain(9000)]))
   railway.place(at(0, :a, 0), [loco(1, 105)])
   railway.place(at(0, :a, 200), [loco(2, 100)])
-  expect railway.run(4000) == [coupled(1, 2)]
+  expect run(edit railway, 4000) == [coupled(1, 2)]
 
   railway = build(line([plain(1000)]))
   railway.place(at(0, :a, 0), [loco(1, 4)])
   railway.place(at(0, :b, 700), [loco(2, 4)])
-  expect railway.run(4000) == [impact(2, 1, 80)]
+  expect run(edit railway, 4000) == [impact(2, 1, 80)]
 }
 
 test "a train can follow another with no gap, and lose no ground" {
   var railway = build(line([plain(150), plain(2000)]))
   for number in each([0, 1], [1, 0]) { railway.place(at(0, :a, 100 * number), [loco(number, 50)]) }
-  expect railway.run(2000) == []
+  expect run(edit railway, 2000) == []
   expect railway.whereabouts(1).rear == railway.whereabouts(0).front
 }
 
 test "a train that follows with no gap runs into one that's stopped, whichever was placed first" {
   var railway = build(line([buffer_stop(500)]))
   for number in each([0, 1], [1, 0]) { railway.place(at(0, :a, 100 * number), [loco(number, 20)]) }
-  expect railway.run(3000) == [impact(1, none, 200), impact(0, 1, 200)]
+  expect run(edit railway, 3000) == [impact(1, none, 200), impact(0, 1, 200)]
 }
 
 test "a wagon that stands against a buffer stop doesn't hit it when it's hit itself" {
   var railway = build(line([buffer_stop(500)]))
   railway.place(at(0, :a, 400), [wagon(2)])
   railway.place(at(0, :a, 0), [loco(1, 20)])
-  expect railway.run(3000) == [impact(1, 2, 200)]
+  expect run(edit railway, 3000) == [impact(1, 2, 200)]
 }
 
 test "a car that comes gently to a buffer stop doesn't hit it if struck in that millisecond" {
@@ -429,9 +487,9 @@ test "a locomotive doesn't hit a buffer stop if it's struck just as it starts aw
 
   // In 1,000 ms it goes 180.1 mm, which just brings it into touch.
   railway.place(Position { piece: 0, from: :a, distance: 119_900_000 }, [loco(1, 20)])
-  expect railway.run(1000) == []
+  expect run(edit railway, 1000) == []
   railway.set_throttle(2, 1)
-  expect railway.run(1000) == [impact(2, 1, 201)]
+  expect run(edit railway, 1000) == [impact(2, 1, 201)]
 }
 
 test "a locomotive doesn't hit a buffer stop if it's pressed back before it has left it" {
@@ -440,7 +498,7 @@ test "a locomotive doesn't hit a buffer stop if it's pressed back before it has 
     sharp_loco(1, 20, mass: 50),
   ])
   railway.place(at(0, :b, 0), [sharp_loco(2, 5)])
-  expect railway.run(1000) == [impact(1, 2, 250)]
+  expect run(edit railway, 1000) == [impact(1, 2, 250)]
   expect railway.whereabouts(2).rear == at(0, :b, 0)
 }
 
@@ -449,9 +507,9 @@ test "a wagon that's struck doesn't hit a car that it rests on, if that derails 
   railway.place(at(0, :a, 400), [loco(3)])
   railway.place(at(0, :a, 300), [wagon(2)])
   railway.place(at(0, :a, 0), [loco(1, 20)])
-  expect railway.run(1100) == [impact(1, 2, 200)]
+  expect run(edit railway, 1100) == [impact(1, 2, 200)]
   railway.set_throttle(3, 1)
-  expect railway.run(1000) == [derailed(3, 0, :open_end)]
+  expect run(edit railway, 1000) == [derailed(3, 0, :open_end)]
 }
 
 test "a crash derails both trains, and the wreck then stands like a buffer stop" {
@@ -459,7 +517,7 @@ test "a crash derails both trains, and the wreck then stands like a buffer stop"
   railway.place(at(0, :a, 600), [loco(1, 41)])
   railway.place(at(1, :a, 0), [wagon(2), wagon(3)])
   railway.place(at(1, :b, 0), [loco(4, 20)])
-  expect railway.run(9000)
+  expect run(edit railway, 9000)
     == [impact(1, 2, 410), derailed(1, 0, :impact), derailed(2, 1, :impact), impact(4, 3, 200)]
 
   expect railway.whereabouts(2).rear == at(1, :a, 0) and not railway.whereabouts(4).is_derailed
@@ -468,16 +526,16 @@ test "a crash derails both trains, and the wreck then stands like a buffer stop"
 test "a train that fills a circle runs round it without meeting itself" {
   var railway = build(circle([plain(120), plain(80)]))
   railway.place(at(0, :a, 10), [wagon(2), loco(1, 50)])
-  expect railway.run(2000) == [] and railway.whereabouts(2).speed == 500 * mm_per_s
+  expect run(edit railway, 2000) == [] and railway.whereabouts(2).speed == 500 * mm_per_s
 }
 
 test "a locomotive runs round a reversing loop and picks up its wagons with its other end" {
   var railway = build(reversing_loop(900))
   railway.place(at(0, :b, 600), [wagon(3), wagon(2)])
   railway.place(at(0, :b, 900), [loco(1, 6)])
-  expect railway.run(5000) == []
+  expect run(edit railway, 5000) == []
   railway.set_switch(1, :diverging)
-  expect railway.run(18_000) == [coupled(1, 2)]
+  expect run(edit railway, 18_000) == [coupled(1, 2)]
   expect railway.coupled_cars(1) == [3, 2, 1] and railway.coupled_cars(3) == [1, 2, 3]
 }
 
@@ -485,13 +543,13 @@ test "an engine that came gently up to a wreck couples to it once that's reraile
   var railway = build(line([plain(1000, 0)]))
   railway.place(at(0, :a, 880), [engine(1, 1)])
   railway.place(at(0, :a, 660), [engine(2, 10)])
-  expect railway.until(5000) == [entry(0, 0)] + at_time(1, [derailed(1, 0, :open_end)])
+  expect run_until(edit railway, 5000) == [entry(0, 0)] + at_time(1, [derailed(1, 0, :open_end)])
   expect railway.whereabouts(2).front == at(0, :a, 880) and railway.whereabouts(2).speed == 0
 
   railway.set_throttle(1, -10)
   railway.set_throttle(2, 0)
   railway.rerail(1)
-  expect railway.until(6000) == at_time(5001, [coupled(1, 2)])
+  expect run_until(edit railway, 6000) == at_time(5001, [coupled(1, 2)])
   expect railway.whereabouts(1).speed == -15 * mm_per_s
 }
 
@@ -500,16 +558,14 @@ test "an engine that hits a wreck derails only if it's faster than the derailing
   var railway = Railway.new([plain(1000, 0)], [], Physics { ..Physics.h0(), derailing_speed })
   railway.place(at(0, :a, 880), [engine(1, 1)])
   railway.place(at(0, :a, 100), [engine(2, 40)])
-  expect railway.run(1) == [derailed(1, 0, :open_end)]
+  expect run(edit railway, 1) == [derailed(1, 0, :open_end)]
 
   possible = [impact(2, 1, 120), derailed(2, 0, :impact)]
-  expect railway.until(9000) == at_time(5700, possible[..reports])
+  expect run_until(edit railway, 9000) == at_time(5700, possible[..reports])
   expect railway.whereabouts(2).is_derailed == (reports == 2)
 }
 
 // Uncoupling
-
-fn uncoupled(car: Int, other: Int) -> Report { :uncoupled(Pair { car, other }) }
 
 test "a ramp opens just the coupling that's over it, and the locomotive leaves those cars behind" {
   var railway = build(line([plain(300), ramp(20), plain(1000)]))
@@ -519,7 +575,7 @@ test "a ramp opens just the coupling that's over it, and the locomotive leaves t
   railway.set_ramp(1, false)
   railway.set_throttle(1, 10)
 
-  expect railway.run(1000) == [uncoupled(3, 2)]
+  expect run(edit railway, 1000) == [uncoupled(3, 2)]
   expect railway.coupled_cars(1) == [1, 2] and railway.coupled_cars(4) == [3, 4]
   expect railway.whereabouts(3) == left_behind
   expect railway.whereabouts(2).speed == 100 * mm_per_s
@@ -530,7 +586,7 @@ test "a ramp does nothing if it's lowered, or if no coupling is over it" {
   railway.place(at(0, :a, each(199, 221)), [wagon(2), loco(1, 10)])
   railway.set_ramp(1, true)
   railway.set_ramp(1, false)
-  expect railway.run(3000) == []
+  expect run(edit railway, 3000) == []
   expect railway.set_ramp(each(-1, 0, 3), true) fails :not_a_ramp(_)
 }
 
@@ -538,7 +594,7 @@ test "a ramp that's held up opens every coupling that passes, however short it i
   var railway = build(line([plain(900), Piece { shape: :ramp(1) }, plain(3000)]))
   railway.set_ramp(1, true)
   railway.place(at(0, :a, 0), [loco(1, 126), wagon(2), wagon(3)])
-  expect railway.run(2000) == [uncoupled(2, 3), uncoupled(1, 2)]
+  expect run(edit railway, 2000) == [uncoupled(2, 3), uncoupled(1, 2)]
 }
 
 test "a wagon is uncoupled, pushed on into a siding, and left there" {
@@ -546,24 +602,24 @@ test "a wagon is uncoupled, pushed on into a siding, and left there" {
   railway.place(at(0, :a, 210), [loco(1, 5), wagon(2)])
   railway.set_ramp(1, true)
   railway.set_ramp(1, false)
-  expect railway.run(6000) == [uncoupled(1, 2)]
+  expect run(edit railway, 6000) == [uncoupled(1, 2)]
 
   railway.set_throttle(1, -5)
-  expect railway.run(2000) == []
+  expect run(edit railway, 2000) == []
   expect railway.whereabouts(2).front == at(2, :a, 300)
 
   railway.set_throttle(1, 5)
-  expect railway.run(3000) == [coupled(1, 2)]
+  expect run(edit railway, 3000) == [coupled(1, 2)]
 }
 
 test "cars don't couple over a raised ramp, and aren't placed coupled over one" {
   var railway = build(line([plain(300), ramp(20), plain(1000)]))
   railway.set_ramp(1, true)
   railway.place(at(0, :a, 210), [loco(1, -5), wagon(2)])
-  expect railway.run(1000) == [uncoupled(1, 2)]
+  expect run(edit railway, 1000) == [uncoupled(1, 2)]
 
   railway.set_throttle(1, 5)
-  expect railway.run(3000) == []
+  expect run(edit railway, 3000) == []
   expect railway.coupled_cars(1) == [1] and railway.whereabouts(2).speed == 50 * mm_per_s
 }
 
@@ -573,10 +629,10 @@ test "uncoupled locomotives that both press on a buffer stop stay uncoupled, and
   railway.place(at(0, :a, 210), [Vehicle { car: sluggish, throttle: 5 }, loco(2, 5)])
   railway.set_ramp(1, true)
   railway.set_ramp(1, false)
-  expect railway.run(1000) == [uncoupled(1, 2)]
+  expect run(edit railway, 1000) == [uncoupled(1, 2)]
 
   railway.set_throttle(1, -5)
-  expect railway.run(1000) == []
+  expect run(edit railway, 1000) == []
   expect railway.whereabouts(1).speed == -50 * mm_per_s
   expect railway.whereabouts(2).front == at(2, :a, 90)
 }
@@ -591,7 +647,7 @@ test "uncoupled locomotives that both back against a buffer stop stay uncoupled,
   before = [railway.whereabouts(1), railway.whereabouts(2)]
 
   for number in [1, 2] { railway.set_throttle(number, -20) }
-  expect railway.run(1000) == [uncoupled(1, 2)]
+  expect run(edit railway, 1000) == [uncoupled(1, 2)]
   expect [railway.whereabouts(1), railway.whereabouts(2)] == before
 }
 
@@ -604,7 +660,7 @@ test "two uncoupled locomotives that leave a buffer stop don't pull an uncoupled
 
   railway.set_throttle(1, -20)
   railway.set_throttle(2, -10)
-  expect railway.run(1000) == [uncoupled(1, 2), uncoupled(2, 3)]
+  expect run(edit railway, 1000) == [uncoupled(1, 2), uncoupled(2, 3)]
   expect railway.whereabouts(3) == before
   expect [1, 2].map(number => railway.whereabouts(number).speed) == [-60_000, -30_000]
 }
@@ -623,65 +679,66 @@ test "a wagon that's let go just as it reaches a buffer stop still hits it" {
 
   // In 1,000 ms it goes exactly 100 mm.
   railway.place(at(0, :a, 0), [sharp_loco(1, 10), wagon(2)])
-  expect railway.run(1000) == [uncoupled(1, 2)]
+  expect run(edit railway, 1000) == [uncoupled(1, 2)]
   railway.set_throttle(1, -10)
-  expect railway.run(100) == [:hard_impact(Impact { car: 2, other: none, speed: 99_900 })]
+  expect run(edit railway, 100) == [:hard_impact(Impact { car: 2, other: none, speed: 99_900 })]
 }
 
 // Places two engines with an open coupling between them. The second picks up speed faster.
-fn Railway.place_uncoupled_engines(edit self, start: Position, ramp: Int) {
-  @set_ramp(ramp, true)
-  @place(start, [engine(1), engine(2, acceleration: 400)])
-  @set_ramp(ramp, false)
-  expect @run(0) == [uncoupled(1, 2)]
+fn place_uncoupled_engines(edit railway: Railway, start: Position, ramp: Int) {
+  railway.set_ramp(ramp, true)
+  railway.place(start, [engine(1), engine(2, acceleration: 400)])
+  railway.set_ramp(ramp, false)
+  expect run(edit railway, 0) == [uncoupled(1, 2)]
 }
 
 test "uncoupled cars stay uncoupled if another train keeps them from drawing apart" {
   var railway = build(line([plain(100), ramp(40), plain(1000)]))
-  railway.place_uncoupled_engines(at(0, :a, 0), 1)
+  place_uncoupled_engines(edit railway, at(0, :a, 0), 1)
   railway.place(at(2, :a, 100), [engine(3)])
   for number in [1, 2] { railway.set_throttle(number, 20) }
-  expect railway.run(1000) == [coupled(2, 3)]
+  expect run(edit railway, 1000) == [coupled(2, 3)]
 }
 
 test "uncoupled cars stay uncoupled if a derailment keeps them from drawing apart" {
   var railway = build(line([plain(200), ramp(40), plain(100)]))
-  railway.place_uncoupled_engines(at(0, :a, 100), 1)
+  place_uncoupled_engines(edit railway, at(0, :a, 100), 1)
   railway.set_throttle(2, 20)
-  expect railway.run(100) == [derailed(2, 2, :open_end)]
+  expect run(edit railway, 100) == [derailed(2, 2, :open_end)]
 
   railway.rerail(2)
   railway.set_throttle(2, -20)
-  expect railway.run(1000) == []
+  expect run(edit railway, 1000) == []
   expect railway.whereabouts(1).speed < 0
 }
 
 test "cars that fill a circle stay uncoupled, however often they're split and joined" {
   var railway = build(circle([plain(100), ramp(40), plain(80), ramp(20)]))
-  railway.place_uncoupled_engines(at(0, :a, 0), 1)
+  place_uncoupled_engines(edit railway, at(0, :a, 0), 1)
 
   // Their other ends were placed touching.
   railway.set_throttle(2, 1)
-  expect railway.run(10) == [coupled(2, 1)]
+  expect run(edit railway, 10) == [coupled(2, 1)]
 
   railway.set_ramp(3, true)
   railway.set_throttle(2, -1)
-  expect railway.run(100) == [uncoupled(1, 2)]
+  expect run(edit railway, 100) == [uncoupled(1, 2)]
 }
 
 test "cars that crashed don't couple once they're rerailed, until they've drawn apart" {
   var railway = build(line([plain(3000)]))
   railway.place(at(0, :a, 0), [loco(1, 41)])
   railway.place(at(0, :a, 500), [wagon(2)])
-  expect railway.run(2000) == [impact(1, 2, 410), derailed(1, 0, :impact), derailed(2, 0, :impact)]
+  expect run(edit railway, 2000)
+    == [impact(1, 2, 410), derailed(1, 0, :impact), derailed(2, 0, :impact)]
 
   for number in [1, 2] { railway.rerail(number) }
   railway.set_throttle(1, 5)
-  expect railway.run(1000) == []
+  expect run(edit railway, 1000) == []
   railway.set_throttle(1, -5)
-  expect railway.run(1000) == []
+  expect run(edit railway, 1000) == []
   railway.set_throttle(1, 5)
-  expect railway.run(2000) == [coupled(1, 2)]
+  expect run(edit railway, 2000) == [coupled(1, 2)]
 }
 
 fn pairs_hit(reports: [Report]) -> List<(Int, Int?)> {
@@ -695,25 +752,25 @@ test "an engine that runs into a line of vans hits the first one once, even if i
   var railway = build(line([plain(5000)]))
   railway.place(at(0, :a, 0), [engine(1, 126)])
   for i in 0..4 { railway.place(at(0, :a, 600 + 122 * i), [van(2 + i)]) }
-  expect railway.run(1800) == []
+  expect run(edit railway, 1800) == []
 
   railway.set_throttle(1, each(126, 0))
-  expect pairs_hit(railway.run(1000)) == [(1, 2), (2, 3), (3, 4), (4, 5)]
+  expect pairs_hit(run(edit railway, 1000)) == [(1, 2), (2, 3), (3, 4), (4, 5)]
 }
 
 test "cars that fill a circle don't hit each other again, since they can't draw apart" {
   layout = circle([plain(100), ramp(40), plain(100)])
   physics = Physics { ..Physics.h0(), coupling_speed: 0 }
   var railway = Railway.new(layout.pieces, layout.joins, physics)
-  railway.place_uncoupled_engines(at(0, :a, 0), 1)
+  place_uncoupled_engines(edit railway, at(0, :a, 0), 1)
 
   // Their other ends were placed touching.
   railway.set_throttle(2, 20)
-  expect pairs_hit(railway.run(100)) == [(2, 1)]
+  expect pairs_hit(run(edit railway, 100)) == [(2, 1)]
 
   for throttle in [-20, 20, -20] {
     railway.set_throttle(2, throttle)
-    expect railway.run(1000) == []
+    expect run(edit railway, 1000) == []
   }
 }
 
@@ -722,18 +779,18 @@ test "cars that fill a circle don't hit each other again, since they can't draw 
 test "a train runs over both routes of a crossing, unless it's long enough to hit its own side" {
   var railway = build(figure_of_eight(250))
   railway.place(at(2, :a, 0), [wagon(2), loco(1, 50)])
-  expect railway.run(5000) == []
+  expect run(edit railway, 5000) == []
 
   railway = build(figure_of_eight(150))
   railway.place(at(2, :a, 0), [wagon(2), loco(1, 50)])
-  expect railway.run(5000) == [derailed(1, 0, :sideswipe)]
+  expect run(edit railway, 5000) == [derailed(1, 0, :sideswipe)]
 }
 
 test "running into the side of a train derails both, at any speed" {
   var railway = build(figure_of_eight(1000))
   railway.place(at(2, :a, 870), [wagon(2), wagon(3), wagon(4)])
   railway.place(at(1, :a, 890), [loco(1, 1)])
-  expect railway.run(5000) == [derailed(1, 0, :sideswipe), derailed(3, 0, :sideswipe)]
+  expect run(edit railway, 5000) == [derailed(1, 0, :sideswipe), derailed(3, 0, :sideswipe)]
   expect railway.whereabouts(1).front == at(1, :a, 1000) and railway.whereabouts(4).is_derailed
 }
 
@@ -747,60 +804,44 @@ test "cars can't be placed on both routes of a crossing" {
 
 // Switch motors
 
-// Piece 0 leads to the toe of a switch (1), which takes 2 s to move. Its straight route leads on to
-// piece 2, and its diverging one to piece 3.
-fn junction() -> Railway {
-  pieces = [plain(1000, 0), points(200, 200, 1), plain(1000, 2), plain(1000, 3)]
-  joins = [join(0, :b, 1, :a), join(1, :b, 2, :a), join(1, :c, 3, :a)]
-  var railway = Railway.new(pieces, joins, Physics.h0())
-  railway.set_throw_time(1, 2000)
-  railway
-}
-
-// Lets time pass until the clock reads `time`, and returns the events.
-fn Railway.until(edit self, time: Int) -> List<Event> { @advance(time - @journal.now) }
-
-fn arrival(time: Int, setting: Setting, piece: Int = 1) -> Event {
-  Event { time, report: :switch_arrived(Arrival { piece, setting }) }
-}
-
 test "a switch arrives one throw time after its command, however often that's repeated" {
   var railway = junction()
   railway.set_switch(1, :diverging)
-  expect railway.readings(1) == (none, :diverging, :between)
-  expect railway.until(1000) == []
+  expect readings(railway, 1) == (none, :diverging, :between)
+  expect run_until(edit railway, 1000) == []
   railway.set_switch(1, :diverging)
-  expect railway.until(1999) == [] and railway.readings(1) == (none, :diverging, :between)
-  expect railway.until(2000) == [arrival(2000, :diverging)]
-  expect railway.readings(1) == (none, :diverging, :diverging)
+  expect run_until(edit railway, 1999) == []
+    and readings(railway, 1) == (none, :diverging, :between)
+  expect run_until(edit railway, 2000) == [arrival(2000, :diverging)]
+  expect readings(railway, 1) == (none, :diverging, :diverging)
 
-  expect railway.until(2500) == []
+  expect run_until(edit railway, 2500) == []
   railway.set_switch(1, :diverging)
-  expect railway.until(9000) == []
+  expect run_until(edit railway, 9000) == []
 }
 
 test "blades turn back from where they are, and only the setting that they reach is reported" {
   var railway = junction()
   railway.set_switch(1, :diverging)
-  expect railway.until(500) == []
+  expect run_until(edit railway, 500) == []
   railway.set_switch(1, :straight)
-  expect railway.until(700) == [] and railway.readings(1) == (none, :straight, :between)
+  expect run_until(edit railway, 700) == [] and readings(railway, 1) == (none, :straight, :between)
 
   if each(true, false) {
-    expect railway.until(9000) == [arrival(1000, :straight)]
+    expect run_until(edit railway, 9000) == [arrival(1000, :straight)]
     return
   }
 
   railway.set_switch(1, :diverging)
-  expect railway.until(9000) == [arrival(2400, :diverging)]
+  expect run_until(edit railway, 9000) == [arrival(2400, :diverging)]
 }
 
 test "blades that are turned back before they've moved arrive at once" {
   var railway = junction()
   railway.set_switch(1, :diverging)
   railway.set_switch(1, :straight)
-  expect railway.readings(1) == (none, :straight, :straight)
-  expect railway.until(each(0, 9000)) == [arrival(0, :straight)]
+  expect readings(railway, 1) == (none, :straight, :straight)
+  expect run_until(edit railway, each(0, 9000)) == [arrival(0, :straight)]
 }
 
 test "switches that arrive together are reported lowest first, unless they arrive at once" {
@@ -810,13 +851,13 @@ test "switches that arrive together are reported lowest first, unless they arriv
     railway.set_switch(piece, :diverging)
   }
 
-  expect railway.until(10) == [0, 1, 2].map(piece => arrival(10, :diverging, piece))
+  expect run_until(edit railway, 10) == [0, 1, 2].map(piece => arrival(10, :diverging, piece))
   for piece in [2, 0, 1] {
     railway.set_switch(piece, :straight)
     railway.set_switch(piece, :diverging)
   }
 
-  expect railway.until(99) == [2, 0, 1].map(piece => arrival(10, :diverging, piece))
+  expect run_until(edit railway, 99) == [2, 0, 1].map(piece => arrival(10, :diverging, piece))
 }
 
 test "a throw time needs a switch that's at a setting, and has to be in range" {
@@ -828,22 +869,23 @@ test "a throw time needs a switch that's at a setting, and has to be in range" {
 
   railway.set_switch(1, :diverging)
   expect railway.set_throw_time(1, each(0, 2000)) fails :switch_between(1)
-  expect railway.until(2000) == [arrival(2000, :diverging)]
+  expect run_until(edit railway, 2000) == [arrival(2000, :diverging)]
 
   railway.set_throw_time(1, 60_000)
   railway.set_switch(1, :straight)
-  expect railway.until(62_000) == [arrival(62_000, :straight)]
+  expect run_until(edit railway, 62_000) == [arrival(62_000, :straight)]
 
   railway.set_throw_time(1, 0)
   railway.set_switch(1, :diverging)
-  expect railway.readings(1) == (none, :diverging, :diverging) and railway.until(63_000) == []
+  expect readings(railway, 1) == (none, :diverging, :diverging)
+    and run_until(edit railway, 63_000) == []
 }
 
 test "a switch with a throw time is locked by an overhang, and doesn't start to move" {
   var railway = junction()
   railway.place(at(0, :a, 879), [van(1)])
   expect railway.set_switch(1, :diverging) fails :switch_locked(1)
-  expect railway.run(3000) == [] and railway.readings(1) == (none, :straight, :straight)
+  expect run(edit railway, 3000) == [] and readings(railway, 1) == (none, :straight, :straight)
 }
 
 test "cars can be placed up to a switch that's between settings, but not over it" {
@@ -855,56 +897,46 @@ test "cars can be placed up to a switch that's between settings, but not over it
   expect railway.place(at(piece, from, 878), [van(1)]) succeeds
 }
 
-// Places the sample engine, running toward the switch. Its front would pass onto it at 6,700 ms.
-fn Railway.approach(edit self, piece: Int) {
-  start = at(piece, if piece == 0 { :a } else { :b }, 100)
-  @place(start, [engine(60, 40)])
-}
-
-fn entry(time: Int, section: Int) -> Event { Event { time, report: :occupied(section) } }
-
-fn clearing(time: Int, section: Int) -> Event { Event { time, report: :cleared(section) } }
-
 test "a switch that arrives in the millisecond that a train reaches it is just in time" {
   var railway = junction()
-  railway.approach(0)
-  expect railway.until(4700) == [entry(0, 0)]
+  approach(edit railway, 0)
+  expect run_until(edit railway, 4700) == [entry(0, 0)]
   railway.set_switch(1, :diverging)
-  expect railway.until(9000)
+  expect run_until(edit railway, 9000)
     == [arrival(6700, :diverging), entry(6992, 1), clearing(7408, 0), entry(8658, 3)]
 }
 
 test "a switch that's a millisecond too late derails the train at its edge, and still arrives" {
   var railway = junction()
-  railway.approach(0)
-  expect railway.until(4701) == [entry(0, 0)]
+  approach(edit railway, 0)
+  expect run_until(edit railway, 4701) == [entry(0, 0)]
   railway.set_switch(1, :diverging)
-  expect railway.until(7000)
+  expect run_until(edit railway, 7000)
     == [Event { time: 6700, report: derailed(60, 1, :switch_between) }, arrival(6701, :diverging)]
   expect railway.whereabouts(60).front == at(0, :a, 1000)
 
   railway.rerail(60)
-  expect railway.until(9500) == [entry(7492, 1), clearing(7908, 0), entry(9158, 3)]
+  expect run_until(edit railway, 9500) == [entry(7492, 1), clearing(7908, 0), entry(9158, 3)]
 }
 
 test "a train derails at any end of a moving switch, even if that's heading for its route" {
   piece = each(0, 2, 3)
   var railway = junction()
-  railway.approach(piece)
-  expect railway.until(6000) == [entry(0, piece)]
+  approach(edit railway, piece)
+  expect run_until(edit railway, 6000) == [entry(0, piece)]
   railway.set_switch(1, :diverging)
-  expect railway.until(6600) == []
+  expect run_until(edit railway, 6600) == []
   railway.set_switch(1, :straight)
-  expect railway.until(9000)
+  expect run_until(edit railway, 9000)
     == [Event { time: 6700, report: derailed(60, 1, :switch_between) }, arrival(7200, :straight)]
 }
 
 test "an arrival is reported before what the trains do in that millisecond" {
   var railway = junction()
-  railway.approach(2)
-  expect railway.until(4700) == [entry(0, 2)]
+  approach(edit railway, 2)
+  expect run_until(edit railway, 4700) == [entry(0, 2)]
   railway.set_switch(1, :diverging)
-  expect railway.until(9000)
+  expect run_until(edit railway, 9000)
     == [arrival(6700, :diverging), Event { time: 6700, report: derailed(60, 1, :switch_against) }]
 }
 
@@ -913,52 +945,53 @@ test "an arrival is reported before what the trains do in that millisecond" {
 test "a switch that's jammed at a setting answers commands, forgets them, and carries trains" {
   var railway = junction()
   railway.set_throw_time(1, each(2000, 0))
-  railway.approach(0)
+  approach(edit railway, 0)
   railway.set_jammed(1, true)
-  expect railway.until(100) == [entry(0, 0)]
+  expect run_until(edit railway, 100) == [entry(0, 0)]
   expect railway.set_switch(1, :diverging) succeeds
-  expect railway.readings(1) == (none, :straight, :straight)
+  expect readings(railway, 1) == (none, :straight, :straight)
 
-  expect railway.until(7400) == [entry(6992, 1)]
+  expect run_until(edit railway, 7400) == [entry(6992, 1)]
   expect railway.set_switch(1, :diverging) fails :switch_locked(1)
   expect railway.set_switch(1, :straight) succeeds
-  expect railway.until(7500) == [clearing(7408, 0)]
+  expect run_until(edit railway, 7500) == [clearing(7408, 0)]
   railway.set_jammed(1, false)
-  expect railway.until(12_000) == [entry(8658, 2), clearing(9075, 1)]
-  expect railway.readings(1) == (none, :straight, :straight)
+  expect run_until(edit railway, 12_000) == [entry(8658, 2), clearing(9075, 1)]
+  expect readings(railway, 1) == (none, :straight, :straight)
 }
 
 test "a switch that's jammed between settings stays so, and finishes its throw once it's freed" {
   times = each(1, 2)
   var railway = junction()
   railway.set_switch(1, :diverging)
-  expect railway.until(500) == []
+  expect run_until(edit railway, 500) == []
   for _ in 0..times { railway.set_jammed(1, true) }
-  expect railway.until(1000) == []
+  expect run_until(edit railway, 1000) == []
   expect railway.set_switch(1, :straight) succeeds
 
-  expect railway.until(2000) == [] and railway.readings(1) == (none, :diverging, :between)
+  expect run_until(edit railway, 2000) == []
+    and readings(railway, 1) == (none, :diverging, :between)
   expect railway.set_throw_time(1, 1000) fails :switch_between(1)
   expect railway.place(at(0, :a, 879), [van(1)]) fails :no_room
   expect railway.place(at(0, :a, 878), [van(1)]) succeeds
 
-  expect railway.until(3000) == [entry(2000, 0)]
+  expect run_until(edit railway, 3000) == [entry(2000, 0)]
   for _ in 0..times { railway.set_jammed(1, false) }
-  expect railway.until(9000) == [arrival(4500, :diverging)]
+  expect run_until(edit railway, 9000) == [arrival(4500, :diverging)]
 }
 
 test "a switch that's jammed before its blades have moved can't be turned back, and derails trains" {
   var railway = junction()
-  railway.approach(0)
+  approach(edit railway, 0)
   railway.set_switch(1, :diverging)
   railway.set_jammed(1, true)
   railway.set_switch(1, :straight)
-  expect railway.run(7000) == [derailed(60, 1, :switch_between)]
+  expect run(edit railway, 7000) == [derailed(60, 1, :switch_between)]
   railway.rerail(60)
-  expect railway.run(1000) == [derailed(60, 1, :switch_between)]
+  expect run(edit railway, 1000) == [derailed(60, 1, :switch_between)]
 
   railway.set_jammed(1, false)
-  expect railway.until(20_000) == [arrival(10_000, :diverging)]
+  expect run_until(edit railway, 20_000) == [arrival(10_000, :diverging)]
 }
 
 test "only a switch can be jammed or freed" {
@@ -990,59 +1023,54 @@ fn guarded_junction(switch_section: Int? = 1) -> Railway {
 // Returns that layout at 8,000 ms, with the engine in section 1 and diverging just stored.
 fn waiting_junction() -> Railway {
   var railway = guarded_junction()
-  railway.approach(0)
-  expect railway.until(8000) == [entry(0, 0), entry(6992, 1), clearing(7408, 0)]
+  approach(edit railway, 0)
+  expect run_until(edit railway, 8000) == [entry(0, 0), entry(6992, 1), clearing(7408, 0)]
   railway.store_switch(2, :diverging)
   railway
 }
 
-// Returns a switch's stored setting, the one that it has or is heading for, and its contacts.
-fn Railway.readings(self, piece: Int) -> (Setting?, Setting, Contacts) {
-  (@stored_setting(piece), @switch_setting(piece), @switch_contacts(piece))
-}
-
 test "a command that's stored while the section is clear is carried out at once" {
   var railway = guarded_junction()
-  expect railway.until(500) == []
+  expect run_until(edit railway, 500) == []
   railway.store_switch(2, :diverging)
-  expect railway.readings(2) == (none, :diverging, :between)
-  expect railway.until(15_000) == [arrival(2500, :diverging, 2)]
+  expect readings(railway, 2) == (none, :diverging, :between)
+  expect run_until(edit railway, 15_000) == [arrival(2500, :diverging, 2)]
 }
 
 test "a stored command waits for its section to clear, however often it's repeated" {
   var railway = waiting_junction()
-  expect railway.until(9000) == []
+  expect run_until(edit railway, 9000) == []
   railway.store_switch(2, :diverging)
 
   if each(true, false) {
-    expect railway.until(15_000)
+    expect run_until(edit railway, 15_000)
       == [entry(10_325, 2), clearing(10_742, 1), arrival(12_742, :diverging, 2)]
     return
   }
 
-  expect railway.until(10_741) == [entry(10_325, 2)]
-  expect railway.readings(2) == (:diverging, :straight, :straight)
-  expect railway.until(10_742) == [clearing(10_742, 1)]
-  expect railway.readings(2) == (none, :diverging, :between)
-  expect railway.until(15_000) == [arrival(12_742, :diverging, 2)]
+  expect run_until(edit railway, 10_741) == [entry(10_325, 2)]
+  expect readings(railway, 2) == (:diverging, :straight, :straight)
+  expect run_until(edit railway, 10_742) == [clearing(10_742, 1)]
+  expect readings(railway, 2) == (none, :diverging, :between)
+  expect run_until(edit railway, 15_000) == [arrival(12_742, :diverging, 2)]
 }
 
 test "a stored command doesn't throw a switch in front of a train that's in its section" {
   var railway = guarded_junction()
   railway.set_throw_time(2, 0)
-  railway.approach(0)
-  expect railway.run(7100) == [] and not railway.is_covered(2)
+  approach(edit railway, 0)
+  expect run(edit railway, 7100) == [] and not railway.is_covered(2)
   railway.store_switch(2, :diverging)
-  expect railway.until(10_741) == [clearing(7408, 0), entry(10_325, 2)]
-  expect railway.readings(2) == (:diverging, :straight, :straight)
-  expect railway.until(10_742) == [clearing(10_742, 1)]
-  expect railway.readings(2) == (none, :diverging, :diverging)
-  expect railway.until(15_000) == []
+  expect run_until(edit railway, 10_741) == [clearing(7408, 0), entry(10_325, 2)]
+  expect readings(railway, 2) == (:diverging, :straight, :straight)
+  expect run_until(edit railway, 10_742) == [clearing(10_742, 1)]
+  expect readings(railway, 2) == (none, :diverging, :diverging)
+  expect run_until(edit railway, 15_000) == []
 }
 
 test "storing or commanding the setting that a switch has cancels its stored command" {
   var railway = waiting_junction()
-  expect railway.until(9000) == []
+  expect run_until(edit railway, 9000) == []
   if each(true, false) {
     railway.store_switch(2, :straight)
   } else {
@@ -1050,50 +1078,52 @@ test "storing or commanding the setting that a switch has cancels its stored com
   }
 
   expect railway.stored_setting(2) is none
-  expect railway.run(6000) == [] and railway.readings(2) == (none, :straight, :straight)
+  expect run(edit railway, 6000) == [] and readings(railway, 2) == (none, :straight, :straight)
 }
 
 test "an ordinary command cancels the stored one, unless it's refused" {
   var railway = waiting_junction()
-  expect railway.until(9000) == []
+  expect run_until(edit railway, 9000) == []
   expect railway.set_switch(2, :diverging) fails :switch_locked(2)
   expect railway.stored_setting(2) == :diverging
 
-  expect railway.until(10_300) == []
+  expect run_until(edit railway, 10_300) == []
   railway.set_switch(2, :diverging)
   expect railway.stored_setting(2) is none
-  expect railway.until(15_000)
+  expect run_until(edit railway, 15_000)
     == [entry(10_325, 2), clearing(10_742, 1), arrival(12_300, :diverging, 2)]
 }
 
 test "a stored command waits for every car in the section" {
   var railway = guarded_junction()
-  railway.approach(0)
+  approach(edit railway, 0)
   railway.place(at(4, :a, 20), [van(1)])
-  expect railway.run(8000) == []
+  expect run(edit railway, 8000) == []
   railway.store_switch(2, :diverging)
-  expect railway.run(7000) == [] and railway.readings(2) == (:diverging, :straight, :straight)
+  expect run(edit railway, 7000) == []
+    and readings(railway, 2) == (:diverging, :straight, :straight)
 }
 
 test "a stored command is only lost to a jam that lasts until it's carried out" {
   var railway = guarded_junction()
-  railway.approach(0)
-  expect railway.run(7900) == []
+  approach(edit railway, 0)
+  expect run(edit railway, 7900) == []
   railway.set_jammed(2, true)
-  expect railway.until(8000) == []
+  expect run_until(edit railway, 8000) == []
   railway.store_switch(2, :diverging)
-  expect railway.until(10_000) == [] and railway.stored_setting(2) == :diverging
+  expect run_until(edit railway, 10_000) == [] and railway.stored_setting(2) == :diverging
 
   if each(true, false) {
     railway.set_jammed(2, false)
-    expect railway.until(15_000)
+    expect run_until(edit railway, 15_000)
       == [entry(10_325, 2), clearing(10_742, 1), arrival(12_742, :diverging, 2)]
     return
   }
 
-  expect railway.run(1000) == []
+  expect run(edit railway, 1000) == []
   railway.set_jammed(2, false)
-  expect railway.until(15_000) == [] and railway.readings(2) == (none, :straight, :straight)
+  expect run_until(edit railway, 15_000) == []
+    and readings(railway, 2) == (none, :straight, :straight)
 }
 
 test "a command can only be stored for a switch that's in a section" {
@@ -1102,36 +1132,37 @@ test "a command can only be stored for a switch that's in a section" {
   expect railway.store_switch(piece, setting) fails :not_a_switch(_)
   expect railway.stored_setting(piece) fails :not_a_switch(_)
   expect railway.store_switch(2, setting) fails :no_section(2)
-  expect railway.until(15_000) == [] and railway.readings(2) == (none, :straight, :straight)
+  expect run_until(edit railway, 15_000) == []
+    and readings(railway, 2) == (none, :straight, :straight)
 }
 
 test "a stored command also waits for an overhang, even if the switch is jammed" {
   is_jammed = each(true, false)
   var railway = junction()
   railway.set_jammed(1, is_jammed)
-  railway.approach(0)
+  approach(edit railway, 0)
 
   // The engine's front is over the switch from 6,700 ms, and its rear until 9,367.
-  expect railway.run(each(6700, 8000, 9100)) == []
+  expect run(edit railway, each(6700, 8000, 9100)) == []
   railway.store_switch(1, :diverging)
-  expect railway.run(9366 - railway.journal.now) == []
+  expect run(edit railway, 9366 - now(railway)) == []
   expect not railway.is_occupied(1) and railway.is_covered(1)
-  expect railway.readings(1) == (:diverging, :straight, :straight)
+  expect readings(railway, 1) == (:diverging, :straight, :straight)
 
   railway.set_jammed(1, false)
-  expect railway.until(15_000) == [arrival(11_367, :diverging)]
+  expect run_until(edit railway, 15_000) == [arrival(11_367, :diverging)]
 }
 
 test "a stored command waits on if its section is occupied again before an overhang has gone" {
   var railway = build(line([plain(1000, 0), points(200, 200, 1), plain(1000, 2), plain(500, 1)]))
-  railway.approach(0)
-  expect railway.run(8000) == []
+  approach(edit railway, 0)
+  expect run(edit railway, 8000) == []
   railway.store_switch(1, :diverging)
-  expect railway.until(9100) == [entry(8658, 2), clearing(9075, 1)]
+  expect run_until(edit railway, 9100) == [entry(8658, 2), clearing(9075, 1)]
 
   railway.place(at(3, :a, 300), [van(1)])
-  expect railway.until(12_000) == [entry(9100, 1)] and not railway.is_covered(1)
-  expect railway.readings(1) == (:diverging, :straight, :straight)
+  expect run_until(edit railway, 12_000) == [entry(9100, 1)] and not railway.is_covered(1)
+  expect readings(railway, 1) == (:diverging, :straight, :straight)
 }
 
 // A loco is about to leave section 1, in which switches 2 and 3 take 100 ms to move. The section
@@ -1141,7 +1172,7 @@ fn section_about_to_clear() -> Railway {
   var railway = build(Layout { pieces, joins: [join(0, :b, 1, :a)] })
   for piece in [2, 3] { railway.set_throw_time(piece, 100) }
   railway.place(at(0, :a, 88), [loco(1, 1)])
-  expect railway.run(0) == []
+  expect run(edit railway, 0) == []
   railway
 }
 
@@ -1152,32 +1183,32 @@ test "switches that are released together take the throw time that they have by 
     railway.set_throw_time(piece, 50)
   }
 
-  expect railway.until(999)
+  expect run_until(edit railway, 999)
     == [clearing(205, 1), arrival(255, :diverging, 2), arrival(255, :diverging, 3)]
 }
 
 test "a stored command turns back blades that are still moving" {
   var railway = section_about_to_clear()
-  expect railway.until(175) == []
+  expect run_until(edit railway, 175) == []
   railway.set_switch(2, :diverging)
   railway.store_switch(2, :straight)
-  expect railway.readings(2) == (:straight, :diverging, :between)
-  expect railway.until(999) == [clearing(205, 1), arrival(235, :straight, 2)]
+  expect readings(railway, 2) == (:straight, :diverging, :between)
+  expect run_until(edit railway, 999) == [clearing(205, 1), arrival(235, :straight, 2)]
 }
 
 test "blades that arrive as the section clears are reported before they're sent back" {
   var railway = section_about_to_clear()
-  expect railway.until(105) == []
+  expect run_until(edit railway, 105) == []
   railway.set_switch(2, :diverging)
   railway.store_switch(2, :straight)
-  expect railway.until(999)
+  expect run_until(edit railway, 999)
     == [arrival(205, :diverging, 2), clearing(205, 1), arrival(305, :straight, 2)]
 }
 
 test "a command that's carried out at once can bring an arrival at once" {
   var railway = junction()
   for setting in [Setting.diverging, :straight] { railway.store_switch(1, setting) }
-  expect railway.until(9000) == [arrival(0, :straight)]
+  expect run_until(edit railway, 9000) == [arrival(0, :straight)]
 }
 
 test "a command that a jammed switch ignores still cancels the stored one" {
@@ -1185,34 +1216,30 @@ test "a command that a jammed switch ignores still cancels the stored one" {
   railway.store_switch(2, :diverging)
   railway.set_jammed(2, true)
   railway.set_switch(2, each(Setting.all))
-  expect railway.readings(2) == (none, :straight, :straight)
+  expect readings(railway, 2) == (none, :straight, :straight)
   railway.set_jammed(2, false)
-  expect railway.until(999) == [clearing(205, 1)]
+  expect run_until(edit railway, 999) == [clearing(205, 1)]
 }
 
 // Sections between cars that touch
-
-fn at_time(time: Int, reports: [Report]) -> List<Event> {
-  reports.map(report => Event { time, report })
-}
 
 test "a short section reads occupied under a crash, and holds its stored command" {
   pieces = [plain(1000, 0), plain(40, 1), plain(1000, 2), points(200, 200, 1)]
   var railway = build(Layout { pieces, joins: [join(0, :b, 1, :a), join(1, :b, 2, :b)] })
   railway.place(at(0, :a, 500), [engine(1, 70)])
   railway.place(at(2, :a, 500), [engine(2, 70)])
-  expect railway.until(2254) == [entry(0, 0), entry(0, 2)]
+  expect run_until(edit railway, 2254) == [entry(0, 0), entry(0, 2)]
   crash = [impact(1, 2, 420), derailed(1, 1, :impact), derailed(2, 1, :impact), :occupied(1)]
-  expect railway.until(3000) == at_time(2255, crash)
+  expect run_until(edit railway, 3000) == at_time(2255, crash)
 
   railway.store_switch(3, :diverging)
-  expect railway.until(4000) == [] and railway.is_occupied(1)
-  expect railway.readings(3) == (:diverging, :straight, :straight)
+  expect run_until(edit railway, 4000) == [] and railway.is_occupied(1)
+  expect readings(railway, 3) == (:diverging, :straight, :straight)
 
   railway.rerail(1)
   railway.set_throttle(1, -10)
-  expect railway.until(4001) == [clearing(4001, 1)]
-  expect railway.readings(3) == (none, :diverging, :diverging)
+  expect run_until(edit railway, 4001) == [clearing(4001, 1)]
+  expect readings(railway, 3) == (none, :diverging, :diverging)
 }
 
 test "a section stays occupied between uncoupled cars that another keeps from drawing apart" {
@@ -1221,20 +1248,21 @@ test "a section stays occupied between uncoupled cars that another keeps from dr
   railway.place(at(2, :a, 100), [van(3)])
   for is_raised in [true, false] { railway.set_ramp(1, is_raised) }
   railway.set_throttle(2, 10)
-  expect railway.until(0) == at_time(0, [:occupied(0), :occupied(1), :occupied(2), uncoupled(1, 2)])
-  expect railway.until(1000) == at_time(1, [coupled(2, 3)]) and railway.is_occupied(1)
+  expect run_until(edit railway, 0)
+    == at_time(0, [:occupied(0), :occupied(1), :occupied(2), uncoupled(1, 2)])
+  expect run_until(edit railway, 1000) == at_time(1, [coupled(2, 3)]) and railway.is_occupied(1)
 }
 
 test "a section stays occupied between uncoupled cars, if one derails without the other" {
   var railway = build(line([plain(500, 0), ramp(40, 1), plain(100, 2)]))
   railway.place(at(0, :a, 100), [van(1), engine(2, 40)])
-  expect railway.until(2682) == [entry(0, 0), entry(1808, 1), entry(2142, 2)]
-  expect railway.until(5000) == at_time(2683, [derailed(2, 2, :open_end)])
+  expect run_until(edit railway, 2682) == [entry(0, 0), entry(1808, 1), entry(2142, 2)]
+  expect run_until(edit railway, 5000) == at_time(2683, [derailed(2, 2, :open_end)])
 
   for is_raised in [true, false] { railway.set_ramp(1, is_raised) }
   railway.rerail(2)
-  expect railway.run(0) == [uncoupled(1, 2)]
-  expect railway.until(6000) == at_time(5001, [derailed(2, 2, :open_end)])
+  expect run(edit railway, 0) == [uncoupled(1, 2)]
+  expect run_until(edit railway, 6000) == at_time(5001, [derailed(2, 2, :open_end)])
   expect railway.is_occupied(1) and not railway.whereabouts(1).is_derailed
 }
 
@@ -1244,9 +1272,10 @@ test "engines that run nose to tail are one row for a section, but derail separa
   var railway = short_section()
   railway.place(at(0, :a, 220), [engine(1, 40)])
   railway.place(at(0, :a, 100), [engine(2, 40)])
-  expect railway.until(14_000)
+  expect run_until(edit railway, 14_000)
     == [entry(0, 0), entry(5992, 1), entry(6325, 2), clearing(7408, 0), clearing(7742, 1)]
-  expect railway.until(16_000) == at_time(14_367, [derailed(1, 2, :open_end), impact(2, 1, 120)])
+  expect run_until(edit railway, 16_000)
+    == at_time(14_367, [derailed(1, 2, :open_end), impact(2, 1, 120)])
   expect not railway.whereabouts(2).is_derailed
 }
 
@@ -1256,7 +1285,7 @@ test "cars are one row as soon as they're placed touching, and the least gap end
   railway.place(at(0, :a, 898), [van(1)])
   railway.place(Position { piece: 1, from: :a, distance: 20 * mm + gap }, [van(2)])
   expect railway.is_occupied(1) == (gap == 0)
-  expect railway.until(1000).has(entry(0, 1)) == (gap == 0)
+  expect run_until(edit railway, 1000).has(entry(0, 1)) == (gap == 0)
 }
 
 test "a row that fills a circle occupies the section where its two ends touch" {
@@ -1268,45 +1297,38 @@ test "a row that fills a circle occupies the section where its two ends touch" {
 
 // Queues
 
-// Places three cars one at a time, and runs the test once for each order of doing so.
-fn Railway.place_in_each_order(edit self, cars: [(Position, Vehicle)]) {
-  for index in each([0, 1, 2], [0, 2, 1], [1, 0, 2], [1, 2, 0], [2, 0, 1], [2, 1, 0]) {
-    @place(cars[index].0, [cars[index].1])
-  }
-}
-
 test "three engines that run nose to tail into a buffer stop each hit hard" {
   var railway = build(line([buffer_stop(1000)]))
   last = Position { piece: 0, from: :a, distance: each(100 * mm, 99_950_000) }
-  railway.place_in_each_order([
+  place_in_each_order(edit railway, [
     (at(0, :a, 340), engine(1, 40)),
     (at(0, :a, 220), engine(2, 40)),
     (last, engine(3, 40)),
   ])
-  expect railway.until(6000)
+  expect run_until(edit railway, 6000)
     == at_time(4700, [impact(1, none, 120), impact(2, 1, 120), impact(3, 2, 120)])
 }
 
 test "two engines that run nose to tail into a van at a buffer stop each hit hard" {
   var railway = build(line([buffer_stop(1000)]))
-  railway.place_in_each_order([
+  place_in_each_order(edit railway, [
     (at(0, :a, 878), van(1)),
     (at(0, :a, 220), engine(2, 40)),
     (at(0, :a, 100), engine(3, 40)),
   ])
-  expect railway.until(6000) == at_time(4683, [impact(2, 1, 120), impact(3, 2, 120)])
+  expect run_until(edit railway, 6000) == at_time(4683, [impact(2, 1, 120), impact(3, 2, 120)])
 }
 
 test "a van can't give way through another that's at a buffer stop, but passes the blow on" {
   var railway = build(line([buffer_stop(1000)]))
   railway.place(each(at(0, :a, 878), at(0, :b, 0)), [van(4)])
-  railway.place_in_each_order([
+  place_in_each_order(edit railway, [
     (at(0, :a, 756), van(1)),
     (at(0, :a, 220), engine(2, 40)),
     (at(0, :a, 100), engine(3, 40)),
   ])
-  expect railway.until(3667) == at_time(3667, [impact(2, 1, 120), impact(3, 2, 120)])
-  expect railway.until(6000)
+  expect run_until(edit railway, 3667) == at_time(3667, [impact(2, 1, 120), impact(3, 2, 120)])
+  expect run_until(edit railway, 6000)
     == at_time(3668, [:hard_impact(Impact { car: 1, other: 4, speed: 104_395 })])
 }
 
@@ -1314,7 +1336,7 @@ test "a long queue can't give way at a wreck, unless there's the least gap in it
   gap = each(0, 1)
   var railway = build(line([plain(3000)]))
   railway.place(at(0, :a, 0), [engine(9, -40)])
-  expect railway.run(1) == [derailed(9, 0, :open_end)]
+  expect run(edit railway, 1) == [derailed(9, 0, :open_end)]
 
   // Ten vans reach to 1,340 mm, and the engines come from the other end.
   for i in 0..10 {
@@ -1324,7 +1346,7 @@ test "a long queue can't give way at a wreck, unless there's the least gap in it
 
   railway.place(at(0, :b, 1120), [engine(1, 40)])
   railway.place(at(0, :b, 1000), [engine(2, 40)])
-  expect railway.until(3701)
+  expect run_until(edit railway, 3701)
     == at_time(3701, [impact(1, 19, 120), if gap == 0 { impact(2, 1, 120) } else { coupled(2, 1) }])
 }
 
@@ -1334,10 +1356,10 @@ test "a car that only reaches a buffer stop in the millisecond that it's caught 
   // In 1,000 ms the one goes exactly 50 mm. The other is then a nanometer short of its 100.
   railway.place(at(0, :a, 350), [sharp_loco(1, 5)])
   railway.place(Position { piece: 0, from: :a, distance: 200 * mm + 1 }, [sharp_loco(2, 10)])
-  expect railway.until(1000) == at_time(1000, [impact(2, 1, 100)])
+  expect run_until(edit railway, 1000) == at_time(1000, [impact(2, 1, 100)])
 
   // It was never at rest there, so it has yet to hit the buffer stop itself.
-  expect railway.until(2000) == at_time(1001, [impact(1, none, 75)])
+  expect run_until(edit railway, 2000) == at_time(1001, [impact(1, none, 75)])
 }
 
 test "a slower train meets one that has just struck a queue, and isn't pulled by it" {
@@ -1348,9 +1370,9 @@ test "a slower train meets one that has just struck a queue, and isn't pulled by
   }
 
   // The first impact leaves 1 and 3 with 150 mm/s.
-  expect railway.run(1) == [impact(1, 3, 200), meeting]
+  expect run(edit railway, 1) == [impact(1, 3, 200), meeting]
   expect railway.whereabouts(2).speed == throttle * 10 * mm_per_s
-  expect railway.until(1000) == at_time(2, [impact(3, 4, blow)])
+  expect run_until(edit railway, 1000) == at_time(2, [impact(3, 4, blow)])
 }
 
 test "a van can't give way if the engine ahead of it derails in the same millisecond" {
@@ -1362,9 +1384,9 @@ test "a van can't give way if the engine ahead of it derails in the same millise
   railway.place(at(0, :a, 100), [engine(3, 40)])
   if not is_placed_first { railway.place(at(0, :a, 880), [engine(4)]) }
 
-  expect railway.until(3682) == []
+  expect run_until(edit railway, 3682) == []
   railway.set_throttle(4, 1)
-  reports = railway.run(1000)
+  reports = run(edit railway, 1000)
   expect reports.size == 3
   expect [derailed(4, 0, :open_end), impact(2, 1, 120), impact(3, 2, 120)].all(
     report => reports.has(report)
@@ -1384,27 +1406,27 @@ fn sideswipes(cars: [Int]) -> List<Report> { cars.map(car => derailed(car, 0, :s
 test "a sideswipe derails each train on the crossing, but not one that only reaches its edge" {
   start = each(879, 878)
   var railway = diamond()
-  railway.place_in_each_order([
+  place_in_each_order(edit railway, [
     (at(1, :a, start), van(1)),
     (at(0, :a, 40), engine(2)),
     (at(3, :a, 100), engine(3, 40)),
   ])
   named: List<Int> = if start == 879 { [3, 1, 2] } else { [3, 2] }
-  expect railway.until(8000) == at_time(6700, sideswipes(named))
+  expect run_until(edit railway, 8000) == at_time(6700, sideswipes(named))
   for car in 1..=3 {
     expect railway.whereabouts(car).is_derailed == named.has(car)
   }
 
   // A wreck isn't reported again, and doesn't shield a train that has been rerailed.
   for car in [2, 3] { railway.rerail(car) }
-  expect railway.until(9000) == at_time(8001, sideswipes([3, 2]))
+  expect run_until(edit railway, 9000) == at_time(8001, sideswipes([3, 2]))
 }
 
 test "a train that runs into its own side is reported once, and derails another that's there" {
   var railway = build(figure_of_eight(190))
   railway.place(at(0, :a, 25), [wagon(2), loco(3, 10)])
   railway.place(at(2, :a, 100), [wagon(1)])
-  expect railway.run(1000) == sideswipes([3, 1])
+  expect run(edit railway, 1000) == sideswipes([3, 1])
 }
 
 test "a sideswipe names the car across the middle, from whichever end its row was placed" {
@@ -1416,12 +1438,12 @@ test "a sideswipe names the car across the middle, from whichever end its row wa
   }
 
   railway.place(at(3, :a, 100), [engine(3, 40)])
-  expect railway.until(8000) == at_time(6700, sideswipes([3, 2]))
+  expect run_until(edit railway, 8000) == at_time(6700, sideswipes([3, 2]))
 }
 
 test "a sideswipe names the lower number if a coupling is exactly over the middle" {
   var railway = diamond()
   railway.place(at(1, :a, 978), each([1, 2], [2, 1]).map(number => van(number)))
   railway.place(at(3, :a, 100), [engine(3, 40)])
-  expect railway.until(8000) == at_time(6700, sideswipes([3, 1]))
+  expect run_until(edit railway, 8000) == at_time(6700, sideswipes([3, 1]))
 }
