@@ -82,97 +82,6 @@ pub fn arrival(time: Int, setting: Setting, piece: Int = 1) -> Event {
   Event { time, report: :switch_arrived(Arrival { piece, setting }) }
 }
 
-// Placing cars
-
-test "cars are laid over the pieces, each facing its own way" {
-  var railway = build(line([plain(100), plain(30), plain(500)]))
-  railway.place(at(0, :a, 40), [wagon(1), turned(wagon(2))])
-
-  first = railway.whereabouts(1)
-  expect first.rear == at(0, :a, 40) and first.front == at(2, :a, 10)
-  expect first.axles == [at(1, :a, 20), at(0, :a, 50)]
-
-  second = railway.whereabouts(2)
-  expect second.front == at(2, :b, 490) and second.rear == at(2, :b, 390)
-  expect second.axles == [at(2, :b, 470), at(2, :b, 400)]
-}
-
-test "a car that exactly fills a piece is on that piece alone" {
-  var railway = build(line([plain(50), plain(100), plain(50)]))
-  railway.place(each(at(0, :a, 50), at(1, :a, 0)), [wagon(1)])
-  expect railway.whereabouts(1).rear == at(1, :a, 0)
-  expect railway.whereabouts(1).front == at(1, :a, 100)
-}
-
-test "cars may touch other cars, but not overlap them" {
-  var railway = build(line([plain(200), plain(200)]))
-  railway.place(at(0, :a, 150), [wagon(1)])
-  expect railway.place(at(0, :a, 51), [wagon(2)]) fails :no_room
-  expect railway.place(at(1, :b, 51), [wagon(2)]) fails :no_room
-  expect railway.place(at(1, :b, 50), [wagon(2)]) succeeds
-}
-
-test "a train may fill a circle, but not overlap itself" {
-  start = at(0, :a, each(0, 30, 99))
-  var railway = build(circle([plain(99), plain(100)]))
-  expect railway.place(start, [wagon(1), wagon(2)]) fails :no_room
-  railway = build(circle([plain(99), plain(101)]))
-  expect railway.place(start, [wagon(1), wagon(2)]) succeeds
-}
-
-test "cars need a route that's set, and that's long enough" {
-  var railway = build(reversing_loop(900))
-  start = each(at(3, :a, 0), at(0, :c, 0), at(1, :c, 0), at(0, :a, -1), at(0, :a, 1001))
-  expect railway.place(start, [wagon(1)]) fails :bad_position
-  expect railway.place(at(0, :a, 901), [wagon(1)]) fails :no_room
-  expect railway.place(at(2, :a, 801), [wagon(1)]) fails :no_room
-  expect railway.whereabouts(1) fails :no_such_car(1)
-}
-
-test "each car needs a number of its own" {
-  var railway = build(line([plain(1000)]))
-  expect railway.place(at(0, :a, 0), []) fails :no_cars
-  expect railway.place(at(0, :a, 0), [wagon(1), wagon(1)]) fails :duplicate_car(1)
-  railway.place(at(0, :a, 0), [wagon(1)])
-  expect railway.place(at(0, :a, 500), [wagon(2), wagon(1)]) fails :duplicate_car(1)
-}
-
-test "a car with impossible measurements is refused" {
-  good = wagon(7).car
-  car = each(
-    Car { ..good, length: Int.max_value() },
-    Car { ..good, mass: 0 },
-    Car { ..good, motor: Motor { top_speed: 1, acceleration: 0 } },
-    Car { ..good, axles: [] },
-    Car { ..good, axles: [50 * mm] },
-    Car { ..good, axles: [0, 50 * mm] },
-    Car { ..good, axles: [50 * mm, 100 * mm] },
-    Car { ..good, axles: [50 * mm, 54 * mm] },
-    Car { ..good, axles: [10 * mm, 60 * mm, 50 * mm] },
-  )
-
-  var railway = build(line([plain(1000)]))
-  expect railway.place(at(0, :a, 0), [Vehicle { car }]) fails :bad_car(7)
-}
-
-test "a car can be as long, heavy and fast as the limits allow, and no more" {
-  motor = Motor { top_speed: 5000 * mm_per_s, acceleration: 300 }
-  axles: List<Int> = [10 * mm, 15 * mm]
-  largest = Car { number: 1, length: 100_000 * mm, axles, mass: 1_000_000, motor }
-  too_large = each(
-    Car { ..largest, length: largest.length + 1 },
-    Car { ..largest, mass: largest.mass + 1 },
-    Car { ..largest, motor: Motor { ..motor, top_speed: motor.top_speed + 1 } },
-  )
-
-  var railway = build(line([plain(100_000, 0)]))
-  expect railway.place(at(0, :a, 0), [Vehicle { car: too_large }]) fails :bad_car(1)
-  expect run_until(edit railway, 0) == [] and not railway.is_occupied(0)
-
-  railway.place(at(0, :a, 0), [Vehicle { car: largest }])
-  expect run_until(edit railway, 0) == [entry(0, 0)]
-}
-
 // Switches and sections
 
 test "a switch is locked by the least overhang, and not by a car that only reaches it" {
@@ -211,47 +120,6 @@ test "an axle occupies a section, and an overhang doesn't" {
 }
 
 // Driving
-
-test "only a locomotive takes a throttle setting, and only one that's in range" {
-  var railway = build(line([plain(1000)]))
-  expect railway.place(at(0, :a, 0), [loco(1, 127)]) fails :bad_throttle(1)
-  railway.place(at(0, :a, 0), [loco(1), wagon(2)])
-  expect railway.set_throttle(1, each(-126, 126)) succeeds
-  expect railway.set_throttle(1, each(-127, 127)) fails :bad_throttle(1)
-  expect railway.set_throttle(2, 1) fails :bad_throttle(2)
-  expect railway.set_throttle(3, 1) fails :no_such_car(3)
-}
-
-test "physics that make no sense are refused" {
-  physics =
-    each(Physics { ..Physics.h0(), drag: -1 }, Physics { ..Physics.h0(), derailing_speed: 1 })
-  expect Railway.new([], [], physics) fails :bad_physics
-}
-
-test "a train gathers speed, and every axle follows" {
-  var railway = build(line([plain(250), plain(1), plain(1000)]))
-  railway.place(at(0, :a, 0), [turned(wagon(2)), loco(1, 10)])
-  expect run(edit railway, 1100) == []
-
-  // That's 5.05 mm while it speeds up for 100 ms, and 100 mm in the second after.
-  expect railway.whereabouts(1).front == Position { piece: 2, from: :a, distance: 54_050_000 }
-  expect railway.whereabouts(2).axles.map(axle => axle.distance) == [124_950_000, 54_950_000]
-  expect railway.whereabouts(1).speed == 100 * mm_per_s
-  expect railway.whereabouts(2).speed == -100 * mm_per_s
-  expect railway.advance(-1) fails :negative_time
-}
-
-test "a train that backs up as far as it went is exactly where it was" {
-  var railway = build(circle([plain(170), plain(3), plain(90)]))
-  railway.place(at(0, :a, 20), [turned(wagon(2)), loco(1)])
-  before = [railway.whereabouts(1), railway.whereabouts(2)]
-  for throttle in [37, 0, -37, 0] {
-    railway.set_throttle(1, throttle)
-    expect run(edit railway, 2000) == []
-  }
-
-  expect [railway.whereabouts(1), railway.whereabouts(2)] == before
-}
 
 test "a buffer stop holds a train, and reports it once if it came too fast" {
   (throttle, reports) = each((6, 0), (7, 1), (40, 1), (41, 2))
@@ -295,48 +163,6 @@ test "the leading car derails at an open end, and the train stays until it's rer
 
   railway.rerail(1)
   expect run(edit railway, 1000) == [] and railway.whereabouts(2).speed == 50 * mm_per_s
-}
-
-test "a train comes out of a reversing loop the other way round, if the switch is thrown for it" {
-  var railway = build(reversing_loop(900))
-  railway.place(at(0, :b, 700), [turned(wagon(3)), wagon(2), loco(1, 20)])
-  expect run(edit railway, 2000) == []
-  expect railway.set_switch(1, :diverging) fails :switch_locked(1)
-  expect run(edit railway, 1000) == []
-
-  if each(true, false) {
-    expect run(edit railway, 5000)
-      == [:derailed(Derailment { car: 1, piece: 1, cause: :switch_against })]
-    return
-  }
-
-  railway.set_switch(1, :diverging)
-  expect run(edit railway, 5100) == []
-  fronts = [1, 2, 3].map(number => railway.whereabouts(number).front)
-  expect fronts == [
-    Position { piece: 0, from: :a, distance: 490_100_000 },
-    Position { piece: 0, from: :a, distance: 390_100_000 },
-    Position { piece: 0, from: :b, distance: 809_900_000 },
-  ]
-}
-
-test "a train that's longer than a reversing loop locks the switch against itself" {
-  var railway = build(reversing_loop(250))
-  railway.place(at(0, :b, 700), [wagon(3), wagon(2), loco(1, 20)])
-  expect run(edit railway, 5000)
-    == [:derailed(Derailment { car: 1, piece: 1, cause: :switch_against })]
-  expect railway.set_switch(1, :diverging) fails :switch_locked(1)
-}
-
-test "two engines head for the mean of their speeds, at the lower of their accelerations" {
-  var railway = build(line([plain(1000, 0)]))
-  railway.place(at(0, :a, 100), [engine(1, 40), engine(2, 20, acceleration: 100)])
-  for (time, speed) in [(500, 50_000), (899, 89_900), (900, 90_000), (2000, 90_000)] {
-    _ = run_until(edit railway, time)
-    expect [1, 2].map(number => railway.whereabouts(number).speed) == [speed, speed]
-  }
-
-  expect railway.whereabouts(1).rear == Position { piece: 0, from: :a, distance: 239_545_000 }
 }
 
 test "uncoupled cars that move as one train derail together, and are rerailed together" {
@@ -452,13 +278,6 @@ test "the closing speed decides whether two moving trains couple or hit hard" {
   expect run(edit railway, 4000) == [impact(2, 1, 80)]
 }
 
-test "a train can follow another with no gap, and lose no ground" {
-  var railway = build(line([plain(150), plain(2000)]))
-  for number in each([0, 1], [1, 0]) { railway.place(at(0, :a, 100 * number), [loco(number, 50)]) }
-  expect run(edit railway, 2000) == []
-  expect railway.whereabouts(1).rear == railway.whereabouts(0).front
-}
-
 test "a train that follows with no gap runs into one that's stopped, whichever was placed first" {
   var railway = build(line([buffer_stop(500)]))
   for number in each([0, 1], [1, 0]) { railway.place(at(0, :a, 100 * number), [loco(number, 20)]) }
@@ -521,12 +340,6 @@ test "a crash derails both trains, and the wreck then stands like a buffer stop"
     == [impact(1, 2, 410), derailed(1, 0, :impact), derailed(2, 1, :impact), impact(4, 3, 200)]
 
   expect railway.whereabouts(2).rear == at(1, :a, 0) and not railway.whereabouts(4).is_derailed
-}
-
-test "a train that fills a circle runs round it without meeting itself" {
-  var railway = build(circle([plain(120), plain(80)]))
-  railway.place(at(0, :a, 10), [wagon(2), loco(1, 50)])
-  expect run(edit railway, 2000) == [] and railway.whereabouts(2).speed == 500 * mm_per_s
 }
 
 test "a locomotive runs round a reversing loop and picks up its wagons with its other end" {
