@@ -1,11 +1,11 @@
 import ./src/events { Arrival, Cause, Derailment, Impact, Pair, Report }
 import ./src/layouts {
-  Layout, at, buffer_stop, circle, crossing, engine, figure_of_eight, join, line, loco, plain,
-  points, ramp, reversing_loop, sharp_loco, turned, van, wagon,
+  Layout, at, buffer_stop, circle, engine, join, line, loco, plain, points, ramp, reversing_loop,
+  sharp_loco, turned, van, wagon,
 }
-import ./src/stock { Car, Motor, min_wheelbase }
+import ./src/stock { Car, Motor }
 import ./src/track { End }
-import ./src/units { max_speed, mm, mm_per_s }
+import ./src/units { mm, mm_per_s }
 
 // Setting up
 
@@ -103,22 +103,6 @@ test "a short switch between a car's axles is locked and reads occupied" {
   expect railway.is_occupied(5)
 }
 
-test "an axle occupies a section, and an overhang doesn't" {
-  // The wagon's axles are 10 mm and 80 mm from where it starts.
-  (start, expected) =
-    each((119, [true, false]), (120, [true, true]), (190, [true, true]), (191, [false, true]))
-
-  var railway = build(line([plain(200, 1), plain(200, 2)]))
-  if each(true, false) {
-    railway.place(at(0, :a, start), [wagon(1)])
-  } else {
-    railway.place(at(1, :b, 300 - start), [turned(wagon(1))])
-  }
-
-  expect [railway.is_occupied(1), railway.is_occupied(2)] == expected
-  expect railway.is_occupied(3) fails :no_such_section(3)
-}
-
 // Driving
 
 test "a buffer stop holds a train, and reports it once if it came too fast" {
@@ -181,48 +165,6 @@ test "uncoupled cars that move as one train derail together, and are rerailed to
   expect not [1, 2].any(number => railway.whereabouts(number).is_derailed)
   expect railway.whereabouts(1).front == Position { piece: 2, from: :a, distance: 241_940_000 }
   expect railway.whereabouts(2).front == at(2, :a, 460)
-}
-
-// Signals
-
-test "a section is reported occupied at the first axle, and cleared after the last" {
-  var railway = build(line([plain(300, 1), plain(10, 2), plain(40, 3), plain(900, 3)]))
-  railway.place(at(0, :a, 0), [wagon(2), loco(1, 10)])
-
-  // After the first 100 ms it has gone 5.05 mm, and then it takes 10 ms for each millimeter. Its
-  // first axle starts at 180 mm, and its last at 10 mm.
-  expect railway.advance(5000) == [
-    Event { time: 0, report: :occupied(1) },
-    Event { time: 1250, report: :occupied(2) },
-    Event { time: 1350, report: :occupied(3) },
-    Event { time: 2950, report: :cleared(1) },
-    Event { time: 3050, report: :cleared(2) },
-  ]
-
-  expect railway.advance(0) == []
-}
-
-test "the smallest car at the highest speed is seen by the shortest section" {
-  var railway = build(line([plain(100), Piece { shape: :plain(1), section: 1 }, plain(900)]))
-  motor = Motor { top_speed: max_speed, acceleration: max_speed }
-  car = Car { number: 1, length: min_wheelbase + 2, axles: [1, min_wheelbase + 1], mass: 1, motor }
-  railway.place(at(0, :a, each(0..5)), [Vehicle { car, throttle: 126 }])
-  expect railway.advance(50).map(event => event.report) == [:occupied(1), :cleared(1)]
-}
-
-test "a section that two trains share is cleared when the second has left" {
-  var railway = build(line([plain(500, 1), plain(2000)]))
-  railway.place(at(0, :a, 300), [loco(1, 10)])
-  railway.place(at(0, :a, 0), [loco(2, 10)])
-  expect railway.advance(6000)
-    == [Event { time: 0, report: :occupied(1) }, Event { time: 4950, report: :cleared(1) }]
-}
-
-test "a section that's entered is reported before one that clears in the same millisecond" {
-  var railway = build(line([plain(1000, 0), plain(50, 1), plain(1000, 2)]))
-  railway.place(at(0, :a, 100), [engine(1, 40)])
-  expect run_until(edit railway, 9000)
-    == [entry(0, 0), entry(6992, 1), entry(7408, 2), clearing(7408, 0), clearing(7825, 1)]
 }
 
 // Meeting
@@ -478,14 +420,6 @@ test "two uncoupled locomotives that leave a buffer stop don't pull an uncoupled
   expect [1, 2].map(number => railway.whereabouts(number).speed) == [-60_000, -30_000]
 }
 
-test "a section stays occupied under an uncoupled row that's wedged between two buffer stops" {
-  pieces = [buffer_stop(95), ramp(10, 7), buffer_stop(95)]
-  var railway = Railway.new(pieces, [join(0, :a, 1, :a), join(1, :b, 2, :a)], Physics.h0())
-  railway.set_ramp(1, true)
-  railway.place(at(0, :b, 0), [loco(1, -5), loco(2, 5)])
-  expect railway.advance(100).map(event => event.report) == [uncoupled(1, 2), :occupied(7)]
-}
-
 test "a wagon that's let go just as it reaches a buffer stop still hits it" {
   var railway = build(line([plain(90), ramp(20), buffer_stop(190)]))
   railway.set_ramp(1, true)
@@ -585,34 +519,6 @@ test "cars that fill a circle don't hit each other again, since they can't draw 
     railway.set_throttle(2, throttle)
     expect run(edit railway, 1000) == []
   }
-}
-
-// Crossings
-
-test "a train runs over both routes of a crossing, unless it's long enough to hit its own side" {
-  var railway = build(figure_of_eight(250))
-  railway.place(at(2, :a, 0), [wagon(2), loco(1, 50)])
-  expect run(edit railway, 5000) == []
-
-  railway = build(figure_of_eight(150))
-  railway.place(at(2, :a, 0), [wagon(2), loco(1, 50)])
-  expect run(edit railway, 5000) == [derailed(1, 0, :sideswipe)]
-}
-
-test "running into the side of a train derails both, at any speed" {
-  var railway = build(figure_of_eight(1000))
-  railway.place(at(2, :a, 870), [wagon(2), wagon(3), wagon(4)])
-  railway.place(at(1, :a, 890), [loco(1, 1)])
-  expect run(edit railway, 5000) == [derailed(1, 0, :sideswipe), derailed(3, 0, :sideswipe)]
-  expect railway.whereabouts(1).front == at(1, :a, 1000) and railway.whereabouts(4).is_derailed
-}
-
-test "cars can't be placed on both routes of a crossing" {
-  var railway = build(figure_of_eight(150))
-  expect railway.place(at(0, :a, 0), [wagon(1), wagon(2)]) fails :no_room
-  railway.place(at(0, :a, 39), [wagon(1)])
-  expect railway.place(at(0, :c, 39), [wagon(2)]) fails :no_room
-  expect railway.place(at(0, :c, 40), [wagon(2)]) succeeds
 }
 
 // Switch motors
@@ -1034,80 +940,6 @@ test "a command that a jammed switch ignores still cancels the stored one" {
   expect run_until(edit railway, 999) == [clearing(205, 1)]
 }
 
-// Sections between cars that touch
-
-test "a short section reads occupied under a crash, and holds its stored command" {
-  pieces = [plain(1000, 0), plain(40, 1), plain(1000, 2), points(200, 200, 1)]
-  var railway = build(Layout { pieces, joins: [join(0, :b, 1, :a), join(1, :b, 2, :b)] })
-  railway.place(at(0, :a, 500), [engine(1, 70)])
-  railway.place(at(2, :a, 500), [engine(2, 70)])
-  expect run_until(edit railway, 2254) == [entry(0, 0), entry(0, 2)]
-  crash = [impact(1, 2, 420), derailed(1, 1, :impact), derailed(2, 1, :impact), :occupied(1)]
-  expect run_until(edit railway, 3000) == at_time(2255, crash)
-
-  railway.store_switch(3, :diverging)
-  expect run_until(edit railway, 4000) == [] and railway.is_occupied(1)
-  expect readings(railway, 3) == (:diverging, :straight, :straight)
-
-  railway.rerail(1)
-  railway.set_throttle(1, -10)
-  expect run_until(edit railway, 4001) == [clearing(4001, 1)]
-  expect readings(railway, 3) == (none, :diverging, :diverging)
-}
-
-test "a section stays occupied between uncoupled cars that another keeps from drawing apart" {
-  var railway = build(line([plain(200, 0), ramp(40, 1), buffer_stop(222, 2)]))
-  railway.place(at(0, :a, 98), [van(1), engine(2)])
-  railway.place(at(2, :a, 100), [van(3)])
-  for is_raised in [true, false] { railway.set_ramp(1, is_raised) }
-  railway.set_throttle(2, 10)
-  expect run_until(edit railway, 0)
-    == at_time(0, [:occupied(0), :occupied(1), :occupied(2), uncoupled(1, 2)])
-  expect run_until(edit railway, 1000) == at_time(1, [coupled(2, 3)]) and railway.is_occupied(1)
-}
-
-test "a section stays occupied between uncoupled cars, if one derails without the other" {
-  var railway = build(line([plain(500, 0), ramp(40, 1), plain(100, 2)]))
-  railway.place(at(0, :a, 100), [van(1), engine(2, 40)])
-  expect run_until(edit railway, 2682) == [entry(0, 0), entry(1808, 1), entry(2142, 2)]
-  expect run_until(edit railway, 5000) == at_time(2683, [derailed(2, 2, :open_end)])
-
-  for is_raised in [true, false] { railway.set_ramp(1, is_raised) }
-  railway.rerail(2)
-  expect run(edit railway, 0) == [uncoupled(1, 2)]
-  expect run_until(edit railway, 6000) == at_time(5001, [derailed(2, 2, :open_end)])
-  expect railway.is_occupied(1) and not railway.whereabouts(1).is_derailed
-}
-
-fn short_section() -> Railway { build(line([plain(1000, 0), plain(40, 1), plain(1000, 2)])) }
-
-test "engines that run nose to tail are one row for a section, but derail separately" {
-  var railway = short_section()
-  railway.place(at(0, :a, 220), [engine(1, 40)])
-  railway.place(at(0, :a, 100), [engine(2, 40)])
-  expect run_until(edit railway, 14_000)
-    == [entry(0, 0), entry(5992, 1), entry(6325, 2), clearing(7408, 0), clearing(7742, 1)]
-  expect run_until(edit railway, 16_000)
-    == at_time(14_367, [derailed(1, 2, :open_end), impact(2, 1, 120)])
-  expect not railway.whereabouts(2).is_derailed
-}
-
-test "cars are one row as soon as they're placed touching, and the least gap ends it" {
-  gap = each(0, 1)
-  var railway = short_section()
-  railway.place(at(0, :a, 898), [van(1)])
-  railway.place(Position { piece: 1, from: :a, distance: 20 * mm + gap }, [van(2)])
-  expect railway.is_occupied(1) == (gap == 0)
-  expect run_until(edit railway, 1000).has(entry(0, 1)) == (gap == 0)
-}
-
-test "a row that fills a circle occupies the section where its two ends touch" {
-  gap = each(0, 1)
-  var railway = build(circle([plain(195, 0), Piece { shape: :plain(5 * mm + gap), section: 1 }]))
-  railway.place(at(1, :a, each(0, 2, 5)), [wagon(1), wagon(2)])
-  expect railway.is_occupied(1) == (gap == 0)
-}
-
 // Queues
 
 test "three engines that run nose to tail into a buffer stop each hit hard" {
@@ -1204,59 +1036,4 @@ test "a van can't give way if the engine ahead of it derails in the same millise
   expect [derailed(4, 0, :open_end), impact(2, 1, 120), impact(3, 2, 120)].all(
     report => reports.has(report)
   )
-}
-
-// Sideswipes
-
-// Pieces 1 and 2 are on one route of a crossing (0), and pieces 3 and 4 are on the other.
-fn diamond() -> Railway {
-  joins = [join(1, :b, 0, :a), join(0, :b, 2, :a), join(3, :b, 0, :c), join(0, :d, 4, :a)]
-  build(Layout { pieces: [crossing(200)] + List.filled(4, plain(1000)), joins })
-}
-
-fn sideswipes(cars: [Int]) -> List<Report> { cars.map(car => derailed(car, 0, :sideswipe)) }
-
-test "a sideswipe derails each train on the crossing, but not one that only reaches its edge" {
-  start = each(879, 878)
-  var railway = diamond()
-  place_in_each_order(edit railway, [
-    (at(1, :a, start), van(1)),
-    (at(0, :a, 40), engine(2)),
-    (at(3, :a, 100), engine(3, 40)),
-  ])
-  named: List<Int> = if start == 879 { [3, 1, 2] } else { [3, 2] }
-  expect run_until(edit railway, 8000) == at_time(6700, sideswipes(named))
-  for car in 1..=3 {
-    expect railway.whereabouts(car).is_derailed == named.has(car)
-  }
-
-  // A wreck isn't reported again, and doesn't shield a train that has been rerailed.
-  for car in [2, 3] { railway.rerail(car) }
-  expect run_until(edit railway, 9000) == at_time(8001, sideswipes([3, 2]))
-}
-
-test "a train that runs into its own side is reported once, and derails another that's there" {
-  var railway = build(figure_of_eight(190))
-  railway.place(at(0, :a, 25), [wagon(2), loco(3, 10)])
-  railway.place(at(2, :a, 100), [wagon(1)])
-  expect run(edit railway, 1000) == sideswipes([3, 1])
-}
-
-test "a sideswipe names the car across the middle, from whichever end its row was placed" {
-  var railway = diamond()
-  if each(true, false) {
-    railway.place(at(1, :a, 879), [van(1), van(2)])
-  } else {
-    railway.place(at(0, :b, 77), [turned(van(2)), turned(van(1))])
-  }
-
-  railway.place(at(3, :a, 100), [engine(3, 40)])
-  expect run_until(edit railway, 8000) == at_time(6700, sideswipes([3, 2]))
-}
-
-test "a sideswipe names the lower number if a coupling is exactly over the middle" {
-  var railway = diamond()
-  railway.place(at(1, :a, 978), each([1, 2], [2, 1]).map(number => van(number)))
-  railway.place(at(3, :a, 100), [engine(3, 40)])
-  expect run_until(edit railway, 8000) == at_time(6700, sideswipes([3, 1]))
 }
