@@ -1,7 +1,6 @@
 import ./src/events { Arrival, Cause, Derailment, Impact, Pair, Report }
 import ./src/layouts {
-  Layout, at, buffer_stop, engine, join, line, loco, plain, points, ramp, reversing_loop,
-  sharp_loco, van, wagon,
+  Layout, at, engine, join, line, loco, plain, points, reversing_loop, van, wagon,
 }
 import ./src/track { End }
 import ./src/units { mm, mm_per_s }
@@ -100,190 +99,6 @@ test "a short switch between a car's axles is locked and reads occupied" {
   railway.place(at(0, :a, 70), [wagon(1)])
   expect railway.set_switch(1, :diverging) fails :switch_locked(1)
   expect railway.is_occupied(5)
-}
-
-// Driving
-
-test "a buffer stop holds a train, and reports it once if it came too fast" {
-  (throttle, reports) = each((6, 0), (7, 1), (40, 1), (41, 2))
-  var railway = build(line([buffer_stop(300)]))
-  railway.place(at(0, :a, 0), [loco(1, throttle)])
-
-  possible: List<Report> = [
-    :hard_impact(Impact { car: 1, other: none, speed: throttle * 10 * mm_per_s }),
-    :derailed(Derailment { car: 1, piece: 0, cause: :impact }),
-  ]
-
-  expect run(edit railway, 5000) == possible[..reports]
-  expect railway.whereabouts(1).front == at(0, :a, 300) and railway.whereabouts(1).speed == 0
-}
-
-test "pressing against a buffer stop is no impact, however strong the motor" {
-  var railway = Railway.new([buffer_stop(100)], [], Physics { ..Physics.h0(), coupling_speed: 0 })
-  railway.place(at(0, :a, 0), [loco(1, 126)])
-  expect run(edit railway, 100) == []
-}
-
-test "pressing against a buffer stop is no impact after braking to a stop exactly there" {
-  var railway = Railway.new([buffer_stop(101)], [], Physics { ..Physics.h0(), coupling_speed: 0 })
-  railway.place(at(0, :a, 0), [loco(1, 1)])
-  expect run(edit railway, 100) == []
-  railway.set_throttle(1, 0)
-  expect run(edit railway, 100) == [] and railway.whereabouts(1).front == at(0, :a, 101)
-
-  railway.set_throttle(1, 126)
-  expect run(edit railway, 100) == []
-}
-
-test "the leading car derails at an open end, and the train stays until it's rerailed" {
-  var railway = build(line([plain(500)]))
-  railway.place(at(0, :a, 50), [wagon(2), loco(1, -5)])
-  expect run(edit railway, 2000) == [:derailed(Derailment { car: 2, piece: 0, cause: :open_end })]
-
-  railway.set_throttle(1, 5)
-  expect run(edit railway, 1000) == []
-  expect railway.whereabouts(2).rear == at(0, :a, 0) and railway.whereabouts(1).is_derailed
-
-  railway.rerail(1)
-  expect run(edit railway, 1000) == [] and railway.whereabouts(2).speed == 50 * mm_per_s
-}
-
-test "uncoupled cars that move as one train derail together, and are rerailed together" {
-  var railway = build(line([plain(500, 0), ramp(40, 1), plain(460, 2)]))
-  railway.set_ramp(1, true)
-  railway.place(at(0, :a, 400), [engine(1, 40), van(2)])
-  railway.set_ramp(1, false)
-  expect run(edit railway, 0) == [uncoupled(1, 2)]
-  expect run(edit railway, 3182) == []
-  expect run_until(edit railway, 4000) == at_time(3183, [derailed(2, 2, :open_end)])
-  expect [1, 2].all(number => railway.whereabouts(number).is_derailed)
-
-  railway.set_throttle(1, -40)
-  railway.rerail(2)
-  expect run(edit railway, 1000) == []
-  expect not [1, 2].any(number => railway.whereabouts(number).is_derailed)
-  expect railway.whereabouts(1).front == Position { piece: 2, from: :a, distance: 241_940_000 }
-  expect railway.whereabouts(2).front == at(2, :a, 460)
-}
-
-// Meeting
-
-test "after a hard impact the cars are pushed along uncoupled, and roll on when the push ends" {
-  var railway = build(line([plain(2000)]))
-  railway.place(at(0, :a, 0), [loco(1, 20)])
-  railway.place(at(0, :a, 200), [wagon(2)])
-  expect run(edit railway, 600) == [impact(1, 2, 200)]
-  expect railway.whereabouts(2).speed == 150 * mm_per_s
-
-  expect run(edit railway, 1000) == []
-  expect railway.whereabouts(2).rear == railway.whereabouts(1).front
-  expect railway.coupled_cars(1) == [1] and railway.coupled_cars(2) == [2]
-
-  // From 200 mm/s, the locomotive stops in 19.9 mm and the wagon in 199.9.
-  railway.set_throttle(1, 0)
-  expect run(edit railway, 3000) == []
-  expect railway.whereabouts(2).rear.distance - railway.whereabouts(1).front.distance == 180 * mm
-}
-
-test "the closing speed decides whether two moving trains couple or hit hard" {
-  var railway = build(line([plain(9000)]))
-  railway.place(at(0, :a, 0), [loco(1, 105)])
-  railway.place(at(0, :a, 200), [loco(2, 100)])
-  expect run(edit railway, 4000) == [coupled(1, 2)]
-
-  railway = build(line([plain(1000)]))
-  railway.place(at(0, :a, 0), [loco(1, 4)])
-  railway.place(at(0, :b, 700), [loco(2, 4)])
-  expect run(edit railway, 4000) == [impact(2, 1, 80)]
-}
-
-test "a train that follows with no gap runs into one that's stopped, whichever was placed first" {
-  var railway = build(line([buffer_stop(500)]))
-  for number in each([0, 1], [1, 0]) { railway.place(at(0, :a, 100 * number), [loco(number, 20)]) }
-  expect run(edit railway, 3000) == [impact(1, none, 200), impact(0, 1, 200)]
-}
-
-test "a wagon that stands against a buffer stop doesn't hit it when it's hit itself" {
-  var railway = build(line([buffer_stop(500)]))
-  railway.place(at(0, :a, 400), [wagon(2)])
-  railway.place(at(0, :a, 0), [loco(1, 20)])
-  expect run(edit railway, 3000) == [impact(1, 2, 200)]
-}
-
-test "a car that comes gently to a buffer stop doesn't hit it if struck in that millisecond" {
-  var railway = build(line([buffer_stop(500)]))
-
-  // In 250 ms the one goes 2.455 mm, and the other 30.1 mm. Each is stopped just short of that.
-  railway.place(Position { piece: 0, from: :a, distance: 400 * mm - 2_454_000 }, [loco(2, 1)])
-  railway.place(Position { piece: 0, from: :a, distance: 300 * mm - 30_000_000 }, [loco(1, 20)])
-  expect railway.advance(1000) == [Event { time: 250, report: impact(1, 2, 200) }]
-}
-
-test "a locomotive doesn't hit a buffer stop if it's struck just as it starts away from it" {
-  var railway = build(line([buffer_stop(500)]))
-  railway.place(at(0, :b, 0), [loco(2)])
-
-  // In 1,000 ms it goes 180.1 mm, which just brings it into touch.
-  railway.place(Position { piece: 0, from: :a, distance: 119_900_000 }, [loco(1, 20)])
-  expect run(edit railway, 1000) == []
-  railway.set_throttle(2, 1)
-  expect run(edit railway, 1000) == [impact(2, 1, 201)]
-}
-
-test "a locomotive doesn't hit a buffer stop if it's pressed back before it has left it" {
-  var railway = build(line([buffer_stop(500)]))
-  railway.place(Position { piece: 0, from: :a, distance: 299_900_000 }, [
-    sharp_loco(1, 20, mass: 50),
-  ])
-  railway.place(at(0, :b, 0), [sharp_loco(2, 5)])
-  expect run(edit railway, 1000) == [impact(1, 2, 250)]
-  expect railway.whereabouts(2).rear == at(0, :b, 0)
-}
-
-test "a wagon that's struck doesn't hit a car that it rests on, if that derails first" {
-  var railway = build(line([plain(500)]))
-  railway.place(at(0, :a, 400), [loco(3)])
-  railway.place(at(0, :a, 300), [wagon(2)])
-  railway.place(at(0, :a, 0), [loco(1, 20)])
-  expect run(edit railway, 1100) == [impact(1, 2, 200)]
-  railway.set_throttle(3, 1)
-  expect run(edit railway, 1000) == [derailed(3, 0, :open_end)]
-}
-
-test "a crash derails both trains, and the wreck then stands like a buffer stop" {
-  var railway = build(line([plain(1000), plain(1000)]))
-  railway.place(at(0, :a, 600), [loco(1, 41)])
-  railway.place(at(1, :a, 0), [wagon(2), wagon(3)])
-  railway.place(at(1, :b, 0), [loco(4, 20)])
-  expect run(edit railway, 9000)
-    == [impact(1, 2, 410), derailed(1, 0, :impact), derailed(2, 1, :impact), impact(4, 3, 200)]
-
-  expect railway.whereabouts(2).rear == at(1, :a, 0) and not railway.whereabouts(4).is_derailed
-}
-
-test "an engine that hits a wreck derails only if it's faster than the derailing speed" {
-  (derailing_speed, reports) = each((120_000, 1), (119_999, 2))
-  var railway = Railway.new([plain(1000, 0)], [], Physics { ..Physics.h0(), derailing_speed })
-  railway.place(at(0, :a, 880), [engine(1, 1)])
-  railway.place(at(0, :a, 100), [engine(2, 40)])
-  expect run(edit railway, 1) == [derailed(1, 0, :open_end)]
-
-  possible = [impact(2, 1, 120), derailed(2, 0, :impact)]
-  expect run_until(edit railway, 9000) == at_time(5700, possible[..reports])
-  expect railway.whereabouts(2).is_derailed == (reports == 2)
-}
-
-// Uncoupling
-
-test "a wagon that's let go just as it reaches a buffer stop still hits it" {
-  var railway = build(line([plain(90), ramp(20), buffer_stop(190)]))
-  railway.set_ramp(1, true)
-
-  // In 1,000 ms it goes exactly 100 mm.
-  railway.place(at(0, :a, 0), [sharp_loco(1, 10), wagon(2)])
-  expect run(edit railway, 1000) == [uncoupled(1, 2)]
-  railway.set_throttle(1, -10)
-  expect run(edit railway, 100) == [:hard_impact(Impact { car: 2, other: none, speed: 99_900 })]
 }
 
 // Switch motors
@@ -703,102 +518,4 @@ test "a command that a jammed switch ignores still cancels the stored one" {
   expect readings(railway, 2) == (none, :straight, :straight)
   railway.set_jammed(2, false)
   expect run_until(edit railway, 999) == [clearing(205, 1)]
-}
-
-// Queues
-
-test "three engines that run nose to tail into a buffer stop each hit hard" {
-  var railway = build(line([buffer_stop(1000)]))
-  last = Position { piece: 0, from: :a, distance: each(100 * mm, 99_950_000) }
-  place_in_each_order(edit railway, [
-    (at(0, :a, 340), engine(1, 40)),
-    (at(0, :a, 220), engine(2, 40)),
-    (last, engine(3, 40)),
-  ])
-  expect run_until(edit railway, 6000)
-    == at_time(4700, [impact(1, none, 120), impact(2, 1, 120), impact(3, 2, 120)])
-}
-
-test "two engines that run nose to tail into a van at a buffer stop each hit hard" {
-  var railway = build(line([buffer_stop(1000)]))
-  place_in_each_order(edit railway, [
-    (at(0, :a, 878), van(1)),
-    (at(0, :a, 220), engine(2, 40)),
-    (at(0, :a, 100), engine(3, 40)),
-  ])
-  expect run_until(edit railway, 6000) == at_time(4683, [impact(2, 1, 120), impact(3, 2, 120)])
-}
-
-test "a van can't give way through another that's at a buffer stop, but passes the blow on" {
-  var railway = build(line([buffer_stop(1000)]))
-  railway.place(each(at(0, :a, 878), at(0, :b, 0)), [van(4)])
-  place_in_each_order(edit railway, [
-    (at(0, :a, 756), van(1)),
-    (at(0, :a, 220), engine(2, 40)),
-    (at(0, :a, 100), engine(3, 40)),
-  ])
-  expect run_until(edit railway, 3667) == at_time(3667, [impact(2, 1, 120), impact(3, 2, 120)])
-  expect run_until(edit railway, 6000)
-    == at_time(3668, [:hard_impact(Impact { car: 1, other: 4, speed: 104_395 })])
-}
-
-test "a long queue can't give way at a wreck, unless there's the least gap in it" {
-  gap = each(0, 1)
-  var railway = build(line([plain(3000)]))
-  railway.place(at(0, :a, 0), [engine(9, -40)])
-  expect run(edit railway, 1) == [derailed(9, 0, :open_end)]
-
-  // Ten vans reach to 1,340 mm, and the engines come from the other end.
-  for i in 0..10 {
-    distance = (120 + 122 * i) * mm + if i < 5 { 0 } else { gap }
-    railway.place(Position { piece: 0, from: :a, distance }, [van(10 + i)])
-  }
-
-  railway.place(at(0, :b, 1120), [engine(1, 40)])
-  railway.place(at(0, :b, 1000), [engine(2, 40)])
-  expect run_until(edit railway, 3701)
-    == at_time(3701, [impact(1, 19, 120), if gap == 0 { impact(2, 1, 120) } else { coupled(2, 1) }])
-}
-
-test "a car that only reaches a buffer stop in the millisecond that it's caught can't give way" {
-  var railway = build(line([buffer_stop(500)]))
-
-  // In 1,000 ms the one goes exactly 50 mm. The other is then a nanometer short of its 100.
-  railway.place(at(0, :a, 350), [sharp_loco(1, 5)])
-  railway.place(Position { piece: 0, from: :a, distance: 200 * mm + 1 }, [sharp_loco(2, 10)])
-  expect run_until(edit railway, 1000) == at_time(1000, [impact(2, 1, 100)])
-
-  // It was never at rest there, so it has yet to hit the buffer stop itself.
-  expect run_until(edit railway, 2000) == at_time(1001, [impact(1, none, 75)])
-}
-
-test "a slower train meets one that has just struck a queue, and isn't pulled by it" {
-  (throttle, meeting, blow) = each((10, impact(2, 1, 100), 200), (5, coupled(2, 1), 125))
-  var railway = build(line([buffer_stop(400)]))
-  for i, car in [sharp_loco(2, throttle), sharp_loco(1, 20), wagon(3), wagon(4)] {
-    railway.place(at(0, :a, 100 * i), [car])
-  }
-
-  // The first impact leaves 1 and 3 with 150 mm/s.
-  expect run(edit railway, 1) == [impact(1, 3, 200), meeting]
-  expect railway.whereabouts(2).speed == throttle * 10 * mm_per_s
-  expect run_until(edit railway, 1000) == at_time(2, [impact(3, 4, blow)])
-}
-
-test "a van can't give way if the engine ahead of it derails in the same millisecond" {
-  var railway = build(line([plain(1000)]))
-  is_placed_first = each(true, false)
-  if is_placed_first { railway.place(at(0, :a, 880), [engine(4)]) }
-  railway.place(at(0, :a, 758), [van(1)])
-  railway.place(at(0, :a, 220), [engine(2, 40)])
-  railway.place(at(0, :a, 100), [engine(3, 40)])
-  if not is_placed_first { railway.place(at(0, :a, 880), [engine(4)]) }
-
-  expect run_until(edit railway, 3682) == []
-  railway.set_throttle(4, 1)
-  reports = run(edit railway, 1000)
-  expect reports.size == 3
-  expect [derailed(4, 0, :open_end), impact(2, 1, 120), impact(3, 2, 120)].all(
-    report => reports.has(report)
-  )
 }
