@@ -5,6 +5,7 @@ import /shunting { Railway }
 import /src/events { Arrival, Cause, Event, Report }
 import /src/layouts { Layout, buffer_stop, circle, crossing, plain, points, ramp }
 import /src/physics { Physics }
+import /src/problem { Problem }
 import /src/stock { Car, Motor, Vehicle }
 import /src/switches { Setting }
 import /src/track { End, Join, Piece, PieceEnd }
@@ -87,16 +88,22 @@ type Session {
 
 fn unordered(car: Int, other: Int) -> (Int, Int) { (min(car, other), max(car, other)) }
 
+// Gives a command to the railway, and then to the twin unless it was refused. So they'd drift apart
+// if a refusal changed anything.
+fn Session.tell_both(edit self, command: fn(edit Railway) fails Problem) {
+  command(edit @railway)
+  expect command(edit @twin) succeeds
+}
+
 fn Session.place(edit self, edit rng: random.Rng) {
   row = List.filled_by(1 + rng.below(3), i => random_vehicle(edit rng, @cars.size + i))
   piece = rng.below(@layout.pieces.size)
   start = Position { piece, from: End.all[rng.below(2)], distance: 10 * rng.below(3) * mm }
-  @railway.place(start, row) catch e {
+  @tell_both(railway => railway.place(start, row)) catch e {
     expect e is :no_room | :bad_position
     return
   }
 
-  @twin.place(start, row)
   for index, vehicle in row {
     if index > 0 { @coupled.add((vehicle.car.number - 1, vehicle.car.number)) }
     @cars.push(vehicle.car)
@@ -105,22 +112,19 @@ fn Session.place(edit self, edit rng: random.Rng) {
 
 fn Session.drive(edit self, edit rng: random.Rng) {
   car = rng.choice(@cars) else return
-  @railway.rerail(car.number)
-  @twin.rerail(car.number)
+  @tell_both(railway => railway.rerail(car.number))
   if car.motor is none { return }
 
   limit = if rng.below(2) == 0 { 12 } else { 126 }
   throttle = rng.below(2 * limit + 1) - limit
-  @railway.set_throttle(car.number, throttle)
-  @twin.set_throttle(car.number, throttle)
+  @tell_both(railway => railway.set_throttle(car.number, throttle))
 }
 
 fn Session.work_track(edit self, edit rng: random.Rng) {
   piece = rng.below(@layout.pieces.size)
   if @layout.pieces[piece].shape is :ramp(_) {
     is_raised = rng.below(3) == 0
-    @railway.set_ramp(piece, is_raised)
-    @twin.set_ramp(piece, is_raised)
+    @tell_both(railway => railway.set_ramp(piece, is_raised))
   }
 
   if @layout.pieces[piece].shape is not :points(_) { return }
@@ -135,8 +139,7 @@ fn Session.command(edit self, piece: Int, setting: Setting) {
   if is_covered and setting != @blades[piece].heading {
     expect @railway.set_switch(piece, setting) fails :switch_locked(_)
   } else {
-    @railway.set_switch(piece, setting)
-    @twin.set_switch(piece, setting)
+    @tell_both(railway => railway.set_switch(piece, setting))
     if @blades[piece].command(setting) { @expect_arrival(piece) }
   }
 
@@ -153,8 +156,7 @@ fn Session.work_motor(edit self, edit rng: random.Rng) {
 
   if rng.below(2) == 0 {
     is_jammed = rng.below(3) == 0
-    @railway.set_jammed(piece, is_jammed)
-    @twin.set_jammed(piece, is_jammed)
+    @tell_both(railway => railway.set_jammed(piece, is_jammed))
     @blades[piece].is_jammed = is_jammed
     return
   }
@@ -163,8 +165,7 @@ fn Session.work_motor(edit self, edit rng: random.Rng) {
   if @blades[piece].contacts() is :between {
     expect @railway.set_throw_time(piece, throw_time) fails :switch_between(_)
   } else {
-    @railway.set_throw_time(piece, throw_time)
-    @twin.set_throw_time(piece, throw_time)
+    @tell_both(railway => railway.set_throw_time(piece, throw_time))
     @blades[piece].set_throw_time(throw_time)
   }
 }
@@ -174,8 +175,7 @@ fn Session.store(edit self, edit rng: random.Rng) {
   if @layout.pieces[piece].shape is not :points(_) { return }
   other: Setting = if @blades[piece].heading is :diverging { :straight } else { :diverging }
   setting = if rng.below(8) == 0 { @blades[piece].heading } else { other }
-  @railway.store_switch(piece, setting)
-  @twin.store_switch(piece, setting)
+  @tell_both(railway => railway.store_switch(piece, setting))
   @blades[piece].store(setting)
   @carry_out(@find_ready())
   @check_switches(@railway)
