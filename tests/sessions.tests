@@ -214,8 +214,46 @@ fn Session.check_switches(self, railway: Railway) {
   }
 }
 
+// Lets time pass, and checks what the railway reported and where that has left it.
+fn Session.wait(edit self, milliseconds: Int) {
+  before = @look(@railway)
+  events = @railway.advance(milliseconds)
+  expect @step_twin(before, milliseconds) == events
+  expect @look(@twin) == @look(@railway)
+
+  expect events.filter(event => event.report is :switch_arrived(_)) == @arrivals_due.take()
+  for event in events { @follow(event.report) }
+
+  survey = Survey(@layout, @railway)
+  @check_switches(@railway)
+  @check_wrecks(before, events)
+  @check_cars(survey)
+  @check_sections(survey)
+}
+
+// Where each car was at some time.
+data Snapshot { time: Int, cars: List<Whereabouts> }
+
+fn Session.look(self, railway: Railway) -> Snapshot {
+  Snapshot { time: @now, cars: @cars.map(car => railway.whereabouts(car.number)) }
+}
+
+// Moves the twin and the plain blades on, a millisecond at a time, and returns the twin's events.
+fn Session.step_twin(edit self, take start: Snapshot, milliseconds: Int) -> List<Event> {
+  var events = @twin.advance(0), last_seen = start
+  for _ in 0..milliseconds {
+    latest = @twin.advance(1)
+    @step_blades(latest)
+    @release_commands(edit last_seen)
+    events.extend(latest)
+  }
+
+  @check_travel(last_seen)
+  events
+}
+
 // Moves the plain blades on by a millisecond, and checks the twin's events in it against them.
-fn Session.check_millisecond(edit self, events: [Event]) {
+fn Session.step_blades(edit self, events: [Event]) {
   @now += 1
   earlier = @arrivals_due.size
   for piece in 0..@blades.size {
@@ -230,54 +268,36 @@ fn Session.check_millisecond(edit self, events: [Event]) {
   }
 }
 
-fn Session.wait(edit self, milliseconds: Int) {
-  before = @cars.map(car => @railway.whereabouts(car.number))
-  events = @railway.advance(milliseconds)
+// Has the plain blades carry out the stored commands that are due at the end of a millisecond.
+fn Session.release_commands(edit self, edit last_seen: Snapshot) {
+  ready = @find_ready()
+  if ready.is_empty() { return }
 
-  var twin_events = @twin.advance(0), last_seen = before, last_seen_at = @now
-  for _ in 0..milliseconds {
-    latest = @twin.advance(1)
-    @check_millisecond(latest)
-    twin_events.extend(latest)
+  // These commands close routes, so the travel over those has to be checked first.
+  @check_travel(last_seen)
+  last_seen = @look(@twin)
+  @carry_out(ready)
+  @releases += ready.size
+  @check_switches(@twin)
+}
 
-    ready = @find_ready()
-    if ready.is_empty() { continue }
-
-    // These commands close routes, so the travel over those has to be checked first.
-    @check_travel(last_seen, @now - last_seen_at)
-    (last_seen, last_seen_at) = (@cars.map(car => @twin.whereabouts(car.number)), @now)
-    @carry_out(ready)
-    @releases += ready.size
-    @check_switches(@twin)
-  }
-
-  expect twin_events == events
-  expect events.filter(event => event.report is :switch_arrived(_)) == @arrivals_due.take()
-  @check_switches(@railway)
-  @check_travel(last_seen, @now - last_seen_at)
-  for event in events { @follow(event.report) }
-
-  for car in @cars {
-    was = before[car.number]
-    now = @railway.whereabouts(car.number)
-    expect @twin.whereabouts(car.number) == now
+// A wreck stays as it is, and no car derails without a report.
+fn Session.check_wrecks(self, before: Snapshot, events: [Event]) {
+  for number, was in before.cars {
+    now = @railway.whereabouts(number)
     if was.is_derailed { expect now == was }
     if now.is_derailed and not was.is_derailed {
       expect events.any(event => event.report is :derailed(_))
     }
   }
-
-  survey = Survey(@layout, @railway)
-  @check_cars(survey)
-  @check_sections(survey)
 }
 
 // Checks that none of the twin's cars has jumped or turned round. Until a command is carried out,
 // time only ever opens routes, so the plain blades have all those that the cars have run over.
-fn Session.check_travel(self, before: [Whereabouts], milliseconds: Int) {
+fn Session.check_travel(self, before: Snapshot) {
   survey = Survey { layout: @layout, contacts: @blades.map(blades => some(blades.contacts())) }
-  reach = top_speed * milliseconds
-  for number, was in before {
+  reach = top_speed * (@now - before.time)
+  for number, was in before.cars {
     now = @twin.whereabouts(number)
     expect survey.walk(was.rear, 0, reach).any(span => span.holds(now.rear))
       or survey.walk(now.rear, 0, reach).any(span => span.holds(was.rear))
