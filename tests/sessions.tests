@@ -390,54 +390,72 @@ fn Session.sections_under(self, survey: Survey, car: Car, neighbors: [Int?]) -> 
   spans.filter_map(span => @layout.pieces[span.piece].section)
 }
 
-// Without motors, every switch is left to move at once.
-fn run_session(seed: u32, has_motors: Bool, stores_commands: Bool = false) -> Session {
-  var rng = random.new(seed)
-  layout = if stores_commands and rng.below(3) == 0 {
-    ring_layout()
-  } else {
-    random_layout(edit rng)
-  }
-
+// Places and drives cars. In each step, `work` gives the commands for the switches and ramps.
+fn run_session(
+  take layout: Layout,
+  edit rng: random.Rng,
+  work: fn(edit Session, edit random.Rng) fails Problem,
+) -> Session {
   railway = Railway.new(layout.pieces, layout.joins, Physics.h0())
   blades = List.filled(layout.pieces.size, Blades {})
   var session = Session { layout, railway, twin: railway, blades }
   for step in 0..400 {
     if step % 10 == 0 and session.cars.size < 6 { session.place(edit rng) }
     if rng.below(3) == 0 { session.drive(edit rng) }
-
-    // Ordinary commands cancel stored ones, so they mustn't come too often.
-    if stores_commands and rng.below(4) > 0 {
-      session.store(edit rng)
-    } else {
-      if rng.below(2) == 0 { session.work_track(edit rng) }
-      if has_motors { session.work_motor(edit rng) }
-    }
-
+    work(edit session, edit rng)
     session.wait(rng.below(longest_wait + 1))
   }
 
   session
 }
 
+// Every switch is left to move at once.
+fn without_motors(edit session: Session, edit rng: random.Rng) {
+  if rng.below(2) == 0 { session.work_track(edit rng) }
+}
+
+fn with_motors(edit session: Session, edit rng: random.Rng) {
+  if rng.below(2) == 0 { session.work_track(edit rng) }
+  session.work_motor(edit rng)
+}
+
+fn ordinary_session(seed: u32, work: fn(edit Session, edit random.Rng) fails Problem) -> Session {
+  var rng = random.new(seed)
+  layout = random_layout(edit rng)
+  run_session(layout, edit rng, work)
+}
+
+fn storing_session(seed: u32, work: fn(edit Session, edit random.Rng) fails Problem) -> Session {
+  var rng = random.new(seed)
+  layout = if rng.below(3) == 0 { ring_layout() } else { random_layout(edit rng) }
+  run_session(layout, edit rng, (session, dice) => {
+    // Ordinary commands cancel stored ones, so they mustn't come too often.
+    if dice.below(4) > 0 { session.store(edit dice) } else { work(edit session, edit dice) }
+  })
+}
+
 test "the rules hold through a random session" (seed: u32) {
   set_time_limit(120s)
-  expect run_session(seed, has_motors: false) succeeds
+  expect ordinary_session(seed, without_motors) succeeds
 }
 
 test "the rules hold through a random session with switch motors" (seed: u32) {
   set_time_limit(120s)
-  expect run_session(seed, has_motors: true) succeeds
+  expect ordinary_session(seed, with_motors) succeeds
 }
 
 test "the rules hold through a random session with stored commands" (seed: u32) {
   set_time_limit(120s)
-  expect run_session(seed, has_motors: seed % 4 > 0, stores_commands: true) succeeds
+  if seed % 4 > 0 {
+    expect storing_session(seed, with_motors) succeeds
+  } else {
+    expect storing_session(seed, without_motors) succeeds
+  }
 }
 
 test "random sessions keep stored commands waiting, and carry them out later" {
   set_time_limit(120s)
-  sessions = List.filled_by(60, i => run_session(u32(i), has_motors: true, stores_commands: true))
+  sessions = List.filled_by(60, i => storing_session(u32(i), with_motors))
   expect sessions.sum(session => session.releases) >= 60
   expect sessions.any(session => session.has_waited_for_overhang)
 }
@@ -445,8 +463,12 @@ test "random sessions keep stored commands waiting, and carry them out later" {
 test "random sessions reach every kind of report" {
   set_time_limit(120s)
   var reports = List<Report>()
-  for seed in 0..160 {
-    reports.extend(run_session(u32(seed), has_motors: seed >= 120).reports)
+  for seed in 0..120 {
+    reports.extend(ordinary_session(u32(seed), without_motors).reports)
+  }
+
+  for seed in 120..160 {
+    reports.extend(ordinary_session(u32(seed), with_motors).reports)
   }
 
   expect reports.any(report => report is :cleared(_))
