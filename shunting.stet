@@ -206,6 +206,8 @@ export fn Railway.advance(edit self, milliseconds: Int) -> List<Event> fails Pro
     invariant @journal.now == old @journal.now + passed
     invariant if passed == 0 { identical(self, old self) }
     invariant if passed == 1 { @has_rolled_on(old self) and @have_commands_waited(old self) }
+
+    // The arrivals follow from how far the switches have run.
     invariant @have_switches_run(old self, passed)
     invariant @are_arrivals_in(@journal.events, old self, passed)
 

@@ -143,7 +143,6 @@ fn Signals.find_occupied(self, track: Track, trains: [Train]) -> List<Bool> {
 
   var occupied = List.filled(@sections.size, false)
   for done, train in trains {
-    invariant occupied.size == @sections.size
     invariant every index, section in @sections {
       occupied[index] == any each in trains[..done] { has_wheels_in(track.plan(), each, section) }
     }
@@ -171,7 +170,6 @@ fn Signals.mark_overhangs(self, edit occupied: List<Bool>, track: Track, trains:
   first = trains.find_where(train => not @are_marked(occupied, train.path)) else return
   tips = Tips.new(trains)
   for at in first..trains.size {
-    invariant occupied.size == @sections.size
     invariant every index, section in @sections {
       occupied[index]
         == ((old occupied)[index]

@@ -54,10 +54,7 @@ pub fn Train.head_overhang(self) -> [Leg] {
 // Returns the index of the leg under the axle that's nearest the tail.
 fn Train.last_axle_leg(self) -> Int {
   claim 0 <= result < @path.size
-  claim every index in 0..@path.size { @has_left(index) == (index < result) } by {
-    path_grows(@path, index + 1, result)
-    path_grows(@path, result + 1, index + 1)
-  }
+  claim every index in 0..@path.size { @has_left(index) == (index < result) }
 
   @locate(@last_axle(), :tailward).0
 }
@@ -67,7 +64,6 @@ fn Train.first_axle_leg(self) -> Int {
   claim 0 <= result < @path.size
   claim every index in 0..@path.size { @has_reached(index) == (index <= result) } by {
     path_grows(@path, index, result)
-    path_grows(@path, result + 1, index)
   }
 
   @locate(@first_axle(), :headward).0
@@ -80,9 +76,7 @@ fn Train.last_axle(self) -> Int {
     every axle in vehicle.car.axles { result <= @point_at(i, axle) - @tail_gap }
   }
 
-  prove every i in 1..@cars.size { @cars[0].car.length <= row_length(@cars[..i]) } by {
-    row_grows(@cars, 1, i)
-  }
+  prove every i in 1..@cars.size { @cars[0].car.length <= row_length(@cars[..i]) }
 
   @cars[0].axle_range().0
 }
@@ -100,8 +94,6 @@ fn Train.first_axle(self) -> Int {
   last = @cars.size - 1
   prove every i in 0..last {
     row_length(@cars[..i]) + @cars[i].car.length <= row_length(@cars[..last])
-  } by {
-    row_grows(@cars, i + 1, last)
   }
 
   total_length(@cars[..last]) + @cars[last].axle_range().1

@@ -2,11 +2,6 @@
 
 part of train
 
-proof fn row_grows(cars: [Vehicle], near: Int, far: Int) {
-  require every vehicle in cars { vehicle.car.length > 0 }
-  claim if 0 <= near <= far <= cars.size { row_length(cars[..near]) <= row_length(cars[..far]) }
-}
-
 proof fn path_grows(path: [Leg], near: Int, far: Int) {
   claim if 0 <= near <= far <= path.size { path_length(path[..near]) <= path_length(path[..far]) }
 }
@@ -47,6 +42,4 @@ pub proof fn reaches_before_leaving(train: Train) {
   claim every index: Int {
     if train.has_left(index) { train.has_reached(index) }
   }
-
-  prove train.cars[0].car.axles.has(train.cars[0].car.axles[0])
 }
