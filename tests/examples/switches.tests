@@ -210,7 +210,7 @@ test "a switch that's jammed between settings stays so, and finishes its throw o
   expect run_until(edit railway, 9000) == [arrival(4500, :diverging)]
 }
 
-test "a switch that's jammed before its blades have moved can't be turned back, and derails trains" {
+test "a switch that's jammed before its blades move can't be turned back, and derails trains" {
   var railway = junction()
   approach(edit railway, 0)
   railway.set_switch(1, :diverging)
