@@ -189,7 +189,9 @@ fn rearm(track: Track, edit trains: List<Train>) {
   claim is_unmoved(trains, old trains)
   claim has_nothing_to_report(trains, old trains)
 
-  for index in 0..trains.size {
+  // Usually nothing is disarmed, and getting ready to look would slow a small layout.
+  first = trains.find_where(train => train.is_head_disarmed or train.is_tail_disarmed) else return
+  for index in first..trains.size {
     if trains[index].is_head_disarmed and not finds_car_at(track, trains, trains[index].head()) {
       trains[index].rearm_head()
     }
